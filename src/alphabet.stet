@@ -1,0 +1,138 @@
+// The language's letters, and how a written word splits into them.
+import unicode
+import ./source
+
+// Keeps two letters apart that would otherwise be read as one, as in san|gu.
+pub const mark: u8 = '|'
+
+// A letter's position in the team's list, and so its bit in a mask.
+pub type Letter = Size
+
+// The longest match at some point in a word is no letter at all. `at` is the character there.
+pub data Unspellable { at: Char }
+
+pub type Alphabet {
+  pub readonly names: List<Text>,  // as they're printed
+  keys: List<Text>,                // as they're matched
+  by_first_byte: List<List<Letter>>,
+}
+  claim @by_first_byte.size == 256
+  claim every letter, key in @keys { key.size > 0 and @by_first_byte[key[0]].has(letter) }
+
+// Reads letters that are separated by spaces or lines. "A a" lists one letter.
+pub fn Alphabet.parse(file: Str) -> Alphabet {
+  var alphabet = Alphabet { names: [], keys: [], by_first_byte: List.filled(256, List<Letter>()) }
+  for line in source.lines(file) {
+    for name in unicode.words(line.text) {
+      if name.has(',') {
+        fail line.mistake("separate letters with spaces, and not with commas")
+      }
+
+      if name.has(mark) {
+        fail line.mistake("| keeps letters apart, so it can't be part of one")
+      }
+
+      if has_accent_at(name, 0) {
+        fail line.mistake("write an accent together with its letter")
+      }
+
+      if alphabet.find(name) is none { alphabet.add(unicode.lower(name), normalize(name)) }
+    }
+  }
+
+  alphabet
+}
+
+fn Alphabet.add(edit self, take name: Text, take key: Text) {
+  require key.size > 0
+
+  @by_first_byte[key[0]].push(@keys.size)
+  @keys.push(key)
+  @names.push(name)
+}
+
+pub fn Alphabet.size(self) -> Size { @keys.size }
+
+pub fn Alphabet.find(self, name: Str) -> Letter? { @keys.find(normalize(name)) }
+
+pub fn Alphabet.show(self, letters: [Letter]) -> Text {
+  letters.map(letter => @names[letter][..]).join(" ")
+}
+
+// Splits a word into letters from left to right. A mark, or a hyphen that isn't a letter, only
+// stops a match from reaching across it.
+pub fn Alphabet.spell(self, written: Str) -> List<Letter> {
+  word = normalize(written)
+  var letters = List<Letter>(), at = 0
+  while word.bytes.decode_char(at) is some((next, _)) {
+    if @longest_match(word.bytes[at..]) is some(letter) {
+      letters.push(letter)
+      at += @keys[letter].size
+    } else if next == Char(mark) or next == '-' {
+      at += 1
+    } else {
+      fail Unspellable { at: next }
+    }
+  }
+
+  letters
+}
+
+fn Alphabet.longest_match(self, rest: [u8]) -> Letter? {
+  require rest.size > 0
+  claim if result is some(letter) { letter < @keys.size and begins_with(rest, @keys[letter]) }
+  claim every key in @keys {
+    if begins_with(rest, key) { result is some(letter) and @keys[letter].size >= key.size }
+  }
+
+  var longest: Letter? = none, longest_size = 0
+  candidates = @by_first_byte[rest[0]]
+  for done, letter in candidates {
+    invariant if longest is some(found) {
+      longest_size == @keys[found].size
+    } else {
+      longest_size == 0
+    }
+
+    invariant every tried in candidates[..done] {
+      tried < @keys.size
+        and if begins_with(rest, @keys[tried]) { longest_size >= @keys[tried].size }
+    }
+
+    key = @keys[letter]
+    if key.size > longest_size and begins_with(rest, key) {
+      longest = letter
+      longest_size = key.size
+    }
+  }
+
+  longest
+}
+
+// An accent belongs to the character before it, so a letter can't end between the two.
+fn begins_with(rest: [u8], key: Str) -> Bool {
+  rest.starts_with(key) and not has_accent_at(rest, key.size)
+}
+
+fn has_accent_at(text: [u8], at: Int) -> Bool {
+  text.decode_char(at) is some((c, _)) and Int(c) >= 128 and unicode.category(c) == :nonspacing_mark
+}
+
+// Returns the form in which text is compared. It hides the differences that come from capitals,
+// keyboards and word processors.
+pub fn normalize(written: Str) -> Text {
+  if written.is_ascii() { return written.lower_ascii() }
+  var plain = ""
+  for c in written.chars { plain.push_char(plain_char(c)) }
+  unicode.nfc(plain)
+}
+
+// A glottal stop gets typed as any of these apostrophes. If one were taken for punctuation, a
+// lesson could offer it untaught.
+fn plain_char(c: Char) -> Char {
+  match c {
+    '‘' | '’' | 'ʻ' | 'ʼ' | 'Ꞌ' | 'ꞌ' => '\''
+    '\u{2010}' | '\u{2011}' => '-'
+    else => unicode.fold_char(c)
+  }
+}
