@@ -3,4 +3,5 @@
 set -e
 
 echo 'a n g ng' > letters
-test "$("$PROGRAM" letters nanga)" = 'n a ng a'
+echo nanga > words
+test "$("$PROGRAM" spell letters words)" = 'nanga: n a ng a'

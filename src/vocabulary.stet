@@ -1,0 +1,81 @@
+// The team's words, each with a mask of the letters that it takes to read it.
+import bitset { BitSet }
+import unicode
+import ./alphabet { Alphabet, Letter, Unspellable }
+import ./source
+
+// A set of letters, with a bit for each. It's as wide as the alphabet needs: Yélî Dnye has some 90
+// sounds, so one machine word won't always do.
+pub type Mask = BitSet
+
+pub type Uses = Int where it >= 0
+
+pub type TooManyUses {}
+
+// A word as it looks on the page. The marks aren't printed, so if the team splits it in several
+// ways, a child can't tell which is meant, and the mask has the letters of them all.
+pub type Word {
+  pub readonly text: Text,
+  pub readonly uses: Uses = 0,
+  pub readonly spellings: List<List<Letter>> = [],
+  pub readonly mask: Mask = BitSet.new(),
+  pub readonly stuck_at: Char? = none,  // If this is set, the word can never be offered.
+}
+  claim every letter: Letter {
+    @mask.has(letter) == any spelling in @spellings { spelling.has(letter) }
+  }
+
+fn Word.add_spelling(edit self, letters: Alphabet, written: Str) {
+  spelling = letters.spell(written) catch Unspellable(e) {
+    @stuck_at = e.at
+    return
+  }
+
+  if @spellings.has(spelling) { return }
+  @mask.add_all(BitSet.of(spelling))
+  @spellings.push(spelling)
+}
+
+pub type Vocabulary {
+  pub readonly words: List<Word> = [],
+  positions: Map<Text, Size> = Map(),
+  total_uses: Uses = 0,  // While this fits in an Int, so does the sum for any group of words.
+}
+
+// Reads a word on each line, with an optional count of how often it's used.
+pub fn Vocabulary.parse(letters: Alphabet, file: Str) -> Vocabulary {
+  var vocabulary = Vocabulary {}
+  for line in source.lines(file) {
+    (written, uses) = parse_entry(line.text)
+      else fail line.mistake("expected one word, and then a count or nothing")
+
+    at = vocabulary.find_or_add(written)
+    vocabulary.words[at].add_spelling(letters, written)
+    vocabulary.count(at, uses) catch TooManyUses(_) {
+      fail line.mistake("the counts are too large to add up")
+    }
+  }
+
+  vocabulary
+}
+
+fn parse_entry(line: Str) -> (Str, Uses)? {
+  (written, rest) = unicode.split_prefix_where(line, c => not c.is_space())
+  if written.chars.all(c => c is '|' | '-') { return none }
+  if rest.is_empty() { return (written, 1) }
+  (written, try Uses.of(try unicode.trim(rest).to_int()))
+}
+
+fn Vocabulary.find_or_add(edit self, written: Str) -> Size {
+  text = without_marks(written)
+  at = @positions.get_or_insert(alphabet.normalize(text), @words.size)
+  if at == @words.size { @words.push(Word { text }) }
+  at
+}
+
+fn Vocabulary.count(edit self, at: Size, uses: Uses) {
+  @total_uses = @total_uses.checked_add(uses) else fail TooManyUses {}
+  @words[at].uses += uses
+}
+
+pub fn without_marks(written: Str) -> Text { written.replace("|", "") }
