@@ -55,6 +55,12 @@ pub fn Alphabet.size(self) -> Size { @keys.size }
 
 pub fn Alphabet.find(self, name: Str) -> Letter? { @keys.find(normalize(name)) }
 
+// Says whether any letter is written with this character, as a long vowel may be with a colon.
+pub fn Alphabet.writes_with(self, c: Char) -> Bool {
+  plain = "{plain_char(c)}"
+  @keys.any(key => key.contains(plain))
+}
+
 pub fn Alphabet.show(self, letters: [Letter]) -> Text {
   letters.map(letter => @names[letter][..]).join(" ")
 }
@@ -129,7 +135,7 @@ pub fn normalize(written: Str) -> Text {
 
 // A glottal stop gets typed as any of these apostrophes. If one were taken for punctuation, a
 // lesson could offer it untaught.
-fn plain_char(c: Char) -> Char {
+pub fn plain_char(c: Char) -> Char {
   match c {
     '‘' | '’' | 'ʻ' | 'ʼ' | 'Ꞌ' | 'ꞌ' => '\''
     '\u{2010}' | '\u{2011}' => '-'

@@ -1,0 +1,61 @@
+fn texts(story: Str) -> List<Text> {
+  sentences(Alphabet.parse("a"), story).map(sentence => sentence.text)
+}
+
+fn words_of(letters: Str, story: Str) -> Text {
+  sentences(Alphabet.parse(letters), story).map(sentence => sentence.words.join("/")).join(" + ")
+}
+
+test "a sentence ends at a stop or a blank line, and not at the end of a line" {
+  expect texts("Pik\r\n \r\nPik i\n  kam. em we? Hia!\nPinis")
+    == ["Pik", "Pik i kam.", "em we?", "Hia!", "Pinis"]
+}
+
+test "speech stays in one piece" {
+  expect texts("Em i tok, “Kam. Sindaun.” Mi go.") == ["Em i tok, “Kam. Sindaun.”", "Mi go."]
+  expect texts(`"Kam! Nau!" em i tok. Mi go.`) == [`"Kam! Nau!" em i tok.`, "Mi go."]
+  expect texts("<< Kam. Nau. >> Mi go.") == ["<< Kam. Nau. >>", "Mi go."]
+  expect texts("“Kam.\n\nMi go. Yu go.") == ["“Kam.", "Mi go.", "Yu go."]
+}
+
+test "punctuation alone is no sentence" { expect texts(each("", "\n\n", "... | -")).is_empty() }
+
+test "words lose the punctuation around them" {
+  expect words_of("a", "(‘Kam,’ em—mi - an|ga go-go.)") == "Kam/em/mi/an|ga/go-go"
+}
+
+test "anything unexpected stays in a word, where it will be noticed" {
+  expect words_of("a", "ma'a 3 pik* & tok,em") == "ma'a/3/pik*/&/tok,em"
+}
+
+test "punctuation that the alphabet uses is part of the word" {
+  expect words_of("a ꞌ", "’Ama ma'. 'a") == "’Ama/ma' + 'a"
+  expect words_of("a a: ?", "ma: ma? ma.") == "ma:/ma?/ma"
+}
+
+table Piece | text: Str {
+  a         | "a"
+  capital   | "A"
+  glottal   | "’"
+  digit     | "3"
+  stop      | "."
+  quote     | "\""
+  dash      | "—"
+  hyphen    | "-"
+  mark      | "|"
+  space     | " "
+  line      | "\n"
+}
+
+fn to_be_read(text: Str) -> List<Char> { text.char_list().filter(c => c is 'a' | 'A' | '’' | '3') }
+
+test "all that there is to read is in a sentence, and in that sentence's words" (
+  pieces: List<Piece>,
+) {
+  story = pieces.map(piece => piece.text).join("")
+  found = sentences(Alphabet.parse("a '"), story)
+  expect found.flat_map(sentence => to_be_read(sentence.text)) == to_be_read(story)
+  for sentence in found {
+    expect to_be_read(sentence.words.join("")) == to_be_read(sentence.text)
+  }
+}
