@@ -3,15 +3,23 @@ import cli
 import io
 import system
 import ./alphabet { Alphabet }
+import ./corpus { Corpus }
 import ./report
 import ./source { Mistake }
-import ./vocabulary { Vocabulary }
+import ./vocabulary { TooManyUses }
 
 // Orders a reading primer's lessons, so that useful words can be read early.
 type Command =
-  | spell(letters: cli.File, words: cli.File)  // show how each word splits into letters
+  | spell(Files)  // show how each word splits into letters
+
+data Files {
+  letters: cli.File,        // the alphabet, with spaces or lines between its letters
+  words: cli.File,          // a word on each line, and perhaps how often it's used
+  stories: List<cli.File>,  // plain text, one story to a file
+}
 
 Command is cli.Cli
+Files is cli.Cli { letters as "LETTERS", words as "WORDS", stories as "STORY" }
 
 type Failure = bad_input(Text) | unreadable(Text)
 
@@ -26,12 +34,23 @@ fn parse_file<T: Owned>(file: cli.File, parse: fn(Str) -> T fails Mistake) -> T 
   }
 }
 
+fn read_corpus(files: Files) -> Corpus {
+  letters = parse_file(files.letters, text => Alphabet.parse(text))
+  var corpus = parse_file(files.words, text => Corpus.new(letters, text))
+  for file in files.stories {
+    corpus.add_story(file.text(), read_file(file)) catch TooManyUses(_) {
+      fail Failure.bad_input("{files.words.text()}: the counts are too large to add up")
+    }
+  }
+
+  corpus
+}
+
 fn run(command: Command) -> Text {
   match command {
-    :spell(letters_file, words_file) => {
-      letters = parse_file(letters_file, text => Alphabet.parse(text))
-      words = parse_file(words_file, text => Vocabulary.parse(letters, text))
-      report.spellings(letters, words.words)
+    :spell(files) => {
+      corpus = read_corpus(files)
+      report.spellings(corpus.letters, corpus.words())
     }
   }
 }

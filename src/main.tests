@@ -31,3 +31,14 @@ test "a file that's wrong or can't be read is named" with scenarios {
     expect run_command("spell letters words") == refusal(2, "words: it isn't UTF-8 text")
   })
 }
+
+test "spell lists the stories' words too" with scenarios {
+  with_files(() => {
+    write_file("words", "an|gi")
+    write_file("story", "Angi, mi.")
+    expect run_command("spell letters words story").stdout == "angi: a n g i\nmi: m i\n"
+    write_file("words", "mi 9223372036854775807")
+    expect run_command("spell letters words story")
+      == refusal(1, "words: the counts are too large to add up")
+  })
+}

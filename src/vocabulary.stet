@@ -20,6 +20,7 @@ pub type Word {
   pub readonly spellings: List<List<Letter>> = [],
   pub readonly mask: Mask = BitSet.new(),
   pub readonly stuck_at: Char? = none,  // If this is set, the word can never be offered.
+  is_settled: Bool = false,             // It's known how to read the word where it has no marks.
 }
   claim every letter: Letter {
     @mask.has(letter) == any spelling in @spellings { spelling.has(letter) }
@@ -51,6 +52,7 @@ pub fn Vocabulary.parse(letters: Alphabet, file: Str) -> Vocabulary {
 
     at = vocabulary.find_or_add(written)
     vocabulary.words[at].add_spelling(letters, written)
+    vocabulary.words[at].is_settled = true
     vocabulary.count(at, uses) catch TooManyUses(_) {
       fail line.mistake("the counts are too large to add up")
     }
@@ -66,10 +68,31 @@ fn parse_entry(line: Str) -> (Str, Uses)? {
   (written, try Uses.of(try unicode.trim(rest).to_int()))
 }
 
+// Counts one use of a word in a story, and returns the word's position. A word with no marks is
+// read as the word list has it, so the team only needs to mark it there.
+pub fn Vocabulary.add_use(edit self, letters: Alphabet, written: Str) -> Size {
+  at = @find_or_add(written)
+  @count(at, 1)
+  edit word = @words[at]
+  if written.has(alphabet.mark) {
+    word.add_spelling(letters, written)
+  } else if not word.is_settled {
+    word.add_spelling(letters, written)
+    word.is_settled = true
+  }
+
+  at
+}
+
 fn Vocabulary.find_or_add(edit self, written: Str) -> Size {
   text = without_marks(written)
   at = @positions.get_or_insert(alphabet.normalize(text), @words.size)
-  if at == @words.size { @words.push(Word { text }) }
+  if at == @words.size {
+    @words.push(Word { text })
+  } else if text != @words[at].text and text == unicode.lower(@words[at].text) {
+    @words[at].text = text  // It's no name, so its capital only began a sentence.
+  }
+
   at
 }
 
