@@ -2,6 +2,7 @@
 import bitset { BitSet }
 import ./alphabet { Alphabet, Letter }
 import ./prose
+import ./scoring { Weighted }
 import ./vocabulary { Mask, Vocabulary, Word }
 
 // A sentence or a story. It holds its words' positions, and gets no mask until every story has been
@@ -36,6 +37,13 @@ pub fn Corpus.add_story(edit self, name: Str, story: Str) {
   }
 
   @stories.push(Passage { text: name, words: story_words })
+}
+
+// Returns the words that the search should try to unlock.
+pub fn Corpus.weighted_words(self) -> List<Weighted> {
+  @words().filter_map(word => {
+    if word.stuck_at is none { Weighted { mask: word.mask, uses: word.uses } } else { none }
+  })
 }
 
 pub fn Corpus.material(self) -> Material {

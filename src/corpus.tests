@@ -33,3 +33,9 @@ test "what can't be spelled is left out, with its sentence and its story" {
   expect texts(material.sentences) == "Mi na./Mama."
   expect texts(material.stories) == "story 2"
 }
+
+test "a lone dash is never offered as a word" {
+  var corpus = Corpus.new(Alphabet.parse("a n-"), "")
+  corpus.add_story("story", "An- - a.")
+  expect texts(corpus.material().words) == "An-/a" and corpus.weighted_words().size == 2
+}

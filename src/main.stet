@@ -2,15 +2,19 @@
 import cli
 import io
 import system
-import ./alphabet { Alphabet }
+import ./alphabet { Alphabet, Letter }
 import ./corpus { Corpus }
 import ./report
+import ./schedule { Fixed, OutOfReach, Pace, Positive }
+import ./scoring { Table }
+import ./search
 import ./source { Mistake }
 import ./vocabulary { TooManyUses }
 
 // Orders a reading primer's lessons, so that useful words can be read early.
 type Command =
-  | spell(Files)  // show how each word splits into letters
+  | order(Planning)  // print each lesson's letters and score, in the form that --fixed reads
+  | spell(Files)     // show how each word splits into letters
 
 data Files {
   letters: cli.File,        // the alphabet, with spaces or lines between its letters
@@ -18,7 +22,16 @@ data Files {
   stories: List<cli.File>,  // plain text, one story to a file
 }
 
+data Planning {
+  files: Files,
+  fixed: cli.File?,     // lessons that have to stay in place, on lines such as 3: ng k
+  first: Positive = 4,  // how many letters the first lesson teaches
+  pace: Positive = 2,   // how many letters each later lesson teaches
+  beam: Positive = 32,  // how many promising orders the search keeps
+}
+
 Command is cli.Cli
+Planning is cli.Cli
 Files is cli.Cli { letters as "LETTERS", words as "WORDS", stories as "STORY" }
 
 type Failure = bad_input(Text) | unreadable(Text)
@@ -46,8 +59,41 @@ fn read_corpus(files: Files) -> Corpus {
   corpus
 }
 
+fn score_table(corpus: Corpus, files: Files) -> Table {
+  if corpus.letters.size() == 0 {
+    fail Failure.bad_input("{files.letters.text()}: it has no letters")
+  }
+
+  if report.left_out(corpus.words()) is some(warning) { io.print_error("primer: {warning}") }
+
+  table = Table.new(corpus.letters.size(), corpus.weighted_words())
+  if table.total == 0 {
+    fail Failure.bad_input("{files.words.text()}: the letters spell no word that's in use")
+  }
+
+  table
+}
+
+fn plan(letters: Alphabet, table: Table, options: Planning) -> List<List<Letter>> {
+  fixed = if options.fixed is some(file) {
+    parse_file(file, text => schedule.parse_fixed(letters, text))
+  } else {
+    Fixed()
+  }
+
+  pace = Pace { first: options.first, later: options.pace }
+  search.plan(table, fixed, pace, options.beam) catch OutOfReach(e) {
+    fail Failure.bad_input(report.out_of_reach(e))
+  }
+}
+
 fn run(command: Command) -> Text {
   match command {
+    :order(options) => {
+      corpus = read_corpus(options.files)
+      table = score_table(corpus, options.files)
+      report.order(corpus.letters, table, plan(corpus.letters, table, options))
+    }
     :spell(files) => {
       corpus = read_corpus(files)
       report.spellings(corpus.letters, corpus.words())

@@ -42,3 +42,58 @@ test "spell lists the stories' words too" with scenarios {
       == refusal(1, "words: the counts are too large to add up")
   })
 }
+
+const best_order = """
+  1:  a m  #   56.25% readable
+  2:  n    #   56.25% readable
+  3:  ng   #   81.25% readable
+  4:  i    #   87.50% readable
+  5:  g    #  100.00% readable
+  # Score: 76.25% readable after the average lesson
+
+  """
+
+test "order prints the lessons and their score" with scenarios {
+  with_files(() => {
+    expect run_command("order letters words --first 2 --pace 1")
+      == CommandResult { stdout: best_order }
+  })
+}
+
+test "a printed order can be handed back and rescored" with scenarios {
+  with_files(() => {
+    write_file("fixed", best_order)
+    expect run_command("order letters words --fixed fixed").stdout == best_order
+    write_file("fixed", "1: g i\n2:\n3: n ng a m")
+    expect run_command("order letters words --fixed fixed").stdout.contains("Score: 33.33%")
+  })
+}
+
+test "words that can't be spelled get a warning, and don't count" with scenarios {
+  with_files(() => {
+    write_file("words", "mi\nm\u{1b}i 50")
+    ran = run_command("order letters words")
+    expect ran.exit_code == 0 and ran.stdout.contains("Score: 100.00%")
+    expect ran.stderr.starts_with("primer: left out 1 word that the letters don't spell:\n  m")
+    expect ran.stderr.ends_with("U+001B)\n") and not ran.stderr.has(0x1b)
+  })
+}
+
+test "a primer that can't be made is refused" with scenarios {
+  with_files(() => {
+    write_file("fixed", "9: a")
+    expect run_command("order letters words --fixed fixed") == refusal(
+      1,
+      "lesson 9 can't stay in place: it follows 8 open lessons, with 5 letters to fill them",
+    )
+    write_file("fixed", "1: a\n2: z")
+    expect run_command("order letters words --fixed fixed")
+      == refusal(1, "fixed:2: z isn't one of the letters")
+    expect run_command("order letters words --beam 0").exit_code == 2
+    write_file("words", each("", "mi 0"))
+    expect run_command("order letters words")
+      == refusal(1, "words: the letters spell no word that's in use")
+    write_file("letters", "# to come")
+    expect run_command("order letters words") == refusal(1, "letters: it has no letters")
+  })
+}

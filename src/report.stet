@@ -1,7 +1,60 @@
 // Everything that the command prints for the team.
+import bitset { BitSet }
 import printf
-import ./alphabet { Alphabet }
+import unicode
+import ./alphabet { Alphabet, Letter }
+import ./schedule { OutOfReach }
+import ./scoring { Table }
 import ./vocabulary { Word }
+
+const max_examples = 5
+
+// Lists the lessons as a file of fixed lessons would, so that a teacher can edit it and rescore it.
+pub fn order(letters: Alphabet, table: Table, plan: [List<Letter>]) -> Text {
+  require table.total > 0, plan.size > 0
+
+  var rows = List<List<Text>>(), taught = BitSet.new(), score = i128(0)
+  for index, lesson in plan {
+    taught.add_all(BitSet.of(lesson))
+    readable = table.readable(taught)
+    score += readable
+    rows.push([
+      "{index + 1}:",
+      letters.show(lesson),
+      "#",
+      "{percent(readable, table.total)} readable",
+    ])
+  }
+
+  average = percent(score, i128(table.total) * plan.size)
+  unicode.format_table(rows, [:right, :left, :left, :right])
+    + "# Score: {average} readable after the average lesson\n"
+}
+
+// This rounds down, so that 100% means that nothing is left.
+fn percent(part: i128, whole: i128) -> Text {
+  hundredths = Int(part * 10_000 / whole)
+  "{hundredths / 100}.{(hundredths % 100).zero_pad(2)}%"
+}
+
+pub fn out_of_reach(problem: OutOfReach) -> Text {
+  lessons = problem.open_lessons.with_noun("open lesson", "open lessons")
+  letters = problem.free_letters.with_noun("letter", "letters")
+  "lesson {problem.lesson} can't stay in place: it follows {lessons}, with {letters} to fill them"
+}
+
+// Warns of the words that no lesson can offer, if there are any.
+pub fn left_out(words: [Word]) -> Text? {
+  stuck = words.filter_map(word => word.stuck_at.map(c => (word.text[..], c)))
+  if stuck.is_empty() { return none }
+  var out = "left out {stuck.size.with_noun("word", "words")} that the letters don't spell:"
+  for (text, c) in stuck.first_items(max_examples) {
+    out.add("\n  {printf.replace_control_chars(text)} ({no_letter_at(c)})")
+  }
+
+  if stuck.size > max_examples { out.add("\n  and more, which `primer spell` shows") }
+  out
+}
 
 // Shows how each word was split, so that the team can see where a mark is needed.
 pub fn spellings(letters: Alphabet, words: [Word]) -> Text {

@@ -32,6 +32,8 @@ fn Word.add_spelling(edit self, letters: Alphabet, written: Str) {
     return
   }
 
+  // A story's lone dash counts as a word, if some letter is written with a hyphen.
+  if spelling.is_empty() { @stuck_at = '-' }
   if @spellings.has(spelling) { return }
   @mask.add_all(BitSet.of(spelling))
   @spellings.push(spelling)
