@@ -4,6 +4,7 @@ import io
 import system
 import ./alphabet { Alphabet, Letter }
 import ./corpus { Corpus }
+import ./practice { Amounts }
 import ./report
 import ./schedule { Fixed, OutOfReach, Pace, Positive }
 import ./scoring { Table }
@@ -13,8 +14,9 @@ import ./vocabulary { TooManyUses }
 
 // Orders a reading primer's lessons, so that useful words can be read early.
 type Command =
-  | order(Planning)  // print each lesson's letters and score, in the form that --fixed reads
-  | spell(Files)     // show how each word splits into letters
+  | lessons(Printing)  // print the lessons, with words and sentences to practice
+  | order(Planning)    // print each lesson's letters and score, in the form that --fixed reads
+  | spell(Files)       // show how each word splits into letters
 
 data Files {
   letters: cli.File,        // the alphabet, with spaces or lines between its letters
@@ -30,8 +32,15 @@ data Planning {
   beam: Positive = 32,  // how many promising orders the search keeps
 }
 
+data Printing {
+  planning: Planning,
+  max_words: Size = 12,     // the most words that a lesson offers
+  max_sentences: Size = 4,  // the most sentences that a lesson offers
+}
+
 Command is cli.Cli
 Planning is cli.Cli
+Printing is cli.Cli
 Files is cli.Cli { letters as "LETTERS", words as "WORDS", stories as "STORY" }
 
 type Failure = bad_input(Text) | unreadable(Text)
@@ -89,6 +98,13 @@ fn plan(letters: Alphabet, table: Table, options: Planning) -> List<List<Letter>
 
 fn run(command: Command) -> Text {
   match command {
+    :lessons(Printing { planning, max_words, max_sentences }) => {
+      corpus = read_corpus(planning.files)
+      table = score_table(corpus, planning.files)
+      amounts = Amounts { words: max_words, sentences: max_sentences }
+      course = practice.lessons(corpus.material(), plan(corpus.letters, table, planning), amounts)
+      report.lessons(corpus.letters, table, course)
+    }
     :order(options) => {
       corpus = read_corpus(options.files)
       table = score_table(corpus, options.files)

@@ -97,3 +97,91 @@ test "a primer that can't be made is refused" with scenarios {
     expect run_command("order letters words") == refusal(1, "letters: it has no letters")
   })
 }
+
+test "lessons prints the practice, around a fixed lesson" with scenarios {
+  with_files(() => {
+    write_file("story", "Mi na mama. Angi, mama!")
+    write_file("fixed", "2: g\n3:")
+    expected = """
+      Lesson 1: a m i n
+        New words      mama  mi
+        Sentences      Mi na mama.
+        So far         3 words, 66.66% of all uses
+
+      Lesson 2: g
+        New words      angi
+        More words     na
+        Sentences      Angi, mama!
+        Whole stories  story
+        So far         4 words, 80.95% of all uses
+
+      Lesson 3: review
+        More words     mama  angi
+        Sentences      Angi, mama!
+        So far         4 words, 80.95% of all uses
+
+      Lesson 4: ng
+        New words      nanga
+        More words     mi
+        Sentences      Mi na mama.
+        So far         5 words, 100.00% of all uses
+
+      """
+    expect run_command("lessons letters words story --fixed fixed --max-words 2 --max-sentences 1")
+      == CommandResult { stdout: expected }
+  })
+}
+
+// The rest checks the printed primer from end to end. Its words are built from known letters, so it
+// needs no speller of its own. The alphabet has no x.
+type Sound = a | n | g | ng | x
+
+fn on_the_page(word: [Sound]) -> Text { word.map(sound => sound.name).join("") }
+
+fn as_typed(word: [Sound]) -> Text {
+  word.map(sound => sound.name).join("|").replace("a|", "a").replace("|a", "a")
+}
+
+// Returns the words that a printed lesson offers, alone or in sentences.
+fn offered_words(lesson: Str) -> List<Text> {
+  lines = lesson.lines()[1..]
+    .filter(line => not line.starts_with("  So far") and not line.starts_with("  Whole"))
+  lines.flat_map(line => line[17..].words().map(word => word.trim_suffix(".").lower_ascii()))
+}
+
+test "each word is first offered in the lesson that teaches its last letter" (
+  sentences: List<List<(Sound, List<Sound>)>>,
+  pinned: Sound,
+  is_second: Bool,
+) with scenarios {
+  story = sentences.map(words => words.map(((first, rest)) => [first] + rest))
+  words: List<List<Sound>> = story.join([]) + [[:a]]
+  number = if is_second { 2 } else { 3 }
+  pinned_name = if pinned == :x { "" } else { pinned.name }
+  with_files(() => {
+    write_file("letters", "a n g ng")
+    write_file("words", "a")
+    write_file("fixed", "{number}: {pinned_name}")
+    write_file("story", story.map(line => line.map(word => as_typed(word)).join(" ")).join(".\n"))
+    ran = run_command(
+      "lessons letters words story --fixed fixed --first 1 --pace 1 --max-words 9999"
+    )
+    expect ran.exit_code == 0
+    expect ran.stdout.contains(
+      "Lesson {number}: {if pinned == :x { "review" } else { pinned_name }}\n"
+    )
+
+    var taught = List<Text>()
+    for lesson in ran.stdout.split_text("\n\n") {
+      title = lesson.lines()[0].cut_text(": ").1 else panic("a lesson has no title")
+      if title != "review" { taught.push(title) }
+      too_hard = words
+        .filter(word => word.any(sound => not taught.has(sound.name)))
+        .map(word => on_the_page(word))
+      readable = Set.of(words.map(word => on_the_page(word)).filter(word => not too_hard.has(word)))
+      expect Set.of(offered_words(lesson)) == readable
+    }
+
+    expect taught.sorted() == ["a", "g", "n", "ng"]
+  })
+}

@@ -3,11 +3,60 @@ import bitset { BitSet }
 import printf
 import unicode
 import ./alphabet { Alphabet, Letter }
+import ./corpus { Item }
+import ./practice { Lesson, Picks }
 import ./schedule { OutOfReach }
 import ./scoring { Table }
 import ./vocabulary { Word }
 
 const max_examples = 5
+const page_width = 80
+const label_width = 14
+
+pub fn lessons(letters: Alphabet, table: Table, course: [Lesson]) -> Text {
+  require table.total > 0
+
+  var out = "", taught = BitSet.new(), word_count = 0
+  for index, lesson in course {
+    taught.add_all(BitSet.of(lesson.letters))
+    word_count += lesson.words.unlocked
+    title = if lesson.letters.is_empty() { "review" } else { letters.show(lesson.letters) }
+    share = percent(table.readable(taught), table.total)
+
+    if index > 0 { out.push('\n') }
+    out.add("Lesson {index + 1}: {title}\n")
+    add_field(edit out, "New words", wrapped(lesson.words.fresh))
+    add_field(edit out, "More words", wrapped(lesson.words.earlier))
+    add_field(edit out, "Sentences", one_per_line(lesson.sentences))
+    add_field(edit out, "Whole stories", one_per_line(lesson.stories))
+    add_field(edit out, "So far", ["{word_count.with_noun("word", "words")}, {share} of all uses"])
+  }
+
+  out
+}
+
+fn add_field(edit out: Text, label: Str, lines: [Text]) {
+  for index, line in lines {
+    margin = if index == 0 { label } else { "" }
+    out.add("  {margin.pad_end(label_width)} {printf.replace_control_chars(line)}\n")
+  }
+}
+
+fn one_per_line(picks: Picks) -> List<Text> { (picks.fresh + picks.earlier).map(item => item.text) }
+
+fn wrapped(words: [Item]) -> List<Text> {
+  room = page_width - label_width - 3
+  var lines = List<Text>()
+  for word in words {
+    if edit lines.last() is some(line) and unicode.display_width("{line}  {word.text}") <= room {
+      line.add("  {word.text}")
+    } else {
+      lines.push(word.text)
+    }
+  }
+
+  lines
+}
 
 // Lists the lessons as a file of fixed lessons would, so that a teacher can edit it and rescore it.
 pub fn order(letters: Alphabet, table: Table, plan: [List<Letter>]) -> Text {
