@@ -76,6 +76,7 @@ fn Draft.finish(edit self, edit found: List<Sentence>) {
   if not words.is_empty() { found.push(Sentence { text, words }) }
 }
 
+// Some apostrophes, such as ꞌ, are only ever letters, even if the team hasn't listed one.
 fn is_among(punctuation: [Char], c: Char) -> Bool {
-  c is not 'a'..='z' and punctuation.has(alphabet.plain_char(c))
+  not unicode.is_letter(c) and punctuation.has(alphabet.plain_char(c))
 }

@@ -26,6 +26,7 @@ test "words lose the punctuation around them" {
 
 test "anything unexpected stays in a word, where it will be noticed" {
   expect words_of("a", "ma'a 3 pik* & tok,em") == "ma'a/3/pik*/&/tok,em"
+  expect words_of("a", "ꞌama maʼ.") == "ꞌama/maʼ"
 }
 
 test "punctuation that the alphabet uses is part of the word" {
