@@ -32,6 +32,10 @@ pub fn Alphabet.parse(file: Str) -> Alphabet {
         fail line.mistake("| keeps letters apart, so it can't be part of one")
       }
 
+      if name.chars.any(c => c.is_unsafe_to_print()) {
+        fail line.mistake("a letter can't have a control character")
+      }
+
       if has_accent_at(name, 0) {
         fail line.mistake("write an accent together with its letter")
       }

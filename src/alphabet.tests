@@ -37,10 +37,9 @@ test "any apostrophe can be the glottal stop" {
 }
 
 test "a mistake in the letters names its line" {
-  expect Alphabet.parse(each("a\nb, c", "a\nn|g", "a\n\u{301}")) fails source.Mistake {
-    line: 2,
-    ..,
-  }
+  expect Alphabet.parse(
+    each("a\nb, c", "a\nn|g", "a\n\u{301}", "a\nb\u{1b}")
+  ) fails source.Mistake { line: 2, .. }
 }
 
 type Symbol = a | n | g
