@@ -16,3 +16,27 @@
 4. Every letter is taught, and in just one lesson.
 5. The same files and options always give the same primer.
 6. Rescoring fifty thousand words feels instant.
+
+## Other rules
+- A word that the letters don't spell is never offered, and nor is its sentence or its whole story.
+  It gets a warning, doesn't count in any percentage, and doesn't change the exit code. That includes
+  numbers, and words with a symbol or stray punctuation inside.
+- The longest match never backs up. With the letters `a`, `ab` and `bc`, the word `abc` needs a mark.
+- A word that the team splits in two ways waits for the letters of both. A story's unmarked word is
+  split as the word list has it, or by longest match if it isn't listed.
+- A hyphen inside a word keeps letters apart, as a mark does, unless it's part of a letter.
+- An accented letter is a letter of its own, and has to be listed. How it was typed doesn't matter.
+- `'`, `‘`, `’`, `ʻ`, `ʼ` and `ꞌ` are all the same character. If a letter is written with it, or with
+  other punctuation such as `:`, that character is part of a word wherever it appears in a story. So
+  a language with a glottal stop should put speech in double quotes.
+- A letter can't have a comma, `|`, `#` or a control character in it.
+- A word with no count is used once, and a word that's listed twice gets both counts. One with a count
+  of 0 can be offered, but doesn't sway the order. If no word is in use, there's no primer.
+- A word is printed as it was first written, unless it later appears without its capitals.
+- A sentence ends at `.`, `!`, `?`, `…` or a blank line, but not inside speech in double quotes.
+- A fixed lesson teaches only the letters that the teacher gave it. Open lessons slow down, to as few
+  as one letter each, to reach a late fixed lesson. If that isn't enough, the command refuses.
+- A letter that no word uses is still taught. Letters that tie keep the team's order.
+- A lesson offers its newly readable words, commonest first, and fills any room that's left with
+  earlier ones, least shown first. Sentences go the same way, shortest first, with those of one word
+  last. A whole story is named, by its file, in the lesson that completes it.

@@ -1,7 +1,22 @@
 #!/bin/sh
-# Tries the built program, $PROGRAM, in an empty folder.
+# Tries the built program, $PROGRAM, on the files in sample/, as README.md does.
 set -e
 
-echo 'a n g ng' > letters
-echo nanga > words
-test "$("$PROGRAM" spell letters words)" = 'nanga: n a ng a'
+cp "$(dirname "$0")"/../sample/*.txt .
+
+"$PROGRAM" lessons letters.txt words.txt pik.txt kanu.txt --fixed fixed.txt > lessons 2> warnings
+test ! -s warnings
+grep -qx 'Lesson 1: a m p i n' lessons
+grep -qx 'Lesson 4: review' lessons
+
+"$PROGRAM" order letters.txt words.txt > order
+"$PROGRAM" order letters.txt words.txt --fixed order | cmp - order
+
+"$PROGRAM" spell letters.txt words.txt > spellings
+grep -qx 'singsing: s i ng s i ng' spellings
+grep -qx 'sanglas: s a n g l a s' spellings
+
+code=0
+"$PROGRAM" lessons letters.txt missing.txt 2> errors || code=$?
+test "$code" -eq 2
+grep -q 'missing.txt: no such file' errors
