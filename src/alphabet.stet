@@ -121,6 +121,11 @@ fn Alphabet.longest_match(self, rest: [u8]) -> Letter? {
 
 // An accent belongs to the character before it, so a letter can't end between the two.
 fn begins_with(rest: [u8], key: Str) -> Bool {
+  claim result
+    == (key.size <= rest.size
+      and rest[..key.size] == key.bytes
+      and not has_accent_at(rest, key.size))
+
   rest.starts_with(key) and not has_accent_at(rest, key.size)
 }
 
