@@ -1,8 +1,9 @@
 // All that the team supplied, and the practice material that comes from it.
 import bitset { BitSet }
 import ./alphabet { Alphabet, Letter }
+import ./packing
 import ./prose
-import ./scoring { Weighted }
+import ./tally { Outbox, Tally }
 import ./vocabulary { Mask, Vocabulary, Word }
 
 // A sentence or a story. It holds its words' positions, and gets no mask until every story has been
@@ -39,11 +40,18 @@ pub fn Corpus.add_story(edit self, name: Str, story: Str) {
   @stories.push(Passage { text: name, words: story_words })
 }
 
-// Returns the words that the search should try to unlock.
-pub fn Corpus.weighted_words(self) -> List<Weighted> {
-  @words().filter_map(word => {
-    if word.stuck_at is none { Weighted { mask: word.mask, uses: word.uses } } else { none }
-  })
+// Returns the uses of each mask that the search should try to unlock.
+pub fn Corpus.masks(self) -> Tally {
+  var outboxes = [Outbox.new()]
+  for word in @words() {
+    if word.stuck_at is none {
+      outboxes[0].post(packing.pack(word.mask.list(), @letters.size()), u64(word.uses))
+    }
+  }
+
+  var masks = Tally.new(packing.width(@letters.size()), @words().size)
+  masks.collect(outboxes, outbox => outbox)
+  masks
 }
 
 pub fn Corpus.material(self) -> Material {

@@ -37,5 +37,6 @@ test "what can't be spelled is left out, with its sentence and its story" {
 test "a lone dash is never offered as a word" {
   var corpus = Corpus.new(Alphabet.parse("a n-"), "")
   corpus.add_story("story", "An- - a.")
-  expect texts(corpus.material().words) == "An-/a" and corpus.weighted_words().size == 2
+  expect texts(corpus.material().words) == "An-/a"
+    and corpus.words().count(word => word.stuck_at is none) == 2
 }

@@ -75,8 +75,8 @@ fn score_table(corpus: Corpus, files: Files) -> Table {
 
   if report.left_out(corpus.words()) is some(warning) { io.print_error("primer: {warning}") }
 
-  table = Table.new(corpus.letters.size(), corpus.weighted_words())
-  if table.total == 0 {
+  table = Table.new(corpus.letters.size(), corpus.masks())
+  if table.everything().readable == 0 {
     fail Failure.bad_input("{files.words.text()}: the letters spell no word that's in use")
   }
 
@@ -102,13 +102,15 @@ fn run(command: Command) -> Text {
       corpus = read_corpus(planning.files)
       table = score_table(corpus, planning.files)
       amounts = Amounts { words: max_words, sentences: max_sentences }
-      course = practice.lessons(corpus.material(), plan(corpus.letters, table, planning), amounts)
-      report.lessons(corpus.letters, table, course)
+      order = plan(corpus.letters, table, planning)
+      course = practice.lessons(corpus.material(), order, amounts)
+      report.lessons(corpus.letters, table.readable_after(order), course)
     }
     :order(options) => {
       corpus = read_corpus(options.files)
       table = score_table(corpus, options.files)
-      report.order(corpus.letters, table, plan(corpus.letters, table, options))
+      order = plan(corpus.letters, table, options)
+      report.order(corpus.letters, table.readable_after(order), order)
     }
     :spell(files) => {
       corpus = read_corpus(files)

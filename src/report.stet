@@ -1,27 +1,26 @@
 // Everything that the command prints for the team.
-import bitset { BitSet }
 import printf
 import unicode
 import ./alphabet { Alphabet, Letter }
 import ./corpus { Item }
 import ./practice { Lesson, Picks }
 import ./schedule { OutOfReach }
-import ./scoring { Table }
 import ./vocabulary { Word }
 
 const max_examples = 5
 const page_width = 80
 const label_width = 14
 
-pub fn lessons(letters: Alphabet, table: Table, course: [Lesson]) -> Text {
-  require table.total > 0
+// `readable` has the uses of the words that can be read after each lesson, so its last is the
+// total.
+pub fn lessons(letters: Alphabet, readable: [Int], course: [Lesson]) -> Text {
+  require readable.size == course.size
 
-  var out = "", taught = BitSet.new(), word_count = 0
+  var out = "", word_count = 0
   for index, lesson in course {
-    taught.add_all(BitSet.of(lesson.letters))
     word_count += lesson.words.unlocked
     title = if lesson.letters.is_empty() { "review" } else { letters.show(lesson.letters) }
-    share = percent(table.readable(taught), table.total)
+    share = percent(readable[index], readable[readable.size - 1])
 
     if index > 0 { out.push('\n') }
     out.add("Lesson {index + 1}: {title}\n")
@@ -59,23 +58,22 @@ fn wrapped(words: [Item]) -> List<Text> {
 }
 
 // Lists the lessons as a file of fixed lessons would, so that a teacher can edit it and rescore it.
-pub fn order(letters: Alphabet, table: Table, plan: [List<Letter>]) -> Text {
-  require table.total > 0, plan.size > 0
+pub fn order(letters: Alphabet, readable: [Int], plan: [List<Letter>]) -> Text {
+  require readable.size == plan.size, plan.size > 0
 
-  var rows = List<List<Text>>(), taught = BitSet.new(), score = i128(0)
+  total = readable[plan.size - 1]
+  var rows = List<List<Text>>(), score = i128(0)
   for index, lesson in plan {
-    taught.add_all(BitSet.of(lesson))
-    readable = table.readable(taught)
-    score += readable
+    score += readable[index]
     rows.push([
       "{index + 1}:",
       letters.show(lesson),
       "#",
-      "{percent(readable, table.total)} readable",
+      "{percent(readable[index], total)} readable",
     ])
   }
 
-  average = percent(score, i128(table.total) * plan.size)
+  average = percent(score, i128(total) * plan.size)
   unicode.format_table(rows, [:right, :left, :left, :right])
     + "# Score: {average} readable after the average lesson\n"
 }

@@ -1,5 +1,6 @@
 import bitset { BitSet }
 import random
+import ./plain_search { Weighted, table_of }
 
 // The plain version, which looks at every letter of every word.
 fn plain_readable(words: [Weighted], taught: [Letter]) -> Int {
@@ -7,10 +8,17 @@ fn plain_readable(words: [Weighted], taught: [Letter]) -> Int {
 }
 
 fn check_against_plain(letter_count: Size, words: [Weighted], taught: [Letter]) {
-  table = Table.new(letter_count, words)
+  table = table_of(letter_count, words)
+  var reach = table.everything(), scratch = List<u64>()
+  for letter in 0..letter_count {
+    if not taught.has(letter) {
+      table.give_up(edit reach, table.rank_of[letter], edit scratch)
+    }
+  }
+
   readable = plain_readable(words, taught)
-  expect table.readable(BitSet.of(taught)) == readable
-  expect table.losses(BitSet.of(taught), taught)
+  expect reach.readable == readable
+  expect taught.map(letter => reach.losses[table.rank_of[letter]])
     == taught.map(lost => readable - plain_readable(words, taught.filter(kept => kept != lost)))
 }
 
@@ -18,17 +26,19 @@ fn check_against_plain(letter_count: Size, words: [Weighted], taught: [Letter]) 
 table Edge | letter: Letter {
   a        | 0
   b        | 1
-  c        | 63
-  d        | 64
-  e        | 128
+  c        | 47
+  d        | 48
+  e        | 63
+  f        | 64
+  g        | 128
 }
 
 test "the table agrees with a plain version" (
-  entries: List<(List<Edge>, u32)>,
+  entries: List<(Edge, List<Edge>, u32)>,
   taught: List<Edge>,
 ) {
-  words = entries.map(((edges, uses)) => Weighted {
-    mask: BitSet.of(edges.map(edge => edge.letter)),
+  words = entries.map(((first, rest, uses)) => Weighted {
+    mask: BitSet.of([first.letter] + rest.map(edge => edge.letter)),
     uses: Int(uses),
   })
 
@@ -37,12 +47,14 @@ test "the table agrees with a plain version" (
 
 test "and so it does when a band fills many blocks" {
   var rng = random.new(each(1, 2, 3))
-  words = List.filled_by(1500, _ => Weighted {
-    mask: BitSet.of(List.filled_by(4, _ => Letter(rng.below(20)))),
-    uses: rng.below(6),
+  (letter_count, taught_count) = each((20, 14), (100, 80))
+  words = List.filled_by(3000, _ => Weighted {
+    mask: BitSet.of(List.filled_by(4, _ => Letter(rng.below(letter_count)))),
+    uses: rng.below(40),
   })
 
-  check_against_plain(20, words, rng.sample(List.filled_by(20, at => Letter(at)), 14))
+  taught = rng.sample(List.filled_by(letter_count, at => Letter(at)), taught_count)
+  check_against_plain(letter_count, words, taught)
 }
 
 test "the largest total that a word list can have" {

@@ -1,4 +1,6 @@
-import ./scoring { Weighted }
+import bitset { BitSet }
+import random
+import ./plain_search { Weighted, table_of }
 
 const letter_count = 5
 
@@ -57,7 +59,7 @@ test "every letter is taught once, and a beam with room for every set finds the 
     return
   }
 
-  table = Table.new(letter_count, words)
+  table = table_of(letter_count, words)
   for width in [1, 2, 10] {
     expect plan(table, fixed, pace, width).join([]).sorted() == [0, 1, 2, 3, 4]
   }
@@ -72,14 +74,14 @@ test "every letter is taught once, and a beam with room for every set finds the 
 test "a wider beam finds what a greedy search misses" {
   // Giving up letter 0 first costs least, but only it can be read by itself.
   words = weighted([(0, [], 4), (1, [2], 5)])
-  table = Table.new(3, words)
+  table = table_of(3, words)
   pace = Pace { first: 1, later: 1 }
   expect plain_score(words, plan(table, Fixed(), pace, 1)) == 0 + 5 + 9
   expect plan(table, Fixed(), pace, 2) == [[0], [1], [2]]
 }
 
 test "ties keep the team's order" {
-  expect plan(Table.new(4, []), Fixed(), Pace { first: 2, later: 1 }, each(1, 32))
+  expect plan(table_of(4, []), Fixed(), Pace { first: 2, later: 1 }, each(1, 32))
     == [[0, 1], [2], [3]]
 }
 
@@ -88,11 +90,46 @@ test "letters past the 64th are ordered like any others" {
     Weighted { mask: BitSet.of([70, 129]), uses: 5 },
     Weighted { mask: BitSet.of([64, 70]), uses: 2 },
   ]
-  lessons = plan(Table.new(130, words), Fixed(), Pace { first: 2, later: 1 }, 4)
+  lessons = plan(table_of(130, words), Fixed(), Pace { first: 2, later: 1 }, 4)
   expect lessons[..2] == [[70, 129], [64]] and lessons.size == 129
 }
 
 test "a score can be larger than an Int" {
-  table = Table.new(4, [Weighted { mask: BitSet.of([3]), uses: Int.max_value() }])
+  table = table_of(4, [Weighted { mask: BitSet.of([3]), uses: Int.max_value() }])
   expect plan(table, Fixed(), Pace { first: 1, later: 1 }, 2)[0] == [3]
+}
+
+test "the search chooses just what the plain one does, ties included" (
+  seed: u32,
+  pins: List<(Number, Small?)>,
+  later: Room,
+) {
+  var rng = random.new(seed)
+  size = 5 + rng.below(7)
+  max_uses = [2, 1000, Int.max_value() / 40][rng.below(3)]
+  words = List.filled_by(rng.below(40), _ => Weighted {
+    mask: BitSet.of(List.filled_by(1 + rng.below(4), _ => Letter(rng.below(size)))),
+    uses: rng.below(max_uses),
+  })
+
+  fixed = fixing(pins)
+  pace = Pace { first: 2, later }
+  width = 1 + rng.below(12)
+  expected = plain_search.plan(size, words, fixed, pace, width) catch schedule.OutOfReach(_) {
+    return
+  }
+
+  expect plan(table_of(size, words), fixed, pace, width) == expected
+}
+
+test "and so it does with more letters than a word has bits" {
+  var rng = random.new(each(1, 2))
+  words = List.filled_by(60, _ => Weighted {
+    mask: BitSet.of(List.filled_by(3, _ => Letter(rng.below(70)))),
+    uses: rng.below(9),
+  })
+
+  pace = Pace { first: 4, later: 2 }
+  expect plan(table_of(70, words), Fixed(), pace, 5)
+    == plain_search.plan(70, words, Fixed(), pace, 5)
 }

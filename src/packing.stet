@@ -1,0 +1,22 @@
+// How a mask is packed into machine words where speed matters. The top 48 bits of each word are
+// letters, which leaves the low 16 for whoever holds it.
+
+pub const spare_bits = 16
+pub const letters_per_word = 64 - spare_bits
+
+// The number of words in a mask.
+pub fn width(letter_count: Size) -> Size { max(1, letter_count.ceil_div(letters_per_word)) }
+
+pub fn word_of(letter: Size) -> Size { letter / letters_per_word }
+
+pub fn bit_of(letter: Size) -> Int { spare_bits + letter % letters_per_word }
+
+// The lowest bit is set, so that the mask can be a tally's key.
+pub fn pack(letters: [Size], letter_count: Size) -> List<u64> {
+  var words = List.filled(width(letter_count), u64(0))
+  words[0] = 1
+  for letter in letters { words[word_of(letter)] |= u64(1) << bit_of(letter) }
+  words
+}
+
+expect pack([0, 47, 49], 50) == [0x8000_0000_0001_0001, 0x2_0000]
