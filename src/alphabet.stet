@@ -151,3 +151,24 @@ pub fn plain_char(c: Char) -> Char {
     else => unicode.fold_char(c)
   }
 }
+
+// Returns the usual ways to type a character that's in its plain form.
+pub fn typed_forms(plain: Char) -> List<Char> {
+  var forms = List<Char>()
+  for c in [
+    plain,
+    unicode.upper_char(plain),
+    unicode.title_char(plain),
+    unicode.lower_char(plain),
+  ] {
+    if plain_char(c) == plain { forms.push_unique(c) }
+  }
+
+  if plain is '\'' | '-' {
+    forms.extend(look_alikes.filter(c => plain_char(c) == plain))
+  }
+
+  forms
+}
+
+const look_alikes = ['‘', '’', 'ʻ', 'ʼ', 'Ꞌ', 'ꞌ', '\u{2010}', '\u{2011}']

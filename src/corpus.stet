@@ -31,10 +31,15 @@ pub fn Corpus.words(self) -> [Word] { @vocabulary.words }
 
 pub fn Corpus.add_story(edit self, name: Str, story: Str) {
   var story_words = List<Size>()
-  for sentence in prose.sentences(@letters, story) {
-    words = sentence.words.map(written => @vocabulary.add_use(@letters, written))
+  punctuation = prose.Punctuation.of(@letters)
+  for sentence in prose.sentences(punctuation, story.trim_prefix("\u{feff}")) {
+    var words = List<Size>()
+    punctuation.each_word(
+      sentence,
+      (_, written) => words.push(@vocabulary.add_use(@letters, written)),
+    )
     story_words.extend(words)
-    @sentences[vocabulary.without_marks(sentence.text)] = words
+    @sentences[prose.printed(sentence)] = words
   }
 
   @stories.push(Passage { text: name, words: story_words })

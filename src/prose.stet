@@ -1,65 +1,128 @@
-// Splits a story into sentences, and those into words.
+// Splits a story into sentences, and those into words. It copies nothing, and says where they are.
+//
+// A chunk is what lies between spaces. Dashes divide it into parts, each of which is a word with
+// some punctuation around it, or only punctuation.
 import unicode
 import ./alphabet { Alphabet }
-
-// The text is on one line. It and the words still have their marks.
-pub data Sentence { text: Text, words: List<Str> }
 
 // Only these may be printed without being taught. Any other character counts as part of a word, so
 // that a digit, or a letter that the team forgot to list, can't slip into a lesson.
 const usual_punctuation = ".,;:!?…¿¡()[]\"'“”„«»‹›<>-–—"
 
-pub fn sentences(letters: Alphabet, story: Str) -> List<Sentence> {
-  punctuation = usual_punctuation.char_list().filter(c => not letters.writes_with(c))
-  var found = List<Sentence>(), draft = Draft {}
-  for line in story.lines() {
-    chunks = unicode.words(line)
-    if chunks.is_empty() { draft.finish(edit found) }
-    for chunk in chunks {
-      if draft.ends_before(chunk) { draft.finish(edit found) }
-      draft.add(chunk, punctuation)
-    }
+// The usual punctuation that no letter is written with, in each way that it may be typed.
+pub type Punctuation { pub readonly chars: List<Char>, is_ascii_among: [Bool; 128] }
+
+pub fn Punctuation.of(letters: Alphabet) -> Punctuation {
+  // Some apostrophes, such as ꞌ, are only ever letters, even if the team hasn't listed one.
+  chars = usual_punctuation.char_list()
+    .filter(c => not letters.writes_with(c))
+    .flat_map(c => alphabet.typed_forms(c))
+    .filter(c => not unicode.is_letter(c))
+  var is_ascii_among = [false; 128]
+  for c in chars {
+    if Int(c) < 128 { is_ascii_among[Int(c)] = true }
   }
 
-  draft.finish(edit found)
-  found
+  Punctuation { chars, is_ascii_among }
 }
 
-// A sentence that's being read, a chunk at a time. A chunk is what lies between spaces.
-type Draft {
-  text: Text = "",
-  words: List<Str> = [],
+pub inline fn Punctuation.has(self, c: Char) -> Bool {
+  if Int(c) < 128 { @is_ascii_among[Int(c)] } else { @chars.has(c) }
+}
+
+// Visits each chunk, with where it starts.
+pub inline fn each_chunk<E>(text: Str, visit: fn(Size, Str) fails E) {
+  each_between(text, c => c.is_space(), visit)
+}
+
+inline fn each_between<E>(text: Str, is_gap: fn(Char) -> Bool, visit: fn(Size, Str) fails E) {
+  var rest = text
+  while not rest.is_empty() {
+    (run, after) = unicode.split_prefix_where(rest, c => not is_gap(c))
+    if not run.is_empty() { visit(text.size - rest.size, run) }
+    rest = unicode.split_prefix_where(after, is_gap).1
+  }
+}
+
+// The word is empty if there's none. It still has its marks.
+data Part { opening: Str, word: Str, closing: Str }
+
+inline fn Punctuation.part(self, text: Str) -> Part {
+  from text
+
+  (opening, rest) = unicode.split_prefix_where(text, c => @has(c))
+  (word, closing) = unicode.split_suffix_where(rest, c => @has(c))
+  Part {
+    opening,
+    word: if word.bytes.all(byte => byte == alphabet.mark) { "" } else { word },
+    closing,
+  }
+}
+
+inline fn Punctuation.is_dash(self, c: Char) -> Bool { c is '–' | '—' and @has(c) }
+
+// Visits each word, with where it starts.
+pub inline fn Punctuation.each_word<E>(self, text: Str, visit: fn(Size, Str) fails E) {
+  each_between(
+    text,
+    c => c.is_space() or @is_dash(c),
+    (start, run) => {
+      Part { opening, word, .. } = @part(run)
+      if not word.is_empty() { visit(start + opening.size, word) }
+    },
+  )
+}
+
+// Returns a sentence on one line, without its marks.
+pub fn printed(sentence: Str) -> Text { unicode.words(sentence).join(" ").replace("|", "") }
+
+// A sentence that's being read, a chunk at a time. It's no sentence unless it has a word.
+pub type Draft {
+  pub readonly start: Size = 0,
+  pub readonly end: Size = 0,
+  pub readonly word_count: Size = 0,
   has_stop: Bool = false,  // A full stop or the like has followed the last word.
   is_quoting: Bool = false,
 }
 
-// Speech is kept whole, and so is what follows it in: "Kam!" em i tok.
-fn Draft.ends_before(self, chunk: Str) -> Bool {
+pub fn Draft.starting_at(start: Size) -> Draft { Draft { start, end: start } }
+
+// Says whether the chunk at `next` begins another sentence. Speech is kept whole, and so is what
+// follows it in: "Kam!" em i tok.
+pub inline fn Draft.ends_before(self, story: Str, next: Size) -> Bool {
+  if next - @end > 1 and story.bytes[@end..next].count(byte => byte == '\n') > 1 { return true }
   if not @has_stop or @is_quoting { return false }
-  is_after_speech = @text.bytes.last() is not some('.' | '!' | '?')
-  not (is_after_speech and chunk.bytes.decode_char(0) is some((c, _)) and unicode.is_lower(c))
+  is_after_speech = story[@end - 1] is not '.' | '!' | '?'
+  not (is_after_speech and story.bytes.decode_char(next) is some((c, _)) and unicode.is_lower(c))
 }
 
-fn Draft.add(edit self, chunk: Str, punctuation: [Char]) {
-  from chunk
+pub fn Draft.add(edit self, punctuation: Punctuation, start: Size, chunk: Str) {
+  each_between(
+    chunk,
+    c => punctuation.is_dash(c),
+    (at, run) => { @add_part(punctuation, start + at, run) },
+  )
 
-  if not @text.is_empty() { @text.push(' ') }
-  @text.add(chunk)
-
-  for part in unicode.split_where(chunk, c => c is '–' | '—' and is_among(punctuation, c)) {
-    (opening, rest) = unicode.split_prefix_where(part, c => is_among(punctuation, c))
-    (word, closing) = unicode.split_suffix_where(rest, c => is_among(punctuation, c))
-    @follow(opening)
-    if word.bytes.any(byte => byte != alphabet.mark) {
-      @words.push(word)
-      @has_stop = false
-    }
-
-    @follow(closing)
-  }
+  @end = start + chunk.size
 }
 
-fn Draft.follow(edit self, punctuation: Str) {
+// This is `add` for a chunk that's known to have no dash between two words.
+pub fn Draft.add_part(edit self, punctuation: Punctuation, start: Size, chunk: Str) {
+  Part { opening, word, closing } = punctuation.part(chunk)
+  @follow(opening)
+  if not word.is_empty() { @add_word(start + opening.size + word.size) }
+  @follow(closing)
+  @end = start + chunk.size
+}
+
+// This is `add` for a chunk that's known to be a word with no punctuation.
+pub inline fn Draft.add_word(edit self, end: Size) {
+  @word_count += 1
+  @has_stop = false
+  @end = end
+}
+
+inline fn Draft.follow(edit self, punctuation: Str) {
   for c in punctuation.chars {
     match c {
       '.' | '!' | '?' | '…' => @has_stop = true
@@ -71,12 +134,20 @@ fn Draft.follow(edit self, punctuation: Str) {
   }
 }
 
-fn Draft.finish(edit self, edit found: List<Sentence>) {
-  Draft { text, words, .. } = replace(edit self, Draft {})
-  if not words.is_empty() { found.push(Sentence { text, words }) }
-}
+// Returns each sentence as it's written in the story.
+pub fn sentences(punctuation: Punctuation, story: Str) -> List<Str> {
+  from story
 
-// Some apostrophes, such as ꞌ, are only ever letters, even if the team hasn't listed one.
-fn is_among(punctuation: [Char], c: Char) -> Bool {
-  not unicode.is_letter(c) and punctuation.has(alphabet.plain_char(c))
+  var found = List<Str>(), draft = Draft {}
+  each_chunk(story, (start, chunk) => {
+    if draft.ends_before(story, start) {
+      if draft.word_count > 0 { found.push(story[draft.start..draft.end]) }
+      draft = Draft.starting_at(start)
+    }
+
+    draft.add(punctuation, start, chunk)
+  })
+
+  if draft.word_count > 0 { found.push(story[draft.start..draft.end]) }
+  found
 }

@@ -1,9 +1,24 @@
-fn texts(story: Str) -> List<Text> {
-  sentences(Alphabet.parse("a"), story).map(sentence => sentence.text)
+import ./plain_prose { Sentence }
+
+// Gives the answer in the plain version's form.
+fn split(letters: Str, story: Str) -> List<Sentence> {
+  from story
+
+  punctuation = Punctuation.of(Alphabet.parse(letters))
+  sentences(punctuation, story).map(sentence => {
+    var places = List<(Size, Size)>()
+    punctuation.each_word(sentence, (start, word) => places.push((start, start + word.size)))
+    Sentence {
+      text: unicode.words(sentence).join(" "),
+      words: places.map(((start, end)) => sentence[start..end]),
+    }
+  })
 }
 
+fn texts(story: Str) -> List<Text> { split("a", story).map(sentence => sentence.text) }
+
 fn words_of(letters: Str, story: Str) -> Text {
-  sentences(Alphabet.parse(letters), story).map(sentence => sentence.words.join("/")).join(" + ")
+  split(letters, story).map(sentence => sentence.words.join("/")).join(" + ")
 }
 
 test "a sentence ends at a stop or a blank line, and not at the end of a line" {
@@ -46,6 +61,11 @@ table Piece | text: Str {
   mark      | "|"
   space     | " "
   line      | "\n"
+  windows   | "\r\n"
+  no_break  | "\u{a0}"
+  opening   | "“"
+  closing   | "”"
+  saltillo  | "ꞌ"
 }
 
 fn to_be_read(text: Str) -> List<Char> { text.char_list().filter(c => c is 'a' | 'A' | '’' | '3') }
@@ -54,9 +74,16 @@ test "all that there is to read is in a sentence, and in that sentence's words" 
   pieces: List<Piece>,
 ) {
   story = pieces.map(piece => piece.text).join("")
-  found = sentences(Alphabet.parse("a '"), story)
+  found = split("a '", story)
   expect found.flat_map(sentence => to_be_read(sentence.text)) == to_be_read(story)
   for sentence in found {
     expect to_be_read(sentence.words.join("")) == to_be_read(sentence.text)
+  }
+}
+
+test "sentences and words agree with the plain version" (pieces: List<Piece>) {
+  story = pieces.map(piece => piece.text).join("")
+  for letters in ["a", "a '", "a a- a—"] {
+    expect split(letters, story) == plain_prose.sentences(Alphabet.parse(letters), story)
   }
 }

@@ -1,0 +1,83 @@
+// The plain way to split a story into sentences and words, which the tests compare the fast one
+// with.
+import unicode
+import ./alphabet { Alphabet }
+
+// The text is on one line. It and the words still have their marks.
+pub data Sentence { text: Text, words: List<Str> }
+
+// Only these may be printed without being taught. Any other character counts as part of a word, so
+// that a digit, or a letter that the team forgot to list, can't slip into a lesson.
+const usual_punctuation = ".,;:!?…¿¡()[]\"'“”„«»‹›<>-–—"
+
+pub fn sentences(letters: Alphabet, story: Str) -> List<Sentence> {
+  punctuation = usual_punctuation.char_list().filter(c => not letters.writes_with(c))
+  var found = List<Sentence>(), draft = Draft {}
+  for line in story.lines() {
+    chunks = unicode.words(line)
+    if chunks.is_empty() { draft.finish(edit found) }
+    for chunk in chunks {
+      if draft.ends_before(chunk) { draft.finish(edit found) }
+      draft.add(chunk, punctuation)
+    }
+  }
+
+  draft.finish(edit found)
+  found
+}
+
+// A sentence that's being read, a chunk at a time. A chunk is what lies between spaces.
+type Draft {
+  text: Text = "",
+  words: List<Str> = [],
+  has_stop: Bool = false,  // A full stop or the like has followed the last word.
+  is_quoting: Bool = false,
+}
+
+// Speech is kept whole, and so is what follows it in: "Kam!" em i tok.
+fn Draft.ends_before(self, chunk: Str) -> Bool {
+  if not @has_stop or @is_quoting { return false }
+  is_after_speech = @text.bytes.last() is not some('.' | '!' | '?')
+  not (is_after_speech and chunk.bytes.decode_char(0) is some((c, _)) and unicode.is_lower(c))
+}
+
+fn Draft.add(edit self, chunk: Str, punctuation: [Char]) {
+  from chunk
+
+  if not @text.is_empty() { @text.push(' ') }
+  @text.add(chunk)
+
+  for part in unicode.split_where(chunk, c => c is '–' | '—' and is_among(punctuation, c)) {
+    (opening, rest) = unicode.split_prefix_where(part, c => is_among(punctuation, c))
+    (word, closing) = unicode.split_suffix_where(rest, c => is_among(punctuation, c))
+    @follow(opening)
+    if word.bytes.any(byte => byte != alphabet.mark) {
+      @words.push(word)
+      @has_stop = false
+    }
+
+    @follow(closing)
+  }
+}
+
+fn Draft.follow(edit self, punctuation: Str) {
+  for c in punctuation.chars {
+    match c {
+      '.' | '!' | '?' | '…' => @has_stop = true
+      '“' | '«' | '<' => @is_quoting = true
+      '”' | '»' | '>' => @is_quoting = false
+      '"' => @is_quoting = not @is_quoting
+      else => {}
+    }
+  }
+}
+
+fn Draft.finish(edit self, edit found: List<Sentence>) {
+  Draft { text, words, .. } = replace(edit self, Draft {})
+  if not words.is_empty() { found.push(Sentence { text, words }) }
+}
+
+// Some apostrophes, such as ꞌ, are only ever letters, even if the team hasn't listed one.
+fn is_among(punctuation: [Char], c: Char) -> Bool {
+  not unicode.is_letter(c) and punctuation.has(alphabet.plain_char(c))
+}
