@@ -13,7 +13,7 @@ pub data Unspellable { at: Char }
 
 pub type Alphabet {
   pub readonly names: List<Text>,  // as they're printed
-  keys: List<Text>,                // as they're matched
+  pub readonly keys: List<Text>,                // as they're matched
   by_first_byte: List<List<Letter>>,
 }
   claim @by_first_byte.size == 256
@@ -72,20 +72,28 @@ pub fn Alphabet.show(self, letters: [Letter]) -> Text {
 // Splits a word into letters from left to right. A mark, or a hyphen that isn't a letter, only
 // stops a match from reaching across it.
 pub fn Alphabet.spell(self, written: Str) -> List<Letter> {
-  word = normalize(written)
-  var letters = List<Letter>(), at = 0
+  var letters = List<Letter>()
+  @split(normalize(written), piece => {
+    if piece is some(letter) { letters.push(letter) }
+  })
+
+  letters
+}
+
+// Visits the letters of a word that's been normalized, and none for each mark or hyphen between.
+pub inline fn Alphabet.split(self, word: Str, visit: fn(Letter?)) {
+  var at = 0
   while word.bytes.decode_char(at) is some((next, _)) {
     if @longest_match(word.bytes[at..]) is some(letter) {
-      letters.push(letter)
+      visit(letter)
       at += @keys[letter].size
     } else if next == Char(mark) or next == '-' {
+      visit(none)
       at += 1
     } else {
       fail Unspellable { at: next }
     }
   }
-
-  letters
 }
 
 fn Alphabet.longest_match(self, rest: [u8]) -> Letter? {
