@@ -13,7 +13,7 @@ pub data Unspellable { at: Char }
 
 pub type Alphabet {
   pub readonly names: List<Text>,  // as they're printed
-  pub readonly keys: List<Text>,                // as they're matched
+  pub readonly keys: List<Text>,   // as they're matched
   by_first_byte: List<List<Letter>>,
 }
   claim @by_first_byte.size == 256

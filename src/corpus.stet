@@ -1,9 +1,7 @@
 // All that the team supplied, and the practice material that comes from it.
 import bitset { BitSet }
 import ./alphabet { Alphabet, Letter }
-import ./packing
 import ./prose
-import ./tally { Outbox, Tally }
 import ./vocabulary { Mask, Vocabulary, Word }
 
 // A sentence or a story. It holds its words' positions, and gets no mask until every story has been
@@ -43,20 +41,6 @@ pub fn Corpus.add_story(edit self, name: Str, story: Str) {
   }
 
   @stories.push(Passage { text: name, words: story_words })
-}
-
-// Returns the uses of each mask that the search should try to unlock.
-pub fn Corpus.masks(self) -> Tally {
-  var outboxes = [Outbox.new()]
-  for word in @words() {
-    if word.stuck_at is none {
-      outboxes[0].post(packing.pack(word.mask.list(), @letters.size()), u64(word.uses))
-    }
-  }
-
-  var masks = Tally.new(packing.width(@letters.size()), @words().size)
-  masks.collect(outboxes, outbox => outbox)
-  masks
 }
 
 pub fn Corpus.material(self) -> Material {

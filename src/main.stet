@@ -1,8 +1,10 @@
 // The command line, and the only code that reads files or prints.
 import cli
+import cores
 import io
 import system
 import ./alphabet { Alphabet, Letter }
+import ./census { Census }
 import ./corpus { Corpus }
 import ./practice { Amounts }
 import ./report
@@ -10,6 +12,7 @@ import ./schedule { Fixed, OutOfReach, Pace, Positive }
 import ./scoring { Table }
 import ./search
 import ./source { Mistake }
+import ./texts { Story, Texts }
 import ./vocabulary { TooManyUses }
 
 // Orders a reading primer's lessons, so that useful words can be read early.
@@ -45,76 +48,144 @@ Files is cli.Cli { letters as "LETTERS", words as "WORDS", stories as "STORY" }
 
 type Failure = bad_input(Text) | unreadable(Text)
 
+// Each core reads this many files at a time.
+const files_per_job = 8
+
 fn read_file(file: cli.File) -> Text {
   text = io.read_text(file.path()) catch e { fail Failure.unreadable(e.unquoted()) }
-  text.trim_prefix("\u{feff}")  // Windows editors begin a file with this byte-order mark.
+
+  // Windows editors begin a file with this byte-order mark.
+  if text.strip_prefix("\u{feff}") is some(rest) { return rest }
+  text
+}
+
+fn located(file: cli.File, mistake: Mistake) -> Failure {
+  :bad_input("{file.text()}:{mistake.line}: {mistake.message}")
 }
 
 fn parse_file<T: Owned>(file: cli.File, parse: fn(Str) -> T fails Mistake) -> T {
-  parse(read_file(file)) catch Mistake(mistake) {
-    fail Failure.bad_input("{file.text()}:{mistake.line}: {mistake.message}")
-  }
+  parse(read_file(file)) catch Mistake(mistake) { fail located(file, mistake) }
 }
 
-fn read_corpus(files: Files) -> Corpus {
+// Reads files until one can't be read, and returns that failure too.
+fn read_some(files: [cli.File]) -> (List<Story>, Failure?) {
+  var contents = List<Story>()
+  for file in files {
+    text = read_file(file) catch failure { return (contents, failure) }
+    contents.push(Story { name: file.text(), text })
+  }
+
+  (contents, none)
+}
+
+// A story that can't be read is only reported once those before it have been checked, so that the
+// first problem is always the one that's named.
+data Input { letters: Alphabet, texts: Texts, unread: Failure? }
+
+fn read_input(files: Files) -> Input {
   letters = parse_file(files.letters, text => Alphabet.parse(text))
-  var corpus = parse_file(files.words, text => Corpus.new(letters, text))
-  for file in files.stories {
-    corpus.add_story(file.text(), read_file(file)) catch TooManyUses(_) {
-      fail Failure.bad_input("{files.words.text()}: the counts are too large to add up")
+  words = [files.words]
+  var jobs: List<[cli.File]> = [words]
+  jobs.extend(files.stories.chunks(files_per_job).list())
+
+  var contents = List<Story>(), unread: Failure? = none
+  for (more, failure) in take cores.map(jobs, job => read_some(job)) {
+    contents.append(more)
+    unread = failure
+    if unread is not none { break }
+  }
+
+  if contents.is_empty() and unread is some(failure) { fail failure }
+  word_list = contents.remove(0)
+  Input { letters, texts: Texts.new(take word_list.text, contents), unread }
+}
+
+// Runs something that goes through the words, and reports what's wrong with the files.
+fn checked<T: Owned>(input: Input, files: Files, read: fn() -> T fails Mistake | TooManyUses) -> T {
+  found = read() catch e {
+    fail match e {
+      Mistake(mistake) => located(files.words, mistake)
+      TooManyUses(_) =>
+        Failure.bad_input("{files.words.text()}: the counts are too large to add up")
     }
   }
 
-  corpus
+  if input.unread is some(failure) { fail failure }
+  found
 }
 
-fn score_table(corpus: Corpus, files: Files) -> Table {
-  if corpus.letters.size() == 0 {
+fn check_census(input: Input, files: Files, counted: Census) {
+  if input.letters.size() == 0 {
     fail Failure.bad_input("{files.letters.text()}: it has no letters")
   }
 
-  if report.left_out(corpus.words()) is some(warning) { io.print_error("primer: {warning}") }
-
-  table = Table.new(corpus.letters.size(), corpus.masks())
-  if table.everything().readable == 0 {
+  if report.left_out(counted.aside.words) is some(warning) { io.print_error("primer: {warning}") }
+  if counted.spelled_uses == 0 {
     fail Failure.bad_input("{files.words.text()}: the letters spell no word that's in use")
   }
-
-  table
 }
 
-fn plan(letters: Alphabet, table: Table, options: Planning) -> List<List<Letter>> {
-  fixed = if options.fixed is some(file) {
-    parse_file(file, text => schedule.parse_fixed(letters, text))
-  } else {
-    Fixed()
+// Each lesson's letters, and the uses of the words that can be read after it.
+data Planned { census: Census, order: List<List<Letter>>, readable: List<Int> }
+
+fn plan(input: Input, options: Planning) -> Planned {
+  Input { letters, texts, .. } = input
+
+  // These say how to read the words, but a mistake in the words is reported first.
+  var fixed = Fixed(), fixed_failure: Failure? = none
+  if options.fixed is some(file) {
+    {
+      fixed = parse_file(file, text => schedule.parse_fixed(letters, text))
+    } catch failure {
+      fixed_failure = failure
+    }
   }
 
+  if schedule.finished_plan(fixed, letters.size()) is some(order) {
+    (counted, readable) = checked(input, options.files, () => census.rescore(letters, texts, order))
+    check_census(input, options.files, counted)
+    return Planned { census: counted, order, readable }
+  }
+
+  (counted, masks) = checked(input, options.files, () => census.count_masks(letters, texts))
+  check_census(input, options.files, counted)
+  if fixed_failure is some(failure) { fail failure }
+
+  table = Table.new(letters.size(), masks)
   pace = Pace { first: options.first, later: options.pace }
-  search.plan(table, fixed, pace, options.beam) catch OutOfReach(e) {
+  order = search.plan(table, fixed, pace, options.beam) catch OutOfReach(e) {
     fail Failure.bad_input(report.out_of_reach(e))
   }
+
+  Planned { census: counted, readable: table.readable_after(order), order }
+}
+
+fn read_corpus(input: Input, files: Files) -> Corpus {
+  checked(input, files, () => {
+    var corpus = Corpus.new(input.letters, input.texts.word_list)
+    for story in input.texts.stories { corpus.add_story(story.name, story.text) }
+    corpus
+  })
 }
 
 fn run(command: Command) -> Text {
   match command {
     :lessons(Printing { planning, max_words, max_sentences }) => {
-      corpus = read_corpus(planning.files)
-      table = score_table(corpus, planning.files)
+      input = read_input(planning.files)
+      planned = plan(input, planning)
       amounts = Amounts { words: max_words, sentences: max_sentences }
-      order = plan(corpus.letters, table, planning)
-      course = practice.lessons(corpus.material(), order, amounts)
-      report.lessons(corpus.letters, table.readable_after(order), course)
+      course =
+        practice.lessons(read_corpus(input, planning.files).material(), planned.order, amounts)
+      report.lessons(input.letters, planned.readable, course)
     }
     :order(options) => {
-      corpus = read_corpus(options.files)
-      table = score_table(corpus, options.files)
-      order = plan(corpus.letters, table, options)
-      report.order(corpus.letters, table.readable_after(order), order)
+      input = read_input(options.files)
+      planned = plan(input, options)
+      report.order(input.letters, planned.readable, planned.order)
     }
     :spell(files) => {
-      corpus = read_corpus(files)
-      report.spellings(corpus.letters, corpus.words())
+      input = read_input(files)
+      report.spellings(input.letters, read_corpus(input, files).words())
     }
   }
 }

@@ -19,4 +19,15 @@ pub fn pack(letters: [Size], letter_count: Size) -> List<u64> {
   words
 }
 
+// Returns the highest letter in a mask that has one.
+pub inline fn last_letter(mask: [u64]) -> Int {
+  var last = mask[0].bit_width()
+  for word in 1..mask.size {
+    last = if mask[word] == 0 { last } else { word * letters_per_word + mask[word].bit_width() }
+  }
+
+  last - spare_bits - 1
+}
+
+expect last_letter(pack([3, 47], 100)) == 47 and last_letter(pack([3, 48], 100)) == 48
 expect pack([0, 47, 49], 50) == [0x8000_0000_0001_0001, 0x2_0000]

@@ -104,3 +104,16 @@ pub fn fill(slots: [Slot], free_order: [Letter]) -> List<List<Letter>> {
 
   lessons
 }
+
+// Returns each lesson's letters, if the teacher fixed them all and so left nothing to search for.
+pub fn finished_plan(fixed: Fixed, letter_count: Size) -> List<List<Letter>>? {
+  claim if result is some(plan) {
+    every number, letters in fixed { number <= plan.size and plan[number - 1] == letters }
+  }
+
+  slots = lay_out(fixed, letter_count, Pace { first: 1, later: 1 }) catch OutOfReach(_) {
+    return none
+  }
+
+  if slots.all(slot => slot is :fixed(_)) { fill(slots, []) } else { none }
+}

@@ -27,7 +27,7 @@ pub fn Outbox.clear(edit self) {
   for edit records in @by_shard { records.clear() }
 }
 
-inline fn hash(key: [u64]) -> u64 {
+pub inline fn hash(key: [u64]) -> u64 {
   var mixed: u64 = 0
   for word in key {
     mixed ^= word

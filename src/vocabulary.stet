@@ -10,7 +10,7 @@ pub type Mask = BitSet
 
 pub type Uses = Int where it >= 0
 
-pub type TooManyUses {}
+pub data TooManyUses {}
 
 // A word as it looks on the page. The marks aren't printed, so if the team splits it in several
 // ways, a child can't tell which is meant, and the mask has the letters of them all.
@@ -45,6 +45,8 @@ pub type Vocabulary {
   total_uses: Uses = 0,  // While this fits in an Int, so does the sum for any group of words.
 }
 
+pub fn Vocabulary.new() -> Vocabulary { Vocabulary {} }
+
 // Reads a word on each line, with an optional count of how often it's used.
 pub fn Vocabulary.parse(letters: Alphabet, file: Str) -> Vocabulary {
   var vocabulary = Vocabulary {}
@@ -52,10 +54,7 @@ pub fn Vocabulary.parse(letters: Alphabet, file: Str) -> Vocabulary {
     (written, uses) = parse_entry(line.text)
       else fail line.mistake("expected one word, and then a count or nothing")
 
-    at = vocabulary.find_or_add(written)
-    vocabulary.words[at].add_spelling(letters, written)
-    vocabulary.words[at].is_settled = true
-    vocabulary.count(at, uses) catch TooManyUses(_) {
+    _ = vocabulary.add_entry(letters, written, uses) catch TooManyUses(_) {
       fail line.mistake("the counts are too large to add up")
     }
   }
@@ -63,11 +62,21 @@ pub fn Vocabulary.parse(letters: Alphabet, file: Str) -> Vocabulary {
   vocabulary
 }
 
-fn parse_entry(line: Str) -> (Str, Uses)? {
+// The line has to be trimmed, and to have no comment.
+pub fn parse_entry(line: Str) -> (Str, Uses)? {
   (written, rest) = unicode.split_prefix_where(line, c => not c.is_space())
   if written.chars.all(c => c is '|' | '-') { return none }
   if rest.is_empty() { return (written, 1) }
   (written, try Uses.of(try unicode.trim(rest).to_int()))
+}
+
+// Counts a line of the word list, and returns the word's position.
+pub fn Vocabulary.add_entry(edit self, letters: Alphabet, written: Str, uses: Uses) -> Size {
+  at = @find_or_add(written)
+  @words[at].add_spelling(letters, written)
+  @words[at].is_settled = true
+  @count(at, uses)
+  at
 }
 
 // Counts one use of a word in a story, and returns the word's position. A word with no marks is

@@ -1,0 +1,152 @@
+// Runs the automaton over a block of text, and leaves each chunk's mask at the space that ends it.
+//
+// Each step has to wait for the one before, so a block is divided into four lanes that run side by
+// side. A lane that starts inside a chunk gets that chunk wrong, but the lane before it runs on to
+// the chunk's end and overwrites the mistake.
+import hint
+import ./automaton { Automaton, State }
+import ./packing
+import ./texts
+
+const lane_size = 256
+
+// The most that a block holds, counting the newline that's put after it.
+pub const block_size = 4 * lane_size
+
+// The last lane runs on as far as the others do.
+const scratch_size = 2 * block_size
+
+// A table has an entry for any state plus any class, so that a step needs no bounds check. Pages
+// that are never touched cost nothing.
+const table_size = (1 << 16) + 256
+
+const flag_bits: u64 = automaton.unusual | automaton.punctuated
+const state_bits: u64 = 0xffff - flag_bits
+
+// The automaton's steps as masks, with a table for each word of a mask. An entry has the letters
+// that it emits, and the next state and the flags in its spare bits.
+pub type Speller { classes: [u8; 256], tables: List<List<u64>> }
+
+// `bit_of` says where each letter goes in a mask.
+pub fn Speller.new(machine: Automaton, bit_of: [Size]) -> Speller {
+  var tables = List.filled_by(packing.width(bit_of.size), _ => List.filled(table_size, u64(0)))
+  for at, step in machine.steps {
+    for edit table in tables { table[at] = u64(step.next) | u64(step.flags) }
+    for digit in step.digits[..step.count] {
+      bit = bit_of.get(Int(digit) - 1) else continue
+      tables[packing.word_of(bit)][at] |= u64(1) << packing.bit_of(bit)
+    }
+  }
+
+  Speller { classes: machine.classes, tables }
+}
+
+pub fn Speller.width(self) -> Size { @tables.size }
+
+// What a step reads. It's all in one record, which takes only one register.
+type Input {
+  bytes: [u8; scratch_size] = [0; scratch_size],
+  classes: [u8; 256],
+  kept: [u64; 256],  // no bits for a space, which starts the mask afresh
+}
+
+pub type Block {
+  input: Box<Input>,
+  masks: List<u64>,  // a run of `scratch_size` for each word of a mask
+  spaces: List<u16> = List.filled(scratch_size, u16(0)),
+  space_count: Size = 0,
+  step_count: Size = 0,
+}
+
+pub fn Block.new(speller: Speller) -> Block {
+  var kept = [u64.max_value(); 256]
+  for byte in 0..128 {
+    if automaton.is_space(u8(byte)) { kept[byte] = 0 }
+  }
+
+  Block {
+    input: Box.of(Input { classes: speller.classes, kept }),
+    masks: List.filled(speller.width() * scratch_size, u64(0)),
+  }
+}
+
+pub fn Block.load(edit self, speller: Speller, text: [u8]) {
+  require text.size < block_size
+
+  @input.bytes[..text.size].copy_from(text)
+  @input.bytes[text.size] = '\n'
+  @space_count = find_spaces(@input.bytes, text.size + 1, edit @spaces)
+
+  var overrun = 0
+  for start in lane_size..=text.size by lane_size {
+    overrun = max(overrun, text[start..].find_in_or_end(texts.spaces) + 1)
+  }
+
+  @step_count = min(lane_size + overrun, text.size + 1)
+  for word, table in speller.tables {
+    run_lanes(@input, table, @step_count, edit @masks.chunk(word, scratch_size))
+  }
+}
+
+fn run_lanes(input: Input, table: [u64], step_count: Size, edit masks: [u64]) {
+  require table.size == table_size, masks.size == scratch_size, step_count <= block_size
+
+  hint.no_inline()
+  var entries = [u64(0); 4], sums = [u64(0); 4]
+  for done in 0..step_count {
+    for lane in 0..4 {
+      at = lane * lane_size + done
+      byte = input.bytes[at]
+      entries[lane] = table[Int(entries[lane] & state_bits) + input.classes[byte]]
+      sums[lane] |= entries[lane]
+      masks[at] = sums[lane]
+      sums[lane] &= input.kept[byte]
+    }
+  }
+}
+
+// Lists where the spaces are among the first `size` bytes, and returns how many there are.
+simd fn find_spaces(bytes: [u8; scratch_size], size: Size, edit found: [u16]) -> Size {
+  require size <= block_size, found.size == scratch_size
+
+  var count: Size = 0
+  for first in 0..size by 64 {
+    var bits: u64 = 0
+    for k in 0..64 {
+      bits |= if automaton.is_space(bytes[first + k]) { u64(1) << k } else { 0 }
+    }
+
+    if size - first < 64 { bits &= (u64(1) << (size - first)) - 1 }
+
+    // Writing a dozen, whether or not there are so many, keeps the branch predictable.
+    var next = count
+    count += bits.count_ones()
+    loop {
+      edit dozen = found[next..next + 12]
+      for k in 0..12 {
+        dozen[k] = u16(first + bits.trailing_zeros())
+        bits &= bits -% 1
+      }
+
+      if bits == 0 { break }
+      next += 12
+    }
+  }
+
+  count
+}
+
+// The last space is the newline after the text.
+pub inline fn Block.spaces(self) -> [u16] { @spaces[..@space_count] }
+
+pub inline fn Block.bytes(self) -> [u8] { @input.bytes }
+
+// Returns the automaton's flags for the chunk that ends at a space.
+pub inline fn Block.flags(self, end: Size) -> u8 { u8(@masks[end] & flag_bits) }
+
+// Copies out that chunk's packed mask.
+pub inline fn Block.read_mask(self, end: Size, edit mask: [u64]) {
+  for word in 0..mask.size {
+    mask[word] = (@masks[word * scratch_size + end] & ~u64(0xffff)) | u64(Int(word == 0))
+  }
+}

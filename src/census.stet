@@ -1,0 +1,207 @@
+// Goes through all of the text once, on every core, and adds up the uses of the words by mask.
+//
+// Scoring doesn't care which word is which, so this keeps no list of them, apart from the few that
+// a Reader sets aside.
+import ./alphabet { Alphabet, Letter }
+import ./automaton { Automaton }
+import ./blocks { Block }
+import ./packing
+import ./prose { Punctuation }
+import ./reading { Malformed, Reader, Use }
+import ./tally { Outbox, Tally }
+import ./texts { Piece, Texts }
+import ./vocabulary { TooManyUses, Uses, Vocabulary }
+
+pub type Census {
+  pub readonly machine: Automaton,
+  pub readonly marked: Set<Text>,
+  pub readonly aside: Vocabulary = Vocabulary.new(),
+  pub readonly first_offsets: List<Size> = [],  // of each of those words
+  pub readonly spelled_uses: Uses = 0,          // of all the words that can be offered
+}
+
+// The work is done in rounds, so that little has to be held between reading it and adding it up.
+pub const worker_count = 8
+pub const batch_size = 1 << 15
+
+type Worker { block: Block, sink: Sink, aside: List<Use> = [], is_malformed: Bool = false }
+
+// Where a worker puts the words of one round.
+type Sink { outbox: Outbox = Outbox.new(), by_last_bit: List<u64>, uses: i128 = 0 }
+
+// What to add the uses up by.
+type Goal = masks | last_bit
+
+// Returns the uses of each mask, which is what a search needs.
+pub fn count_masks(letters: Alphabet, texts: Texts, size: Size = batch_size) -> (Census, Tally) {
+  // There can't be more masks than sets of letters, and most of the words are usually in the list.
+  expected = min(texts.line_count(), 1 << min(letters.size(), 40))
+  var masks = Tally.new(packing.width(letters.size()), expected)
+  order = List.filled_by(letters.size(), at => Letter(at))
+  census = take_census(letters, texts, order, :masks, size, workers => {
+    masks.collect(workers, worker => worker.sink.outbox)
+  })
+
+  (census, masks)
+}
+
+// Returns the uses of the words that can be read after each lesson of a finished plan. With the
+// letters in the order they're taught, that only depends on each mask's last bit.
+pub fn rescore(
+  letters: Alphabet,
+  texts: Texts,
+  plan: [List<Letter>],
+  size: Size = 4 * batch_size,
+) -> (Census, List<Int>) {
+  var by_bit = List.filled(letters.size(), 0)
+  census = take_census(letters, texts, plan.flatten(), :last_bit, size, workers => {
+    for worker in workers {
+      for bit, uses in worker.sink.by_last_bit { by_bit[bit] += Int(uses) }
+    }
+  })
+
+  var taught = 0, readable = List<Int>()
+  for lesson in plan {
+    taught += lesson.size
+    readable.push(by_bit[..taught].sum())
+  }
+
+  (census, readable)
+}
+
+// Passes the workers to `collect` after each round. It fails just as reading word by word would.
+fn take_census(
+  letters: Alphabet,
+  texts: Texts,
+  order: [Letter],
+  goal: Goal,
+  size: Size,
+  collect: fn([Worker]),
+) -> Census {
+  punctuation = Punctuation.of(letters)
+  machine = Automaton.new(letters, punctuation)
+  marked = reading.marked_words(punctuation, texts)
+  reader = Reader.new(letters, machine, order, marked)
+  batches = texts.batches(size, :between_words)
+  var workers = List.filled_by(batches.size.clamp(1, worker_count), _ => Worker {
+    block: Block.new(reader.speller),
+    sink: Sink { by_last_bit: List.filled(order.size, u64(0)) },
+  })
+
+  var aside = Vocabulary.new(), first_offsets = List<Size>(), total = i128(0)
+  for round in batches.chunks(worker_count) {
+    workers.truncate(round.size)
+    workers.parallel_each((at, edit worker) => worker.read(reader, round[at], goal))
+    for worker in workers {
+      total += worker.sink.uses + worker.aside.sum(use => i128(use.uses))
+    }
+
+    if total > Int.max_value() or workers.any(worker => worker.is_malformed) {
+      // This finds the line, if the list is at fault.
+      _ = Vocabulary.parse(letters, texts.word_list)
+      fail TooManyUses {}
+    }
+
+    collect(workers)
+    for worker in workers {
+      for use in worker.aside {
+        if record(edit aside, letters, texts, use) == first_offsets.size {
+          first_offsets.push(use.offset)
+        }
+      }
+    }
+  }
+
+  // Only now are the marked words' masks known.
+  workers.truncate(1)
+  workers[0].sink.clear()
+  for word in aside.words {
+    if word.stuck_at is none {
+      workers[0].sink.add(reader.pack(word.mask.list()), word.uses, goal)
+    } else {
+      total -= word.uses
+    }
+  }
+
+  collect(workers)
+  Census { machine, marked, aside, first_offsets, spelled_uses: Int(total) }
+}
+
+// Returns the word's position.
+pub fn record(edit words: Vocabulary, letters: Alphabet, texts: Texts, use: Use) -> Size {
+  written = texts.slice(use.offset, use.size)
+  if use.offset < texts.word_list.size {
+    words.add_entry(letters, written, use.uses)
+  } else {
+    words.add_use(letters, written)
+  }
+}
+
+fn Worker.read(edit self, reader: Reader, batch: [Piece], goal: Goal) {
+  @sink.clear()
+  @aside.clear()
+  for piece in batch {
+    // The usual width gets copies of the loop in which it's a constant.
+    var narrow = [u64(0); 1], wide = List.filled(reader.speller.width(), u64(0))
+    match (wide.size, goal) {
+      (1, :masks) => @read_piece(reader, piece, edit narrow, :masks)
+      (1, :last_bit) => @read_piece(reader, piece, edit narrow, :last_bit)
+      else => @read_piece(reader, piece, edit wide, goal)
+    }
+  }
+}
+
+inline fn Worker.read_piece(edit self, reader: Reader, piece: Piece, edit mask: [u64], goal: Goal) {
+  var others = List<(Size, Size)>()
+  reader.scan(
+    piece,
+    edit @block,
+    edit mask,
+    (hit, found, _) => @sink.add(found, hit.uses, goal),
+    (start, end) => others.push((start, end)),
+  )
+
+  for (start, end) in others { @read_plainly(reader, piece, start, end, goal) }
+}
+
+fn Worker.read_plainly(
+  edit self,
+  reader: Reader,
+  piece: Piece,
+  start: Size,
+  end: Size,
+  goal: Goal,
+) {
+  reading.each_written(
+    reader.punctuation,
+    piece.text[start..end],
+    piece.story is none,
+    (at, written, uses) => {
+      if reader.spell(written) is some(pieces) {
+        @sink.add(reader.pack(pieces.filter_map(letter => letter)), uses, goal)
+      } else {
+        @aside.push(Use { offset: piece.offset + start + at, size: written.size, uses })
+      }
+    },
+  ) catch Malformed(_) {
+    @is_malformed = true
+  }
+}
+
+fn Sink.clear(edit self) {
+  @outbox.clear()
+  @by_last_bit.fill(0)
+  @uses = 0
+}
+
+inline fn Sink.add(edit self, mask: [u64], uses: Uses, goal: Goal) {
+  @uses += uses
+  match goal {
+    :masks => @outbox.post(mask, u64(uses))
+    :last_bit => {
+      // This only saturates if the total is too large, and then the round is thrown away.
+      edit sum = @by_last_bit[packing.last_letter(mask)]
+      sum = sum.saturating_add(u64(uses))
+    }
+  }
+}

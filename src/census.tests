@@ -1,0 +1,58 @@
+import bitset { BitSet }
+import random
+import ./invented { Invented }
+import ./plain_search
+import ./source { Mistake }
+import ./texts { Story }
+import ./vocabulary { Word }
+
+fn stuck(words: [Word]) -> List<(Text, Char)> {
+  words.filter_map(word => word.stuck_at.map(c => (word.text, c)))
+}
+
+fn check_against_plain(files: Invented, size: Size) {
+  Invented { letters, texts } = files
+  corpus = files.plain_corpus()
+  words = corpus.weighted_words()
+  var expected = Map<List<u64>, u64>(), found = Map<List<u64>, u64>()
+  for word in words {
+    expected.get_or_insert(packing.pack(word.mask.list(), letters.size()), 0) += u64(word.uses)
+  }
+
+  (counted, masks) = count_masks(letters, texts, size)
+  for shard in masks.shards {
+    shard.each((mask, uses) => { found[mask] = uses })
+  }
+
+  expect found == expected and counted.spelled_uses == words.sum(word => word.uses)
+  expect stuck(counted.aside.words) == stuck(corpus.words())
+
+  var order = List.filled_by(letters.size(), at => Letter(at)), rng = random.new(size)
+  rng.shuffle(edit order)
+  plan = order.chunks(1 + order.size / 8).map(lesson => lesson.list())
+  expect rescore(letters, texts, plan, size).1 == List.filled_by(plan.size, at => {
+    plain_search.readable(words, BitSet.of(plan[..at + 1].flatten()))
+  })
+}
+
+test "the census agrees with reading word by word" (seed: u32, size: u8) {
+  check_against_plain(invented.files(seed, size % 32), 1 + Int(size))
+}
+
+test "and so it does over many blocks" {
+  check_against_plain(invented.files(each(0..6), 400), batch_size)
+}
+
+test "a word may cross lanes, or be longer than a block" {
+  long = "ng".repeat(each(100, 127, 128, 300, 510, 511, 512, 1500))
+  margin = each("", "a", "a\na")
+  texts = Texts.new("{margin}{long} 2\na", [Story { name: "", text: "{margin} {long}, a {long}n" }])
+  check_against_plain(Invented { letters: Alphabet.parse("a n ng"), texts }, batch_size)
+}
+
+test "the first bad line of the list is the one that's named" {
+  big = "a 9223372036854775807"
+  texts = Texts.new("a\n".repeat(600) + each("a b\n{big}", "{big}\na b", "a 1 2", "a -1", "|-"), [])
+  expect count_masks(Alphabet.parse("a"), texts, each(7, 5000)) fails Mistake { line: 601, .. }
+  expect rescore(Alphabet.parse("a"), texts, [[0]]) fails Mistake { line: 601, .. }
+}

@@ -1,0 +1,94 @@
+// Makes up a team's files, with much that's awkward in them.
+import random
+import unicode
+import ./alphabet { Alphabet }
+import ./plain_corpus { Corpus }
+import ./texts { Story, Texts }
+
+pub data Invented { letters: Alphabet, texts: Texts }
+
+const usual_letters = ["a", "n", "g", "ng", "á", "ŋ", "'", "aa", "g\u{303}", "a:", "ngg", "-"]
+const oddities = ["|", "|", "|", "-", "x", "3", "’", "ꞌ", ".", "\u{301}", "#", "\u{feff}"]
+const openings = ["“", "\"", "(", "—", "‘", "|", ".|", "<<"]
+const closings = [".", ".", ".", ",", "!”", "?\"", "…", "-", ".|", ">>", "—"]
+const gaps = ["\n", "\n\n", "\r\n", "\r\n \r\n", "  ", "\u{a0}", "—", " - ", "\n\u{2003}\n", "\t"]
+
+const counts = [
+  "",
+  " 0",
+  "\t2",
+  " 1 # note",
+  "  3",
+  " +4",
+  " 12\r",
+  "\u{a0}5",
+  " 7 ",
+  "\n",
+  " 123456789012",
+]
+
+fn pick<T: Copy>(edit rng: random.Rng, choices: [T]) -> T { choices[rng.below(choices.size)] }
+
+// Returns one of the choices once in so many times.
+fn seldom(edit rng: random.Rng, times: Int, choices: [Str], usual: Str) -> Text {
+  if rng.below(times) == 0 { choices[rng.below(choices.size)] } else { usual }
+}
+
+// `size` is about how many words are listed, and how many each story has.
+pub fn files(seed: Int, size: Size) -> Invented {
+  var rng = random.new(seed)
+  var names = rng.sample(usual_letters, 2 + rng.below(8)).map(name => Text(name))
+  if rng.below(4) == 0 {
+    names.extend(
+      List.filled_by(
+        pick(edit rng, [45, 100]),
+        at => "{Char(u8('b' + at / 10))}{Char(u8('o' + at % 10))}",
+      )
+    )
+  }
+
+  rarity = pick(edit rng, [3, 10, 100])
+  longest = pick(edit rng, [2, 4, 4, 30])
+  words = List.filled_by(1 + size, _ => {
+    List
+      .filled_by(1 + rng.below(longest), _ => names[rng.below(names.size)][..])
+      .map(name => Text(name))
+  })
+
+  var word_list = ""
+  for word in words[..rng.below(words.size + 1)] {
+    written = typed(edit rng, word, rarity).replace("#", "x")
+    if written.chars.all(c => c is '|' | '-') { continue }
+    word_list.add("{written}{seldom(edit rng, 3, counts, " {rng.below(5)}")}\n")
+  }
+
+  stories = List.filled_by(rng.below(4), at => {
+    var text = ""
+    for _ in 0..rng.below(2 * size + 1) {
+      text.add(seldom(edit rng, 3 * rarity, openings, ""))
+      text.add(typed(edit rng, words[rng.below(1 + rng.below(words.size))], rarity))
+      text.add(seldom(edit rng, 3, closings[..if rarity < 100 { closings.size } else { 6 }], ""))
+      text.add(seldom(edit rng, 5, gaps, " "))
+    }
+
+    Story { name: "story {at}", text }
+  })
+
+  Invented { letters: Alphabet.parse(names.join(" ")), texts: Texts.new(word_list, stories) }
+}
+
+fn typed(edit rng: random.Rng, word: [Text], rarity: Int) -> Text {
+  var written = ""
+  for at, name in word {
+    written.add(if at == 0 and rng.below(3) == 0 { unicode.upper(name) } else { name })
+    written.add(seldom(edit rng, 3 * rarity, oddities, ""))
+  }
+
+  if rng.below(rarity) == 0 { unicode.nfd(written) } else { written }
+}
+
+pub fn Invented.plain_corpus(self) -> Corpus {
+  var corpus = Corpus.new(@letters, @texts.word_list)
+  for story in @texts.stories { corpus.add_story(story.name, story.text) }
+  corpus
+}
