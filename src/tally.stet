@@ -23,6 +23,8 @@ pub inline fn Outbox.post(edit self, key: [u64], value: u64) {
   records.push(value)
 }
 
+pub fn Outbox.is_empty(self) -> Bool { @by_shard.all(records => records.is_empty()) }
+
 pub fn Outbox.clear(edit self) {
   for edit records in @by_shard { records.clear() }
 }
@@ -38,7 +40,7 @@ pub inline fn hash(key: [u64]) -> u64 {
 }
 
 // A hash table whose slots are laid out as the records are.
-pub type Shard { width: Size, slots: List<u64> = [], count: Size = 0 }
+pub type Shard { width: Size, kept: u64 = 0, slots: List<u64> = [], count: Size = 0 }
 
 pub fn Shard.empty() -> Shard { Shard { width: 1 } }
 
@@ -47,9 +49,10 @@ pub type Tally {
   expected: Size,  // how many keys each shard makes room for at first
 }
 
-// `width` is the number of words in a key.
-pub fn Tally.new(width: Size, expected_keys: Size) -> Tally {
-  Tally { shards: List.filled(shard_count, Shard { width }), expected: expected_keys / shard_count }
+// `width` is the number of words in a key. The low bits of a value that are in `kept` aren't added
+// up, and stay as the key's first record had them.
+pub fn Tally.new(width: Size, expected_keys: Size, kept: u64 = 0) -> Tally {
+  Tally { shards: List.filled(shard_count, Shard { width, kept }), expected: expected_keys / shard_count }
 }
 
 // Adds what the workers have posted.
@@ -95,14 +98,14 @@ fn Shard.grow(edit self, capacity: Size) {
 fn Shard.insert(edit self, records: [u64]) {
   // The usual widths each get a copy of the loop, in which the width is a constant.
   @count += match @width {
-    1 => insert_all(edit @slots, records, 1)
-    2 => insert_all(edit @slots, records, 2)
-    else => insert_all(edit @slots, records, @width)
+    1 => insert_all(edit @slots, records, 1, @kept)
+    2 => insert_all(edit @slots, records, 2, @kept)
+    else => insert_all(edit @slots, records, @width, @kept)
   }
 }
 
 // Returns how many of the keys were new.
-inline fn insert_all(edit slots: [u64], records: [u64], width: Size) -> Size {
+inline fn insert_all(edit slots: [u64], records: [u64], width: Size, kept: u64) -> Size {
   stride = width + 1
   capacity = slots.size / stride
   var added: Size = 0
@@ -121,9 +124,10 @@ inline fn insert_all(edit slots: [u64], records: [u64], width: Size) -> Size {
 
       // One branch covers both a match and an empty slot, since it's hard to guess which it is.
       if min(differs, slot[0]) == 0 {
-        added += Int(slot[0] == 0)
+        is_new = u64(Int(slot[0] == 0))
+        added += Int(is_new)
         for k in 0..width { slot[k] = posted[k] }
-        slot[width] += posted[width]
+        slot[width] += posted[width] & ~(kept & (is_new -% 1))
         break
       }
 

@@ -1,0 +1,134 @@
+// Counts the different words that each lesson unlocks, and finds the commonest of them.
+//
+// A word's key is its digits read as a number, so it needs no text of its own. Its value holds its
+// uses, its lesson and where it first appears, which makes 16 bytes in all for a usual word.
+import parallel
+import ./tally { Outbox, Tally }
+import ./vocabulary { Uses }
+
+// Each word of a key is below this, and holds as many digits as it can.
+pub const key_limit = u64(1) << 63
+
+pub fn add_digit(edit key: List<u64>, digit: Int, base: Int) {
+  if edit key.last() is some(last) and i128(last) * base + digit < key_limit {
+    last = last * u64(base) + u64(digit)
+  } else {
+    key.push(u64(digit))
+  }
+}
+
+// How a value's bits are shared out. The offset is lowest, and the uses are highest.
+pub type Layout { offset_bits: Shift, uses_shift: Shift }
+type Shift = Int where 0 <= it < 64
+
+// Returns none if the uses might not fit, which takes many billions of them.
+pub fn Layout.of(text_size: Size, lesson_count: Size, total: Uses) -> Layout? {
+  offset_bits = u64(text_size).bit_width()
+  uses_shift = offset_bits + u64(lesson_count).bit_width()
+  if uses_shift + u64(max(total, 1)).bit_width() > 64 {
+    none
+  } else {
+    Layout { offset_bits, uses_shift }
+  }
+}
+
+pub inline fn Layout.value(self, uses: Uses, lesson: Size, offset: Size) -> u64 {
+  (u64(uses) << @uses_shift) | (u64(lesson) << @offset_bits) | u64(offset)
+}
+
+fn Layout.lesson(self, value: u64) -> Int { Int((value & low_bits(@uses_shift)) >> @offset_bits) }
+
+fn low_bits(count: Shift) -> u64 { (u64(1) << count) - 1 }
+
+// What a worker has found in one round. The keys that take n words are in the nth outbox.
+pub type Mail { by_width: List<Outbox> = [Outbox.new()] }
+
+pub fn Mail.new() -> Mail { Mail {} }
+
+pub inline fn Mail.post_short(edit self, key: u64, value: u64) { @by_width[0].post([key], value) }
+
+pub fn Mail.post(edit self, key: [u64], value: u64) {
+  while @by_width.size < key.size { @by_width.push(Outbox.new()) }
+  @by_width[key.size - 1].post(key, value)
+}
+
+pub fn Mail.clear(edit self) {
+  for edit outbox in @by_width { outbox.clear() }
+}
+
+pub type Lexicon { layout: Layout, lesson_count: Size, by_width: Map<Size, Tally> }
+
+pub fn Lexicon.new(layout: Layout, lesson_count: Size, expected_words: Size) -> Lexicon {
+  short = Tally.new(1, expected_words, kept: low_bits(layout.uses_shift))
+  Lexicon { layout, lesson_count, by_width: Map.of_pairs([(Size(1), short)]) }
+}
+
+// The mail has to come in the order of the text, since a word keeps its first offset.
+pub fn Lexicon.collect(edit self, mail: [read Mail]) {
+  kept = low_bits(@layout.uses_shift)
+  for width in 1..=(mail.map(each => each.by_width.size).max() else 0) {
+    senders =
+      mail.filter(each => each.by_width.get(width - 1) is some(outbox) and not outbox.is_empty())
+    if senders.is_empty() { continue }
+    edit words = @by_width.get_or_insert_by(width, () => Tally.new(width, 0, kept))
+    words.collect(senders, each => each.by_width[width - 1])
+  }
+}
+
+// Visits the values in one shard of each tally.
+inline fn Lexicon.each(self, shard: Int, visit: fn(u64)) {
+  for _, words in @by_width { words.shards[shard].each((_, value) => visit(value)) }
+}
+
+// Returns how many words each lesson unlocks.
+pub fn Lexicon.sizes(self) -> List<Int> {
+  by_shard = parallel.filled_by(tally.shard_count, shard => {
+    var sizes = List.filled(@lesson_count, 0)
+    @each(shard, value => { sizes[@layout.lesson(value)] += 1 })
+    sizes
+  })
+
+  List.filled_by(@lesson_count, lesson => by_shard.sum(sizes => sizes[lesson]))
+}
+
+// A word, by where it first appears.
+pub data Entry { offset: Size, uses: Uses }
+
+// Returns the commonest words of each lesson, up to the number that's wanted for it. Of those that
+// tie, the first to appear wins.
+pub fn Lexicon.commonest(self, wanted: [Size]) -> List<Entry> {
+  // With the offset's bits flipped, a larger value is a better word.
+  flip = low_bits(@layout.offset_bits)
+  by_shard = parallel.filled_by(tally.shard_count, shard => {
+    var best = List.filled(@lesson_count, List<u64>()), floors = List.filled(@lesson_count, u64(0))
+    @each(shard, value => {
+      lesson = @layout.lesson(value)
+      if value ^ flip >= floors[lesson] {
+        best[lesson].push(value ^ flip)
+        if best[lesson].size / 2 > wanted[lesson] {
+          keep_largest(edit best[lesson], wanted[lesson])
+          floors[lesson] = best[lesson].last() else u64.max_value()
+        }
+      }
+    })
+
+    for lesson in 0..best.size { keep_largest(edit best[lesson], wanted[lesson]) }
+    best
+  })
+
+  var entries = List<Entry>()
+  for lesson, count in wanted {
+    var best = by_shard.flat_map(each => copy each[lesson])
+    keep_largest(edit best, count)
+    for value in best {
+      entries.push(Entry { offset: Size(~value & flip), uses: Int(value >> @layout.uses_shift) })
+    }
+  }
+
+  entries
+}
+
+fn keep_largest(edit values: List<u64>, count: Size) {
+  values.sort_by(value => ~value)
+  values.truncate(count)
+}
