@@ -39,6 +39,19 @@ const space_class = 1
 
 pub fn is_space(byte: u8) -> Bool { (byte == ' ') | (byte -% '\t' <= '\r' - '\t') }
 
+// Visits the digits of a chunk, and returns its flags.
+pub inline fn Automaton.run(self, chunk: [u8], visit: fn(Int)) -> u8 {
+  var state = start, flags: u8 = 0
+  for at in 0..=chunk.size {
+    step = @steps[Int(state) + @classes[chunk.get(at) else ' ']]
+    for digit in step.digits[..step.count] { visit(digit) }
+    flags |= step.flags
+    state = step.next
+  }
+
+  flags
+}
+
 // A beginning of some letter.
 type Node {
   letter: Letter? = none,

@@ -2,15 +2,8 @@ import random
 
 // Returns the digits of a chunk, or none if it's unusual.
 fn run(machine: Automaton, chunk: Str) -> List<Int>? {
-  var state = start, flags: u8 = 0, digits = List<Int>()
-  for byte in "{chunk} ".bytes {
-    step = machine.steps[Int(state) + machine.classes[byte]]
-    for digit in step.digits[..step.count] { digits.push(digit) }
-    flags |= step.flags
-    state = step.next
-  }
-
-  expect state == start
+  var digits = List<Int>()
+  flags = machine.run(chunk, digit => digits.push(digit))
   if flags & unusual == 0 { digits } else { none }
 }
 

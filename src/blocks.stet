@@ -5,6 +5,7 @@
 // the chunk's end and overwrites the mistake.
 import hint
 import ./automaton { Automaton, State }
+import ./lexicon
 import ./packing
 import ./texts
 
@@ -25,7 +26,15 @@ const state_bits: u64 = 0xffff - flag_bits
 
 // The automaton's steps as masks, with a table for each word of a mask. An entry has the letters
 // that it emits, and the next state and the flags in its spare bits.
-pub type Speller { classes: [u8; 256], tables: List<List<u64>> }
+pub type Speller {
+  classes: [u8; 256],
+  tables: List<List<u64>>,
+  key_steps: List<KeyStep> = [],  // These are left out unless words have to be told apart.
+}
+
+// A step as its effect on a word's key. A key that's over the limit is cut down to it first, so
+// that one which no longer fits stays at `lexicon.key_limit` or above.
+data KeyStep { limit: u64, next: State, scale: u16, digits: u16 }
 
 // `bit_of` says where each letter goes in a mask.
 pub fn Speller.new(machine: Automaton, bit_of: [Size]) -> Speller {
@@ -41,6 +50,19 @@ pub fn Speller.new(machine: Automaton, bit_of: [Size]) -> Speller {
   Speller { classes: machine.classes, tables }
 }
 
+// Makes it work out each word's key too.
+pub fn Speller.add_keys(edit self, machine: Automaton, base: Int) {
+  @key_steps = machine.steps.map(step => {
+    var scale = 1, digits = 0
+    for digit in step.digits[..step.count] {
+      (scale, digits) = (scale * base, digits * base + digit)
+    }
+
+    limit = u64(1) << (64 - u64(scale).bit_width())
+    KeyStep { limit, next: step.next, scale: u16(scale), digits: u16(digits) }
+  })
+}
+
 pub fn Speller.width(self) -> Size { @tables.size }
 
 // What a step reads. It's all in one record, which takes only one register.
@@ -53,9 +75,9 @@ type Input {
 pub type Block {
   input: Box<Input>,
   masks: List<u64>,  // a run of `scratch_size` for each word of a mask
+  keys: List<u64>,
   spaces: List<u16> = List.filled(scratch_size, u16(0)),
   space_count: Size = 0,
-  step_count: Size = 0,
 }
 
 pub fn Block.new(speller: Speller) -> Block {
@@ -67,6 +89,7 @@ pub fn Block.new(speller: Speller) -> Block {
   Block {
     input: Box.of(Input { classes: speller.classes, kept }),
     masks: List.filled(speller.width() * scratch_size, u64(0)),
+    keys: List.filled(if speller.key_steps.is_empty() { 0 } else { scratch_size }, u64(0)),
   }
 }
 
@@ -82,9 +105,13 @@ pub fn Block.load(edit self, speller: Speller, text: [u8]) {
     overrun = max(overrun, text[start..].find_in_or_end(texts.spaces) + 1)
   }
 
-  @step_count = min(lane_size + overrun, text.size + 1)
+  step_count = min(lane_size + overrun, text.size + 1)
   for word, table in speller.tables {
-    run_lanes(@input, table, @step_count, edit @masks.chunk(word, scratch_size))
+    run_lanes(@input, table, step_count, edit @masks.chunk(word, scratch_size))
+  }
+
+  if not @keys.is_empty() {
+    run_key_lanes(@input, speller.key_steps, step_count, edit @keys)
   }
 }
 
@@ -100,6 +127,24 @@ fn run_lanes(input: Input, table: [u64], step_count: Size, edit masks: [u64]) {
       entries[lane] = table[Int(entries[lane] & state_bits) + input.classes[byte]]
       sums[lane] |= entries[lane]
       masks[at] = sums[lane]
+      sums[lane] &= input.kept[byte]
+    }
+  }
+}
+
+fn run_key_lanes(input: Input, steps: [KeyStep], step_count: Size, edit keys: [u64]) {
+  require keys.size == scratch_size, step_count <= block_size
+
+  hint.no_inline()
+  var states = [State(0); 4], sums = [u64(0); 4]
+  for done in 0..step_count {
+    for lane in 0..4 {
+      at = lane * lane_size + done
+      byte = input.bytes[at]
+      step = steps[Int(states[lane]) + input.classes[byte]]
+      states[lane] = step.next
+      sums[lane] = min(sums[lane], step.limit) * step.scale + step.digits
+      keys[at] = sums[lane]
       sums[lane] &= input.kept[byte]
     }
   }
@@ -143,6 +188,11 @@ pub inline fn Block.bytes(self) -> [u8] { @input.bytes }
 
 // Returns the automaton's flags for the chunk that ends at a space.
 pub inline fn Block.flags(self, end: Size) -> u8 { u8(@masks[end] & flag_bits) }
+
+// Returns its key, unless that takes more than one word.
+pub inline fn Block.short_key(self, end: Size) -> u64? {
+  if @keys[end] < lexicon.key_limit { @keys[end] } else { none }
+}
 
 // Copies out that chunk's packed mask.
 pub inline fn Block.read_mask(self, end: Size, edit mask: [u64]) {

@@ -7,27 +7,40 @@ import ./automaton { Automaton }
 import ./blocks { Block }
 import ./packing
 import ./prose { Punctuation }
-import ./reading { Malformed, Reader, Use }
+import ./reading { Malformed, Marks, Reader, Use }
 import ./tally { Outbox, Tally }
 import ./texts { Piece, Texts }
 import ./vocabulary { TooManyUses, Uses, Vocabulary }
 
 pub type Census {
   pub readonly machine: Automaton,
-  pub readonly marked: Set<Text>,
+  pub readonly marks: Marks,
   pub readonly aside: Vocabulary = Vocabulary.new(),
   pub readonly first_offsets: List<Size> = [],  // of each of those words
   pub readonly spelled_uses: Uses = 0,          // of all the words that can be offered
+}
+
+// Replaces the words that were set aside with every word there is.
+pub fn Census.set_all_aside(edit self, take words: Vocabulary) {
+  @marks.words = words.keys()
+  @first_offsets = List.filled_by(words.words.size, at => Size(at))  // Only their order matters.
+  @aside = words
 }
 
 // The work is done in rounds, so that little has to be held between reading it and adding it up.
 pub const worker_count = 8
 pub const batch_size = 1 << 15
 
-type Worker { block: Block, sink: Sink, aside: List<Use> = [], is_malformed: Bool = false }
+type Worker { block: Block, sink: Sink }
 
 // Where a worker puts the words of one round.
-type Sink { outbox: Outbox = Outbox.new(), by_last_bit: List<u64>, uses: i128 = 0 }
+type Sink {
+  outbox: Outbox = Outbox.new(),
+  by_last_bit: List<u64>,
+  uses: i128 = 0,  // of the words in those two
+  aside: List<Use> = [],
+  is_malformed: Bool = false,
+}
 
 // What to add the uses up by.
 type Goal = masks | last_bit
@@ -80,8 +93,8 @@ fn take_census(
 ) -> Census {
   punctuation = Punctuation.of(letters)
   machine = Automaton.new(letters, punctuation)
-  marked = reading.marked_words(punctuation, texts)
-  reader = Reader.new(letters, machine, order, marked)
+  marks = reading.find_marks(punctuation, texts)
+  reader = Reader.new(letters, machine, order, marks.words)
   batches = texts.batches(size, :between_words)
   var workers = List.filled_by(batches.size.clamp(1, worker_count), _ => Worker {
     block: Block.new(reader.speller),
@@ -93,10 +106,10 @@ fn take_census(
     workers.truncate(round.size)
     workers.parallel_each((at, edit worker) => worker.read(reader, round[at], goal))
     for worker in workers {
-      total += worker.sink.uses + worker.aside.sum(use => i128(use.uses))
+      total += worker.sink.uses + worker.sink.aside.sum(use => i128(use.uses))
     }
 
-    if total > Int.max_value() or workers.any(worker => worker.is_malformed) {
+    if total > Int.max_value() or workers.any(worker => worker.sink.is_malformed) {
       // This finds the line, if the list is at fault.
       _ = Vocabulary.parse(letters, texts.word_list)
       fail TooManyUses {}
@@ -104,7 +117,7 @@ fn take_census(
 
     collect(workers)
     for worker in workers {
-      for use in worker.aside {
+      for use in worker.sink.aside {
         if record(edit aside, letters, texts, use) == first_offsets.size {
           first_offsets.push(use.offset)
         }
@@ -124,11 +137,11 @@ fn take_census(
   }
 
   collect(workers)
-  Census { machine, marked, aside, first_offsets, spelled_uses: Int(total) }
+  Census { machine, marks, aside, first_offsets, spelled_uses: Int(total) }
 }
 
 // Returns the word's position.
-pub fn record(edit words: Vocabulary, letters: Alphabet, texts: Texts, use: Use) -> Size {
+fn record(edit words: Vocabulary, letters: Alphabet, texts: Texts, use: Use) -> Size {
   written = texts.slice(use.offset, use.size)
   if use.offset < texts.word_list.size {
     words.add_entry(letters, written, use.uses)
@@ -139,7 +152,6 @@ pub fn record(edit words: Vocabulary, letters: Alphabet, texts: Texts, use: Use)
 
 fn Worker.read(edit self, reader: Reader, batch: [Piece], goal: Goal) {
   @sink.clear()
-  @aside.clear()
   for piece in batch {
     // The usual width gets copies of the loop in which it's a constant.
     var narrow = [u64(0); 1], wide = List.filled(reader.speller.width(), u64(0))
@@ -152,38 +164,25 @@ fn Worker.read(edit self, reader: Reader, batch: [Piece], goal: Goal) {
 }
 
 inline fn Worker.read_piece(edit self, reader: Reader, piece: Piece, edit mask: [u64], goal: Goal) {
-  var others = List<(Size, Size)>()
   reader.scan(
     piece,
     edit @block,
     edit mask,
-    (hit, found, _) => @sink.add(found, hit.uses, goal),
-    (start, end) => others.push((start, end)),
+    edit @sink,
+    (edit sink, hit, found, _) => sink.add(found, hit.uses, goal),
+    (edit sink, start, end) => sink.add_plainly(reader, piece, start, end, goal),
   )
-
-  for (start, end) in others { @read_plainly(reader, piece, start, end, goal) }
 }
 
-fn Worker.read_plainly(
-  edit self,
-  reader: Reader,
-  piece: Piece,
-  start: Size,
-  end: Size,
-  goal: Goal,
-) {
-  reading.each_written(
-    reader.punctuation,
-    piece.text[start..end],
-    piece.story is none,
-    (at, written, uses) => {
-      if reader.spell(written) is some(pieces) {
-        @sink.add(reader.pack(pieces.filter_map(letter => letter)), uses, goal)
-      } else {
-        @aside.push(Use { offset: piece.offset + start + at, size: written.size, uses })
-      }
-    },
-  ) catch Malformed(_) {
+fn Sink.add_plainly(edit self, reader: Reader, piece: Piece, start: Size, end: Size, goal: Goal) {
+  text = piece.text[start..end]
+  reading.each_written(reader.punctuation, text, piece.story is none, (at, written, uses) => {
+    if reader.spell(written) is some(pieces) {
+      @add(reader.pack(pieces.filter_map(letter => letter)), uses, goal)
+    } else {
+      @aside.push(Use { offset: piece.offset + start + at, size: written.size, uses })
+    }
+  }) catch Malformed(_) {
     @is_malformed = true
   }
 }
@@ -192,6 +191,7 @@ fn Sink.clear(edit self) {
   @outbox.clear()
   @by_last_bit.fill(0)
   @uses = 0
+  @aside.clear()
 }
 
 inline fn Sink.add(edit self, mask: [u64], uses: Uses, goal: Goal) {

@@ -1,62 +1,148 @@
-// All that the team supplied, and the practice material that comes from it.
+// The practice material that comes from the team's files, once the order of the letters is known.
+//
+// A primer prints a few hundred words and sentences, however many there are. So a survey picks out
+// those that a lesson could want, and only they get their masks from the plain code.
 import bitset { BitSet }
+import unicode
 import ./alphabet { Alphabet, Letter }
-import ./prose
+import ./census { Census }
+import ./lexicon { Entry, Layout, Lexicon }
+import ./passages { Sentence, Shelf }
+import ./prose { Punctuation }
+import ./reading
+import ./survey { Survey }
+import ./texts { Texts }
 import ./vocabulary { Mask, Vocabulary, Word }
 
-// A sentence or a story. It holds its words' positions, and gets no mask until every story has been
-// read, since a later one may mark a word differently.
-data Passage { text: Text, words: List<Size> }
-
-pub type Corpus {
-  pub readonly letters: Alphabet,
-  vocabulary: Vocabulary,
-  sentences: Map<Text, List<Size>> = Map(),  // A sentence that's repeated is kept once.
-  stories: List<Passage> = [],
-}
+// The most that one lesson offers.
+pub data Amounts { words: Size, sentences: Size }
 
 // Something that a lesson can offer, once every letter in its mask has been taught.
 pub data Item { text: Text, mask: Mask }
 
-// Each list has the best practice first. A story's text is its name.
+// Each list has the best practice first. A story's text is its name, and its mask is the letters
+// of the lesson that completes it.
 pub data Material { words: List<Item>, sentences: List<Item>, stories: List<Item> }
 
-pub fn Corpus.new(take letters: Alphabet, word_list: Str) -> Corpus {
-  Corpus { vocabulary: Vocabulary.parse(letters, word_list), letters }
-}
-
-pub fn Corpus.words(self) -> [Word] { @vocabulary.words }
-
-pub fn Corpus.add_story(edit self, name: Str, story: Str) {
-  var story_words = List<Size>()
-  punctuation = prose.Punctuation.of(@letters)
-  for sentence in prose.sentences(punctuation, story.trim_prefix("\u{feff}")) {
-    var words = List<Size>()
-    punctuation.each_word(
-      sentence,
-      (_, written) => words.push(@vocabulary.add_use(@letters, written)),
-    )
-    story_words.extend(words)
-    @sentences[prose.printed(sentence)] = words
+// Reads word by word, and keeps them all.
+pub fn every_word(letters: Alphabet, texts: Texts) -> Vocabulary {
+  var words = Vocabulary.parse(letters, texts.word_list)
+  punctuation = Punctuation.of(letters)
+  for story in texts.stories {
+    punctuation.each_word(story.text.trim_prefix("\u{feff}"), (_, written) => {
+      _ = words.add_use(letters, written)
+    })
   }
 
-  @stories.push(Passage { text: name, words: story_words })
+  words
 }
 
-pub fn Corpus.material(self) -> Material {
-  words = @words()
-  var commonest = List.filled_by(words.size, at => Size(at))
-  commonest.sort_by_int(at => -words[at].uses)
-
-  // Short sentences are the easiest, but one of a single word is poor practice.
-  var shortest = @sentences.map((text, positions) => Passage { text, words: positions })
-  shortest.sort_by(sentence => (sentence.words.size == 1, sentence.words.size))
-
-  Material {
-    words: commonest.filter_map(at => item(words[at].text, words, [at])),
-    sentences: shortest.filter_map(sentence => item(sentence.text, words, sentence.words)),
-    stories: @stories.filter_map(story => item(story.text, words, story.words)),
+// Returns all that lessons of this size could offer, and how many words each lesson unlocks.
+pub fn material(
+  letters: Alphabet,
+  texts: Texts,
+  take first_census: Census,
+  plan: [List<Letter>],
+  amounts: Amounts,
+  batch_size: Size = census.batch_size,
+) -> (Material, List<Int>) {
+  var counted = first_census
+  layout = Layout.new(texts.size(), plan.size)
+  if not layout.holds(counted.spelled_uses) {
+    counted.set_all_aside(every_word(letters, texts) catch _ { panic("the census has read these") })
   }
+
+  // No text has as many sentences as bytes, so a shelf of that capacity drops none.
+  most_wanted = min(i128(amounts.sentences) * plan.size, texts.size())
+  capacity = if counted.marks.any_is_loose { texts.size() } else { Size(most_wanted) }
+  var shelf = Shelf.new(plan.size, texts.stories.size, capacity)
+  var words = Lexicon.new(layout, plan.size, texts.line_count())
+  surveyed = Survey.new(letters, counted, plan, layout)
+  surveyed.run(texts, batch_size, edit words, edit shelf)
+  if counted.marks.any_is_loose { shelf.merge_repeats(texts) }
+
+  var word_counts = words.sizes()
+  for lesson in surveyed.aside_lessons {
+    if lesson < plan.size { word_counts[lesson] += 1 }
+  }
+
+  var stories = List<Item>()
+  for at, story in texts.stories {
+    taught = plan.get(shelf.story_lessons[at] else continue) else continue
+    stories.push(Item { text: story.name, mask: BitSet.of(taught) })
+  }
+
+  common = words.commonest(wanted(word_counts, amounts.words))
+  sentences = shelf.best(texts, amounts.sentences, sizes => wanted(sizes, amounts.sentences))
+  material = Material {
+    words: word_items(letters, texts, counted, common),
+    sentences: sentence_items(letters, texts, counted.aside, sentences),
+    stories,
+  }
+
+  (material, word_counts)
+}
+
+// Returns how many of each lesson's best items could ever be offered, given how many it has: enough
+// to fill the lesson itself, and all the room that later lessons can't fill with their own.
+fn wanted(sizes: [Int], room: Size) -> List<Size> {
+  var counts = List.filled(sizes.size, Size(0)), spare_room = i128(0)
+  for lesson, size in reverse sizes {
+    counts[lesson] = Size(min(room + spare_room, 1 << 56))
+    spare_room += max(room - size, 0)
+  }
+
+  counts
+}
+
+// Returns the shortlisted words and those that were set aside, commonest first.
+fn word_items(letters: Alphabet, texts: Texts, counted: Census, common: [Entry]) -> List<Item> {
+  punctuation = Punctuation.of(letters)
+  var words = copy counted.aside
+  var entries = List.filled_by(words.words.size, at => Entry {
+    offset: counted.first_offsets[at],
+    uses: words.words[at].uses,
+  })
+
+  var uncapitalized = Set<Text>()
+  for entry in common {
+    written = reading.word_at(punctuation, texts, entry.offset)
+    _ = words.note(letters, written)
+    entries.push(entry)
+    if unicode.lower(written) != written { _ = uncapitalized.add(unicode.lower(written)) }
+  }
+
+  // A word loses its capitals if it's ever written without them.
+  for written in survey.find_written(letters, counted, texts, uncapitalized) {
+    _ = words.note(letters, written)
+  }
+
+  List
+    .filled_by(entries.size, at => Size(at))
+    .sorted_by(at => (-entries[at].uses, entries[at].offset))
+    .filter_map(at => item(words.words[at].text, words.words, [at]))
+}
+
+fn sentence_items(
+  letters: Alphabet,
+  texts: Texts,
+  aside: Vocabulary,
+  take sentences: List<Sentence>,
+) -> List<Item> {
+  punctuation = Punctuation.of(letters)
+  var words = copy aside, items = List<Item>()
+  for sentence in sentences.sorted_by(each => (each.rank(), each.place)) {
+    var positions = List<Size>()
+    punctuation.each_word(texts.slice(sentence.offset, sentence.size), (_, written) => {
+      positions.push(words.note(letters, written))
+    })
+
+    if item(passages.printed(texts, sentence), words.words, positions) is some(found) {
+      items.push(found)
+    }
+  }
+
+  items
 }
 
 // Returns none if a word can't be spelled, or if there's nothing to read.

@@ -1,21 +1,35 @@
-fn material_of(word_list: Str, stories: [Str]) -> Material {
-  var corpus = Corpus.new(Alphabet.parse("a i m n g ng"), word_list)
-  for index, story in stories { corpus.add_story("story {index + 1}", story) }
-  corpus.material()
+import random
+import ./invented { Invented }
+import ./practice { Lesson }
+import ./texts { Story }
+
+// Teaches a letter a lesson, with room for everything.
+fn material_of(word_list: Str, stories: [Str], alphabet_file: Str = "a i m n g ng") -> Material {
+  letters = Alphabet.parse(alphabet_file)
+  files = Texts.new(word_list, List.filled_by(stories.size, at => Story {
+    name: "story {at + 1}",
+    text: stories[at],
+  }))
+
+  plan = List<List<Letter>>.filled_by(letters.size(), at => [Letter(at)])
+  material(letters, files, census.count_masks(letters, files).0, plan, Amounts {
+    words: 99,
+    sentences: 99,
+  }).0
 }
 
-fn texts(items: [Item]) -> Text { items.map(each_item => each_item.text).join("/") }
+fn shown(items: [Item]) -> Text { items.map(each_item => each_item.text).join("/") }
 
 test "words come commonest first, counting the list and the stories together" {
-  expect texts(material_of("mi\nmama 3\nna 2", ["Na ami na."]).words) == "na/mama/mi/ami"
+  expect shown(material_of("mi\nmama 3\nna 2", ["Na ami na."]).words) == "na/mama/mi/ami"
 }
 
 test "a name keeps its capital" {
-  expect texts(material_of("", ["Mama na Ani. Mi mama."]).words) == "mama/na/Ani/Mi"
+  expect shown(material_of("", ["Mama na Ani. Mi mama."]).words) == "mama/na/Ani/Mi"
 }
 
 test "sentences come shortest first, once each and without marks" {
-  expect texts(material_of("", ["Mi! Mi na mama. An|gi mi.", "Angi mi."]).sentences)
+  expect shown(material_of("", ["Mi! Mi na mama. An|gi mi.", "Angi mi."]).sentences)
     == "Angi mi./Mi na mama./Mi!"
 }
 
@@ -24,19 +38,86 @@ test "a mark in the word list holds in the stories" {
 }
 
 test "a mark in a later story reaches an earlier one" {
-  expect material_of("", ["Angi.", "An|gi ma."]).stories[0].mask.list() == [0, 1, 3, 4, 5]
+  material = material_of("", ["Angi.", "An|gi ma."], "a i m ng n g")
+  expect material.sentences[1].mask.list() == [0, 1, 3, 4, 5]
+  expect material.stories[0].mask.list() == [5]
 }
 
 test "what can't be spelled is left out, with its sentence and its story" {
   material = material_of("taim", ["Mi na. Mi 3.", "Mama.", ""])
-  expect texts(material.words) == "Mi/na/Mama"
-  expect texts(material.sentences) == "Mi na./Mama."
-  expect texts(material.stories) == "story 2"
+  expect shown(material.words) == "Mi/na/Mama"
+  expect shown(material.sentences) == "Mi na./Mama."
+  expect shown(material.stories) == "story 2"
 }
 
 test "a lone dash is never offered as a word" {
-  var corpus = Corpus.new(Alphabet.parse("a n-"), "")
-  corpus.add_story("story", "An- - a.")
-  expect texts(corpus.material().words) == "An-/a"
-    and corpus.words().count(word => word.stuck_at is none) == 2
+  expect shown(material_of("", ["An- - a."], "a n-").words) == "An-/a"
+  files = Texts.new("", [Story { name: "", text: "An- - a." }])
+  expect census.count_masks(Alphabet.parse("a n-"), files).0.spelled_uses == 2
+}
+
+test "of sentences that print alike, the last one's words count, in the first one's place" {
+  expect shown(material_of("", ["Mi na,| ma. Na mi ma. Mi na, ma."]).sentences)
+    == "Mi na, ma./Na mi ma."
+  expect shown(material_of("", ["Mi na, ma. Na mi ma. Mi na,| ma."]).sentences) == "Na mi ma."
+}
+
+fn printed(lesson: Lesson) -> List<Text> {
+  [lesson.words, lesson.sentences, lesson.stories].flat_map(picks => [
+    shown(picks.fresh),
+    shown(picks.earlier),
+  ])
+}
+
+fn check_against_plain(files: Invented, seed: Int, batch_size: Size) {
+  Invented { letters, texts } = files
+  var rng = random.new(seed), order = List.filled_by(letters.size(), at => Letter(at))
+  rng.shuffle(edit order)
+  var plan = order.chunks(1 + order.size / 6).map(lesson => lesson.list())
+  for _ in 0..rng.below(3) { plan.insert(rng.below(plan.size + 1), []) }
+  amounts = Amounts {
+    words: [0, 1, 3, 1 << 56][rng.below(4)],
+    sentences: [0, 1, 2, 1 << 56][rng.below(4)],
+  }
+
+  everything = files.plain_corpus().material()
+  (shortlist, unlocked) =
+    material(letters, texts, census.count_masks(letters, texts).0, plan, amounts, batch_size)
+  expect practice.lessons(shortlist, plan, amounts).map(lesson => printed(lesson))
+    == practice.lessons(everything, plan, amounts).map(lesson => printed(lesson))
+  for at in 0..plan.size {
+    taught = BitSet.of(plan[..at + 1].flatten())
+    expect unlocked[..at + 1].sum() == everything.words.count(word => taught.has_all(word.mask))
+  }
+}
+
+test "the shortlist gives the same lessons as all of the material would" (seed: u32, size: u8) {
+  files = invented.files(seed, size % 32)
+  check_against_plain(files, seed, 1 + Int(size))
+  expect every_word(files.letters, files.texts).words == files.plain_corpus().words()
+}
+
+test "and so it does over many blocks" {
+  seed = each(0..6)
+  check_against_plain(invented.files(seed, 400), seed, 1000)
+}
+
+test "and with so many sentences that some are dropped on the way" {
+  var rng = random.new(1), story = ""
+  for left in reverse 0..4000 {
+    for _ in 0..=rng.below(2) + left / 1500 {
+      story.add(["a ", "ana ", "an ", "aa "][rng.below(4)])
+    }
+
+    story.add("\n\n")
+  }
+
+  texts = Texts.new("", [Story { name: "", text: story }])
+  check_against_plain(Invented { letters: Alphabet.parse("a n"), texts }, each(0..6), 2000)
+}
+
+test "and with counts too large for a lexicon" {
+  texts =
+    Texts.new("an 4611686018427387904\nna 5", [Story { name: "", text: "Aa an. Ana na aa x." }])
+  check_against_plain(Invented { letters: Alphabet.parse("a n"), texts }, each(0..8), 4)
 }

@@ -21,16 +21,13 @@ pub fn add_digit(edit key: List<u64>, digit: Int, base: Int) {
 pub type Layout { offset_bits: Shift, uses_shift: Shift }
 type Shift = Int where 0 <= it < 64
 
-// Returns none if the uses might not fit, which takes many billions of them.
-pub fn Layout.of(text_size: Size, lesson_count: Size, total: Uses) -> Layout? {
+pub fn Layout.new(text_size: Size, lesson_count: Size) -> Layout {
   offset_bits = u64(text_size).bit_width()
-  uses_shift = offset_bits + u64(lesson_count).bit_width()
-  if uses_shift + u64(max(total, 1)).bit_width() > 64 {
-    none
-  } else {
-    Layout { offset_bits, uses_shift }
-  }
+  Layout { offset_bits, uses_shift: offset_bits + u64(lesson_count).bit_width() }
 }
+
+// It takes many billions of uses for this to be false.
+pub fn Layout.holds(self, uses: Uses) -> Bool { @uses_shift + u64(uses).bit_width() <= 64 }
 
 pub inline fn Layout.value(self, uses: Uses, lesson: Size, offset: Size) -> u64 {
   (u64(uses) << @uses_shift) | (u64(lesson) << @offset_bits) | u64(offset)

@@ -10,13 +10,13 @@ test "a key takes another word when its digits don't fit" {
 }
 
 test "uses that may not fit are refused" {
-  expect Layout.of(1 << 20, 15, 1 << 38) is not none and Layout.of(1 << 20, 15, 1 << 39) is none
+  expect Layout.new(1 << 20, 15).holds(1 << 38) and not Layout.new(1 << 20, 15).holds(1 << 39)
 }
 
 type Small = Int where 0 <= it < 6
 
 test "a lexicon agrees with a plain list" (uses: List<(Small, Small, Small)>, wanted: Small) {
-  layout = Layout.of(uses.size, 2, 5 * uses.size) else panic("these are small")
+  layout = Layout.new(uses.size, 2)
   var words = Lexicon.new(layout, 2, 0), model = Map<(Small, Small), Entry>(), offset = 0
   for round in uses.chunks(7) {
     var mail = Mail.new()

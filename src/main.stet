@@ -5,8 +5,8 @@ import io
 import system
 import ./alphabet { Alphabet, Letter }
 import ./census { Census }
-import ./corpus { Corpus }
-import ./practice { Amounts }
+import ./corpus { Amounts }
+import ./practice
 import ./report
 import ./schedule { Fixed, OutOfReach, Pace, Positive }
 import ./scoring { Table }
@@ -126,7 +126,7 @@ fn check_census(input: Input, files: Files, counted: Census) {
 }
 
 // Each lesson's letters, and the uses of the words that can be read after it.
-data Planned { census: Census, order: List<List<Letter>>, readable: List<Int> }
+data Planned { counted: Census, order: List<List<Letter>>, readable: List<Int> }
 
 fn plan(input: Input, options: Planning) -> Planned {
   Input { letters, texts, .. } = input
@@ -144,7 +144,7 @@ fn plan(input: Input, options: Planning) -> Planned {
   if schedule.finished_plan(fixed, letters.size()) is some(order) {
     (counted, readable) = checked(input, options.files, () => census.rescore(letters, texts, order))
     check_census(input, options.files, counted)
-    return Planned { census: counted, order, readable }
+    return Planned { counted, order, readable }
   }
 
   (counted, masks) = checked(input, options.files, () => census.count_masks(letters, texts))
@@ -157,26 +157,17 @@ fn plan(input: Input, options: Planning) -> Planned {
     fail Failure.bad_input(report.out_of_reach(e))
   }
 
-  Planned { census: counted, readable: table.readable_after(order), order }
-}
-
-fn read_corpus(input: Input, files: Files) -> Corpus {
-  checked(input, files, () => {
-    var corpus = Corpus.new(input.letters, input.texts.word_list)
-    for story in input.texts.stories { corpus.add_story(story.name, story.text) }
-    corpus
-  })
+  Planned { counted, readable: table.readable_after(order), order }
 }
 
 fn run(command: Command) -> Text {
   match command {
     :lessons(Printing { planning, max_words, max_sentences }) => {
       input = read_input(planning.files)
-      planned = plan(input, planning)
+      Planned { counted, order, readable } = take plan(input, planning)
       amounts = Amounts { words: max_words, sentences: max_sentences }
-      course =
-        practice.lessons(read_corpus(input, planning.files).material(), planned.order, amounts)
-      report.lessons(input.letters, planned.readable, course)
+      (material, unlocked) = corpus.material(input.letters, input.texts, counted, order, amounts)
+      report.lessons(input.letters, readable, unlocked, practice.lessons(material, order, amounts))
     }
     :order(options) => {
       input = read_input(options.files)
@@ -185,7 +176,8 @@ fn run(command: Command) -> Text {
     }
     :spell(files) => {
       input = read_input(files)
-      report.spellings(input.letters, read_corpus(input, files).words())
+      words = checked(input, files, () => corpus.every_word(input.letters, input.texts))
+      report.spellings(input.letters, words.words)
     }
   }
 }

@@ -1,15 +1,11 @@
 // Chooses what each lesson gives a child to read.
 import bitset { BitSet }
 import ./alphabet { Letter }
-import ./corpus { Item, Material }
+import ./corpus { Amounts, Item, Material }
 import ./vocabulary { Mask }
 
-// The most that one lesson offers.
-pub data Amounts { words: Size, sentences: Size }
-
 pub data Picks {
-  unlocked: Size,       // how many became readable in this lesson
-  fresh: List<Item>,    // the best of those
+  fresh: List<Item>,    // the best of those that became readable in this lesson
   earlier: List<Item>,  // others that were readable before, to fill any room that's left
 }
 
@@ -79,17 +75,16 @@ fn pick(items: [Item], before: Mask, taught: Mask, room: Size, edit times_shown:
     if before.has_all(item.mask) { earlier.push(at) } else { fresh.push(at) }
   }
 
-  unlocked = fresh.size
   fresh.truncate(room)
   if fresh.size < room { earlier.sort_by_int(at => times_shown[at]) }
   earlier.truncate(room - fresh.size)
   for at in fresh + earlier { times_shown[at] += 1 }
-  Picks { unlocked, fresh: fresh.map(at => items[at]), earlier: earlier.map(at => items[at]) }
+  Picks { fresh: fresh.map(at => items[at]), earlier: earlier.map(at => items[at]) }
 }
 
 fn all_unlocked(items: [Item], before: Mask, taught: Mask) -> Picks {
   claim is_within(result, taught)
 
   fresh = items.filter(item => taught.has_all(item.mask) and not before.has_all(item.mask))
-  Picks { unlocked: fresh.size, fresh, earlier: [] }
+  Picks { fresh, earlier: [] }
 }

@@ -71,30 +71,49 @@ inline fn Reader.is_suspect(self, mask: [u64]) -> Bool {
   @suspects[at] & bit != 0
 }
 
-// Returns the normalized form of every word that has a mark somewhere.
-pub fn marked_words(punctuation: Punctuation, texts: Texts) -> Set<Text> {
-  found = parallel.map(texts.batches(1 << 17, :between_words), batch => {
-    var words = List<Text>()
-    for piece in batch { add_marked(punctuation, piece, edit words) }
-    words
-  })
-
-  var marked = Set<Text>()
-  for words in found { marked.extend(words) }
-  marked
+pub fn Reader.add_keys(edit self, machine: Automaton) {
+  @speller.add_keys(machine, automaton.digit_base(@letters))
 }
 
-fn add_marked(punctuation: Punctuation, piece: Piece, edit words: List<Text>) {
+// The team's marks. One is loose if taking it out would change where its word begins or ends.
+pub data Marks {
+  words: Set<Text> = Set(),  // the normalized form of every word that has one somewhere
+  any_is_loose: Bool = false,
+}
+
+pub fn find_marks(punctuation: Punctuation, texts: Texts) -> Marks {
+  found = parallel.map(texts.batches(1 << 17, :between_words), batch => {
+    var marks = Marks {}
+    for piece in batch { marks.add(punctuation, piece) }
+    marks
+  })
+
+  var all = Marks { any_is_loose: found.any(marks => marks.any_is_loose) }
+  for marks in found { all.words.add_all(marks.words) }
+  all
+}
+
+fn Marks.add(edit self, punctuation: Punctuation, piece: Piece) {
+  is_list = piece.story is none
   var rest = piece.text
   while rest.bytes.find(alphabet.mark) is some(at) {
-    is_list = piece.story is none
     start = (rest.bytes[..at].find_last_where(byte => is_boundary(byte, is_list)) else -1) + 1
     end = at + next_boundary(rest.bytes[at..], is_list)
+    var unmarked = List<Text>()
     each_written(punctuation, rest[start..end], is_list, (_, written, _) => {
-      if written.has(alphabet.mark) {
-        words.push(alphabet.normalize(vocabulary.without_marks(written)))
-      }
+      word = vocabulary.without_marks(written)
+      if word.size < written.size { _ = @words.add(alphabet.normalize(word)) }
+      unmarked.push(word)
     }) catch Malformed(_) {}  // The census reports it.
+
+    if not is_list {
+      var bare = List<Text>()
+      punctuation.each_word(
+        vocabulary.without_marks(rest[start..end]),
+        (_, word) => bare.push(word),
+      )
+      if bare != unmarked { @any_is_loose = true }
+    }
 
     rest = rest[end..]
   }
@@ -127,6 +146,18 @@ pub fn each_written(
   visit(margin.size, written, uses)
 }
 
+// Returns the first word of the line or the chunk that starts at an offset.
+pub fn word_at(punctuation: Punctuation, texts: Texts, offset: Size) -> Text {
+  is_list = offset < texts.word_list.size
+  rest = texts.rest_of_file(offset)
+  var first: Text? = none
+  each_written(punctuation, rest[..next_boundary(rest, is_list)], is_list, (_, written, _) => {
+    if first is none { first = Text(written) }
+  }) catch Malformed(_) {}
+
+  first else panic("a word was found here before")
+}
+
 // Spells a word with the plain code, and returns none if it has to be set aside.
 pub fn Reader.spell(self, written: Str) -> List<Letter?>? {
   if written.has(alphabet.mark) { return none }
@@ -143,13 +174,14 @@ pub data Hit { base: Size, start: Size, end: Size, uses: Uses, is_punctuated: Bo
 
 // Goes through a piece in order. It puts each usual word's mask in `mask` and passes it to `usual`,
 // and passes the start and end of every other line or chunk to `other`.
-pub inline fn Reader.scan<E>(
+pub inline fn Reader.scan<C: Any>(
   self,
   piece: Piece,
   edit block: Block,
   edit mask: [u64],
-  usual: fn(Hit, [u64], Block),
-  other: fn(Size, Size) fails E,
+  edit context: C,
+  usual: fn(edit C, Hit, [u64], Block),
+  other: fn(edit C, Size, Size),
 ) {
   text = piece.text.bytes
   is_list = piece.story is none
@@ -157,13 +189,13 @@ pub inline fn Reader.scan<E>(
   while base < text.size {
     size = block_end(text[base..], is_list)
     if size >= block_size {
-      other(base, base + size)
+      other(edit context, base, base + size)
     } else {
       block.load(@speller, text[base..base + size])
       if is_list {
-        @scan_lines(block, base, edit mask, usual, other)
+        @scan_lines(block, base, edit mask, edit context, usual, other)
       } else {
-        @scan_chunks(block, base, edit mask, usual, other)
+        @scan_chunks(block, base, edit mask, edit context, usual, other)
       }
     }
 
@@ -178,22 +210,23 @@ fn block_end(text: [u8], is_list: Bool) -> Size {
     else next_boundary(text, is_list)
 }
 
-inline fn Reader.scan_chunks<E>(
+inline fn Reader.scan_chunks<C: Any>(
   self,
   block: Block,
   base: Size,
   edit mask: [u64],
-  usual: fn(Hit, [u64], Block),
-  other: fn(Size, Size) fails E,
+  edit context: C,
+  usual: fn(edit C, Hit, [u64], Block),
+  other: fn(edit C, Size, Size),
 ) {
   var start: Size = 0
   for end in block.spaces() {
     flags = block.flags(end)
     block.read_mask(end, edit mask)
     if flags & automaton.unusual == 0 and not @is_suspect(mask) {
-      usual(Hit { base, start, end, uses: 1, is_punctuated: flags != 0 }, mask, block)
+      usual(edit context, Hit { base, start, end, uses: 1, is_punctuated: flags != 0 }, mask, block)
     } else if start < end {
-      other(base + start, base + end)
+      other(edit context, base + start, base + end)
     }
 
     start = Int(end) + 1
@@ -201,13 +234,14 @@ inline fn Reader.scan_chunks<E>(
 }
 
 // A usual line has a word, and perhaps one space or tab and some digits.
-inline fn Reader.scan_lines<E>(
+inline fn Reader.scan_lines<C: Any>(
   self,
   block: Block,
   base: Size,
   edit mask: [u64],
-  usual: fn(Hit, [u64], Block),
-  other: fn(Size, Size) fails E,
+  edit context: C,
+  usual: fn(edit C, Hit, [u64], Block),
+  other: fn(edit C, Size, Size),
 ) {
   bytes = block.bytes()
   spaces = block.spaces()
@@ -226,10 +260,10 @@ inline fn Reader.scan_lines<E>(
         and uses is some(count)
         and block.flags(end) == 0
         and not @is_suspect(mask) {
-      usual(Hit { base, start, end, uses: count, is_punctuated: false }, mask, block)
+      usual(edit context, Hit { base, start, end, uses: count, is_punctuated: false }, mask, block)
     } else {
       while bytes[spaces[at]] != '\n' { at += 1 }
-      other(base + start, base + spaces[at])
+      other(edit context, base + start, base + spaces[at])
     }
 
     start = Int(spaces[at]) + 1

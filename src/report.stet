@@ -12,13 +12,13 @@ const page_width = 80
 const label_width = 14
 
 // `readable` has the uses of the words that can be read after each lesson, so its last is the
-// total.
-pub fn lessons(letters: Alphabet, readable: [Int], course: [Lesson]) -> Text {
-  require readable.size == course.size
+// total. `unlocked` has how many words become readable in each.
+pub fn lessons(letters: Alphabet, readable: [Int], unlocked: [Int], course: [Lesson]) -> Text {
+  require readable.size == course.size, unlocked.size == course.size
 
   var out = "", word_count = 0
   for index, lesson in course {
-    word_count += lesson.words.unlocked
+    word_count += unlocked[index]
     title = if lesson.letters.is_empty() { "review" } else { letters.show(lesson.letters) }
     share = percent(readable[index], readable[readable.size - 1])
 

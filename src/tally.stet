@@ -52,7 +52,10 @@ pub type Tally {
 // `width` is the number of words in a key. The low bits of a value that are in `kept` aren't added
 // up, and stay as the key's first record had them.
 pub fn Tally.new(width: Size, expected_keys: Size, kept: u64 = 0) -> Tally {
-  Tally { shards: List.filled(shard_count, Shard { width, kept }), expected: expected_keys / shard_count }
+  Tally {
+    shards: List.filled(shard_count, Shard { width, kept }),
+    expected: expected_keys / shard_count,
+  }
 }
 
 // Adds what the workers have posted.

@@ -38,12 +38,13 @@ simd fn count_newlines(text: [u8]) -> Size {
   count
 }
 
-// Returns what's at an offset. It has to lie within one file.
-pub fn Texts.slice(self, offset: Size, size: Size) -> Str {
-  if offset < @word_list.size { return @word_list[offset..offset + size] }
+pub fn Texts.rest_of_file(self, offset: Size) -> Str {
+  if offset < @word_list.size { return @word_list[offset..] }
   story = @offsets.partition_point(start => start <= offset) - 1
-  @stories[story].text[offset - @offsets[story]..][..size]
+  @stories[story].text[offset - @offsets[story]..]
 }
+
+pub fn Texts.slice(self, offset: Size, size: Size) -> Str { @rest_of_file(offset)[..size] }
 
 // Returns all of the text in order, in batches of about `size` bytes.
 pub fn Texts.batches(self, size: Size, cut: Cut) -> List<List<Piece>> {

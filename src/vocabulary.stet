@@ -79,11 +79,17 @@ pub fn Vocabulary.add_entry(edit self, letters: Alphabet, written: Str, uses: Us
   at
 }
 
-// Counts one use of a word in a story, and returns the word's position. A word with no marks is
-// read as the word list has it, so the team only needs to mark it there.
+// Counts one use of a word in a story, and returns the word's position.
 pub fn Vocabulary.add_use(edit self, letters: Alphabet, written: Str) -> Size {
-  at = @find_or_add(written)
+  at = @note(letters, written)
   @count(at, 1)
+  at
+}
+
+// Does the same without counting it. A word with no marks is read as the word list has it, so the
+// team only needs to mark it there.
+pub fn Vocabulary.note(edit self, letters: Alphabet, written: Str) -> Size {
+  at = @find_or_add(written)
   edit word = @words[at]
   if written.has(alphabet.mark) {
     word.add_spelling(letters, written)
@@ -94,6 +100,13 @@ pub fn Vocabulary.add_use(edit self, letters: Alphabet, written: Str) -> Size {
 
   at
 }
+
+pub fn Vocabulary.find(self, written: Str) -> Size? {
+  @positions.get(alphabet.normalize(without_marks(written)))
+}
+
+// Returns every word in its normalized form.
+pub fn Vocabulary.keys(self) -> Set<Text> { Set.of(@positions.keys()) }
 
 fn Vocabulary.find_or_add(edit self, written: Str) -> Size {
   text = without_marks(written)

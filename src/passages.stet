@@ -1,0 +1,166 @@
+// Finds the sentences and the stories that each lesson unlocks, and keeps the best sentences.
+//
+// Lessons count from 0 here, and what can never be read is in the lesson after the last.
+import parallel
+import ./prose { Draft, Punctuation }
+import ./texts { Piece, Texts }
+
+// Its place breaks ties, and is nearly always its offset.
+pub data Sentence { offset: Size, size: Size, word_count: Size, place: Size }
+
+// Lower is better. Short sentences are the easiest, but one of a single word is poor practice.
+pub fn Sentence.rank(self) -> Int {
+  if @word_count == 1 { Int.max_value() - 1 } else { @word_count }
+}
+
+// What a worker has found in one round, each with its lesson.
+pub type Finds {
+  sentences: List<(Size, Sentence)> = [],
+  stories: List<(Size, Size)> = [],  // A story is here for each piece of it that has a word.
+}
+
+pub fn Finds.new() -> Finds { Finds {} }
+
+pub fn Finds.clear(edit self) {
+  @sentences.clear()
+  @stories.clear()
+}
+
+// Follows one piece of a story, a chunk at a time.
+pub type Follower {
+  draft: Draft = Draft.starting_at(0),
+  lesson: Size = 0,      // the latest that a word of the draft needs
+  latest: Size? = none,  // and that a word of an earlier sentence does
+}
+
+pub fn Follower.new() -> Follower { Follower {} }
+
+// Call this before each chunk is added.
+pub inline fn Follower.reach(
+  edit self,
+  piece: Piece,
+  start: Size,
+  shelf: Shelf,
+  edit finds: Finds,
+) {
+  if @draft.ends_before(piece.text, start) {
+    @end_sentence(piece, shelf, edit finds)
+    @draft = Draft.starting_at(start)
+  }
+}
+
+pub inline fn Follower.needs(edit self, lesson: Size) { @lesson = max(@lesson, lesson) }
+
+pub inline fn Follower.draft(self) -> edit Draft { @draft }
+
+inline fn Follower.end_sentence(edit self, piece: Piece, shelf: Shelf, edit finds: Finds) {
+  if @draft.word_count == 0 { return }
+  offset = piece.offset + @draft.start
+  sentence = Sentence {
+    offset,
+    size: @draft.end - @draft.start,
+    word_count: @draft.word_count,
+    place: offset,
+  }
+
+  if sentence.rank() < shelf.groups[@lesson].rank_to_beat {
+    finds.sentences.push((@lesson, sentence))
+  }
+
+  @latest = max(@latest else 0, @lesson)
+  @lesson = 0
+}
+
+pub fn Follower.finish(edit self, piece: Piece, shelf: Shelf, edit finds: Finds) {
+  @end_sentence(piece, shelf, edit finds)
+  if @latest is some(lesson) and piece.story is some(story) { finds.stories.push((lesson, story)) }
+}
+
+// One lesson's sentences. Among those of the same rank, they're in the order of the text.
+type Group { sentences: List<Sentence> = [], rank_to_beat: Int = Int.max_value() }
+
+pub type Shelf {
+  groups: List<Group>,
+  capacity: Size,                           // the most that can be wanted from one lesson
+  pub readonly story_lessons: List<Size?>,  // none for a story with no words
+}
+
+// Pruning costs more than it saves until a group has this many to spare.
+const slack = 1024
+
+pub fn Shelf.new(lesson_count: Size, story_count: Size, capacity: Size) -> Shelf {
+  Shelf {
+    groups: List.filled(lesson_count + 1, Group {}),
+    capacity,
+    story_lessons: List<Size?>.filled(story_count, none),
+  }
+}
+
+// The finds have to come in the order of the text.
+pub fn Shelf.add(edit self, finds: Finds) {
+  for (lesson, sentence) in finds.sentences { @groups[lesson].sentences.push(sentence) }
+  for (lesson, story) in finds.stories {
+    @story_lessons[story] = max(@story_lessons[story] else 0, lesson)
+  }
+}
+
+// Drops the sentences that no lesson could want.
+pub fn Shelf.prune(edit self, texts: Texts) {
+  capacity = @capacity
+  @groups.parallel_each((_, edit group) => {
+    if group.sentences.size <= 2 * capacity + slack { return }
+    group.sentences.sort_by_int(sentence => sentence.rank())
+    group.sentences = distinct(texts, group.sentences, capacity)
+    if group.sentences.size == capacity {
+      group.rank_to_beat = group.sentences.last()?.rank() else 0
+    }
+  })
+}
+
+// A mark among punctuation can make two sentences that print alike have different words. Then the
+// last one's words count, in the first one's place. This needs a shelf that has dropped nothing.
+pub fn Shelf.merge_repeats(edit self, texts: Texts) {
+  var all = List<(Size, Sentence)>()
+  for lesson in 0..@groups.size {
+    for sentence in @groups[lesson].sentences.take() { all.push((lesson, sentence)) }
+  }
+
+  all.sort_by_int(((_, sentence)) => sentence.offset)
+  var by_text = Map<Text, (Size, Sentence)>()
+  for (lesson, sentence) in all {
+    edit known = by_text.get_or_insert(printed(texts, sentence), (lesson, sentence))
+    known = (lesson, Sentence { ..sentence, place: known.1.place })
+  }
+
+  for _, (lesson, sentence) in by_text { @groups[lesson].sentences.push(sentence) }
+}
+
+// Returns the best sentences of each lesson, once each. `wanted` is given how many each lesson has,
+// up to `room`, and says how many to return.
+pub fn Shelf.best(
+  take self,
+  texts: Texts,
+  room: Size,
+  wanted: fn([Int]) -> List<Size>,
+) -> List<Sentence> {
+  var groups = take @groups
+  groups.pop()
+  groups.parallel_each((_, edit group) => group.sentences.sort_by_int(sentence => sentence.rank()))
+  counts = wanted(parallel.map(groups, group => Int(distinct(texts, group.sentences, room).size)))
+  parallel.filled_by(groups.size, at => distinct(texts, groups[at].sentences, counts[at])).flatten()
+}
+
+pub fn printed(texts: Texts, sentence: Sentence) -> Text {
+  prose.printed(texts.slice(sentence.offset, sentence.size))
+}
+
+// Returns up to `count` sentences, leaving out those that print the same as an earlier one.
+fn distinct(texts: Texts, sentences: [Sentence], count: Size) -> List<Sentence> {
+  var kept = List<Sentence>(), seen = Set<Text>()
+  for sentence in sentences {
+    if kept.size == count { break }
+    if seen.add(printed(texts, sentence)) { kept.push(sentence) }
+  }
+
+  kept
+}
