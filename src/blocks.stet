@@ -26,18 +26,14 @@ const state_bits: u64 = 0xffff - flag_bits
 
 // The automaton's steps as masks, with a table for each word of a mask. An entry has the letters
 // that it emits, and the next state and the flags in its spare bits.
-pub type Speller {
-  classes: [u8; 256],
-  tables: List<List<u64>>,
-  key_steps: List<KeyStep> = [],  // These are left out unless words have to be told apart.
-}
+pub type Speller { classes: [u8; 256], tables: List<List<u64>>, key_steps: List<KeyStep> }
 
 // A step as its effect on a word's key. A key that's over the limit is cut down to it first, so
 // that one which no longer fits stays at `lexicon.key_limit` or above.
 data KeyStep { limit: u64, next: State, scale: u16, digits: u16 }
 
 // `bit_of` says where each letter goes in a mask.
-pub fn Speller.new(machine: Automaton, bit_of: [Size]) -> Speller {
+pub fn Speller.new(machine: Automaton, bit_of: [Size], base: Int) -> Speller {
   var tables = List.filled_by(packing.width(bit_of.size), _ => List.filled(table_size, u64(0)))
   for at, step in machine.steps {
     for edit table in tables { table[at] = u64(step.next) | u64(step.flags) }
@@ -47,12 +43,7 @@ pub fn Speller.new(machine: Automaton, bit_of: [Size]) -> Speller {
     }
   }
 
-  Speller { classes: machine.classes, tables }
-}
-
-// Makes it work out each word's key too.
-pub fn Speller.add_keys(edit self, machine: Automaton, base: Int) {
-  @key_steps = machine.steps.map(step => {
+  key_steps = machine.steps.map(step => {
     var scale = 1, digits = 0
     for digit in step.digits[..step.count] {
       (scale, digits) = (scale * base, digits * base + digit)
@@ -61,6 +52,20 @@ pub fn Speller.add_keys(edit self, machine: Automaton, base: Int) {
     limit = u64(1) << (64 - u64(scale).bit_width())
     KeyStep { limit, next: step.next, scale: u16(scale), digits: u16(digits) }
   })
+
+  Speller { classes: machine.classes, tables, key_steps }
+}
+
+// Returns the low 64 bits of a chunk's digits read as a number. The chunk has to include its space.
+pub fn Speller.wrapped_key(self, chunk: [u8]) -> u64 {
+  hint.no_inline()
+  var state = State(0), key: u64 = 0
+  for byte in chunk {
+    step = @key_steps[Int(state) + @classes[byte]]
+    (state, key) = (step.next, key *% u64(step.scale) +% u64(step.digits))
+  }
+
+  key
 }
 
 pub fn Speller.width(self) -> Size { @tables.size }
@@ -80,7 +85,7 @@ pub type Block {
   space_count: Size = 0,
 }
 
-pub fn Block.new(speller: Speller) -> Block {
+pub fn Block.new(speller: Speller, with_keys: Bool) -> Block {
   var kept = [u64.max_value(); 256]
   for byte in 0..128 {
     if automaton.is_space(u8(byte)) { kept[byte] = 0 }
@@ -89,7 +94,7 @@ pub fn Block.new(speller: Speller) -> Block {
   Block {
     input: Box.of(Input { classes: speller.classes, kept }),
     masks: List.filled(speller.width() * scratch_size, u64(0)),
-    keys: List.filled(if speller.key_steps.is_empty() { 0 } else { scratch_size }, u64(0)),
+    keys: List.filled(if with_keys { scratch_size } else { 0 }, u64(0)),
   }
 }
 

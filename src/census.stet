@@ -2,12 +2,12 @@
 //
 // Scoring doesn't care which word is which, so this keeps no list of them, apart from the few that
 // a Reader sets aside.
+import hint
 import ./alphabet { Alphabet, Letter }
 import ./automaton { Automaton }
-import ./blocks { Block }
 import ./packing
 import ./prose { Punctuation }
-import ./reading { Malformed, Marks, Reader, Use }
+import ./reading { Malformed, Marks, Reader, Run, Scanner, Use }
 import ./tally { Outbox, Tally }
 import ./texts { Piece, Texts }
 import ./vocabulary { TooManyUses, Uses, Vocabulary }
@@ -31,15 +31,15 @@ pub fn Census.set_all_aside(edit self, take words: Vocabulary) {
 pub const worker_count = 8
 pub const batch_size = 1 << 15
 
-type Worker { block: Block, sink: Sink }
+type Worker { scanner: Scanner, sink: Sink }
 
 // Where a worker puts the words of one round.
 type Sink {
   outbox: Outbox = Outbox.new(),
   by_last_bit: List<u64>,
-  uses: i128 = 0,  // of the words in those two
+  uses: u64 = 0,  // of the words in those two
   aside: List<Use> = [],
-  is_malformed: Bool = false,
+  is_faulty: Bool = false,  // A line is malformed, or the uses are too many.
 }
 
 // What to add the uses up by.
@@ -97,7 +97,7 @@ fn take_census(
   reader = Reader.new(letters, machine, order, marks.words)
   batches = texts.batches(size, :between_words)
   var workers = List.filled_by(batches.size.clamp(1, worker_count), _ => Worker {
-    block: Block.new(reader.speller),
+    scanner: Scanner.new(reader),
     sink: Sink { by_last_bit: List.filled(order.size, u64(0)) },
   })
 
@@ -106,10 +106,10 @@ fn take_census(
     workers.truncate(round.size)
     workers.parallel_each((at, edit worker) => worker.read(reader, round[at], goal))
     for worker in workers {
-      total += worker.sink.uses + worker.sink.aside.sum(use => i128(use.uses))
+      total += i128(worker.sink.uses) + worker.sink.aside.sum(use => i128(use.uses))
     }
 
-    if total > Int.max_value() or workers.any(worker => worker.sink.is_malformed) {
+    if total > Int.max_value() or workers.any(worker => worker.sink.is_faulty) {
       // This finds the line, if the list is at fault.
       _ = Vocabulary.parse(letters, texts.word_list)
       fail TooManyUses {}
@@ -153,25 +153,30 @@ fn record(edit words: Vocabulary, letters: Alphabet, texts: Texts, use: Use) -> 
 fn Worker.read(edit self, reader: Reader, batch: [Piece], goal: Goal) {
   @sink.clear()
   for piece in batch {
-    // The usual width gets copies of the loop in which it's a constant.
-    var narrow = [u64(0); 1], wide = List.filled(reader.speller.width(), u64(0))
-    match (wide.size, goal) {
-      (1, :masks) => @read_piece(reader, piece, edit narrow, :masks)
-      (1, :last_bit) => @read_piece(reader, piece, edit narrow, :last_bit)
-      else => @read_piece(reader, piece, edit wide, goal)
-    }
+    reader.scan(
+      piece,
+      edit @scanner,
+      edit @sink,
+      (edit sink, run) => sink.add_run(run, goal),
+      (edit sink, start, end) => sink.add_plainly(reader, piece, start, end, goal),
+    )
   }
 }
 
-inline fn Worker.read_piece(edit self, reader: Reader, piece: Piece, edit mask: [u64], goal: Goal) {
-  reader.scan(
-    piece,
-    edit @block,
-    edit mask,
-    edit @sink,
-    (edit sink, hit, found, _) => sink.add(found, hit.uses, goal),
-    (edit sink, start, end) => sink.add_plainly(reader, piece, start, end, goal),
-  )
+fn Sink.add_run(edit self, run: Run, goal: Goal) {
+  hint.no_inline()
+  for hit in run.hits { @uses += hit.uses }
+
+  // The usual width gets copies of the loop in which it's a constant.
+  match (run.masks.size == run.hits.size, goal) {
+    (true, :masks) => @add_each(run, 1, :masks)
+    (true, :last_bit) => @add_each(run, 1, :last_bit)
+    else => @add_each(run, run.masks.size / run.hits.size, goal)
+  }
+}
+
+inline fn Sink.add_each(edit self, run: Run, width: Size, goal: Goal) {
+  for at, hit in run.hits { @file(run.masks.chunk(at, width), hit.uses, goal) }
 }
 
 fn Sink.add_plainly(edit self, reader: Reader, piece: Piece, start: Size, end: Size, goal: Goal) {
@@ -183,7 +188,7 @@ fn Sink.add_plainly(edit self, reader: Reader, piece: Piece, start: Size, end: S
       @aside.push(Use { offset: piece.offset + start + at, size: written.size, uses })
     }
   }) catch Malformed(_) {
-    @is_malformed = true
+    @is_faulty = true
   }
 }
 
@@ -194,14 +199,19 @@ fn Sink.clear(edit self) {
   @aside.clear()
 }
 
-inline fn Sink.add(edit self, mask: [u64], uses: Uses, goal: Goal) {
-  @uses += uses
+fn Sink.add(edit self, mask: [u64], uses: Uses, goal: Goal) {
+  if i128(@uses) + uses > Int.max_value() {
+    @is_faulty = true
+    return
+  }
+
+  @uses += u64(uses)
+  @file(mask, u64(uses), goal)
+}
+
+inline fn Sink.file(edit self, mask: [u64], uses: u64, goal: Goal) {
   match goal {
-    :masks => @outbox.post(mask, u64(uses))
-    :last_bit => {
-      // This only saturates if the total is too large, and then the round is thrown away.
-      edit sum = @by_last_bit[packing.last_letter(mask)]
-      sum = sum.saturating_add(u64(uses))
-    }
+    :masks => @outbox.post(mask, uses)
+    :last_bit => @by_last_bit[packing.last_letter(mask)] += uses
   }
 }

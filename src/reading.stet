@@ -1,6 +1,7 @@
 // Finds the words in a piece of text, each with its mask. Most come straight from the automaton.
 // The rest are spelled by the plain code, or else set aside for a Vocabulary: those that can't be
 // spelled, and every use of a word that's marked anywhere.
+import hint
 import parallel
 import unicode
 import ./alphabet { Alphabet, Letter, Unspellable }
@@ -24,7 +25,29 @@ pub type Reader {
   pub readonly speller: Speller,
   bit_of: List<Size>,
   aside: read Set<Text>,  // the normalized words to set aside
-  suspects: List<u64>,    // has the bit for the hash of each one's mask, and few others
+
+  // A word from the automaton is only looked up among those if it gets past both of these. Its mask
+  // is at hand, but many words share it.
+  suspect_masks: Filter,
+  suspect_keys: Filter,
+}
+
+// A set of hashes that has a few others by mistake.
+type Filter { bits: List<u64>, shift: Int where 0 <= it < 64 }
+
+fn Filter.new(count: Size) -> Filter {
+  size_bits = u64(count).bit_width()
+  Filter { bits: List.filled(1 << size_bits, u64(0)), shift: 58 - size_bits }
+}
+
+fn Filter.add(edit self, key: [u64]) {
+  at = tally.hash(key) >> @shift
+  @bits[Int(at / 64)] |= u64(1) << Int(at % 64)
+}
+
+inline fn Filter.has(self, key: [u64]) -> Bool {
+  at = tally.hash(key) >> @shift
+  (@bits[Int(at / 64)] >> Int(at % 64)) & 1 == 1
 }
 
 // `order` has every letter once, and gives the order of a mask's bits.
@@ -42,37 +65,44 @@ pub fn Reader.new(
   var reader = Reader {
     letters,
     punctuation: Punctuation.of(letters),
-    speller: Speller.new(machine, bit_of),
+    speller: Speller.new(machine, bit_of, automaton.digit_base(letters)),
     bit_of,
     aside,
-    suspects: List.filled(1 << u64(4 * aside.size).bit_width(), u64(0)),
+    suspect_masks: Filter.new(aside.size),
+    suspect_keys: Filter.new(4 * aside.size),
   }
 
-  for word in aside {
-    mask = reader.pack(letters.spell(word) catch Unspellable(_) { continue })
-    (at, bit) = reader.suspect_bit(mask)
-    reader.suspects[at] |= bit
+  for (mask, key) in parallel
+      .map(aside.keys(), word => reader.traits(word))
+      .filter_map(each => each) {
+    reader.suspect_masks.add(mask)
+    reader.suspect_keys.add([key])
   }
 
   reader
+}
+
+// Returns a normalized word's mask, and the low bits of its digits read as a number.
+fn Reader.traits(self, word: Str) -> (List<u64>, u64)? {
+  var letters = List<Letter>(), key: u64 = 0
+  @letters.split(word, piece => {
+    if piece is some(letter) { letters.push(letter) }
+    key = key *% u64(automaton.digit_base(@letters)) +% u64(automaton.digit_of(@letters, piece))
+  }) catch Unspellable(_) {
+    return none
+  }
+
+  (@pack(letters), key)
 }
 
 pub fn Reader.pack(self, letters: [Letter]) -> List<u64> {
   packing.pack(letters.map(letter => @bit_of[letter]), @bit_of.size)
 }
 
-inline fn Reader.suspect_bit(self, mask: [u64]) -> (Int, u64) {
-  hash = tally.hash(mask)
-  (Int(hash >> 26) & (@suspects.size - 1), u64(1) << Int(hash >> 58))
-}
-
-inline fn Reader.is_suspect(self, mask: [u64]) -> Bool {
-  (at, bit) = @suspect_bit(mask)
-  @suspects[at] & bit != 0
-}
-
-pub fn Reader.add_keys(edit self, machine: Automaton) {
-  @speller.add_keys(machine, automaton.digit_base(@letters))
+inline fn Reader.is_suspect(self, mask: [u64], block: Block, start: Size, end: Size) -> Bool {
+  @aside.size > 0
+    and @suspect_masks.has(mask)
+    and @suspect_keys.has([@speller.wrapped_key(block.bytes()[start..=end])])
 }
 
 // The team's marks. One is loose if taking it out would change where its word begins or ends.
@@ -168,35 +198,61 @@ pub fn Reader.spell(self, written: Str) -> List<Letter?>? {
   if pieces.all(piece => piece is none) { none } else { pieces }
 }
 
-// A word that the automaton spelled, in a block that starts at `base` within its piece. In a story,
-// the range is its whole chunk.
-pub data Hit { base: Size, start: Size, end: Size, uses: Uses, is_punctuated: Bool }
+// A word that the automaton spelled, within its block. In a story, the range is its whole chunk.
+pub data Hit { start: u16, end: u16, uses: u32 }
 
-// Goes through a piece in order. It puts each usual word's mask in `mask` and passes it to `usual`,
-// and passes the start and end of every other line or chunk to `other`.
+// A line or a chunk that it didn't, and how many hits come before it.
+data Miss { start: Size, end: Size, hits_before: Size }
+
+// One worker's memory for reading. Its hits are those of the latest block.
+pub type Scanner {
+  pub readonly block: Block,
+  hits: List<Hit> = List.filled(block_size, Hit { start: 0, end: 0, uses: 0 }),
+  masks: List<u64>,
+  misses: List<Miss> = [],
+}
+
+pub fn Scanner.new(reader: Reader, with_keys: Bool = false) -> Scanner {
+  Scanner {
+    block: Block.new(reader.speller, with_keys),
+    masks: List.filled(block_size * reader.speller.width(), u64(0)),
+  }
+}
+
+// Hits that follow each other, with their masks end to end. `base` is where their block starts.
+pub data Run { block: read Block, base: Size, hits: [Hit], masks: [u64] }
+
+// Goes through a piece in order. It passes each run of usual words to `usual`, and the start and
+// end of every other line or chunk to `other`.
 pub inline fn Reader.scan<C: Any>(
   self,
   piece: Piece,
-  edit block: Block,
-  edit mask: [u64],
+  edit scanner: Scanner,
   edit context: C,
-  usual: fn(edit C, Hit, [u64], Block),
+  usual: fn(edit C, Run),
   other: fn(edit C, Size, Size),
 ) {
   text = piece.text.bytes
-  is_list = piece.story is none
+  width = @speller.width()
   var base: Size = 0
   while base < text.size {
-    size = block_end(text[base..], is_list)
-    if size >= block_size {
-      other(edit context, base, base + size)
-    } else {
-      block.load(@speller, text[base..base + size])
-      if is_list {
-        @scan_lines(block, base, edit mask, edit context, usual, other)
-      } else {
-        @scan_chunks(block, base, edit mask, edit context, usual, other)
+    size = block_end(text[base..], piece.story is none)
+    for ahead in 0..block_size by 64 { text.prefetch(base + 2 * block_size + ahead) }
+    scanner.load(self, text[base..base + size], piece.story is none)
+
+    var first: Size = 0
+    for Miss { start, end, hits_before } in scanner.misses {
+      if first < hits_before {
+        usual(edit context, Run {
+          block: scanner.block,
+          base,
+          hits: scanner.hits[first..hits_before],
+          masks: scanner.masks[first * width..hits_before * width],
+        })
       }
+
+      if start < end { other(edit context, base + start, base + end) }
+      first = hits_before
     }
 
     base += size + 1
@@ -210,63 +266,95 @@ fn block_end(text: [u8], is_list: Bool) -> Size {
     else next_boundary(text, is_list)
 }
 
-inline fn Reader.scan_chunks<C: Any>(
-  self,
+// Sorts a block's text into hits and misses. It always ends with a miss, which may be empty.
+fn Scanner.load(edit self, reader: Reader, text: [u8], is_list: Bool) {
+  @misses.clear()
+  if text.size >= block_size {
+    @misses.push(Miss { start: 0, end: text.size, hits_before: 0 })
+    return
+  }
+
+  @block.load(reader.speller, text)
+
+  // The usual width gets copies of the loops in which it's a constant.
+  hit_count = match (is_list, reader.speller.width()) {
+    (true, 1) => sort_lines(reader, @block, 1, edit @hits, edit @masks, edit @misses)
+    (true, width) => sort_lines(reader, @block, width, edit @hits, edit @masks, edit @misses)
+    (false, 1) => sort_chunks(reader, @block, 1, edit @hits, edit @masks, edit @misses)
+    (false, width) => sort_chunks(reader, @block, width, edit @hits, edit @masks, edit @misses)
+  }
+
+  @misses.push(Miss { start: 0, end: 0, hits_before: hit_count })
+}
+
+inline fn sort_chunks(
+  reader: Reader,
   block: Block,
-  base: Size,
-  edit mask: [u64],
-  edit context: C,
-  usual: fn(edit C, Hit, [u64], Block),
-  other: fn(edit C, Size, Size),
-) {
-  var start: Size = 0
+  width: Size,
+  edit hits: [Hit],
+  edit masks: [u64],
+  edit misses: List<Miss>,
+) -> Size {
+  var start: u16 = 0, count: Size = 0
   for end in block.spaces() {
-    flags = block.flags(end)
+    edit mask = masks.chunk(count, width)
     block.read_mask(end, edit mask)
-    if flags & automaton.unusual == 0 and not @is_suspect(mask) {
-      usual(edit context, Hit { base, start, end, uses: 1, is_punctuated: flags != 0 }, mask, block)
+    if block.flags(end) & automaton.unusual == 0
+        and not reader.is_suspect(mask, block, start, end) {
+      hits[count] = Hit { start, end, uses: 1 }
+      count += 1
     } else if start < end {
-      other(edit context, base + start, base + end)
+      hint.cold_path()
+      misses.push(Miss { start, end, hits_before: count })
     }
 
-    start = Int(end) + 1
+    start = end + 1
   }
+
+  count
 }
 
 // A usual line has a word, and perhaps one space or tab and some digits.
-inline fn Reader.scan_lines<C: Any>(
-  self,
+inline fn sort_lines(
+  reader: Reader,
   block: Block,
-  base: Size,
-  edit mask: [u64],
-  edit context: C,
-  usual: fn(edit C, Hit, [u64], Block),
-  other: fn(edit C, Size, Size),
-) {
+  width: Size,
+  edit hits: [Hit],
+  edit masks: [u64],
+  edit misses: List<Miss>,
+) -> Size {
   bytes = block.bytes()
   spaces = block.spaces()
-  var start: Size = 0, at = 0
+  var start: u16 = 0, count: Size = 0, at = 0
   while at < spaces.size {
-    end: Size = spaces[at]
-    var uses: Int? = 1
+    end = spaces[at]
+    var uses: Int? = 1, stop = end
     if bytes[end] is ' ' | '\t' {
       at += 1
-      uses = bytes[end + 1..spaces[at]].parse_digits(10)
+      stop = spaces[at]
+      uses = bytes[end + 1..stop].parse_digits(10)
     }
 
-    if bytes[spaces[at]] == '\r' and bytes[Int(spaces[at]) + 1] == '\n' { at += 1 }
+    if bytes[stop] == '\r' and bytes[stop + 1] == '\n' { (at, stop) = (at + 1, stop + 1) }
+    edit mask = masks.chunk(count, width)
     block.read_mask(end, edit mask)
-    if bytes[spaces[at]] == '\n'
-        and uses is some(count)
+    if bytes[stop] == '\n'
+        and uses is some(number)
+        and number <= u32.max_value()
         and block.flags(end) == 0
-        and not @is_suspect(mask) {
-      usual(edit context, Hit { base, start, end, uses: count, is_punctuated: false }, mask, block)
+        and not reader.is_suspect(mask, block, start, end) {
+      hits[count] = Hit { start, end, uses: u32(number) }
+      count += 1
     } else {
+      hint.cold_path()
       while bytes[spaces[at]] != '\n' { at += 1 }
-      other(edit context, base + start, base + spaces[at])
+      stop = spaces[at]
+      misses.push(Miss { start, end: stop, hits_before: count })
     }
 
-    start = Int(spaces[at]) + 1
+    start = stop + 1
     at += 1
   }
+
+  count
 }

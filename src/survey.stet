@@ -1,16 +1,18 @@
 // Goes through all of the text again, once the lessons' letters are known, and files each word,
 // sentence and story under the lesson that unlocks it.
+import hint
 import parallel
 import ./alphabet { Alphabet, Letter }
 import ./automaton
-import ./blocks { Block }
+import ./blocks { block_size }
 import ./census { Census }
 import ./lexicon { Layout, Lexicon, Mail }
 import ./packing
 import ./passages { Finds, Follower, Shelf }
 import ./prose
-import ./reading { Hit, Malformed, Reader }
+import ./reading { Malformed, Reader, Run, Scanner }
 import ./texts { Piece, Texts }
+import ./vocabulary { Uses }
 
 pub type Survey {
   counted: read Census,
@@ -22,12 +24,13 @@ pub type Survey {
   pub readonly aside_lessons: List<Size>,
 }
 
-type Worker { block: Block, notes: Notes = Notes {} }
+type Worker { scanner: Scanner, notes: Notes = Notes {} }
 
 type Notes {
   mail: Mail = Mail.new(),
   finds: Finds = Finds.new(),
   follower: Follower = Follower.new(),
+  lessons: List<Size> = List.filled(block_size, Size(0)),  // of the words in a run
 }
 
 pub fn Survey.new(
@@ -39,8 +42,7 @@ pub fn Survey.new(
   from letters, counted
 
   // With a mask's bits in the order that they're taught, its last one says which lesson it's for.
-  var reader = Reader.new(letters, counted.machine, plan.flatten(), counted.marks.words)
-  reader.add_keys(counted.machine)
+  reader = Reader.new(letters, counted.machine, plan.flatten(), counted.marks.words)
   var lesson_of_bit = List<Size>()
   for lesson, taught in plan { lesson_of_bit.grow_by(taught.size, lesson) }
 
@@ -56,7 +58,7 @@ pub fn Survey.new(
 pub fn Survey.run(self, texts: Texts, batch_size: Size, edit words: Lexicon, edit shelf: Shelf) {
   batches = texts.batches(batch_size, :between_sentences)
   var workers = List.filled_by(min(batches.size, census.worker_count), _ => Worker {
-    block: Block.new(@reader.speller),
+    scanner: Scanner.new(@reader, with_keys: true),
   })
 
   for round in batches.chunks(census.worker_count) {
@@ -72,67 +74,91 @@ fn Survey.read(self, batch: [Piece], shelf: Shelf, edit worker: Worker) {
   worker.notes.mail.clear()
   worker.notes.finds.clear()
   for piece in batch {
-    // The usual width gets a copy of the loop in which it's a constant.
-    var narrow = [u64(0); 1], wide = List.filled(@reader.speller.width(), u64(0))
-    if wide.size == 1 {
-      @read_piece(piece, shelf, edit worker, edit narrow)
+    worker.notes.follower = Follower.new()
+    @reader.scan(
+      piece,
+      edit worker.scanner,
+      edit worker.notes,
+      (edit notes, run) => @read_run(piece, run, shelf, edit notes),
+      (edit notes, start, end) => @read_other(piece, start, end, shelf, edit notes),
+    )
+
+    worker.notes.follower.finish(piece, shelf, edit worker.notes.finds)
+  }
+}
+
+fn Survey.read_run(self, piece: Piece, run: Run, shelf: Shelf, edit notes: Notes) {
+  edit lessons = notes.lessons[..run.hits.size]
+  width = @reader.speller.width()
+
+  // The usual width gets a copy of the loop in which it's a constant.
+  if width == 1 {
+    for at in 0..lessons.size { lessons[at] = @lesson_of(run.masks.chunk(at, 1)) }
+  } else {
+    for at in 0..lessons.size { lessons[at] = @lesson_of(run.masks.chunk(at, width)) }
+  }
+
+  @post_words(piece.offset + run.base, run, lessons, edit notes.mail)
+  if piece.story is not none {
+    @follow_words(piece, run, lessons, shelf, edit notes.follower, edit notes.finds)
+  }
+}
+
+inline fn Survey.lesson_of(self, mask: [u64]) -> Size { @lesson_of_bit[packing.last_letter(mask)] }
+
+fn Survey.post_words(self, offset: Size, run: Run, lessons: [Size], edit mail: Mail) {
+  require lessons.size == run.hits.size
+
+  hint.no_inline()
+  for at, hit in run.hits {
+    value = @layout.value(hit.uses, lessons[at], offset + hit.start)
+    if run.block.short_key(hit.end) is some(key) {
+      mail.post_short(key, value)
     } else {
-      @read_piece(piece, shelf, edit worker, edit wide)
+      mail.post(@long_key(run.block.bytes()[hit.start..hit.end]), value)
     }
   }
 }
 
-inline fn Survey.read_piece(
+fn Survey.follow_words(
   self,
   piece: Piece,
+  run: Run,
+  lessons: [Size],
   shelf: Shelf,
-  edit worker: Worker,
-  edit mask: [u64],
+  edit follower: Follower,
+  edit finds: Finds,
 ) {
-  worker.notes.follower = Follower.new()
-  @reader.scan(
-    piece,
-    edit worker.block,
-    edit mask,
-    edit worker.notes,
-    (edit notes, hit, found, block) => {
-      (start, end) = (hit.base + hit.start, hit.base + hit.end)
-      lesson = @lesson_of_bit[packing.last_letter(found)]
-      value = @layout.value(hit.uses, lesson, piece.offset + start)
-      if block.short_key(hit.end) is some(key) {
-        notes.mail.post_short(key, value)
-      } else {
-        notes.mail.post(@long_key(piece.text[start..end]), value)
-      }
+  require lessons.size == run.hits.size
 
-      if piece.story is none { return }
-      notes.follower.reach(piece, start, shelf, edit notes.finds)
-      notes.follower.needs(lesson)
-      if hit.is_punctuated {
-        notes.follower.draft().add_part(@reader.punctuation, start, piece.text[start..end])
-      } else {
-        notes.follower.draft().add_word(end)
-      }
-    },
-    (edit notes, start, end) => {
-      text = piece.text[start..end]
-      if piece.story is none {
-        _ = @read_plainly(piece, start, text, edit notes.mail)
-        return
-      }
-
-      prose.each_chunk(text, (at, chunk) => {
-        notes.follower.reach(piece, start + at, shelf, edit notes.finds)
-        notes.follower.needs(@read_plainly(piece, start + at, chunk, edit notes.mail))
-        notes.follower.draft().add(@reader.punctuation, start + at, chunk)
-      })
-    },
-  )
-
-  worker.notes.follower.finish(piece, shelf, edit worker.notes.finds)
+  hint.no_inline()
+  for at, hit in run.hits {
+    (start, end) = (run.base + hit.start, run.base + hit.end)
+    follower.reach(piece, start, shelf, edit finds)
+    follower.needs(lessons[at])
+    if run.block.flags(hit.end) & automaton.punctuated == 0 {
+      follower.draft().add_word(end)
+    } else {
+      follower.draft().add_part(@reader.punctuation, start, piece.text[start..end])
+    }
+  }
 }
 
-fn Survey.long_key(self, chunk: Str) -> List<u64> {
+fn Survey.read_other(self, piece: Piece, start: Size, end: Size, shelf: Shelf, edit notes: Notes) {
+  text = piece.text[start..end]
+  if piece.story is none {
+    _ = @read_plainly(piece, start, text, edit notes.mail)
+    return
+  }
+
+  prose.each_chunk(text, (at, chunk) => {
+    notes.follower.reach(piece, start + at, shelf, edit notes.finds)
+    notes.follower.needs(@read_plainly(piece, start + at, chunk, edit notes.mail))
+    notes.follower.draft().add(@reader.punctuation, start + at, chunk)
+  })
+}
+
+fn Survey.long_key(self, chunk: [u8]) -> List<u64> {
   var key = List<u64>()
   base = automaton.digit_base(@reader.letters)
   _ = @counted.machine.run(chunk, digit => lexicon.add_digit(edit key, digit, base))
@@ -143,7 +169,7 @@ fn Survey.long_key(self, chunk: Str) -> List<u64> {
 fn Survey.read_plainly(self, piece: Piece, start: Size, text: Str, edit mail: Mail) -> Size {
   letters = @reader.letters
   var latest: Size = 0
-  reading.each_written(@reader.punctuation, text, piece.story is none, (at, written, uses) => {
+  each_checked(@reader, piece, text, (at, written, uses) => {
     pieces = @reader.spell(written) else {
       position = @counted.aside.find(written) else panic("the census set this word aside")
       latest = max(latest, @aside_lessons[position])
@@ -155,14 +181,18 @@ fn Survey.read_plainly(self, piece: Piece, start: Size, text: Str, edit mail: Ma
       lexicon.add_digit(edit key, automaton.digit_of(letters, each), automaton.digit_base(letters))
     }
 
-    lesson = @lesson_of_bit[packing.last_letter(@reader.pack(pieces.filter_map(letter => letter)))]
+    lesson = @lesson_of(@reader.pack(pieces.filter_map(letter => letter)))
     mail.post(key, @layout.value(uses, lesson, piece.offset + start + at))
     latest = max(latest, lesson)
-  }) catch Malformed(_) {
-    panic("the census has checked every line")
-  }
+  })
 
   latest
+}
+
+fn each_checked(reader: Reader, piece: Piece, text: Str, visit: fn(Size, Str, Uses)) {
+  reading.each_written(reader.punctuation, text, piece.story is none, visit) catch Malformed(_) {
+    panic("the census has checked every line")
+  }
 }
 
 // Returns those of the words that are written somewhere in just that way.
@@ -177,26 +207,17 @@ pub fn find_written(
   reader =
     Reader.new(letters, counted.machine, order, Set.of(words.map(word => alphabet.normalize(word))))
   found = parallel.map(texts.batches(4 * census.batch_size, :between_words), batch => {
-    var block = Block.new(reader.speller), mask = List.filled(reader.speller.width(), u64(0))
-    var seen = Set<Text>()
+    var scanner = Scanner.new(reader), seen = Set<Text>()
     for piece in batch {
       reader.scan(
         piece,
-        edit block,
-        edit mask,
+        edit scanner,
         edit seen,
-        (_, _, _, _) => {},
+        (_, _) => {},
         (edit kept, start, end) => {
-          reading.each_written(
-            reader.punctuation,
-            piece.text[start..end],
-            piece.story is none,
-            (_, written, _) => {
-              if words.has(written) { _ = kept.add(written) }
-            },
-          ) catch Malformed(_) {
-            panic("the census has checked every line")
-          }
+          each_checked(reader, piece, piece.text[start..end], (_, written, _) => {
+            if words.has(written) { _ = kept.add(written) }
+          })
         },
       )
     }
