@@ -4,6 +4,7 @@
 // side. A lane that starts inside a chunk gets that chunk wrong, but the lane before it runs on to
 // the chunk's end and overwrites the mistake.
 import hint
+import cpu/simd512
 import ./automaton { Automaton, State }
 import ./lexicon
 import ./packing
@@ -199,9 +200,37 @@ pub inline fn Block.short_key(self, end: Size) -> u64? {
   if @keys[end] < lexicon.key_limit { @keys[end] } else { none }
 }
 
-// Copies out that chunk's packed mask.
-pub inline fn Block.read_mask(self, end: Size, edit mask: [u64]) {
-  for word in 0..mask.size {
-    mask[word] = (@masks[word * scratch_size + end] & ~u64(0xffff)) | u64(Int(word == 0))
+// Copies out the packed masks of the chunks that end at these spaces, end to end. Each one that has
+// a forbidden flag gets `automaton.unusual` added to its doubts.
+pub fn Block.read_masks(self, ends: [u16], forbidden: u8, edit masks: [u64], edit doubts: [u8]) {
+  width = @masks.size / scratch_size
+  if width == 1 {
+    gather(@masks, ends, edit masks[..ends.size])
+    tidy(edit masks[..ends.size], forbidden, edit doubts[..ends.size])
+    return
+  }
+
+  for at, end in ends {
+    doubts[at] |= if @flags(end) & forbidden == 0 { 0 } else { automaton.unusual }
+    for word in 0..width {
+      masks[at * width + word] =
+        (@masks[word * scratch_size + end] & ~u64(0xffff)) | u64(Int(word == 0))
+    }
+  }
+}
+
+simd fn gather(all: [u64], ends: [u16], edit masks: [u64]) {
+  require all.size == scratch_size, masks.size == ends.size
+
+  for at, end in ends { masks[at] = all[Int(end) % scratch_size] }
+}
+
+simd fn tidy(edit masks: [u64], forbidden: u8, edit doubts: [u8]) {
+  require doubts.size == masks.size
+
+  simd512.enable()
+  for at in 0..masks.size {
+    doubts[at] |= if u8.wrap(masks[at]) & forbidden == 0 { 0 } else { automaton.unusual }
+    masks[at] = (masks[at] & ~u64(0xffff)) | 1
   }
 }

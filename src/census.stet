@@ -5,9 +5,11 @@
 import hint
 import ./alphabet { Alphabet, Letter }
 import ./automaton { Automaton }
+import ./blocks
 import ./packing
 import ./prose { Punctuation }
-import ./reading { Malformed, Marks, Reader, Run, Scanner, Use }
+import ./reading { Malformed, Marks, Reader, Use }
+import ./scanning { Run, Scanner }
 import ./tally { Outbox, Tally }
 import ./texts { Piece, Texts }
 import ./vocabulary { TooManyUses, Uses, Vocabulary }
@@ -153,9 +155,9 @@ fn record(edit words: Vocabulary, letters: Alphabet, texts: Texts, use: Use) -> 
 fn Worker.read(edit self, reader: Reader, batch: [Piece], goal: Goal) {
   @sink.clear()
   for piece in batch {
-    reader.scan(
+    @scanner.scan(
+      reader,
       piece,
-      edit @scanner,
       edit @sink,
       (edit sink, run) => sink.add_run(run, goal),
       (edit sink, start, end) => sink.add_plainly(reader, piece, start, end, goal),
@@ -165,18 +167,28 @@ fn Worker.read(edit self, reader: Reader, batch: [Piece], goal: Goal) {
 
 fn Sink.add_run(edit self, run: Run, goal: Goal) {
   hint.no_inline()
-  for hit in run.hits { @uses += hit.uses }
+  @uses += sum_of(run.uses)
 
   // The usual width gets copies of the loop in which it's a constant.
-  match (run.masks.size == run.hits.size, goal) {
+  match (run.masks.size == run.size(), goal) {
     (true, :masks) => @add_each(run, 1, :masks)
     (true, :last_bit) => @add_each(run, 1, :last_bit)
-    else => @add_each(run, run.masks.size / run.hits.size, goal)
+    else => @add_each(run, run.masks.size / run.size(), goal)
   }
 }
 
+simd fn sum_of(counts: [u32]) -> u64 {
+  require counts.size <= blocks.block_size
+
+  var sum: u64 = 0
+  for count in counts { sum +%= u64(count) }
+  sum
+}
+
 inline fn Sink.add_each(edit self, run: Run, width: Size, goal: Goal) {
-  for at, hit in run.hits { @file(run.masks.chunk(at, width), hit.uses, goal) }
+  require run.masks.size == run.size() * width
+
+  for at, uses in run.uses { @file(run.masks.chunk(at, width), uses, goal) }
 }
 
 fn Sink.add_plainly(edit self, reader: Reader, piece: Piece, start: Size, end: Size, goal: Goal) {

@@ -10,7 +10,8 @@ import ./lexicon { Layout, Lexicon, Mail }
 import ./packing
 import ./passages { Finds, Follower, Shelf }
 import ./prose
-import ./reading { Malformed, Reader, Run, Scanner }
+import ./reading { Malformed, Reader }
+import ./scanning { Run, Scanner }
 import ./texts { Piece, Texts }
 import ./vocabulary { Uses }
 
@@ -75,9 +76,9 @@ fn Survey.read(self, batch: [Piece], shelf: Shelf, edit worker: Worker) {
   worker.notes.finds.clear()
   for piece in batch {
     worker.notes.follower = Follower.new()
-    @reader.scan(
+    worker.scanner.scan(
+      @reader,
       piece,
-      edit worker.scanner,
       edit worker.notes,
       (edit notes, run) => @read_run(piece, run, shelf, edit notes),
       (edit notes, start, end) => @read_other(piece, start, end, shelf, edit notes),
@@ -88,7 +89,7 @@ fn Survey.read(self, batch: [Piece], shelf: Shelf, edit worker: Worker) {
 }
 
 fn Survey.read_run(self, piece: Piece, run: Run, shelf: Shelf, edit notes: Notes) {
-  edit lessons = notes.lessons[..run.hits.size]
+  edit lessons = notes.lessons[..run.size()]
   width = @reader.speller.width()
 
   // The usual width gets a copy of the loop in which it's a constant.
@@ -107,15 +108,15 @@ fn Survey.read_run(self, piece: Piece, run: Run, shelf: Shelf, edit notes: Notes
 inline fn Survey.lesson_of(self, mask: [u64]) -> Size { @lesson_of_bit[packing.last_letter(mask)] }
 
 fn Survey.post_words(self, offset: Size, run: Run, lessons: [Size], edit mail: Mail) {
-  require lessons.size == run.hits.size
+  require lessons.size == run.size()
 
   hint.no_inline()
-  for at, hit in run.hits {
-    value = @layout.value(hit.uses, lessons[at], offset + hit.start)
-    if run.block.short_key(hit.end) is some(key) {
+  for at in 0..lessons.size {
+    value = @layout.value(run.uses[at], lessons[at], offset + run.starts[at])
+    if run.block.short_key(run.ends[at]) is some(key) {
       mail.post_short(key, value)
     } else {
-      mail.post(@long_key(run.block.bytes()[hit.start..hit.end]), value)
+      mail.post(@long_key(run.block.bytes()[run.starts[at]..run.ends[at]]), value)
     }
   }
 }
@@ -129,14 +130,14 @@ fn Survey.follow_words(
   edit follower: Follower,
   edit finds: Finds,
 ) {
-  require lessons.size == run.hits.size
+  require lessons.size == run.size()
 
   hint.no_inline()
-  for at, hit in run.hits {
-    (start, end) = (run.base + hit.start, run.base + hit.end)
+  for at in 0..lessons.size {
+    (start, end) = (run.base + run.starts[at], run.base + run.ends[at])
     follower.reach(piece, start, shelf, edit finds)
     follower.needs(lessons[at])
-    if run.block.flags(hit.end) & automaton.punctuated == 0 {
+    if run.block.flags(run.ends[at]) & automaton.punctuated == 0 {
       follower.draft().add_word(end)
     } else {
       follower.draft().add_part(@reader.punctuation, start, piece.text[start..end])
@@ -209,9 +210,9 @@ pub fn find_written(
   found = parallel.map(texts.batches(4 * census.batch_size, :between_words), batch => {
     var scanner = Scanner.new(reader), seen = Set<Text>()
     for piece in batch {
-      reader.scan(
+      scanner.scan(
+        reader,
         piece,
-        edit scanner,
         edit seen,
         (_, _) => {},
         (edit kept, start, end) => {
