@@ -146,8 +146,11 @@ fn has_accent_at(text: [u8], at: Int) -> Bool {
 pub fn normalize(written: Str) -> Text {
   if written.is_ascii() { return written.lower_ascii() }
   var plain = ""
+  plain.reserve(written.size)
   for c in written.chars { plain.push_char(plain_char(c)) }
-  unicode.nfc(plain)
+
+  // The accents begin at U+0300, whose first byte is 0xcc, and nothing before them ever changes.
+  if plain.bytes.all(byte => byte < 0xcc) { plain } else { unicode.nfc(plain) }
 }
 
 // A glottal stop gets typed as any of these apostrophes. If one were taken for punctuation, a

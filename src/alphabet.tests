@@ -77,3 +77,10 @@ test "spelling agrees with a plain version" (
   actual = some(spelled(letters.join(" "), parts.join("|"))) catch Unspellable(_) { none }
   expect actual == plain_spelling(letters, parts).map(found => found.join(" "))
 }
+
+test "no character before the accents changes when it's composed" {
+  early = Text.from_chars(
+    List.filled_by(0x300, code => Char.of(u32(code)) else panic("it's a character"))
+  )
+  expect unicode.nfc(early) == early
+}

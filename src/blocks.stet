@@ -18,12 +18,7 @@ pub const block_size = 4 * lane_size
 // The last lane runs on as far as the others do.
 const scratch_size = 2 * block_size
 
-// A table has an entry for any state plus any class, so that a step needs no bounds check. Pages
-// that are never touched cost nothing.
-const table_size = (1 << 16) + 256
-
 const flag_bits: u64 = automaton.unusual | automaton.punctuated
-const state_bits: u64 = 0xffff - flag_bits
 
 // The automaton's steps as masks, with a table for each word of a mask. An entry has the letters
 // that it emits, and the next state and the flags in its spare bits.
@@ -35,6 +30,8 @@ data KeyStep { limit: u64, next: State, scale: u16, digits: u16 }
 
 // `bit_of` says where each letter goes in a mask.
 pub fn Speller.new(machine: Automaton, bit_of: [Size], base: Int) -> Speller {
+  // A table has an entry for any state's bits plus any class, so that a step needs no bounds check.
+  table_size = (1 << u64(machine.steps.size - 1).bit_width()) + 256
   var tables = List.filled_by(packing.width(bit_of.size), _ => List.filled(table_size, u64(0)))
   for at, step in machine.steps {
     for edit table in tables { table[at] = u64(step.next) | u64(step.flags) }
@@ -113,7 +110,13 @@ pub fn Block.load(edit self, speller: Speller, text: [u8]) {
 
   step_count = min(lane_size + overrun, text.size + 1)
   for word, table in speller.tables {
-    run_lanes(@input, table, step_count, edit @masks.chunk(word, scratch_size))
+    run_lanes(
+      @input,
+      table,
+      u64(table.size - 257) - flag_bits,
+      step_count,
+      edit @masks.chunk(word, scratch_size),
+    )
   }
 
   if not @keys.is_empty() {
@@ -121,8 +124,9 @@ pub fn Block.load(edit self, speller: Speller, text: [u8]) {
   }
 }
 
-fn run_lanes(input: Input, table: [u64], step_count: Size, edit masks: [u64]) {
-  require table.size == table_size, masks.size == scratch_size, step_count <= block_size
+fn run_lanes(input: Input, table: [u64], state_bits: u64, step_count: Size, edit masks: [u64]) {
+  require state_bits < 1 << 16, Int(state_bits) + 256 <= table.size
+  require masks.size == scratch_size, step_count <= block_size
 
   hint.no_inline()
   var entries = [u64(0); 4], sums = [u64(0); 4]

@@ -3,16 +3,17 @@
 // Scoring doesn't care which word is which, so this keeps no list of them, apart from the few that
 // a Reader sets aside.
 import hint
+import parallel
 import ./alphabet { Alphabet, Letter }
 import ./automaton { Automaton }
 import ./blocks
 import ./packing
 import ./prose { Punctuation }
-import ./reading { Malformed, Marks, Reader, Use }
+import ./reading { Malformed, Marks, Reader }
 import ./scanning { Run, Scanner }
 import ./tally { Outbox, Tally }
 import ./texts { Piece, Texts }
-import ./vocabulary { TooManyUses, Uses, Vocabulary }
+import ./vocabulary { TooManyUses, Uses, Vocabulary, Word }
 
 pub type Census {
   pub readonly machine: Automaton,
@@ -20,6 +21,17 @@ pub type Census {
   pub readonly aside: Vocabulary = Vocabulary.new(),
   pub readonly first_offsets: List<Size> = [],  // of each of those words
   pub readonly spelled_uses: Uses = 0,          // of all the words that can be offered
+}
+
+// Returns the words that can't be spelled, in the order that they first appear.
+pub fn Census.stuck_words(self) -> List<read Word> {
+  from self
+
+  positions = List
+    .filled_by(@aside.words.size, at => at)
+    .filter(at => @aside.words[at].stuck_at is not none)
+    .sorted_by(at => @first_offsets[at])
+  List<read Word>.filled_by(positions.size, at => @aside.words[positions[at]])
 }
 
 // Replaces the words that were set aside with every word there is.
@@ -33,7 +45,10 @@ pub fn Census.set_all_aside(edit self, take words: Vocabulary) {
 pub const worker_count = 8
 pub const batch_size = 1 << 15
 
-type Worker { scanner: Scanner, sink: Sink }
+// A word that's been set aside, where it's written. All the uses of a word are in the same part.
+data Use { offset: Size, size: Size, uses: Uses, part: Int }
+
+const part_count = 8
 
 // Where a worker puts the words of one round.
 type Sink {
@@ -53,8 +68,8 @@ pub fn count_masks(letters: Alphabet, texts: Texts, size: Size = batch_size) -> 
   expected = min(texts.line_count(), 1 << min(letters.size(), 40))
   var masks = Tally.new(packing.width(letters.size()), expected)
   order = List.filled_by(letters.size(), at => Letter(at))
-  census = take_census(letters, texts, order, :masks, size, workers => {
-    masks.collect(workers, worker => worker.sink.outbox)
+  census = take_census(letters, texts, order, :masks, size, sinks => {
+    masks.collect(sinks, sink => sink.outbox)
   })
 
   (census, masks)
@@ -66,12 +81,12 @@ pub fn rescore(
   letters: Alphabet,
   texts: Texts,
   plan: [List<Letter>],
-  size: Size = 4 * batch_size,
+  size: Size = 2 * batch_size,
 ) -> (Census, List<Int>) {
   var by_bit = List.filled(letters.size(), 0)
-  census = take_census(letters, texts, plan.flatten(), :last_bit, size, workers => {
-    for worker in workers {
-      for bit, uses in worker.sink.by_last_bit { by_bit[bit] += Int(uses) }
+  census = take_census(letters, texts, plan.flatten(), :last_bit, size, sinks => {
+    for sink in sinks {
+      for bit, uses in sink.by_last_bit { by_bit[bit] += Int(uses) }
     }
   })
 
@@ -84,88 +99,104 @@ pub fn rescore(
   (census, readable)
 }
 
-// Passes the workers to `collect` after each round. It fails just as reading word by word would.
+// Passes the sinks to `collect` after each round. It fails just as reading word by word would.
 fn take_census(
   letters: Alphabet,
   texts: Texts,
   order: [Letter],
   goal: Goal,
   size: Size,
-  collect: fn([Worker]),
+  collect: fn([Sink]),
 ) -> Census {
   punctuation = Punctuation.of(letters)
-  machine = Automaton.new(letters, punctuation)
-  marks = reading.find_marks(punctuation, texts)
+  (marks, machine) = parallel.both_complete(
+    () => reading.find_marks(punctuation, texts),
+    () => Automaton.new(letters, punctuation),
+  )
   reader = Reader.new(letters, machine, order, marks.words)
   batches = texts.batches(size, :between_words)
-  var workers = List.filled_by(batches.size.clamp(1, worker_count), _ => Worker {
-    scanner: Scanner.new(reader),
-    sink: Sink { by_last_bit: List.filled(order.size, u64(0)) },
-  })
 
-  var aside = Vocabulary.new(), first_offsets = List<Size>(), total = i128(0)
-  for round in batches.chunks(worker_count) {
-    workers.truncate(round.size)
-    workers.parallel_each((at, edit worker) => worker.read(reader, round[at], goal))
-    for worker in workers {
-      total += i128(worker.sink.uses) + worker.sink.aside.sum(use => i128(use.uses))
+  // Only an outbox takes so much room that it has to be emptied on the way.
+  round_size = max(1, if goal == :masks { min(batches.size, worker_count) } else { batches.size })
+  var sinks = List.filled(round_size, Sink { by_last_bit: List.filled(order.size, u64(0)) })
+  var set_aside = List<Use>(), total = i128(0)
+  for round in batches.chunks(round_size) {
+    sinks.truncate(round.size)
+    sinks.parallel_each((at, edit sink) => sink.read(reader, round[at], goal))
+    for sink in sinks {
+      total += i128(sink.uses) + sink.aside.sum(use => i128(use.uses))
+      set_aside.extend(sink.aside)
     }
 
-    if total > Int.max_value() or workers.any(worker => worker.sink.is_faulty) {
+    if total > Int.max_value() or sinks.any(sink => sink.is_faulty) {
       // This finds the line, if the list is at fault.
       _ = Vocabulary.parse(letters, texts.word_list)
       fail TooManyUses {}
     }
 
-    collect(workers)
-    for worker in workers {
-      for use in worker.sink.aside {
-        if record(edit aside, letters, texts, use) == first_offsets.size {
-          first_offsets.push(use.offset)
-        }
-      }
-    }
+    collect(sinks)
   }
 
-  // Only now are the marked words' masks known.
-  workers.truncate(1)
-  workers[0].sink.clear()
+  // Only now can the marked words' masks be known.
+  (aside, first_offsets) = look_up(letters, texts, set_aside)
+  sinks.truncate(1)
+  sinks[0].clear()
   for word in aside.words {
     if word.stuck_at is none {
-      workers[0].sink.add(reader.pack(word.mask.list()), word.uses, goal)
+      sinks[0].add(reader.pack(word.mask.list()), word.uses, goal)
     } else {
       total -= word.uses
     }
   }
 
-  collect(workers)
+  collect(sinks)
   Census { machine, marks, aside, first_offsets, spelled_uses: Int(total) }
 }
 
-// Returns the word's position.
-fn record(edit words: Vocabulary, letters: Alphabet, texts: Texts, use: Use) -> Size {
-  written = texts.slice(use.offset, use.size)
-  if use.offset < texts.word_list.size {
-    words.add_entry(letters, written, use.uses)
-  } else {
-    words.add_use(letters, written)
+// Returns the words of some uses, and where each first appears. The cores share out the words.
+fn look_up(letters: Alphabet, texts: Texts, uses: [Use]) -> (Vocabulary, List<Size>) {
+  if uses.is_empty() { return (Vocabulary.new(), []) }
+  var parts = parallel.filled_by(part_count, part => {
+    var words = Vocabulary.new(), first_offsets = List<Size>()
+    for use in uses {
+      if use.part != part { continue }
+      written = texts.slice(use.offset, use.size)
+      at = if use.offset < texts.word_list.size {
+        words.add_entry(letters, written, use.uses)
+      } else {
+        words.add_use(letters, written)
+      }
+
+      if at == first_offsets.size { first_offsets.push(use.offset) }
+    }
+
+    (words, first_offsets)
+  })
+
+  var all = Vocabulary.new(), first_offsets = List<Size>()
+  for (words, offsets) in take parts {
+    all.append(words)
+    first_offsets.extend(offsets)
   }
+
+  (all, first_offsets)
 }
 
-fn Worker.read(edit self, reader: Reader, batch: [Piece], goal: Goal) {
-  @sink.clear()
+fn Sink.read(edit self, reader: Reader, batch: [Piece], goal: Goal) {
+  @clear()
+  var scanner = Scanner.new(reader)
   for piece in batch {
-    @scanner.scan(
+    scanner.scan(
       reader,
       piece,
-      edit @sink,
+      edit self,
       (edit sink, run) => sink.add_run(run, goal),
       (edit sink, start, end) => sink.add_plainly(reader, piece, start, end, goal),
     )
   }
 }
 
-fn Sink.add_run(edit self, run: Run, goal: Goal) {
+simd fn Sink.add_run(edit self, run: Run, goal: Goal) {
   hint.no_inline()
   @uses += sum_of(run.uses)
 
@@ -194,10 +225,12 @@ inline fn Sink.add_each(edit self, run: Run, width: Size, goal: Goal) {
 fn Sink.add_plainly(edit self, reader: Reader, piece: Piece, start: Size, end: Size, goal: Goal) {
   text = piece.text[start..end]
   reading.each_written(reader.punctuation, text, piece.story is none, (at, written, uses) => {
-    if reader.spell(written) is some(pieces) {
-      @add(reader.pack(pieces.filter_map(letter => letter)), uses, goal)
-    } else {
-      @aside.push(Use { offset: piece.offset + start + at, size: written.size, uses })
+    match reader.spell(written) {
+      :spelled(pieces) => @add(reader.pack(pieces.filter_map(letter => letter)), uses, goal)
+      :set_aside(word) => {
+        part = word.bytes.sum(byte => Int(byte)) % part_count
+        @aside.push(Use { offset: piece.offset + start + at, size: written.size, uses, part })
+      }
     }
   }) catch Malformed(_) {
     @is_faulty = true

@@ -25,7 +25,8 @@ fn check_against_plain(files: Invented, size: Size) {
   }
 
   expect found == expected and counted.spelled_uses == words.sum(word => word.uses)
-  expect stuck(counted.aside.words) == stuck(corpus.words())
+  expect counted.stuck_words().filter_map(word => word.stuck_at.map(c => (word.text, c)))
+    == stuck(corpus.words())
 
   var order = List.filled_by(letters.size(), at => Letter(at)), rng = random.new(size)
   rng.shuffle(edit order)
@@ -46,7 +47,7 @@ test "and so it does over many blocks" {
 test "a word may cross lanes, or be longer than a block" {
   long = "ng".repeat(each(100, 127, 128, 300, 510, 511, 512, 1500))
   margin = each("", "a", "a\na")
-  texts = Texts.new("{margin}{long} 2\na", [Story { name: "", text: "{margin} {long}, a {long}n" }])
+  texts = Texts.new("{margin}{long} 2\na", [Story.new("", "{margin} {long}, a {long}n")])
   check_against_plain(Invented { letters: Alphabet.parse("a n ng"), texts }, batch_size)
 }
 

@@ -71,7 +71,7 @@ pub fn files(seed: Int, size: Size) -> Invented {
       text.add(seldom(edit rng, 5, gaps, " "))
     }
 
-    Story { name: "story {at}", text }
+    Story.new("story {at}", text)
   })
 
   Invented { letters: Alphabet.parse(names.join(" ")), texts: Texts.new(word_list, stories) }

@@ -72,7 +72,7 @@ fn read_some(files: [cli.File]) -> (List<Story>, Failure?) {
   var contents = List<Story>()
   for file in files {
     text = read_file(file) catch failure { return (contents, failure) }
-    contents.push(Story { name: file.text(), text })
+    contents.push(Story.new(file.text(), text))
   }
 
   (contents, none)
@@ -97,7 +97,7 @@ fn read_input(files: Files) -> Input {
 
   if contents.is_empty() and unread is some(failure) { fail failure }
   word_list = contents.remove(0)
-  Input { letters, texts: Texts.new(take word_list.text, contents), unread }
+  Input { letters, texts: Texts.new(word_list.into_text(), contents), unread }
 }
 
 // Runs something that goes through the words, and reports what's wrong with the files.
@@ -119,7 +119,7 @@ fn check_census(input: Input, files: Files, counted: Census) {
     fail Failure.bad_input("{files.letters.text()}: it has no letters")
   }
 
-  if report.left_out(counted.aside.words) is some(warning) { io.print_error("primer: {warning}") }
+  if report.left_out(counted.stuck_words()) is some(warning) { io.print_error("primer: {warning}") }
   if counted.spelled_uses == 0 {
     fail Failure.bad_input("{files.words.text()}: the letters spell no word that's in use")
   }

@@ -6,8 +6,8 @@ import ./texts { Story, Texts }
 fn made(plan: [List<Letter>], amounts: Amounts) -> (List<Lesson>, List<Int>) {
   letters = Alphabet.parse("a m n i")
   files = Texts.new("mama 90\nma 80\nam 70\nna 60\nmi 50", [
-    Story { name: "short", text: "Ma na mama." },
-    Story { name: "long", text: "Am ma. Mi na." },
+    Story.new("short", "Ma na mama."),
+    Story.new("long", "Am ma. Mi na."),
   ])
 
   (material, unlocked) =

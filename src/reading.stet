@@ -12,9 +12,6 @@ import ./tally
 import ./texts { Piece, Texts }
 import ./vocabulary { Uses }
 
-// A word where it's written, in the list or in a story.
-pub data Use { offset: Size, size: Size, uses: Uses }
-
 // A line of the word list isn't a word and a count.
 pub type Malformed {}
 
@@ -127,7 +124,10 @@ pub data Marks {
 pub fn find_marks(punctuation: Punctuation, texts: Texts) -> Marks {
   found = parallel.map(texts.batches(1 << 17, :between_words), batch => {
     var marks = Marks {}
-    for piece in batch { marks.add(punctuation, piece) }
+    for piece in batch {
+      if texts.may_have_marks(piece) { marks.add(punctuation, piece) }
+    }
+
     marks
   })
 
@@ -205,12 +205,15 @@ pub fn word_at(punctuation: Punctuation, texts: Texts, offset: Size) -> Text {
   first else panic("a word was found here before")
 }
 
-// Spells a word with the plain code, and returns none if it has to be set aside.
-pub fn Reader.spell(self, written: Str) -> List<Letter?>? {
-  if written.has(alphabet.mark) { return none }
+// A word's letters with none for each hyphen, or else its normalized form.
+pub type Verdict = spelled(List<Letter?>) | set_aside(Text)
+
+// Spells a word with the plain code.
+pub fn Reader.spell(self, written: Str) -> Verdict {
+  if written.has(alphabet.mark) { return :set_aside(vocabulary.key_of(written)) }
   word = alphabet.normalize(written)
-  if @aside.has(word) { return none }
+  if @aside.has(word) { return :set_aside(word) }
   var pieces = List<Letter?>()
-  @letters.split(word, piece => pieces.push(piece)) catch Unspellable(_) { return none }
-  if pieces.all(piece => piece is none) { none } else { pieces }
+  @letters.split(word, piece => pieces.push(piece)) catch Unspellable(_) { pieces.clear() }
+  if pieces.all(piece => piece is none) { :set_aside(word) } else { :spelled(pieces) }
 }

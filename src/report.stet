@@ -91,7 +91,7 @@ pub fn out_of_reach(problem: OutOfReach) -> Text {
 }
 
 // Warns of the words that no lesson can offer, if there are any.
-pub fn left_out(words: [Word]) -> Text? {
+pub fn left_out(words: [read Word]) -> Text? {
   stuck = words.filter_map(word => word.stuck_at.map(c => (word.text[..], c)))
   if stuck.is_empty() { return none }
   var out = "left out {stuck.size.with_noun("word", "words")} that the letters don't spell:"

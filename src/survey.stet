@@ -171,10 +171,13 @@ fn Survey.read_plainly(self, piece: Piece, start: Size, text: Str, edit mail: Ma
   letters = @reader.letters
   var latest: Size = 0
   each_checked(@reader, piece, text, (at, written, uses) => {
-    pieces = @reader.spell(written) else {
-      position = @counted.aside.find(written) else panic("the census set this word aside")
-      latest = max(latest, @aside_lessons[position])
-      return
+    pieces = match @reader.spell(written) {
+      :spelled(found) => found
+      :set_aside(word) => {
+        position = @counted.aside.position_of(word) else panic("the census set this word aside")
+        latest = max(latest, @aside_lessons[position])
+        return
+      }
     }
 
     var key = List<u64>()

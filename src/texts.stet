@@ -2,8 +2,16 @@
 //
 // An offset counts bytes as if the files lay end to end, so it also says which word came first.
 import parallel
+import ./alphabet
 
-pub data Story { name: Text, text: Text }
+pub type Story { pub readonly name: Text, pub readonly text: Text, has_marks: Bool }
+
+// This is the cheapest time to look for marks, since the text has only just been read.
+pub fn Story.new(take name: Text, take text: Text) -> Story {
+  Story { has_marks: text.has(alphabet.mark), name, text }
+}
+
+pub fn Story.into_text(take self) -> Text { take @text }
 
 pub type Texts {
   pub readonly word_list: Text,
@@ -24,6 +32,10 @@ pub fn Texts.new(take word_list: Text, take stories: List<Story>) -> Texts {
 }
 
 pub fn Texts.size(self) -> Size { @offsets[@stories.size] }
+
+pub fn Texts.may_have_marks(self, piece: Piece) -> Bool {
+  if piece.story is some(at) { @stories[at].has_marks } else { true }
+}
 
 // Returns the number of lines in the word list.
 pub fn Texts.line_count(self) -> Size {
@@ -99,7 +111,7 @@ fn next_cut(text: [u8], is_list: Bool, cut: Cut) -> Size {
 }
 
 test "batches cover the text, and are cut only where they may be" {
-  texts = Texts.new("a 1\nb 2\nc", [Story { name: "", text: "\u{feff}d e\nf\r\n\r\ng" }])
+  texts = Texts.new("a 1\nb 2\nc", [Story.new("", "\u{feff}d e\nf\r\n\r\ng")])
   shown = [Cut.between_words, :between_sentences].map(cut => {
     pieces = texts.batches(2, cut).flatten()
     expect pieces.all(piece => texts.slice(piece.offset, piece.text.size) == piece.text)

@@ -101,8 +101,17 @@ pub fn Vocabulary.note(edit self, letters: Alphabet, written: Str) -> Size {
   at
 }
 
-pub fn Vocabulary.find(self, written: Str) -> Size? {
-  @positions.get(alphabet.normalize(without_marks(written)))
+// Returns the form in which a word is looked up.
+pub fn key_of(written: Str) -> Text { alphabet.normalize(without_marks(written)) }
+
+pub fn Vocabulary.position_of(self, key: Str) -> Size? { @positions.get(key) }
+
+// The other vocabulary can't have any of the same words.
+pub fn Vocabulary.append(edit self, take other: Vocabulary) {
+  Vocabulary { words, positions, total_uses } = take other
+  @total_uses = @total_uses.checked_add(total_uses) else fail TooManyUses {}
+  for (key, at) in take positions.into_list() { @positions.put(key, @words.size + at) }
+  @words.append(words)
 }
 
 // Returns every word in its normalized form.
