@@ -17,17 +17,22 @@ import ./tally { Shard, Tally }
 // A letter's position when they're sorted from the rarest up.
 pub type Rank = Size
 
-// A block is 64 rows, and a bucket is padded out to whole tiles of this many blocks.
+// A block is 64 rows, and a tile is as many blocks as fit in the widest vector.
 const tile_blocks = 8
 const tile_rows = 64 * tile_blocks
 
+type Lanes = [u64; tile_blocks]
+
 type Bucket {
-  ranks: List<u64> = [],    // a bit for each letter that some row needs
-  columns: List<u64> = [],  // one for each of those, in order. A row of padding needs no letter.
-  shifts: List<u64> = [],   // Each row of a block is worth 2 to the power of its shift.
+  shifts: List<Lanes> = [],   // Each row of a block is worth 2 to the power of its shift.
+  columns: List<Lanes> = [],  // Each tile has one for the bucket's rank, and for every higher one.
 }
 
-pub type Table { pub readonly rank_of: List<Rank>, buckets: List<Bucket> }
+pub type Table {
+  pub readonly rank_of: List<Rank>,
+  pub readonly letter_of: List<Letter>,
+  buckets: List<Bucket>,
+}
 
 // What can be read with a set of letters.
 pub type Reach {
@@ -40,11 +45,11 @@ pub type Reach {
 pub fn Table.new(letter_count: Size, take masks: Tally) -> Table {
   width = packing.width(letter_count)
   uses = parallel.map(masks.shards, shard => uses_by_letter(shard, letter_count))
-  rarest_first = List
+  letter_of = List
     .filled_by(letter_count, at => Letter(at))
     .sorted_by(letter => uses.sum(each => each[letter]))
   var rank_of = List.filled(letter_count, Rank(0))
-  for rank, letter in rarest_first { rank_of[letter] = rank }
+  for rank, letter in letter_of { rank_of[letter] = rank }
 
   rarest = rarest_by_byte(rank_of)
   var filings = masks.shards.map(_ => List<List<u64>>())
@@ -55,10 +60,10 @@ pub fn Table.new(letter_count: Size, take masks: Tally) -> Table {
 
   // A rare letter's bucket is about as large as any, so the large jobs come first.
   buckets = parallel.filled_by(letter_count, rank => {
-    Bucket.new(filings.flat_map(filing => copy filing[rank]), width, rarest_first)
+    Bucket.new(filings.flat_map(filing => copy filing[rank]), width, letter_of[rank..])
   })
 
-  Table { rank_of, buckets }
+  Table { rank_of, letter_of, buckets }
 }
 
 const bytes_per_word = packing.letters_per_word / 8
@@ -113,41 +118,36 @@ fn file_rows(take shard: Shard, rarest: [Rank], letter_count: Size) -> List<List
   filed
 }
 
-fn Bucket.new(take records: List<u64>, width: Size, rarest_first: [Letter]) -> Bucket {
-  (rows, shifts) = bands(records, width)
-  var needed = List.filled(width, u64(0))
-  for record in records.chunks(width + 1) {
-    for word in 0..width { needed[word] |= record[word] }
-  }
+// `letters` are the bucket's own and all the commoner ones, by rank.
+fn Bucket.new(take records: List<u64>, width: Size, letters: [Letter]) -> Bucket {
+  (rows, block_shifts) = bands(records, width)
+  records.grow_by(width, 0)  // This is the mask of the rows of padding, which need no letter.
+  shifts = List.filled_by(rows.size / tile_rows, tile => {
+    var lanes = [u64(0); tile_blocks]
+    lanes.copy_from(block_shifts.chunk(tile, tile_blocks))
+    lanes
+  })
 
-  var ranks = List.filled(rarest_first.size.ceil_div(64), u64(0)), letters = List<Letter>()
-  for rank, letter in rarest_first {
-    if (needed[packing.word_of(letter)] >> packing.bit_of(letter)) & 1 == 1 {
-      ranks[rank / 64] |= u64(1) << (rank % 64)
-      letters.push(letter)
-    }
-  }
-
-  records.grow_by(width, 0)  // This is the mask of the rows of padding.
-  var columns = List.filled(letters.size * shifts.size, u64(0)), tile = [u64(0); tile_rows]
-  for first in 0..shifts.size by tile_blocks {
+  var columns = List.filled(shifts.size * letters.size, [u64(0); tile_blocks])
+  var squares = [[u64(0); tile_blocks]; 64]
+  for tile in 0..shifts.size {
     for word in 0..width {
-      for at, row in rows[64 * first..64 * first + tile_rows] {
-        tile[at % 64 * tile_blocks + at / 64] = records[row + word]
+      for block in 0..tile_blocks {
+        for bit, row in rows.chunk(tile * tile_blocks + block, 64) {
+          squares[bit][block] = records[row + word]
+        }
       }
 
-      transpose(edit tile)
+      transpose(edit squares)
       for column, letter in letters {
-        if packing.word_of(letter) != word { continue }
-        start = column * shifts.size + first
-        columns[start..start + tile_blocks].copy_from(
-          tile.chunk(packing.bit_of(letter), tile_blocks)
-        )
+        if packing.word_of(letter) == word {
+          columns[tile * letters.size + column] = squares[packing.bit_of(letter)]
+        }
       }
     }
   }
 
-  Bucket { ranks, columns, shifts }
+  Bucket { shifts, columns }
 }
 
 // Returns where each row's record starts, and each block's shift. Padding starts after the records.
@@ -178,54 +178,62 @@ fn bands(records: [u64], width: Size) -> (List<Int>, List<u64>) {
   (rows, shifts)
 }
 
-// Turns eight interleaved squares of 64 by 64 bits on their side, by swapping ever smaller
-// quarters.
-simd fn transpose(edit tile: [u64; tile_rows]) {
-  swap_quarters(edit tile, 32, 0x0000_0000_ffff_ffff)
-  swap_quarters(edit tile, 16, 0x0000_ffff_0000_ffff)
-  swap_quarters(edit tile, 8, 0x00ff_00ff_00ff_00ff)
-  swap_quarters(edit tile, 4, 0x0f0f_0f0f_0f0f_0f0f)
-  swap_quarters(edit tile, 2, 0x3333_3333_3333_3333)
-  swap_quarters(edit tile, 1, 0x5555_5555_5555_5555)
+// Turns each lane's square of 64 by 64 bits on its side, by swapping ever smaller quarters.
+simd fn transpose(edit squares: [Lanes; 64]) {
+  swap_quarters(edit squares, 32, 0x0000_0000_ffff_ffff)
+  swap_quarters(edit squares, 16, 0x0000_ffff_0000_ffff)
+  swap_quarters(edit squares, 8, 0x00ff_00ff_00ff_00ff)
+  swap_quarters(edit squares, 4, 0x0f0f_0f0f_0f0f_0f0f)
+  swap_quarters(edit squares, 2, 0x3333_3333_3333_3333)
+  swap_quarters(edit squares, 1, 0x5555_5555_5555_5555)
 }
 
-inline fn swap_quarters(edit tile: [u64; tile_rows], size: Int, low_bits: u64) {
+inline fn swap_quarters(edit squares: [Lanes; 64], size: Int, low_bits: u64) {
   for first in 0..64 by 2 * size {
     for row in first..first + size {
-      var upper = [u64(0); tile_blocks], lower = [u64(0); tile_blocks]
-      for k in 0..tile_blocks { upper[k] = tile[row * tile_blocks + k] }
-      for k in 0..tile_blocks { lower[k] = tile[(row + size) * tile_blocks + k] }
+      var upper = squares[row], lower = squares[row + size]
       for k in 0..tile_blocks {
         differs = ((upper[k] >> size) ^ lower[k]) & low_bits
         upper[k] ^= differs <<% size
         lower[k] ^= differs
       }
 
-      for k in 0..tile_blocks { tile[row * tile_blocks + k] = upper[k] }
-      for k in 0..tile_blocks { tile[(row + size) * tile_blocks + k] = lower[k] }
+      squares[row] = upper
+      squares[row + size] = lower
     }
   }
 }
 
 pub fn Table.letter_count(self) -> Size { @buckets.size }
 
+// Space to add up each rank's rows in, lane by lane. It's all zeros between calls.
+pub type Scratch { sums: List<Lanes>, gone: List<Size> = [] }
+
+pub fn Table.scratch(self) -> Scratch {
+  Scratch { sums: List.filled(@buckets.size, [u64(0); tile_blocks]) }
+}
+
 // Returns what can be read once every letter has been taught.
 pub fn Table.everything(self) -> Reach {
   var taught = List.filled(@buckets.size.ceil_div(64), u64(0))
   for rank in 0..@buckets.size { taught[rank / 64] |= u64(1) << (rank % 64) }
 
-  var losses = List.filled(@buckets.size, 0), readable = 0
+  var scratch = @scratch(), readable = 0
   for rank, bucket in @buckets {
-    if bucket.shifts.is_empty() { continue }
-    before = losses[rank]
-    bucket.add_losses(bucket.column(0), taught, 1, edit losses)
-    readable += losses[rank] - before
+    before = total(scratch.sums[rank])
+    bucket.weigh(rank, rank, [], edit scratch.sums[rank..])
+    readable += total(scratch.sums[rank]) - before
   }
 
-  Reach { taught, readable, losses }
+  Reach { taught, readable, losses: scratch.sums.map(lanes => total(lanes)) }
 }
 
-pub fn Reach.has(self, rank: Rank) -> Bool { has_bit(@taught, rank) }
+pub fn Reach.has(self, rank: Rank) -> Bool { (@taught[rank / 64] >> (rank % 64)) & 1 == 1 }
+
+pub inline fn Reach.prefetch(self) {
+  @taught.prefetch(0)
+  for at in 0..@losses.size by 8 { @losses.prefetch(at) }
+}
 
 // This allocates nothing, as an assignment would.
 pub fn Reach.copy_from(edit self, other: Reach) {
@@ -234,102 +242,86 @@ pub fn Reach.copy_from(edit self, other: Reach) {
   @readable = other.readable
 }
 
-// Takes a letter out of a reach. `lost` is only scratch space.
-pub simd fn Table.give_up(self, edit reach: Reach, rank: Rank, edit lost: List<u64>) {
+// Takes a letter out of a reach.
+pub simd fn Table.give_up(self, edit reach: Reach, rank: Rank, edit scratch: Scratch) {
   require reach.has(rank)
 
   simd512.enable()
-  reach.readable -= reach.losses[rank]
-  for word in 0..=rank / 64 {
-    var rarer = reach.taught[word]
-    if word == rank / 64 { rarer &= u64.max_value() >> (63 - rank % 64) }
-    while rarer != 0 {
-      bucket = @buckets[64 * word + rarer.trailing_zeros()]
-      rarer &= rarer - 1
-      if not has_bit(bucket.ranks, rank) { continue }
+  rarest = next_bit(reach.taught, 0, 0)
+  scratch.gone.clear()
+  var gone = next_bit(reach.taught, rarest, u64.max_value())
+  while gone < @buckets.size {
+    scratch.gone.push(gone)
+    gone = next_bit(reach.taught, gone + 1, u64.max_value())
+  }
 
-      // The rows that are lost are those that need this letter, and none that's gone already.
-      lost.grow_to(bucket.shifts.size, 0)
-      edit rows = lost[..bucket.shifts.size]
-      rows.copy_from(bucket.column(bits_below(bucket.ranks, rank)))
-      bucket.each_column(at => ~reach.taught[at], (_, column) => remove_rows(edit rows, column))
-      bucket.add_losses(rows, reach.taught, -1, edit reach.losses)
+  // A bucket is of no account once its own letter has gone.
+  var passed = 0
+  for at in rarest..=rank {
+    if scratch.gone.get(passed) == at {
+      passed += 1
+    } else {
+      @buckets[at].weigh(at, rank, scratch.gone[passed..], edit scratch.sums[at..])
     }
   }
 
+  reach.readable -= reach.losses[rank]
   reach.taught[rank / 64] ^= u64(1) << (rank % 64)
+  for at in rarest..@buckets.size {
+    reach.losses[at] -= total(scratch.sums[at])
+    scratch.sums[at] = [0; tile_blocks]
+  }
+}
+
+// Returns the first bit from `start` on that's set once it's flipped, or the end if there's none.
+inline fn next_bit(bits: [u64], start: Size, flip: u64) -> Size {
+  var wanted = u64.max_value() <<% (start % 64)
+  for word in start / 64..bits.size {
+    found = (bits[word] ^ flip) & wanted
+    if found != 0 { return 64 * word + found.trailing_zeros() }
+    wanted = u64.max_value()
+  }
+
+  64 * bits.size
 }
 
 // Returns the uses of the words that can be read after each lesson.
 pub fn Table.readable_after(self, plan: [List<Letter>]) -> List<Int> {
-  var reach = @everything(), lost = List<u64>(), readable = List.filled(plan.size, 0)
+  var reach = @everything(), scratch = @scratch(), readable = List.filled(plan.size, 0)
   for at, lesson in reverse plan {
     readable[at] = reach.readable
-    for letter in lesson { @give_up(edit reach, @rank_of[letter], edit lost) }
+    for letter in lesson { @give_up(edit reach, @rank_of[letter], edit scratch) }
   }
 
   readable
 }
 
-inline fn Bucket.column(self, index: Int) -> [u64] { @columns.chunk(index, @shifts.size) }
-
-// Visits the columns of the ranks in a set, which `wanted` gives a word at a time.
-inline fn Bucket.each_column(self, wanted: fn(Int) -> u64, visit: fn(Rank, [u64])) {
-  var earlier = 0
-  for word, present in @ranks {
-    var left = present & wanted(word)
-    while left != 0 {
-      below = (left - 1) & ~left
-      visit(64 * word + left.trailing_zeros(), @column(earlier + (present & below).count_ones()))
-      left &= left - 1
+// Takes the rows that need one rank and none that's gone, and adds each one's worth to the sums of
+// all its letters. The sums start at the bucket's own rank. No sum is above the total, so none
+// wraps.
+simd fn Bucket.weigh(self, own: Rank, needed: Rank, gone: [Rank], edit sums: [Lanes]) {
+  for tile, shifts in @shifts {
+    columns = @columns.chunk(tile, sums.size)
+    var rows = columns[needed - own]
+    for rank in gone {
+      column = columns[rank - own]
+      for k in 0..tile_blocks { rows[k] &= ~column[k] }
     }
 
-    earlier += present.count_ones()
+    for at in 0..sums.size {
+      var sum = sums[at]
+      column = columns[at]
+      for k in 0..tile_blocks {
+        sum[k] +%= u64((rows[k] & column[k]).count_ones()) <<% Int(shifts[k] & 63)
+      }
+
+      sums[at] = sum
+    }
   }
 }
 
-// Adds the worth of some rows to the losses of the taught letters that they need, or subtracts it.
-simd fn Bucket.add_losses(self, rows: [u64], taught: [u64], sign: Int, edit losses: [Int]) {
-  simd512.enable()
-  @each_column(
-    at => taught[at],
-    (rank, column) => { losses[rank] += sign * weigh(rows, column, @shifts) },
-  )
-}
-
-// Returns the worth of the rows that are in both lists. It's at most the total, so nothing wraps.
-inline fn weigh(rows: [u64], column: [u64], shifts: [u64]) -> Int {
-  require rows.size == column.size, rows.size == shifts.size
-
-  var sums = [u64(0); tile_blocks], at: Size = 0
-  while at + tile_blocks <= rows.size {
-    for k in 0..tile_blocks {
-      sums[k] +%= u64((rows[at + k] & column[at + k]).count_ones()) <<% Int(shifts[at + k] & 63)
-    }
-
-    at += tile_blocks
-  }
-
+inline fn total(lanes: Lanes) -> Int {
   var sum: u64 = 0
-  for k in 0..tile_blocks { sum +%= sums[k] }
+  for k in 0..tile_blocks { sum +%= lanes[k] }
   Int(sum)
-}
-
-inline fn remove_rows(edit rows: [u64], column: [u64]) {
-  require rows.size == column.size
-
-  var at: Size = 0
-  while at + tile_blocks <= rows.size {
-    var kept = [u64(0); tile_blocks]
-    for k in 0..tile_blocks { kept[k] = rows[at + k] & ~column[at + k] }
-    for k in 0..tile_blocks { rows[at + k] = kept[k] }
-    at += tile_blocks
-  }
-}
-
-inline fn has_bit(bits: [u64], at: Size) -> Bool { (bits[at / 64] >> (at % 64)) & 1 == 1 }
-
-inline fn bits_below(bits: [u64], at: Size) -> Int {
-  bits[..at / 64].sum(word => word.count_ones())
-    + (bits[at / 64] & ((u64(1) << (at % 64)) - 1)).count_ones()
 }

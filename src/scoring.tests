@@ -9,7 +9,7 @@ fn plain_readable(words: [Weighted], taught: [Letter]) -> Int {
 
 fn check_against_plain(letter_count: Size, words: [Weighted], taught: [Letter]) {
   table = table_of(letter_count, words)
-  var reach = table.everything(), scratch = List<u64>()
+  var reach = table.everything(), scratch = table.scratch()
   for letter in 0..letter_count {
     if not taught.has(letter) {
       table.give_up(edit reach, table.rank_of[letter], edit scratch)

@@ -20,11 +20,19 @@ data Ending {
 // Putting one more letter in front of an ending.
 data Move { from: Size, rank: Rank }
 
-// A move that may be kept. Its promise is the ending's score plus what could still be read.
-data Step { move: Move, shortfall: i128, shortcut: Move, hash: u64 }
+// A move that may be kept. Its lead is how much more promise it has than was asked for, and its
+// shortcut is a move that leaves the same letters and is quicker to work out.
+data Step { move: Move, lead: i128, shortcut: Move, hash: u64 }
 
-// Each core takes this many endings at a time.
-const batch_size = 8
+type Beam {
+  endings: List<Ending>,
+  left: List<u64>,             // a bit for each free letter that each ending leaves
+  set_size: Size,              // how many words that takes for one ending
+  moves_per_8_kept: Int = 16,  // Many moves leave the same letters. This is the last step's ratio.
+}
+
+// How many endings are looked at to guess how much promise is enough.
+const sample_size = 32
 
 // Returns each lesson's letters. `width` is how many orders are kept at each step.
 pub fn plan(table: Table, fixed: Fixed, pace: Pace, width: Positive) -> List<List<Letter>> {
@@ -38,33 +46,36 @@ pub fn plan(table: Table, fixed: Fixed, pace: Pace, width: Positive) -> List<Lis
 
 // Returns the letters that aren't fixed, in the order to teach them.
 fn best_order(table: Table, slots: [schedule.Slot], width: Positive) -> List<Letter> {
-  // Of two moves that tie, the one with the later letter is kept, so the team's order breaks ties.
-  var free = table.rank_of.reversed()
+  whole = table.everything()
+  var free = copy whole.taught
   for slot in slots {
     if slot is :fixed(letters) {
-      free.retain(rank => not letters.any(at => table.rank_of[at] == rank))
+      for letter in letters { remove(edit free, table.rank_of[letter]) }
     }
   }
 
-  var beam: List<Ending> = [Ending { earlier: table.everything() }], spare = List<Ending>()
-  var history = List<List<Move>>(), spread = i128(0)
+  free_count = free.sum(word => word.count_ones())
+  var beam = Beam { endings: [Ending { earlier: whole }], set_size: free.size, left: free }
+  var spare = List<Ending>()
+  var history = List<List<Move>>()
   for slot in reverse slots {
-    if history.size == free.size { break }
-    for edit ending in beam { ending.score += ending.earlier.readable }
+    if history.size == free_count { break }
+    for edit ending in beam.endings { ending.score += ending.earlier.readable }
     match slot {
-      :fixed(letters) => beam.parallel_chunks(batch_size, (_, edit endings) => {
-        var scratch = List<u64>()
-        for edit ending in endings {
-          for letter in letters {
-            table.give_up(edit ending.earlier, table.rank_of[letter], edit scratch)
+      :fixed(letters) => beam.endings.parallel_chunks(
+        batch_size(beam.endings.size),
+        (_, edit endings) => {
+          var scratch = table.scratch()
+          for edit ending in endings {
+            for letter in letters {
+              table.give_up(edit ending.earlier, table.rank_of[letter], edit scratch)
+            }
           }
-        }
-      })
+        },
+      )
       :open(room) => for _ in 0..room {
-        steps = best_steps(beam, free, width, spread)
-        spread = steps[steps.size - 1].shortfall
-        advance(table, beam, steps, edit spare)
-        swap(edit beam, edit spare)
+        steps = beam.best_steps(table, width)
+        beam.advance(table, steps, edit spare)
         history.push(steps.map(step => step.move))
       }
     }
@@ -73,101 +84,159 @@ fn best_order(table: Table, slots: [schedule.Slot], width: Positive) -> List<Let
   // The last open step left every ending with the same letters, so only the best was kept.
   var order = List<Letter>(), at = 0
   for moves in reverse history {
-    order.push(table.rank_of.find(moves[at].rank) else panic("every rank is a letter's"))
+    order.push(table.letter_of[moves[at].rank])
     at = moves[at].from
   }
 
   order
 }
 
-// Fills `next` with the endings that the steps lead to, and reuses the memory of what was there.
-fn advance(table: Table, beam: [Ending], steps: [Step], edit next: List<Ending>) {
-  next.truncate(steps.size)
-  next.grow_to(steps.size, beam[0])
-  next.parallel_chunks(batch_size, (first, edit endings) => {
-    var scratch = List<u64>()
+fn remove(edit ranks: [u64], rank: Rank) { ranks[rank / 64] &= ~(u64(1) << (rank % 64)) }
+
+// How many endings a core takes at a time.
+fn batch_size(count: Size) -> Size { max(2, count / 32) }
+
+inline fn Beam.left_by(self, ending: Size) -> [u64] { @left.chunk(ending, @set_size) }
+
+// Replaces the endings with those that the steps lead to. `spare` is memory to reuse.
+fn Beam.advance(edit self, table: Table, steps: [Step], edit spare: List<Ending>) {
+  spare.truncate(steps.size)
+  spare.grow_to(steps.size, @endings[0])
+  spare.parallel_chunks(batch_size(steps.size), (first, edit endings) => {
+    var scratch = table.scratch()
     for at in 0..endings.size {
+      if steps.get(first + at + 2) is some(later) { @endings.prefetch(later.shortcut.from) }
+      if steps.get(first + at + 1) is some(next) { @endings[next.shortcut.from].earlier.prefetch() }
       step = steps[first + at]
       edit ending = endings[at]
-      ending.score = beam[step.move.from].score
       ending.hash = step.hash
-      ending.earlier.copy_from(beam[step.shortcut.from].earlier)
+      ending.earlier.copy_from(@endings[step.shortcut.from].earlier)
       table.give_up(edit ending.earlier, step.shortcut.rank, edit scratch)
+      ending.score = @endings[step.move.from].score
     }
   })
+
+  var left = List.filled(steps.size * @set_size, u64(0))
+  for at, step in steps {
+    for word in 0..@set_size { left[at * @set_size + word] = @left_after(step.move, word) }
+  }
+
+  @left = left
+  swap(edit @endings, edit spare)
+}
+
+// Returns one word of the set of free letters that a move leaves.
+inline fn Beam.left_after(self, move: Move, word: Int) -> u64 {
+  @left[move.from * @set_size + word] & ~(u64(Int(move.rank / 64 == word)) << (move.rank % 64))
 }
 
 // Returns the most promising ways to put a free letter in front of an ending, best first.
 //
-// Few of them come close to the best, so it looks only a little further than the last step had to,
-// which is `spread`, and tries again if that finds too few.
-fn best_steps(beam: [Ending], free: [Rank], width: Positive, spread: i128) -> List<Step> {
-  var in_any = copy beam[0].earlier.taught
-  for ending in beam {
-    for at, word in ending.earlier.taught { in_any[at] |= word }
-  }
-
-  ranks = free.filter(rank => (in_any[rank / 64] >> (rank % 64)) & 1 == 1)
-  var best = i128(0)
-  for rank in ranks {
-    if beam[0].earlier.has(rank) { best = max(best, promise(beam[0], rank)) }
-  }
-
-  move_count = beam.size * ranks.count(rank => beam[0].earlier.has(rank))
-  var allowed = if move_count / 2 <= width { best } else { spread + max(spread, 0) / 16 }
+// Few of them come close to the best. So it guesses from a sample how much promise is enough, looks
+// only at the moves that have that much, and tries again if they're too few.
+fn Beam.best_steps(edit self, table: Table, width: Positive) -> List<Step> {
+  var wanted = i128(width) * @moves_per_8_kept / 8
   loop {
-    found = parallel.filled_by(beam.size.ceil_div(64), batch => {
-      steps_within(beam, 64 * batch, ranks, best, allowed)
+    enough = @promise_of_nth(wanted + wanted / 4 + 8)
+    size = batch_size(@endings.size)
+    found = parallel.filled_by(@endings.size.ceil_div(size), batch => {
+      @steps_with(enough, table, batch * size, min((batch + 1) * size, @endings.size))
     })
 
-    var steps = without_repeats(beam, found)
-    if steps.size >= width or allowed >= best {
-      if steps.all(step => Int.min_value() <= step.shortfall <= Int.max_value()) {
-        steps.sort_by_int(step => Int(step.shortfall))
+    var steps = @without_repeats(found)
+    if steps.size >= width or enough == 0 {
+      @moves_per_8_kept = 8 * found.sum(batch => batch.size) / steps.size
+      if steps.all(step => step.lead <= Int.max_value()) {
+        steps.sort_by_int(step => Int.max_value() - Int(step.lead))
       } else {
-        steps.sort_by(step => step.shortfall)
+        steps.sort_by(step => -step.lead)
       }
 
       steps.truncate(width)
       return steps
     }
 
-    allowed = max(allowed, 0) * 3 / 2 + beam[0].earlier.readable / 1024 + best / 65_536 + 1
+    wanted = 2 * wanted + 1
   }
 }
 
-fn promise(ending: Ending, rank: Rank) -> i128 {
-  ending.score + (ending.earlier.readable - ending.earlier.losses[rank])
-}
-
-// Returns the steps from a batch of endings that fall short of `best` by no more than is allowed.
-fn steps_within(
-  beam: [Ending],
-  first: Int,
-  ranks: [Rank],
-  best: i128,
-  allowed: i128,
-) -> List<Step> {
-  var steps = List<Step>()
-  for from in first..min(first + 64, beam.size) {
-    ending = beam[from]
-    lead = ending.score + ending.earlier.readable - best
-    max_loss = Int(max(-1, min(lead + allowed, i128(ending.earlier.readable))))
-    for rank in ranks {
-      loss = ending.earlier.losses[rank]
-      if (loss <= max_loss) & ending.earlier.has(rank) {
-        move = Move { from, rank }
-        steps.push(Step {
-          move,
-          shortfall: loss - lead,
-          shortcut: move,
-          hash: ending.hash ^ hash_of(rank),
-        })
-      }
+// Estimates the promise of the nth best move, which is 0 if there aren't so many.
+fn Beam.promise_of_nth(self, n: i128) -> i128 {
+  stride = @endings.size.ceil_div(sample_size)
+  count = n / stride + 1
+  var best = Heap<i128>()
+  for from in 0..@endings.size by stride {
+    ending = @endings[from]
+    for word, ranks in @left_by(from) {
+      each_rank(word, ranks, rank => {
+        promise = ending.promise(rank)
+        if best.size < count {
+          best.push(promise, (a, b) => a < b)
+        } else if best.peek() is some(worst) and worst < promise {
+          best.replace_first(promise, (a, b) => a < b)
+        }
+      })
     }
   }
 
+  if best.size < count { 0 } else { best.peek() else 0 }
+}
+
+inline fn each_rank(word: Int, ranks: u64, visit: fn(Rank)) {
+  var left = ranks
+  while left != 0 {
+    visit(64 * word + left.trailing_zeros())
+    left &= left - 1  // This clears the lowest bit that's set.
+  }
+}
+
+// A move's promise is its ending's score, plus what could still be read after it.
+inline fn Ending.promise(self, rank: Rank) -> i128 {
+  @score + (@earlier.readable - @earlier.losses[rank])
+}
+
+// Returns the steps from some of the endings that have enough promise. Of two that tie, the first
+// will be kept, so each ending's are in the reverse of the team's order, which then breaks ties.
+fn Beam.steps_with(self, enough: i128, table: Table, first: Size, end: Size) -> List<Step> {
+  var steps = List<Step>()
+  steps.reserve(4 * (end - first))
+  for from in first..end {
+    ending = @endings[from]
+    to_spare = ending.score + ending.earlier.readable - enough
+    if to_spare < 0 { continue }
+    start = steps.size
+    for word, ranks in @left_by(from) {
+      cheap = at_most(
+        ending.earlier.losses.chunk_up_to(word, 64),
+        Int(min(to_spare, ending.earlier.readable)),
+      )
+      each_rank(word, ranks & cheap, rank => {
+        move = Move { from, rank }
+        steps.push(Step {
+          move,
+          lead: ending.promise(rank) - enough,
+          shortcut: move,
+          hash: ending.hash ^ hash_of(rank),
+        })
+      })
+    }
+
+    steps[start..].sort_by(step => -table.letter_of[step.move.rank])
+  }
+
   steps
+}
+
+// Returns a bit for each number that's within the limit.
+simd fn at_most(numbers: [Int], limit: Int) -> u64 {
+  require numbers.size <= 64
+
+  var bits: u64 = 0
+  for k in 0..numbers.size {
+    bits |= if numbers[k] <= limit { u64(1) << k } else { 0 }
+  }
+
+  bits
 }
 
 fn hash_of(rank: Rank) -> u64 {
@@ -177,14 +246,16 @@ fn hash_of(rank: Rank) -> u64 {
 
 // What comes earlier depends only on which letters are left, so of the steps that leave the same
 // ones, just the best is kept. It gets, as its shortcut, whichever is the quickest to work out.
-fn without_repeats(beam: [Ending], found: [List<Step>]) -> List<Step> {
+fn Beam.without_repeats(self, found: [List<Step>]) -> List<Step> {
   var steps = List<Step>(), is_beaten = List<Bool>()
-  bits = u64(2 * found.sum(batch => batch.size) + 1).bit_width()
+  count = found.sum(batch => batch.size)
+  steps.reserve(count)
+  bits = u64(2 * count + 1).bit_width()
   var slots = List.filled(1 << bits, -1)
   for batch in found {
     for step in batch {
       var at = Int(step.hash >> (64 - bits))
-      while slots[at] >= 0 and not leave_the_same(beam, steps[slots[at]], step) {
+      while slots[at] >= 0 and not @leave_the_same(steps[slots[at]], step) {
         at = (at + 1) & (slots.size - 1)
       }
 
@@ -193,7 +264,7 @@ fn without_repeats(beam: [Ending], found: [List<Step>]) -> List<Step> {
         edit rival = steps[slots[at]]
         if rival.shortcut.rank < shortcut.rank { shortcut = rival.shortcut }
         rival.shortcut = shortcut
-        if rival.shortfall <= step.shortfall { continue }
+        if rival.lead >= step.lead { continue }
         is_beaten[slots[at]] = true
       }
 
@@ -203,27 +274,21 @@ fn without_repeats(beam: [Ending], found: [List<Step>]) -> List<Step> {
     }
   }
 
-  var kept = List<Step>()
-  for at, step in steps {
-    if not is_beaten[at] { kept.push(step) }
+  var kept = 0
+  for at in 0..steps.size {
+    steps[kept] = steps[at]
+    kept += Int(not is_beaten[at])
   }
 
-  kept
+  steps.truncate(kept)
+  steps
 }
 
-fn leave_the_same(beam: [Ending], one: Step, other: Step) -> Bool {
+inline fn Beam.leave_the_same(self, one: Step, other: Step) -> Bool {
   if one.hash != other.hash { return false }
-  for at, word in beam[one.move.from].earlier.taught {
-    if without(word, at, one.move.rank)
-        != without(beam[other.move.from].earlier.taught[at], at, other.move.rank) {
-      return false
-    }
+  for word in 0..@set_size {
+    if @left_after(one.move, word) != @left_after(other.move, word) { return false }
   }
 
   true
-}
-
-// Returns one word of a set of ranks, once a rank has been taken out of the set.
-fn without(word: u64, at: Int, rank: Rank) -> u64 {
-  word & ~(u64(Int(rank / 64 == at)) << (rank % 64))
 }
