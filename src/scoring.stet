@@ -300,23 +300,46 @@ pub fn Table.readable_after(self, plan: [List<Letter>]) -> List<Int> {
 // all its letters. The sums start at the bucket's own rank. No sum is above the total, so none
 // wraps.
 simd fn Bucket.weigh(self, own: Rank, needed: Rank, gone: [Rank], edit sums: [Lanes]) {
-  for tile, shifts in @shifts {
-    columns = @columns.chunk(tile, sums.size)
-    var rows = columns[needed - own]
-    for rank in gone {
-      column = columns[rank - own]
-      for k in 0..tile_blocks { rows[k] &= ~column[k] }
-    }
+  simd512.enable()
 
+  // Taking two tiles at a time halves the loads and stores of the sums.
+  for tile in 0..@shifts.size - 1 by 2 {
+    (first, second) = (@columns.chunk(tile, sums.size), @columns.chunk(tile + 1, sums.size))
+    (first_rows, second_rows) =
+      (rows_of(first, own, needed, gone), rows_of(second, own, needed, gone))
+    (first_shifts, second_shifts) = (@shifts[tile], @shifts[tile + 1])
     for at in 0..sums.size {
       var sum = sums[at]
-      column = columns[at]
-      for k in 0..tile_blocks {
-        sum[k] +%= u64((rows[k] & column[k]).count_ones()) <<% Int(shifts[k] & 63)
-      }
-
+      add_worth(edit sum, first_rows, first[at], first_shifts)
+      add_worth(edit sum, second_rows, second[at], second_shifts)
       sums[at] = sum
     }
+  }
+
+  if @shifts.size % 2 == 1 {
+    last = @columns.chunk(@shifts.size - 1, sums.size)
+    (rows, shifts) = (rows_of(last, own, needed, gone), @shifts[@shifts.size - 1])
+    for at in 0..sums.size {
+      var sum = sums[at]
+      add_worth(edit sum, rows, last[at], shifts)
+      sums[at] = sum
+    }
+  }
+}
+
+inline fn rows_of(columns: [Lanes], own: Rank, needed: Rank, gone: [Rank]) -> Lanes {
+  var rows = columns[needed - own]
+  for rank in gone {
+    column = columns[rank - own]
+    for k in 0..tile_blocks { rows[k] &= ~column[k] }
+  }
+
+  rows
+}
+
+inline fn add_worth(edit sum: Lanes, rows: Lanes, column: Lanes, shifts: Lanes) {
+  for k in 0..tile_blocks {
+    sum[k] +%= u64((rows[k] & column[k]).count_ones()) <<% Int(shifts[k] & 63)
   }
 }
 

@@ -14,19 +14,18 @@ import ./scoring { Rank, Reach, Table }
 data Ending {
   earlier: Reach,   // the letters that are left for the lessons before it
   score: i128 = 0,  // of the lessons that have been begun
-  hash: u64 = 0,    // of the letters that it has put in open lessons, in any order
 }
 
 // Putting one more letter in front of an ending.
 data Move { from: Size, rank: Rank }
 
-// A move that may be kept. Its lead is how much more promise it has than was asked for, and its
-// shortcut is a move that leaves the same letters and is quicker to work out.
-data Step { move: Move, lead: i128, shortcut: Move, hash: u64 }
+// A move that may be kept. Its lead is how much more promise it has than was asked for.
+data Step { move: Move, lead: i128, hash: u64 }
 
 type Beam {
   endings: List<Ending>,
   left: List<u64>,             // a bit for each free letter that each ending leaves
+  hashes: List<u64> = [0],     // of the letters that each has put in open lessons, in any order
   set_size: Size,              // how many words that takes for one ending
   moves_per_8_kept: Int = 16,  // Many moves leave the same letters. This is the last step's ratio.
 }
@@ -102,17 +101,22 @@ inline fn Beam.left_by(self, ending: Size) -> [u64] { @left.chunk(ending, @set_s
 fn Beam.advance(edit self, table: Table, steps: [Step], edit spare: List<Ending>) {
   spare.truncate(steps.size)
   spare.grow_to(steps.size, @endings[0])
+  var by_hash = Index.new(@endings.size), in_any = List.filled(@set_size, u64(0))
+  for at, hash in @hashes {
+    by_hash.slots[by_hash.find(hash, _ => false)] = at
+    for word, ranks in @left_by(at) { in_any[word] |= ranks }
+  }
+
   spare.parallel_chunks(batch_size(steps.size), (first, edit endings) => {
     var scratch = table.scratch()
-    for at in 0..endings.size {
-      if steps.get(first + at + 2) is some(later) { @endings.prefetch(later.shortcut.from) }
-      if steps.get(first + at + 1) is some(next) { @endings[next.shortcut.from].earlier.prefetch() }
-      step = steps[first + at]
+    shortcuts = steps[first..first + endings.size].map(step => @shortcut(step, by_hash, in_any))
+    for at, Move { from, rank } in shortcuts {
+      if shortcuts.get(at + 2) is some(later) { @endings.prefetch(later.from) }
+      if shortcuts.get(at + 1) is some(next) { @endings[next.from].earlier.prefetch() }
       edit ending = endings[at]
-      ending.hash = step.hash
-      ending.earlier.copy_from(@endings[step.shortcut.from].earlier)
-      table.give_up(edit ending.earlier, step.shortcut.rank, edit scratch)
-      ending.score = @endings[step.move.from].score
+      ending.earlier.copy_from(@endings[from].earlier)
+      table.give_up(edit ending.earlier, rank, edit scratch)
+      ending.score = @endings[steps[first + at].move.from].score
     }
   })
 
@@ -122,7 +126,28 @@ fn Beam.advance(edit self, table: Table, steps: [Step], edit spare: List<Ending>
   }
 
   @left = left
+  @hashes = steps.map(step => step.hash)
   swap(edit @endings, edit spare)
+}
+
+// Returns a move that leaves the same letters as a step does. It's the one with the lowest rank,
+// which is the quickest to work out.
+fn Beam.shortcut(self, step: Step, by_hash: Index, in_any: [u64]) -> Move {
+  for word, ranks in in_any {
+    var gone = ranks & ~@left_after(step.move, word)
+    while gone != 0 {
+      rank = 64 * word + gone.trailing_zeros()
+      gone &= gone - 1
+      hash = step.hash ^ hash_of(rank)
+      slot = by_hash.find(
+        hash,
+        from => @hashes[from] == hash and @leave_the_same(Move { from, rank }, step.move),
+      )
+      if by_hash.slots[slot] >= 0 { return Move { from: by_hash.slots[slot], rank } }
+    }
+  }
+
+  panic("the step's own move is among those")
 }
 
 // Returns one word of the set of free letters that a move leaves.
@@ -201,6 +226,8 @@ fn Beam.steps_with(self, enough: i128, table: Table, first: Size, end: Size) -> 
   var steps = List<Step>()
   steps.reserve(4 * (end - first))
   for from in first..end {
+    @endings.prefetch(from + 4)
+    if @endings.get(from + 2) is some(later) { later.earlier.prefetch() }
     ending = @endings[from]
     to_spare = ending.score + ending.earlier.readable - enough
     if to_spare < 0 { continue }
@@ -215,8 +242,7 @@ fn Beam.steps_with(self, enough: i128, table: Table, first: Size, end: Size) -> 
         steps.push(Step {
           move,
           lead: ending.promise(rank) - enough,
-          shortcut: move,
-          hash: ending.hash ^ hash_of(rank),
+          hash: @hashes[from] ^ hash_of(rank),
         })
       })
     }
@@ -245,50 +271,53 @@ fn hash_of(rank: Rank) -> u64 {
 }
 
 // What comes earlier depends only on which letters are left, so of the steps that leave the same
-// ones, just the best is kept. It gets, as its shortcut, whichever is the quickest to work out.
+// ones, just the best is kept.
 fn Beam.without_repeats(self, found: [List<Step>]) -> List<Step> {
-  var steps = List<Step>(), is_beaten = List<Bool>()
-  count = found.sum(batch => batch.size)
-  steps.reserve(count)
-  bits = u64(2 * count + 1).bit_width()
-  var slots = List.filled(1 << bits, -1)
-  for batch in found {
-    for step in batch {
-      var at = Int(step.hash >> (64 - bits))
-      while slots[at] >= 0 and not @leave_the_same(steps[slots[at]], step) {
-        at = (at + 1) & (slots.size - 1)
-      }
+  var steps = found.flatten()
+  var by_hash = Index.new(steps.size), is_kept = List.filled(steps.size, true)
+  for at, step in steps {
+    slot = by_hash.find(step.hash, rival => {
+      steps[rival].hash == step.hash and @leave_the_same(steps[rival].move, step.move)
+    })
 
-      var shortcut = step.shortcut
-      if slots[at] >= 0 {
-        edit rival = steps[slots[at]]
-        if rival.shortcut.rank < shortcut.rank { shortcut = rival.shortcut }
-        rival.shortcut = shortcut
-        if rival.lead >= step.lead { continue }
-        is_beaten[slots[at]] = true
-      }
-
-      slots[at] = steps.size
-      steps.push(Step { ..step, shortcut })
-      is_beaten.push(false)
+    rival = by_hash.slots[slot]
+    if rival >= 0 and steps[rival].lead >= step.lead {
+      is_kept[at] = false
+    } else {
+      if rival >= 0 { is_kept[rival] = false }
+      by_hash.slots[slot] = at
     }
   }
 
   var kept = 0
   for at in 0..steps.size {
     steps[kept] = steps[at]
-    kept += Int(not is_beaten[at])
+    kept += Int(is_kept[at])
   }
 
   steps.truncate(kept)
   steps
 }
 
-inline fn Beam.leave_the_same(self, one: Step, other: Step) -> Bool {
-  if one.hash != other.hash { return false }
+inline fn Beam.leave_the_same(self, one: Move, other: Move) -> Bool {
   for word in 0..@set_size {
-    if @left_after(one.move, word) != @left_after(other.move, word) { return false }
+    if @left_after(one, word) != @left_after(other, word) { return false }
   }
 
   true
+}
+
+// A hash table of positions in some list. An empty slot has -1.
+type Index { slots: List<Int>, shift: Int }
+
+fn Index.new(count: Size) -> Index {
+  bits = u64(4 * count + 1).bit_width()
+  Index { slots: List.filled(1 << bits, -1), shift: 64 - bits }
+}
+
+// Returns the slot that has a match, or else the empty one where it belongs.
+inline fn Index.find(self, hash: u64, is_match: fn(Size) -> Bool) -> Int {
+  var slot = Int(hash >> @shift)
+  while @slots[slot] >= 0 and not is_match(@slots[slot]) { slot = (slot + 1) & (@slots.size - 1) }
+  slot
 }
