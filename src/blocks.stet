@@ -24,9 +24,8 @@ const flag_bits: u64 = automaton.unusual | automaton.punctuated
 // that it emits, and the next state and the flags in its spare bits.
 pub type Speller { classes: [u8; 256], tables: List<List<u64>>, key_steps: List<KeyStep> }
 
-// A step as its effect on a word's key. A key that's over the limit is cut down to it first, so
-// that one which no longer fits stays at `lexicon.key_limit` or above.
-data KeyStep { limit: u64, next: State, scale: u16, digits: u16 }
+// A step as its effect on a word's key.
+data KeyStep { next: State, scale: u16, digits: u32 }
 
 // `bit_of` says where each letter goes in a mask.
 pub fn Speller.new(machine: Automaton, bit_of: [Size], base: Int) -> Speller {
@@ -47,8 +46,7 @@ pub fn Speller.new(machine: Automaton, bit_of: [Size], base: Int) -> Speller {
       (scale, digits) = (scale * base, digits * base + digit)
     }
 
-    limit = u64(1) << (64 - u64(scale).bit_width())
-    KeyStep { limit, next: step.next, scale: u16(scale), digits: u16(digits) }
+    KeyStep { next: step.next, scale: u16(scale), digits: u32(digits) }
   })
 
   Speller { classes: machine.classes, tables, key_steps }
@@ -153,7 +151,9 @@ fn run_key_lanes(input: Input, steps: [KeyStep], step_count: Size, edit keys: [u
       byte = input.bytes[at]
       step = steps[Int(states[lane]) + input.classes[byte]]
       states[lane] = step.next
-      sums[lane] = min(sums[lane], step.limit) * step.scale + step.digits
+
+      // A key that no longer fits stays at the top, where `short_key` will see it.
+      sums[lane] = sums[lane].saturating_mul(step.scale).saturating_add(step.digits)
       keys[at] = sums[lane]
       sums[lane] &= input.kept[byte]
     }

@@ -43,7 +43,7 @@ pub fn Census.set_all_aside(edit self, take words: Vocabulary) {
 
 // The work is done in rounds, so that little has to be held between reading it and adding it up.
 pub const worker_count = 8
-pub const batch_size = 1 << 15
+pub const batch_size = 1 << 16
 
 // A word that's been set aside, where it's written. All the uses of a word are in the same part.
 data Use { offset: Size, size: Size, uses: Uses, part: Int }
@@ -81,7 +81,7 @@ pub fn rescore(
   letters: Alphabet,
   texts: Texts,
   plan: [List<Letter>],
-  size: Size = 2 * batch_size,
+  size: Size = batch_size,
 ) -> (Census, List<Int>) {
   var by_bit = List.filled(letters.size(), 0)
   census = take_census(letters, texts, plan.flatten(), :last_bit, size, sinks => {
@@ -202,17 +202,17 @@ simd fn Sink.add_run(edit self, run: Run, goal: Goal) {
 
   // The usual width gets copies of the loop in which it's a constant.
   match (run.masks.size == run.size(), goal) {
-    (true, :masks) => @add_each(run, 1, :masks)
+    (true, :masks) => @outbox.post_all(run.masks, run.uses)
     (true, :last_bit) => @add_each(run, 1, :last_bit)
     else => @add_each(run, run.masks.size / run.size(), goal)
   }
 }
 
-simd fn sum_of(counts: [u32]) -> u64 {
+simd fn sum_of(counts: [u64]) -> u64 {
   require counts.size <= blocks.block_size
 
   var sum: u64 = 0
-  for count in counts { sum +%= u64(count) }
+  for count in counts { sum += count & 0xffff_ffff }
   sum
 }
 

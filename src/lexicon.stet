@@ -29,8 +29,10 @@ pub fn Layout.new(text_size: Size, lesson_count: Size) -> Layout {
 // It takes many billions of uses for this to be false.
 pub fn Layout.holds(self, uses: Uses) -> Bool { @uses_shift + u64(uses).bit_width() <= 64 }
 
-pub inline fn Layout.value(self, uses: Uses, lesson: Size, offset: Size) -> u64 {
-  (u64(uses) << @uses_shift) | (u64(lesson) << @offset_bits) | u64(offset)
+pub inline fn Layout.value(self, uses: u64, lesson: Size, offset: Size) -> u64 {
+  require uses <= u64.max_value() >> @uses_shift
+
+  (uses <<% @uses_shift) | (u64(lesson) <<% @offset_bits) | u64(offset)
 }
 
 fn Layout.lesson(self, value: u64) -> Int { Int((value & low_bits(@uses_shift)) >> @offset_bits) }
@@ -42,7 +44,9 @@ pub type Mail { by_width: List<Outbox> = [Outbox.new()] }
 
 pub fn Mail.new() -> Mail { Mail {} }
 
-pub inline fn Mail.post_short(edit self, key: u64, value: u64) { @by_width[0].post([key], value) }
+pub fn Mail.post_short(edit self, keys: [u64], values: [u64]) {
+  @by_width[0].post_all(keys, values)
+}
 
 pub fn Mail.post(edit self, key: [u64], value: u64) {
   while @by_width.size < key.size { @by_width.push(Outbox.new()) }

@@ -23,7 +23,7 @@ test "a lexicon agrees with a plain list" (uses: List<(Small, Small, Small)>, wa
     for (digit, length, count) in round {
       mail.post(
         key_of(List.filled(1 + 6 * length, 1 + digit)),
-        layout.value(count, digit % 2, offset),
+        layout.value(u64(count), digit % 2, offset),
       )
       model.get_or_insert((digit, length), Entry { offset, uses: 0 }).uses += count
       offset += 1

@@ -107,17 +107,17 @@ pub fn Draft.add(edit self, punctuation: Punctuation, start: Size, chunk: Str) {
 }
 
 // This is `add` for a chunk that's known to have no dash between two words.
-pub fn Draft.add_part(edit self, punctuation: Punctuation, start: Size, chunk: Str) {
+pub inline fn Draft.add_part(edit self, punctuation: Punctuation, start: Size, chunk: Str) {
   Part { opening, word, closing } = punctuation.part(chunk)
   @follow(opening)
-  if not word.is_empty() { @add_word(start + opening.size + word.size) }
+  if not word.is_empty() { @add_words(1, start + opening.size + word.size) }
   @follow(closing)
   @end = start + chunk.size
 }
 
-// This is `add` for a chunk that's known to be a word with no punctuation.
-pub inline fn Draft.add_word(edit self, end: Size) {
-  @word_count += 1
+// This is `add` for chunks that are known to be words with no punctuation.
+pub inline fn Draft.add_words(edit self, count: Size, end: Size) {
+  @word_count += count
   @has_stop = false
   @end = end
 }

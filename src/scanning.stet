@@ -16,7 +16,7 @@ pub type Scanner {
   block: Block,
   starts: List<u16> = List.filled(room, u16(0)),
   ends: List<u16> = List.filled(room, u16(0)),  // On a line, this is where the word ends.
-  uses: List<u32> = List.filled(room, u32(0)),
+  uses: List<u64> = List.filled(room, u64(0)),
   masks: List<u64>,                             // the entries' packed masks, end to end
   doubts: List<u8> = List.filled(room, u8(0)),  // why the automaton's answer may not do
 }
@@ -39,11 +39,15 @@ pub data Run {
   base: Size,
   starts: [u16],
   ends: [u16],
-  uses: [u32],
+  uses: [u64],
   masks: [u64],
 }
 
 pub fn Run.size(self) -> Size { @uses.size }
+
+pub inline fn Run.is_punctuated(self, at: Size) -> Bool {
+  @block.flags(@ends[at]) & automaton.punctuated != 0
+}
 
 // Goes through a piece in order. It passes each run of usual words to `usual`, and the start and
 // end of every other line or chunk to `other`.
@@ -118,7 +122,7 @@ simd fn split_chunks(
   spaces: [u16],
   edit starts: [u16],
   edit ends: [u16],
-  edit uses: [u32],
+  edit uses: [u64],
   edit doubts: [u8],
 ) -> Size {
   require spaces.size < room,
@@ -139,7 +143,7 @@ simd fn split_lines(
   block: Block,
   edit starts: [u16],
   edit ends: [u16],
-  edit uses: [u32],
+  edit uses: [u64],
   edit doubts: [u8],
 ) -> Size {
   require starts.size == room, ends.size == room, uses.size == room, doubts.size == room

@@ -32,6 +32,8 @@ type Notes {
   finds: Finds = Finds.new(),
   follower: Follower = Follower.new(),
   lessons: List<Size> = List.filled(block_size, Size(0)),  // of the words in a run
+  keys: List<u64> = List.filled(block_size, u64(0)),
+  values: List<u64> = List.filled(block_size, u64(0)),
 }
 
 pub fn Survey.new(
@@ -99,7 +101,14 @@ fn Survey.read_run(self, piece: Piece, run: Run, shelf: Shelf, edit notes: Notes
     for at in 0..lessons.size { lessons[at] = @lesson_of(run.masks.chunk(at, width)) }
   }
 
-  @post_words(piece.offset + run.base, run, lessons, edit notes.mail)
+  @post_words(
+    piece.offset + run.base,
+    run,
+    lessons,
+    edit notes.mail,
+    edit notes.keys[..run.size()],
+    edit notes.values[..run.size()],
+  )
   if piece.story is not none {
     @follow_words(piece, run, lessons, shelf, edit notes.follower, edit notes.finds)
   }
@@ -107,18 +116,32 @@ fn Survey.read_run(self, piece: Piece, run: Run, shelf: Shelf, edit notes: Notes
 
 inline fn Survey.lesson_of(self, mask: [u64]) -> Size { @lesson_of_bit[packing.last_letter(mask)] }
 
-fn Survey.post_words(self, offset: Size, run: Run, lessons: [Size], edit mail: Mail) {
-  require lessons.size == run.size()
+simd fn Survey.post_words(
+  self,
+  offset: Size,
+  run: Run,
+  lessons: [Size],
+  edit mail: Mail,
+  edit keys: [u64],
+  edit values: [u64],
+) {
+  require lessons.size == run.size(), run.starts.size == run.size(), run.ends.size == run.size()
+  require keys.size == run.size(), values.size == run.size()
 
-  hint.no_inline()
+  layout = @layout
+  var count: Size = 0
   for at in 0..lessons.size {
-    value = @layout.value(run.uses[at], lessons[at], offset + run.starts[at])
+    value = layout.value(run.uses[at], lessons[at], offset + run.starts[at])
     if run.block.short_key(run.ends[at]) is some(key) {
-      mail.post_short(key, value)
+      (keys[count], values[count]) = (key, value)
+      count += 1
     } else {
-      mail.post(@long_key(run.block.bytes()[run.starts[at]..run.ends[at]]), value)
+      hint.cold_path()
+      @post_long(run.block.bytes()[run.starts[at]..run.ends[at]], value, edit mail)
     }
   }
+
+  mail.post_short(keys[..count], values[..count])
 }
 
 fn Survey.follow_words(
@@ -132,16 +155,22 @@ fn Survey.follow_words(
 ) {
   require lessons.size == run.size()
 
+  // A run's words have just one space between them, so only punctuation can end a sentence there.
   hint.no_inline()
-  for at in 0..lessons.size {
-    (start, end) = (run.base + run.starts[at], run.base + run.ends[at])
-    follower.reach(piece, start, shelf, edit finds)
-    follower.needs(lessons[at])
-    if run.block.flags(run.ends[at]) & automaton.punctuated == 0 {
-      follower.draft().add_word(end)
-    } else {
-      follower.draft().add_part(@reader.punctuation, start, piece.text[start..end])
+  var first: Size = 0
+  while first < lessons.size {
+    var at = first, latest = lessons[at]
+    while at + 1 < lessons.size and not run.is_punctuated(at) {
+      at += 1
+      latest = max(latest, lessons[at])
     }
+
+    (start, end) = (run.base + run.starts[at], run.base + run.ends[at])
+    follower.reach(piece, run.base + run.starts[first], shelf, edit finds)
+    follower.needs(latest)
+    if first < at { follower.draft().add_words(at - first, start - 1) }
+    follower.draft().add_part(@reader.punctuation, start, piece.text[start..end])
+    first = at + 1
   }
 }
 
@@ -159,11 +188,12 @@ fn Survey.read_other(self, piece: Piece, start: Size, end: Size, shelf: Shelf, e
   })
 }
 
-fn Survey.long_key(self, chunk: [u8]) -> List<u64> {
+fn Survey.post_long(self, chunk: [u8], value: u64, edit mail: Mail) {
+  hint.no_inline()
   var key = List<u64>()
   base = automaton.digit_base(@reader.letters)
   _ = @counted.machine.run(chunk, digit => lexicon.add_digit(edit key, digit, base))
-  key
+  mail.post(key, value)
 }
 
 // Posts the words of a line or a chunk, and returns the latest lesson that one of them needs.
@@ -186,7 +216,7 @@ fn Survey.read_plainly(self, piece: Piece, start: Size, text: Str, edit mail: Ma
     }
 
     lesson = @lesson_of(@reader.pack(pieces.filter_map(letter => letter)))
-    mail.post(key, @layout.value(uses, lesson, piece.offset + start + at))
+    mail.post(key, @layout.value(u64(uses), lesson, piece.offset + start + at))
     latest = max(latest, lesson)
   })
 
@@ -210,7 +240,7 @@ pub fn find_written(
   order = List.filled_by(letters.size(), at => Letter(at))
   reader =
     Reader.new(letters, counted.machine, order, Set.of(words.map(word => alphabet.normalize(word))))
-  found = parallel.map(texts.batches(4 * census.batch_size, :between_words), batch => {
+  found = parallel.map(texts.batches(census.batch_size, :between_words), batch => {
     var scanner = Scanner.new(reader), seen = Set<Text>()
     for piece in batch {
       scanner.scan(

@@ -2,12 +2,16 @@
 //
 // The keys are dealt into shards by their hash. Each worker first posts its records to an outbox,
 // and then each shard takes its own records from every outbox, so nothing needs a lock.
+import cpu/simd512
 
 const shard_bits = 3
 pub const shard_count = 1 << shard_bits
 
 // How many records ahead a shard asks for the slot that it will need.
 const lookahead = 16
+
+// Records are hashed this many at a time, before any of them is stored.
+const stint = 256
 
 // Records for a tally. Each is a key's words and then its value.
 pub type Outbox { by_shard: List<List<u64>> = List.filled(shard_count, List<u64>()) }
@@ -21,6 +25,20 @@ pub inline fn Outbox.post(edit self, key: [u64], value: u64) {
   edit records = @by_shard[Int(hash(key) >> (64 - shard_bits))]
   for word in key { records.push(word) }
   records.push(value)
+}
+
+// Posts keys of one word each. Working out their shards first lets the stores overlap.
+pub simd fn Outbox.post_all(edit self, keys: [u64], values: [u64]) {
+  require keys.size == values.size
+
+  simd512.enable()
+  var shards = [u8(0); stint]
+  for first in 0..keys.size by stint {
+    (some_keys, some_values) =
+      (keys[first..].first_items(stint), values[first..].first_items(stint))
+    for at, key in some_keys { shards[at] = u8(hash([key]) >> (64 - shard_bits)) }
+    for at, key in some_keys { @by_shard[shards[at]].extend([key, some_values[at]]) }
+  }
 }
 
 pub fn Outbox.is_empty(self) -> Bool { @by_shard.all(records => records.is_empty()) }
@@ -111,34 +129,40 @@ fn Shard.insert(edit self, records: [u64]) {
 inline fn insert_all(edit slots: [u64], records: [u64], width: Size, kept: u64) -> Size {
   stride = width + 1
   capacity = slots.size / stride
-  var added: Size = 0
-  for record in 0..records.size / stride {
-    ahead = (record + lookahead) * stride
-    if ahead + width <= records.size {
-      slots.prefetch(stride * home(records[ahead..ahead + width], capacity))
+  var added: u64 = 0, homes = [0; stint + lookahead]
+  for first in 0..records.size by stint * stride {
+    some_records = records[first..].first_items(stint * stride)
+    count = some_records.size / stride
+    for at in 0..count {
+      homes[at] = home(some_records.chunk(at, stride)[..width], capacity)
     }
 
-    posted = records.chunk(record, stride)
-    var at = home(posted[..width], capacity)
-    loop {
-      edit slot = slots.chunk(at, stride)
-      var differs: u64 = 0
-      for k in 0..width { differs |= slot[k] ^ posted[k] }
+    for at in 0..lookahead { slots.prefetch(homes[at] * stride) }
+    for record in 0..count {
+      slots.prefetch(homes[record + lookahead] * stride)
+      records.prefetch(first + (stint + record) * stride)
+      posted = some_records.chunk(record, stride)
+      var at = homes[record]
+      loop {
+        edit slot = slots.chunk(at, stride)
+        var differs: u64 = 0
+        for k in 0..width { differs |= slot[k] ^ posted[k] }
 
-      // One branch covers both a match and an empty slot, since it's hard to guess which it is.
-      if min(differs, slot[0]) == 0 {
-        is_new = u64(Int(slot[0] == 0))
-        added += Int(is_new)
-        for k in 0..width { slot[k] = posted[k] }
-        slot[width] += posted[width] & ~(kept & (is_new -% 1))
-        break
+        // One branch covers both a match and an empty slot, since it's hard to guess which it is.
+        if min(differs, slot[0]) == 0 {
+          is_new = u64(Int(slot[0] == 0))
+          added += is_new
+          for k in 0..width { slot[k] = posted[k] }
+          slot[width] += posted[width] & ~(kept & (is_new -% 1))
+          break
+        }
+
+        at = if at + 1 == capacity { 0 } else { at + 1 }
       }
-
-      at = if at + 1 == capacity { 0 } else { at + 1 }
     }
   }
 
-  added
+  Size(added)
 }
 
 inline fn home(key: [u64], capacity: Size) -> Int {
