@@ -61,16 +61,33 @@ inline fn Punctuation.part(self, text: Str) -> Part {
 
 inline fn Punctuation.is_dash(self, c: Char) -> Bool { c is '–' | '—' and @has(c) }
 
+inline fn Punctuation.divides(self, c: Char) -> Bool { c.is_space() or @is_dash(c) }
+
 // Visits each word, with where it starts.
 pub inline fn Punctuation.each_word<E>(self, text: Str, visit: fn(Size, Str) fails E) {
   each_between(
     text,
-    c => c.is_space() or @is_dash(c),
+    c => @divides(c),
     (start, run) => {
       Part { opening, word, .. } = @part(run)
       if not word.is_empty() { visit(start + opening.size, word) }
     },
   )
+}
+
+// Returns the first word, without reading any further. It's empty if there's none.
+pub fn Punctuation.first_word(self, text: Str) -> Str {
+  from text
+
+  var rest = text
+  while not rest.is_empty() {
+    (run, after) = unicode.split_prefix_where(rest, c => not @divides(c))
+    word = @part(run).word
+    if not word.is_empty() { return word }
+    rest = unicode.split_prefix_where(after, c => @divides(c)).1
+  }
+
+  ""
 }
 
 // Returns a sentence on one line, without its marks.

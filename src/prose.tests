@@ -84,6 +84,9 @@ test "all that there is to read is in a sentence, and in that sentence's words" 
 test "sentences and words agree with the plain version" (pieces: List<Piece>) {
   story = pieces.map(piece => piece.text).join("")
   for letters in ["a", "a '", "a a- a—"] {
-    expect split(letters, story) == plain_prose.sentences(Alphabet.parse(letters), story)
+    expected = plain_prose.sentences(Alphabet.parse(letters), story)
+    expect split(letters, story) == expected
+    expect Punctuation.of(Alphabet.parse(letters)).first_word(story)
+      == (expected.first()?.words[0] else "")
   }
 }

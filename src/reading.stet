@@ -193,16 +193,13 @@ pub fn each_written(
   visit(margin.size, written, uses)
 }
 
-// Returns the first word of the line or the chunk that starts at an offset.
-pub fn word_at(punctuation: Punctuation, texts: Texts, offset: Size) -> Text {
-  is_list = offset < texts.word_list.size
-  rest = texts.rest_of_file(offset)
-  var first: Text? = none
-  each_written(punctuation, rest[..next_boundary(rest, is_list)], is_list, (_, written, _) => {
-    if first is none { first = Text(written) }
-  }) catch Malformed(_) {}
+// Returns the word that's been found at an offset before, perhaps after some punctuation.
+pub fn word_at(punctuation: Punctuation, texts: Texts, offset: Size) -> Str {
+  from texts
 
-  first else panic("a word was found here before")
+  rest = texts.rest_of_file(offset)
+  if offset >= texts.word_list.size { return punctuation.first_word(rest) }
+  unicode.split_prefix_where(rest, c => not c.is_space() and c != '#').0
 }
 
 // A word's letters with none for each hyphen, or else its normalized form.
