@@ -48,8 +48,8 @@ Files is cli.Cli { letters as "LETTERS", words as "WORDS", stories as "STORY" }
 
 type Failure = bad_input(Text) | unreadable(Text)
 
-// Each core reads this many files at a time.
-const files_per_job = 8
+// The stories are read on all cores, in up to this many jobs.
+const read_jobs = 32
 
 fn read_file(file: cli.File) -> Text {
   text = io.read_text(file.path()) catch e { fail Failure.unreadable(e.unquoted()) }
@@ -86,7 +86,7 @@ fn read_input(files: Files) -> Input {
   letters = parse_file(files.letters, text => Alphabet.parse(text))
   words = [files.words]
   var jobs: List<[cli.File]> = [words]
-  jobs.extend(files.stories.chunks(files_per_job).list())
+  jobs.extend(files.stories.chunks(files.stories.size / read_jobs + 1).list())
 
   var contents = List<Story>(), unread: Failure? = none
   for (more, failure) in take cores.map(jobs, job => read_some(job)) {
