@@ -223,10 +223,10 @@ pub fn Block.read_masks(self, ends: [u16], forbidden: u8, edit masks: [u64], edi
   }
 }
 
-simd fn gather(all: [u64], ends: [u16], edit masks: [u64]) {
+fn gather(all: [u64], ends: [u16], edit masks: [u64]) {
   require all.size == scratch_size, masks.size == ends.size
 
-  for at, end in ends { masks[at] = all[Int(end) % scratch_size] }
+  for at, end in ends { masks[at] = all[end] }
 }
 
 simd fn tidy(edit masks: [u64], forbidden: u8, edit doubts: [u8]) {

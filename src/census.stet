@@ -6,7 +6,6 @@ import hint
 import parallel
 import ./alphabet { Alphabet, Letter }
 import ./automaton { Automaton }
-import ./blocks
 import ./packing
 import ./prose { Punctuation }
 import ./reading { Malformed, Marks, Reader }
@@ -198,7 +197,7 @@ fn Sink.read(edit self, reader: Reader, batch: [Piece], goal: Goal) {
 
 simd fn Sink.add_run(edit self, run: Run, goal: Goal) {
   hint.no_inline()
-  @uses += sum_of(run.uses)
+  @uses += run.uses.sum()
 
   // The usual width gets copies of the loop in which it's a constant.
   match (run.masks.size == run.size(), goal) {
@@ -206,14 +205,6 @@ simd fn Sink.add_run(edit self, run: Run, goal: Goal) {
     (true, :last_bit) => @add_each(run, 1, :last_bit)
     else => @add_each(run, run.masks.size / run.size(), goal)
   }
-}
-
-simd fn sum_of(counts: [u64]) -> u64 {
-  require counts.size <= blocks.block_size
-
-  var sum: u64 = 0
-  for count in counts { sum += count & 0xffff_ffff }
-  sum
 }
 
 inline fn Sink.add_each(edit self, run: Run, width: Size, goal: Goal) {

@@ -30,9 +30,7 @@ pub fn Layout.new(text_size: Size, lesson_count: Size) -> Layout {
 pub fn Layout.holds(self, uses: Uses) -> Bool { @uses_shift + u64(uses).bit_width() <= 64 }
 
 pub inline fn Layout.value(self, uses: u64, lesson: Size, offset: Size) -> u64 {
-  require uses <= u64.max_value() >> @uses_shift
-
-  (uses <<% @uses_shift) | (u64(lesson) <<% @offset_bits) | u64(offset)
+  uses * (u64(1) << @uses_shift) + u64(lesson) * (u64(1) << @offset_bits) + u64(offset)
 }
 
 fn Layout.lesson(self, value: u64) -> Int { Int((value & low_bits(@uses_shift)) >> @offset_bits) }

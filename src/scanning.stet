@@ -131,7 +131,7 @@ simd fn split_chunks(
     uses.size == room,
     doubts.size == room
 
-  for at, space in spaces { starts[at + 1] = space +% 1 }
+  for at, space in spaces { starts[at + 1] = space + 1 }
   ends[..spaces.size].copy_from(spaces)
   uses[..spaces.size].fill(1)
   doubts[..spaces.size].fill(0)

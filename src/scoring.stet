@@ -23,8 +23,14 @@ const tile_rows = 64 * tile_blocks
 
 type Lanes = [u64; tile_blocks]
 
+// With no larger shift, two blocks' worth fits in a lane. A mask that's used 2^57 times or more
+// gets several rows in the top band.
+const max_shift = 56
+type Shift = u64 where it <= max_shift
+
 type Bucket {
-  shifts: List<Lanes> = [],   // Each row of a block is worth 2 to the power of its shift.
+  // Each row of a block is worth 2 to the power of its shift.
+  shifts: List<[Shift; tile_blocks]> = [],
   columns: List<Lanes> = [],  // Each tile has one for the bucket's rank, and for every higher one.
 }
 
@@ -123,7 +129,7 @@ fn Bucket.new(take records: List<u64>, width: Size, letters: [Letter]) -> Bucket
   (rows, block_shifts) = bands(records, width)
   records.grow_by(width, 0)  // This is the mask of the rows of padding, which need no letter.
   shifts = List.filled_by(rows.size / tile_rows, tile => {
-    var lanes = [u64(0); tile_blocks]
+    var lanes = [Shift(0); tile_blocks]
     lanes.copy_from(block_shifts.chunk(tile, tile_blocks))
     lanes
   })
@@ -151,10 +157,10 @@ fn Bucket.new(take records: List<u64>, width: Size, letters: [Letter]) -> Bucket
 }
 
 // Returns where each row's record starts, and each block's shift. Padding starts after the records.
-fn bands(records: [u64], width: Size) -> (List<Int>, List<u64>) {
-  var rows = List<Int>(), shifts = List<u64>(), shift: u64 = 0
+fn bands(records: [u64], width: Size) -> (List<Int>, List<Shift>) {
+  var rows = List<Int>(), shifts = List<Shift>(), shift: Shift = 0
   var pending = List.filled_by(records.size / (width + 1), at => at * (width + 1))
-  while not pending.is_empty() {
+  while not pending.is_empty() and shift < max_shift {
     var row_count = rows.size, pending_count = 0
     rows.grow_by(pending.size, 0)
     for at in 0..pending.size {
@@ -173,8 +179,12 @@ fn bands(records: [u64], width: Size) -> (List<Int>, List<u64>) {
     shift += 1
   }
 
+  for start in pending {
+    rows.grow_by(Int(records[start + width] >> max_shift), start)
+  }
+
   rows.grow_to(rows.size.round_up(tile_rows), records.size)
-  shifts.grow_to(rows.size / 64, 0)
+  shifts.grow_to(rows.size / 64, max_shift)
   (rows, shifts)
 }
 
@@ -194,7 +204,7 @@ inline fn swap_quarters(edit squares: [Lanes; 64], size: Int, low_bits: u64) {
       var upper = squares[row], lower = squares[row + size]
       for k in 0..tile_blocks {
         differs = ((upper[k] >> size) ^ lower[k]) & low_bits
-        upper[k] ^= differs <<% size
+        upper[k] ^= differs << size
         lower[k] ^= differs
       }
 
@@ -297,21 +307,25 @@ pub fn Table.readable_after(self, plan: [List<Letter>]) -> List<Int> {
 }
 
 // Takes the rows that need one rank and none that's gone, and adds each one's worth to the sums of
-// all its letters. The sums start at the bucket's own rank. No sum is above the total, so none
-// wraps.
+// all its letters. The sums start at the bucket's own rank.
 simd fn Bucket.weigh(self, own: Rank, needed: Rank, gone: [Rank], edit sums: [Lanes]) {
   simd512.enable()
+
+  // A guard on each addition would keep these loops from being vectorized, so they're all checked
+  // at once below. At most 2^63 is added at a time, so no sum can wrap before its top bit is seen.
+  var seen = [u64(0); tile_blocks]
 
   // Taking two tiles at a time halves the loads and stores of the sums.
   for tile in 0..@shifts.size - 1 by 2 {
     (first, second) = (@columns.chunk(tile, sums.size), @columns.chunk(tile + 1, sums.size))
-    (first_rows, second_rows) =
-      (rows_of(first, own, needed, gone), rows_of(second, own, needed, gone))
+    first_rows = rows_of(first, own, needed, gone)
+    second_rows = rows_of(second, own, needed, gone)
     (first_shifts, second_shifts) = (@shifts[tile], @shifts[tile + 1])
     for at in 0..sums.size {
       var sum = sums[at]
       add_worth(edit sum, first_rows, first[at], first_shifts)
       add_worth(edit sum, second_rows, second[at], second_shifts)
+      for k in 0..tile_blocks { seen[k] |= sum[k] }
       sums[at] = sum
     }
   }
@@ -322,9 +336,14 @@ simd fn Bucket.weigh(self, own: Rank, needed: Rank, gone: [Rank], edit sums: [La
     for at in 0..sums.size {
       var sum = sums[at]
       add_worth(edit sum, rows, last[at], shifts)
+      for k in 0..tile_blocks { seen[k] |= sum[k] }
       sums[at] = sum
     }
   }
+
+  var any_seen: u64 = 0
+  for k in 0..tile_blocks { any_seen |= seen[k] }
+  if any_seen > Int.max_value() { panic("the uses add up to more than an Int") }
 }
 
 inline fn rows_of(columns: [Lanes], own: Rank, needed: Rank, gone: [Rank]) -> Lanes {
@@ -337,14 +356,14 @@ inline fn rows_of(columns: [Lanes], own: Rank, needed: Rank, gone: [Rank]) -> La
   rows
 }
 
-inline fn add_worth(edit sum: Lanes, rows: Lanes, column: Lanes, shifts: Lanes) {
+inline fn add_worth(edit sum: Lanes, rows: Lanes, column: Lanes, shifts: [Shift; tile_blocks]) {
   for k in 0..tile_blocks {
-    sum[k] +%= u64((rows[k] & column[k]).count_ones()) <<% Int(shifts[k] & 63)
+    sum[k] +%= u64((rows[k] & column[k]).count_ones()) << Int(shifts[k])
   }
 }
 
 inline fn total(lanes: Lanes) -> Int {
   var sum: u64 = 0
-  for k in 0..tile_blocks { sum +%= lanes[k] }
+  for lane in lanes { sum += lane }
   Int(sum)
 }

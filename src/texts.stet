@@ -46,7 +46,7 @@ simd fn count_newlines(text: [u8]) -> Size {
   require text.size <= 1 << 17
 
   var count: u32 = 0
-  for byte in text { count +%= u32(Int(byte == '\n')) }
+  for byte in text { count += u32(Int(byte == '\n')) }
   count
 }
 
