@@ -1,6 +1,6 @@
 import bitset { BitSet }
 import random
-import ./invented { Invented }
+import ./invented { Invented, texts_of }
 import ./plain_search
 import ./source { Mistake }
 import ./texts { Story }
@@ -47,13 +47,13 @@ test "and so it does over many blocks" {
 test "a word may cross lanes, or be longer than a block" {
   long = "ng".repeat(each(100, 127, 128, 300, 510, 511, 512, 1500))
   margin = each("", "a", "a\na")
-  texts = Texts.new("{margin}{long} 2\na", [Story.new("", "{margin} {long}, a {long}n")])
+  texts = texts_of("{margin}{long} 2\na", [Story.new("", "{margin} {long}, a {long}n")])
   check_against_plain(Invented { letters: Alphabet.parse("a n ng"), texts }, batch_size)
 }
 
 test "the first bad line of the list is the one that's named" {
   big = "a 9223372036854775807"
-  texts = Texts.new("a\n".repeat(600) + each("a b\n{big}", "{big}\na b", "a 1 2", "a -1", "|-"), [])
+  texts = texts_of("a\n".repeat(600) + each("a b\n{big}", "{big}\na b", "a 1 2", "a -1", "|-"), [])
   expect count_masks(Alphabet.parse("a"), texts, each(7, 5000)) fails Mistake { line: 601, .. }
   expect rescore(Alphabet.parse("a"), texts, [[0]]) fails Mistake { line: 601, .. }
 }

@@ -88,7 +88,7 @@ pub fn material(
 fn wanted(sizes: [Int], room: Size) -> List<Size> {
   var counts = List.filled(sizes.size, Size(0)), spare_room = i128(0)
   for lesson, size in reverse sizes {
-    counts[lesson] = Size(min(room + spare_room, 1 << 56))
+    counts[lesson] = Size(min(room + spare_room, 1 << 56))  // No list can be longer than that.
     spare_room += max(room - size, 0)
   }
 

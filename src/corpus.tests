@@ -1,12 +1,12 @@
 import random
-import ./invented { Invented }
+import ./invented { Invented, texts_of }
 import ./practice { Lesson }
 import ./texts { Story }
 
 // Teaches a letter a lesson, with room for everything.
 fn material_of(word_list: Str, stories: [Str], alphabet_file: Str = "a i m n g ng") -> Material {
   letters = Alphabet.parse(alphabet_file)
-  files = Texts.new(
+  files = texts_of(
     word_list,
     List.filled_by(stories.size, at => Story.new("story {at + 1}", stories[at])),
   )
@@ -52,7 +52,7 @@ test "what can't be spelled is left out, with its sentence and its story" {
 
 test "a lone dash is never offered as a word" {
   expect shown(material_of("", ["An- - a."], "a n-").words) == "An-/a"
-  files = Texts.new("", [Story.new("", "An- - a.")])
+  files = texts_of("", [Story.new("", "An- - a.")])
   expect census.count_masks(Alphabet.parse("a n-"), files).0.spelled_uses == 2
 }
 
@@ -112,11 +112,11 @@ test "and with so many sentences that some are dropped on the way" {
     story.add("\n\n")
   }
 
-  texts = Texts.new("", [Story.new("", story)])
+  texts = texts_of("", [Story.new("", story)])
   check_against_plain(Invented { letters: Alphabet.parse("a n"), texts }, each(0..6), 2000)
 }
 
 test "and with counts too large for a lexicon" {
-  texts = Texts.new("an 4611686018427387904\nna 5", [Story.new("", "Aa an. Ana na aa x.")])
+  texts = texts_of("an 4611686018427387904\nna 5", [Story.new("", "Aa an. Ana na aa x.")])
   check_against_plain(Invented { letters: Alphabet.parse("a n"), texts }, each(0..8), 4)
 }

@@ -74,7 +74,7 @@ pub fn files(seed: Int, size: Size) -> Invented {
     Story.new("story {at}", text)
   })
 
-  Invented { letters: Alphabet.parse(names.join(" ")), texts: Texts.new(word_list, stories) }
+  Invented { letters: Alphabet.parse(names.join(" ")), texts: texts_of(word_list, stories) }
 }
 
 fn typed(edit rng: random.Rng, word: [Text], rarity: Int) -> Text {
@@ -91,4 +91,8 @@ pub fn Invented.plain_corpus(self) -> Corpus {
   var corpus = Corpus.new(@letters, @texts.word_list)
   for story in @texts.stories { corpus.add_story(story.name, story.text) }
   corpus
+}
+
+pub fn texts_of(word_list: Str, take stories: List<Story>) -> Texts {
+  Texts.new(Story.new("words", word_list), stories)
 }

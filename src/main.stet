@@ -97,7 +97,7 @@ fn read_input(files: Files) -> Input {
 
   if contents.is_empty() and unread is some(failure) { fail failure }
   word_list = contents.remove(0)
-  Input { letters, texts: Texts.new(word_list.into_text(), contents), unread }
+  Input { letters, texts: Texts.new(word_list, contents), unread }
 }
 
 // Runs something that goes through the words, and reports what's wrong with the files.

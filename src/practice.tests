@@ -1,11 +1,12 @@
 import ./alphabet { Alphabet }
 import ./census
-import ./texts { Story, Texts }
+import ./invented { texts_of }
+import ./texts { Story }
 
 // The letters a, m, n and i are 0 to 3.
 fn made(plan: [List<Letter>], amounts: Amounts) -> (List<Lesson>, List<Int>) {
   letters = Alphabet.parse("a m n i")
-  files = Texts.new("mama 90\nma 80\nam 70\nna 60\nmi 50", [
+  files = texts_of("mama 90\nma 80\nam 70\nna 60\nmi 50", [
     Story.new("short", "Ma na mama."),
     Story.new("long", "Am ma. Mi na."),
   ])

@@ -150,21 +150,3 @@ inline fn Draft.follow(edit self, punctuation: Str) {
     }
   }
 }
-
-// Returns each sentence as it's written in the story.
-pub fn sentences(punctuation: Punctuation, story: Str) -> List<Str> {
-  from story
-
-  var found = List<Str>(), draft = Draft {}
-  each_chunk(story, (start, chunk) => {
-    if draft.ends_before(story, start) {
-      if draft.word_count > 0 { found.push(story[draft.start..draft.end]) }
-      draft = Draft.starting_at(start)
-    }
-
-    draft.add(punctuation, start, chunk)
-  })
-
-  if draft.word_count > 0 { found.push(story[draft.start..draft.end]) }
-  found
-}

@@ -1,5 +1,23 @@
 import ./plain_prose { Sentence }
 
+// Returns each sentence as it's written in the story.
+fn sentences(punctuation: Punctuation, story: Str) -> List<Str> {
+  from story
+
+  var found = List<Str>(), draft = Draft {}
+  each_chunk(story, (start, chunk) => {
+    if draft.ends_before(story, start) {
+      if draft.word_count > 0 { found.push(story[draft.start..draft.end]) }
+      draft = Draft.starting_at(start)
+    }
+
+    draft.add(punctuation, start, chunk)
+  })
+
+  if draft.word_count > 0 { found.push(story[draft.start..draft.end]) }
+  found
+}
+
 // Gives the answer in the plain version's form.
 fn split(letters: Str, story: Str) -> List<Sentence> {
   from story

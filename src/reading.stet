@@ -1,6 +1,6 @@
-// Finds the words in a piece of text, each with its mask. Most come straight from the automaton.
-// The rest are spelled by the plain code, or else set aside for a Vocabulary: those that can't be
-// spelled, and every use of a word that's marked anywhere.
+// Decides how each word is read. Most come straight from the automaton. The rest are spelled by the
+// plain code, or else set aside for a Vocabulary: those that can't be spelled, and every use of a
+// word that's marked anywhere.
 import parallel
 import unicode
 import ./alphabet { Alphabet, Letter, Unspellable }
@@ -68,9 +68,8 @@ pub fn Reader.new(
     suspect_keys: Filter.new(4 * aside.size),
   }
 
-  for (mask, key) in parallel
-      .map(aside.keys(), word => reader.traits(word))
-      .filter_map(each => each) {
+  for traits in parallel.map(aside.keys(), word => reader.traits(word)) {
+    (mask, key) = traits else continue
     reader.suspect_masks.add(mask)
     reader.suspect_keys.add([key])
   }

@@ -11,10 +11,9 @@ pub fn Story.new(take name: Text, take text: Text) -> Story {
   Story { has_marks: text.has(alphabet.mark), name, text }
 }
 
-pub fn Story.into_text(take self) -> Text { take @text }
-
 pub type Texts {
   pub readonly word_list: Text,
+  list_has_marks: Bool,
   pub readonly stories: List<Story>,
   offsets: List<Size>,  // where each story starts, and then where the last one ends
 }
@@ -25,16 +24,18 @@ pub data Piece { text: Str, offset: Size, story: Size? }
 // Where a story may be cut into pieces.
 pub type Cut = between_words | between_sentences
 
-pub fn Texts.new(take word_list: Text, take stories: List<Story>) -> Texts {
+// The word list is read in the same way as a story, though its name isn't needed.
+pub fn Texts.new(take list: Story, take stories: List<Story>) -> Texts {
+  Story { text: word_list, has_marks: list_has_marks, .. } = take list
   var offsets: List<Size> = [word_list.size]
   for at, story in stories { offsets.push(offsets[at] + story.text.size) }
-  Texts { word_list, stories, offsets }
+  Texts { word_list, list_has_marks, stories, offsets }
 }
 
 pub fn Texts.size(self) -> Size { @offsets[@stories.size] }
 
 pub fn Texts.may_have_marks(self, piece: Piece) -> Bool {
-  if piece.story is some(at) { @stories[at].has_marks } else { true }
+  if piece.story is some(at) { @stories[at].has_marks } else { @list_has_marks }
 }
 
 // Returns the number of lines in the word list.
@@ -111,7 +112,7 @@ fn next_cut(text: [u8], is_list: Bool, cut: Cut) -> Size {
 }
 
 test "batches cover the text, and are cut only where they may be" {
-  texts = Texts.new("a 1\nb 2\nc", [Story.new("", "\u{feff}d e\nf\r\n\r\ng")])
+  texts = Texts.new(Story.new("", "a 1\nb 2\nc"), [Story.new("", "\u{feff}d e\nf\r\n\r\ng")])
   shown = [Cut.between_words, :between_sentences].map(cut => {
     pieces = texts.batches(2, cut).flatten()
     expect pieces.all(piece => texts.slice(piece.offset, piece.text.size) == piece.text)

@@ -1,18 +1,19 @@
 #!/bin/sh
 # Runs fifty thousand words and twenty thousand sentences through each command, with an ordinary
-# alphabet and with one that's too large for a single machine word.
+# alphabet and with one that's too large for a single machine word, and then a million words.
 set -e
 
-# Makes up a language whose words alternate between these consonants and these vowels.
+# Makes up a language whose words alternate between these consonants and these vowels. The
+# last two arguments are how many words and sentences it has.
 invent() {
   echo "$1 $2" > letters
-  awk -v consonants="$1" -v vowels="$2" '
+  awk -v consonants="$1" -v vowels="$2" -v word_count="$3" -v sentence_count="$4" '
     function below(n) { seed = seed * 16807 % 2147483647; return int(n * (seed / 2147483647) ^ 1.6) }
     BEGIN {
       seed = 1
       consonant_count = split(consonants, consonant, " ")
       vowel_count = split(vowels, vowel, " ")
-      while (count < 50000) {
+      while (count < word_count) {
         word = ""
         for (left = 1 + below(5); left > 0; left--)
           word = word consonant[1 + below(consonant_count)] vowel[1 + below(vowel_count)]
@@ -21,7 +22,7 @@ invent() {
         words[count++] = word
         print word, int(200000 / count) > "words"
       }
-      for (sentence = 0; sentence < 20000; sentence++) {
+      for (sentence = 0; sentence < sentence_count; sentence++) {
         for (left = 2 + below(8); left > 0; left--) printf "%s ", words[below(1 + below(count))] > "story"
         print words[below(100)] "." > "story"
       }
@@ -41,6 +42,7 @@ try_each_command() {
 
   quickly lessons letters words story > lessons
   quickly lessons letters words story | cmp - lessons
+  STET_CORES=1 timeout 5 "$PROGRAM" lessons letters words story | cmp - lessons
   tail -n 1 lessons | grep -q '50,000 words, 100.00%'
 
   # Every word that's offered is spelled with letters from its own lesson or an earlier one.
@@ -62,9 +64,14 @@ try_each_command() {
     END { if (checked < 200) exit 1 }' spellings lessons
 }
 
-invent 'n m k t p l s ng w r y b d g mb nd ngg h v kw gw ŋ' 'a i u e o aa ii ë'
+invent 'n m k t p l s ng w r y b d g mb nd ngg h v kw gw ŋ' 'a i u e o aa ii ë' 50000 20000
 try_each_command
 
 consonants=$(for c in n m k t p l s ng d g mb nd ngg v tp dn kp; do echo $c ${c}w ${c}y ${c}h; done | xargs)
-invent "$consonants" 'a i u e o â ê î ó é aa ii uu ee oo ââ êê îî óó éé a: i: u: e: o: â: ê:'
+invent "$consonants" 'a i u e o â ê î ó é aa ii uu ee oo ââ êê îî óó éé a: i: u: e: o: â: ê:' 50000 20000
 try_each_command
+
+invent 'n m k t p l s ng w r y b d g mb nd ngg h v kw gw ŋ' 'a i u e o aa ii ë' 1000000 400000
+quickly order letters words story > order
+quickly order letters words story --fixed order | cmp - order
+quickly lessons letters words story | tail -n 1 | grep -q '1,000,000 words, 100.00%'
