@@ -3,8 +3,6 @@
 // Each step has to wait for the one before, so a block is divided into four lanes that run side by
 // side. A lane that starts inside a chunk gets that chunk wrong, but the lane before it runs on to
 // the chunk's end and overwrites the mistake.
-import hint
-import cpu/simd512
 import ./automaton { Automaton, State }
 import ./lexicon
 import ./packing
@@ -54,7 +52,6 @@ pub fn Speller.new(machine: Automaton, bit_of: [Size], base: Int) -> Speller {
 
 // Returns the low 64 bits of a chunk's digits read as a number. The chunk has to include its space.
 pub fn Speller.wrapped_key(self, chunk: [u8]) -> u64 {
-  hint.no_inline()
   var state = State(0), key: u64 = 0
   for byte in chunk {
     step = @key_steps[Int(state) + @classes[byte]]
@@ -126,7 +123,6 @@ fn run_lanes(input: Input, table: [u64], state_bits: u64, step_count: Size, edit
   require state_bits < 1 << 16, Int(state_bits) + 256 <= table.size
   require masks.size == scratch_size, step_count <= block_size
 
-  hint.no_inline()
   var entries = [u64(0); 4], sums = [u64(0); 4]
   for done in 0..step_count {
     for lane in 0..4 {
@@ -143,7 +139,6 @@ fn run_lanes(input: Input, table: [u64], state_bits: u64, step_count: Size, edit
 fn run_key_lanes(input: Input, steps: [KeyStep], step_count: Size, edit keys: [u64]) {
   require keys.size == scratch_size, step_count <= block_size
 
-  hint.no_inline()
   var states = [State(0); 4], sums = [u64(0); 4]
   for done in 0..step_count {
     for lane in 0..4 {
@@ -232,7 +227,6 @@ fn gather(all: [u64], ends: [u16], edit masks: [u64]) {
 simd fn tidy(edit masks: [u64], forbidden: u8, edit doubts: [u8]) {
   require doubts.size == masks.size
 
-  simd512.enable()
   for at in 0..masks.size {
     doubts[at] |= if u8.wrap(masks[at]) & forbidden == 0 { 0 } else { automaton.unusual }
     masks[at] = (masks[at] & ~u64(0xffff)) | 1

@@ -2,7 +2,6 @@
 //
 // Scoring doesn't care which word is which, so this keeps no list of them, apart from the few that
 // a Reader sets aside.
-import hint
 import parallel
 import ./alphabet { Alphabet, Letter }
 import ./automaton { Automaton }
@@ -196,7 +195,6 @@ fn Sink.read(edit self, reader: Reader, batch: [Piece], goal: Goal) {
 }
 
 simd fn Sink.add_run(edit self, run: Run, goal: Goal) {
-  hint.no_inline()
   @uses += run.uses.sum()
 
   // The usual width gets copies of the loop in which it's a constant.

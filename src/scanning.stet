@@ -2,7 +2,6 @@
 // has spelled and the lines or chunks that need the plain code.
 //
 // Each step is a loop of its own over a block's entries, which keeps it short enough for vectors.
-import hint
 import ./automaton
 import ./blocks { Block, block_size }
 import ./reading { Reader }
@@ -148,7 +147,6 @@ simd fn split_lines(
 ) -> Size {
   require starts.size == room, ends.size == room, uses.size == room, doubts.size == room
 
-  hint.no_inline()
   bytes = block.bytes()
   spaces = block.spaces()
   var count: Size = 0, at: Size = 0

@@ -9,7 +9,6 @@
 // letter. So a letter's rows are in its own bucket and in those of rarer letters. The search gives
 // up rare letters first, and by then it has only a few of those buckets left to look in.
 import parallel
-import cpu/simd512
 import ./alphabet { Letter }
 import ./packing
 import ./tally { Shard, Tally }
@@ -256,7 +255,6 @@ pub fn Reach.copy_from(edit self, other: Reach) {
 pub simd fn Table.give_up(self, edit reach: Reach, rank: Rank, edit scratch: Scratch) {
   require reach.has(rank)
 
-  simd512.enable()
   rarest = next_bit(reach.taught, 0, 0)
   scratch.gone.clear()
   var gone = next_bit(reach.taught, rarest, u64.max_value())
@@ -309,8 +307,6 @@ pub fn Table.readable_after(self, plan: [List<Letter>]) -> List<Int> {
 // Takes the rows that need one rank and none that's gone, and adds each one's worth to the sums of
 // all its letters. The sums start at the bucket's own rank.
 simd fn Bucket.weigh(self, own: Rank, needed: Rank, gone: [Rank], edit sums: [Lanes]) {
-  simd512.enable()
-
   // A guard on each addition would keep these loops from being vectorized, so they're all checked
   // at once below. At most 2^63 is added at a time, so no sum can wrap before its top bit is seen.
   var seen = [u64(0); tile_blocks]

@@ -1,6 +1,5 @@
 // Goes through all of the text again, once the lessons' letters are known, and files each word,
 // sentence and story under the lesson that unlocks it.
-import hint
 import parallel
 import ./alphabet { Alphabet, Letter }
 import ./automaton
@@ -136,7 +135,6 @@ simd fn Survey.post_words(
       (keys[count], values[count]) = (key, value)
       count += 1
     } else {
-      hint.cold_path()
       @post_long(run.block.bytes()[run.starts[at]..run.ends[at]], value, edit mail)
     }
   }
@@ -156,7 +154,6 @@ fn Survey.follow_words(
   require lessons.size == run.size()
 
   // A run's words have just one space between them, so only punctuation can end a sentence there.
-  hint.no_inline()
   var first: Size = 0
   while first < lessons.size {
     var at = first, latest = lessons[at]
@@ -189,7 +186,6 @@ fn Survey.read_other(self, piece: Piece, start: Size, end: Size, shelf: Shelf, e
 }
 
 fn Survey.post_long(self, chunk: [u8], value: u64, edit mail: Mail) {
-  hint.no_inline()
   var key = List<u64>()
   base = automaton.digit_base(@reader.letters)
   _ = @counted.machine.run(chunk, digit => lexicon.add_digit(edit key, digit, base))

@@ -2,7 +2,6 @@
 //
 // The keys are dealt into shards by their hash. Each worker first posts its records to an outbox,
 // and then each shard takes its own records from every outbox, so nothing needs a lock.
-import cpu/simd512
 
 const shard_bits = 3
 pub const shard_count = 1 << shard_bits
@@ -31,7 +30,6 @@ pub inline fn Outbox.post(edit self, key: [u64], value: u64) {
 pub simd fn Outbox.post_all(edit self, keys: [u64], values: [u64]) {
   require keys.size == values.size
 
-  simd512.enable()
   var shards = [u8(0); stint]
   for first in 0..keys.size by stint {
     (some_keys, some_values) =
