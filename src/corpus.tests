@@ -116,7 +116,17 @@ test "and with so many sentences that some are dropped on the way" {
   check_against_plain(Invented { letters: Alphabet.parse("a n"), texts }, each(0..6), 2000)
 }
 
-test "and with counts too large for a lexicon" {
+test "a sentence that's just one word shorter is still found after others have been dropped" {
+  var story = ""
+  for at in 0..1500 { story.add("{"a".repeat(1 + at % 40)} a a.\n\n") }
+  texts = texts_of("", [Story.new("", story + "A a.")])
+  letters = Alphabet.parse("a")
+  counted = census.count_masks(letters, texts).0
+  (shortlist, _) = material(letters, texts, counted, [[0]], Amounts { words: 0, sentences: 2 }, 200)
+  expect shown(shortlist.sentences) == "A a./a a a."
+}
+
+test "the shortlist is right with counts too large for a lexicon" {
   texts = texts_of("an 4611686018427387904\nna 5", [Story.new("", "Aa an. Ana na aa x.")])
   check_against_plain(Invented { letters: Alphabet.parse("a n"), texts }, each(0..8), 4)
 }
