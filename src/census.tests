@@ -57,3 +57,52 @@ test "the first bad line of the list is the one that's named" {
   expect count_masks(Alphabet.parse("a"), texts, each(7, 5000)) fails Mistake { line: 601, .. }
   expect rescore(Alphabet.parse("a"), texts, [[0]]) fails Mistake { line: 601, .. }
 }
+
+// The invented files have no mistakes. This takes any list, and expects the same verdict from both.
+fn check_list(alphabet_file: Str, word_list: Str) {
+  files = Invented { letters: Alphabet.parse(alphabet_file), texts: texts_of(word_list, []) }
+  _ = Vocabulary.parse(files.letters, word_list) catch Mistake(mistake) {
+    plan = [List.filled_by(files.letters.size(), at => Letter(at))]
+    expect count_masks(files.letters, files.texts) fails Mistake(found) and found == mistake
+    expect rescore(files.letters, files.texts, plan) fails Mistake(found) and found == mistake
+    return
+  }
+
+  check_against_plain(files, batch_size)
+}
+
+test "a line with only hyphens for a word is refused, even if they spell letters" {
+  word_list = "mama 3\n" + each("- 2", "-", "--\t2\r\nma")
+  letters = Alphabet.parse(each("a m -", "a m - --"))
+  expect count_masks(letters, texts_of(word_list, [])) fails Mistake { line: 2, .. }
+}
+
+table Keystroke | typed: Str {
+  letter        | "a"
+  hyphen        | "-"
+  other_hyphen  | "\u{2010}"
+  mark          | "|"
+  comment       | "#"
+  stop          | "."
+  digit         | "2"
+  plus          | "+"
+  space         | " "
+  tab           | "\t"
+  hard_space    | "\u{a0}"
+  form_feed     | "\u{c}"
+  line_return   | "\r"
+  newline       | "\n"
+}
+
+// Letters may be written with what the list also uses for other things.
+const awkward_alphabets = ["a", "a -", "a -- a- -a", "a 2 + ."]
+
+test "every short line is read or refused as the plain code does it" {
+  word = each(Keystroke.all).typed + each("", "-", "a")
+  check_list(each(awkward_alphabets), "a 3\n{word}{each("", " 2")}")
+}
+
+test "and so is any list" (alphabet: u8, keystrokes: List<Keystroke>) {
+  word_list = keystrokes.map(keystroke => keystroke.typed).join("")
+  check_list(awkward_alphabets[alphabet % 4], word_list)
+}

@@ -58,6 +58,8 @@ pub fn files(seed: Int, size: Size) -> Invented {
   var word_list = ""
   for word in words[..rng.below(words.size + 1)] {
     written = typed(edit rng, word, rarity).replace("#", "x")
+
+    // Such a line is a mistake, which would hide the rest. census.tests tries those.
     if written.chars.all(c => c is '|' | '-') { continue }
     word_list.add("{written}{seldom(edit rng, 3, counts, " {rng.below(5)}")}\n")
   }

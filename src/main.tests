@@ -32,6 +32,18 @@ test "a file that's wrong or can't be read is named" with scenarios {
   })
 }
 
+test "every command refuses a line that has only a hyphen for its word" with scenarios {
+  with_files(() => {
+    write_file("letters", "a m -")
+    write_file("words", "mama 3\n- 2\n")
+    write_file("fixed", "1: a m -")
+    for command in ["spell", "order", "order --fixed fixed", "lessons"] {
+      expect run_command("{command} letters words")
+        == refusal(1, "words:2: expected one word, and then a count or nothing")
+    }
+  })
+}
+
 test "spell lists the stories' words too" with scenarios {
   with_files(() => {
     write_file("words", "an|gi")

@@ -165,6 +165,9 @@ simd fn split_lines(
       stop = spaces[at]
     }
 
+    // A word of only hyphens is a mistake, even where the automaton can spell it.
+    if bytes[starts[count]] == '-' { number = none }
+
     ends[count] = u16(end)
     uses[count] = number else 0
     doubts[count] = if number is none { is_unusual } else { 0 }
