@@ -1,5 +1,5 @@
 #!/usr/bin/env python3
-"""Times a team's round of work, as TICKET.md describes it.
+"""Times a team's round of work: a search, five rescorings, a partly fixed search and the lessons.
 
     python3 bench/load.py tmp/old tmp/main
 
@@ -126,4 +126,5 @@ def main(programs):
             print(f"{name:9}{program:12}{total:7.3f} s {peak:5.0f} MB   ms each: {means}")
 
 
-main(sys.argv[1:])
+if __name__ == "__main__":
+    main(sys.argv[1:])

@@ -106,3 +106,27 @@ test "and so is any list" (alphabet: u8, keystrokes: List<Keystroke>) {
   word_list = keystrokes.map(keystroke => keystroke.typed).join("")
   check_list(awkward_alphabets[alphabet % 4], word_list)
 }
+
+// The plain code gives the same answers ten times as slowly, so no other test here would notice.
+test "only a word that's marked somewhere or can't be spelled leaves the fast path" {
+  letters = Alphabet.parse("a n g ng á ŋ ꞌ a:")
+  texts = texts_of("anga 70\nNá\t3\r\na-ŋa\nnan|ga 2\na’a: 12345678\n", [
+    Story.new("", "“Anga, ŊA\u{301} aꞌa!”\r\n\r\nNanga (a-ga) xa an."),
+  ])
+
+  counted = count_masks(letters, texts).0
+  order = List.filled_by(letters.size(), at => Letter(at))
+  reader = Reader.new(letters, counted.machine, order, counted.marks.words)
+  var scanner = Scanner.new(reader), slow = List<Text>()
+  for piece in texts.batches(batch_size, :between_words).flatten() {
+    scanner.scan(
+      reader,
+      piece,
+      edit slow,
+      (_, _) => {},
+      (edit kept, start, end) => kept.push(piece.text[start..end]),
+    )
+  }
+
+  expect slow == ["nan|ga 2", "Nanga", "xa"]
+}
