@@ -129,6 +129,14 @@ fn check_census(input: Input, files: Files, counted: Census) {
 data Planned { counted: Census, order: List<List<Letter>>, readable: List<Int> }
 
 fn plan(input: Input, options: Planning) -> Planned {
+  claim if succeeds {
+    schedule.teaches_each_once(result.order, input.letters.size())
+  }
+
+  claim if succeeds {
+    every schedule.parse_fixed(_, _) returned fixed { schedule.keeps_fixed(result.order, fixed) }
+  }
+
   Input { letters, texts, .. } = input
 
   // These say how to read the words, but a mistake in the words is reported first.

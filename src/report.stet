@@ -60,6 +60,7 @@ fn wrapped(words: [Item]) -> List<Text> {
 // Lists the lessons as a file of fixed lessons would, so that a teacher can edit it and rescore it.
 pub fn order(letters: Alphabet, readable: [Int], plan: [List<Letter>]) -> Text {
   require readable.size == plan.size, plan.size > 0
+  proved require schedule.teaches_each_once(plan, letters.size())
 
   total = readable[plan.size - 1]
   var rows = List<List<Text>>(), score = i128(0)

@@ -48,6 +48,8 @@ pub type Reach {
 
 // `masks` has the uses of each packed mask. They have to add up to an Int, as a Vocabulary's do.
 pub fn Table.new(letter_count: Size, take masks: Tally) -> Table {
+  claim result.letter_count() == letter_count
+
   width = packing.width(letter_count)
   uses = parallel.map(masks.shards, shard => uses_by_letter(shard, letter_count))
   letter_of = List

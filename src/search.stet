@@ -35,12 +35,17 @@ const sample_size = 32
 
 // Returns each lesson's letters. `width` is how many orders are kept at each step.
 pub fn plan(table: Table, fixed: Fixed, pace: Pace, width: Positive) -> List<List<Letter>> {
-  claim if succeeds {
-    every number, letters in fixed { number <= result.size and result[number - 1] == letters }
-  }
+  proved require schedule.is_consistent(fixed, table.letter_count())
+  claim if succeeds { schedule.keeps_fixed(result, fixed) }
+  claim if succeeds { schedule.teaches_each_once(result, table.letter_count()) }
 
   slots = schedule.lay_out(fixed, table.letter_count(), pace)
-  schedule.fill(slots, best_order(table, slots, width))
+  best = best_order(table, slots, width)
+
+  // The search only sorts the free letters, so no slip in it can lose or repeat one.
+  var free = schedule.free_letters(fixed, table.letter_count())
+  free.sort_by_int(letter => best.find(letter) else panic("the search places every free letter"))
+  schedule.fill(slots, free)
 }
 
 // Returns the letters that aren't fixed, in the order to teach them.
