@@ -1,6 +1,7 @@
 // The language's letters, and how a written word splits into them.
 import unicode
 import ./source
+import ./splitting { accent_at, matches, pieces_of }
 
 // Keeps two letters apart that would otherwise be read as one, as in san|gu.
 pub const mark: u8 = '|'
@@ -18,6 +19,8 @@ pub type Alphabet {
 }
   claim @by_first_byte.size == 256
   claim every letter, key in @keys { key.size > 0 and @by_first_byte[key[0]].has(letter) }
+  // No letter is listed twice, or has a mark in it.
+  claim every letter, key in @keys { @keys.find(key) == letter and not key.bytes.has(mark) }
 
 // Reads letters that are separated by spaces or lines. "A a" lists one letter.
 pub fn Alphabet.parse(file: Str) -> Alphabet {
@@ -28,7 +31,8 @@ pub fn Alphabet.parse(file: Str) -> Alphabet {
         fail line.mistake("separate letters with spaces, and not with commas")
       }
 
-      if name.has(mark) {
+      key = normalize(name)
+      if key.has(mark) {
         fail line.mistake("| keeps letters apart, so it can't be part of one")
       }
 
@@ -40,7 +44,7 @@ pub fn Alphabet.parse(file: Str) -> Alphabet {
         fail line.mistake("write an accent together with its letter")
       }
 
-      if alphabet.find(name) is none { alphabet.add(unicode.lower(name), normalize(name)) }
+      if not alphabet.keys.has(key) { alphabet.add(unicode.lower(name), key) }
     }
   }
 
@@ -49,6 +53,7 @@ pub fn Alphabet.parse(file: Str) -> Alphabet {
 
 fn Alphabet.add(edit self, take name: Text, take key: Text) {
   require key.size > 0
+  proved require not @keys.has(key) and not key.bytes.has(mark)
 
   @by_first_byte[key[0]].push(@keys.size)
   @keys.push(key)
@@ -69,52 +74,67 @@ pub fn Alphabet.show(self, letters: [Letter]) -> Text {
   letters.map(letter => @names[letter][..]).join(" ")
 }
 
-// Splits a word into letters from left to right. A mark, or a hyphen that isn't a letter, only
-// stops a match from reaching across it.
+// Returns the letters of a word as it's written.
 pub fn Alphabet.spell(self, written: Str) -> List<Letter> {
-  var letters = List<Letter>()
-  @split(normalize(written), piece => {
-    if piece is some(letter) { letters.push(letter) }
-  })
+  claim if pieces_of(@keys, normalize(written)) is some(pieces) {
+    succeeds and result == pieces.filter_map(piece => piece)
+  } else {
+    fails
+  }
 
-  letters
+  @split(normalize(written)).filter_map(piece => piece)
 }
 
-// Visits the letters of a word that's been normalized, and none for each mark or hyphen between.
-pub inline fn Alphabet.split(self, word: Str, visit: fn(Letter?)) {
-  var at = 0
-  while word.bytes.decode_char(at) is some((next, _)) {
+// Splits a word that's been normalized into letters, from left to right. A mark, or a hyphen that
+// isn't a letter, only stops a match from reaching across it, and gives a none.
+pub fn Alphabet.split(self, word: Str) -> List<Letter?> {
+  claim if pieces_of(@keys, word) is some(pieces) { succeeds and result == pieces } else { fails }
+
+  var pieces = List<Letter?>(), at: Size = 0
+  pieces.reserve(word.size)
+  while at < word.size {
+    invariant at <= word.size
+    invariant if pieces_of(@keys, word.bytes[at..]) is some(rest) {
+      pieces_of(@keys, word) == some(pieces + rest)
+    } else {
+      pieces_of(@keys, word) is none
+    }
+
     if @longest_match(word.bytes[at..]) is some(letter) {
-      visit(letter)
+      pieces.push(letter)
       at += @keys[letter].size
-    } else if next == Char(mark) or next == '-' {
-      visit(none)
+    } else if word[at] == mark or word[at] == '-' {
+      pieces.push(none)
       at += 1
     } else {
+      (next, _) = word.bytes.decode_char(at) else panic("a letter is made of whole characters")
       fail Unspellable { at: next }
     }
   }
+
+  pieces
 }
 
 fn Alphabet.longest_match(self, rest: [u8]) -> Letter? {
   require rest.size > 0
-  claim if result is some(letter) { letter < @keys.size and begins_with(rest, @keys[letter]) }
+  claim if result is some(letter) { letter < @keys.size and matches(rest, @keys[letter]) }
   claim every key in @keys {
-    if begins_with(rest, key) { result is some(letter) and @keys[letter].size >= key.size }
+    if matches(rest, key) { result is some(letter) and @keys[letter].size >= key.size }
   }
+
+  claim result == splitting.longest(@keys, rest)
 
   var longest: Letter? = none, longest_size = 0
   candidates = @by_first_byte[rest[0]]
   for done, letter in candidates {
     invariant if longest is some(found) {
-      longest_size == @keys[found].size
+      found < @keys.size and longest_size == @keys[found].size and matches(rest, @keys[found])
     } else {
       longest_size == 0
     }
 
     invariant every tried in candidates[..done] {
-      tried < @keys.size
-        and if begins_with(rest, @keys[tried]) { longest_size >= @keys[tried].size }
+      tried < @keys.size and if matches(rest, @keys[tried]) { longest_size >= @keys[tried].size }
     }
 
     key = @keys[letter]
@@ -127,18 +147,25 @@ fn Alphabet.longest_match(self, rest: [u8]) -> Letter? {
   longest
 }
 
-// An accent belongs to the character before it, so a letter can't end between the two.
 fn begins_with(rest: [u8], key: Str) -> Bool {
-  claim result
-    == (key.size <= rest.size
-      and rest[..key.size] == key.bytes
-      and not has_accent_at(rest, key.size))
+  claim key.size == 0 or result == matches(rest, key)
 
   rest.starts_with(key) and not has_accent_at(rest, key.size)
 }
 
 fn has_accent_at(text: [u8], at: Int) -> Bool {
-  text.decode_char(at) is some((c, _)) and Int(c) >= 128 and unicode.category(c) == :nonspacing_mark
+  claim result == accent_at(text, at)
+
+  if text.get(at) is not some(0xcc..=0xff) { return false }
+  (c, _) = text.decode_char(at) else return false
+  prove Int(c) == utf8_point(text, at)
+  is_accent(Int(c))
+}
+
+pub fn is_accent(code: Int) -> Bool {
+  u32.of(code) is some(number)
+    and Char.of(number) is some(c)
+    and unicode.category(c) == :nonspacing_mark
 }
 
 // Returns the form in which text is compared. It hides the differences that come from capitals,

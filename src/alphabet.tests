@@ -78,9 +78,10 @@ test "spelling agrees with a plain version" (
   expect actual == plain_spelling(letters, parts).map(found => found.join(" "))
 }
 
-test "no character before the accents changes when it's composed" {
+test "no character before U+0300 is an accent, or changes when it's composed" {
   early = Text.from_chars(
     List.filled_by(0x300, code => Char.of(u32(code)) else panic("it's a character"))
   )
   expect unicode.nfc(early) == early
+  expect not early.chars.any(c => is_accent(Int(c))) and is_accent(0x300)
 }

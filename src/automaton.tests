@@ -74,10 +74,10 @@ test "a chunk that isn't unusual is one word, spelled as the plain code spells i
 
     if rng.below(3) == 0 { chunk = unicode.nfd(chunk) }
     digits = run(machine, chunk) else continue
-    var words = List<Text>(), expected = List<Int>()
+    var words = List<Text>()
     punctuation.each_word(chunk, (_, word) => words.push(word))
     expect words.size == 1 and not chunk.has(alphabet.mark)
-    letters.split(alphabet.normalize(words[0]), piece => expected.push(digit_of(letters, piece)))
-    expect digits == expected
+    pieces = letters.split(alphabet.normalize(words[0]))
+    expect digits == pieces.map(piece => digit_of(letters, piece))
   }
 }

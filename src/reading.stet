@@ -79,15 +79,13 @@ pub fn Reader.new(
 
 // Returns a normalized word's mask, and the low bits of its digits read as a number.
 fn Reader.traits(self, word: Str) -> (List<u64>, u64)? {
-  var letters = List<Letter>(), key: u64 = 0
-  @letters.split(word, piece => {
-    if piece is some(letter) { letters.push(letter) }
+  pieces = @letters.split(word) catch Unspellable(_) { return none }
+  var key: u64 = 0
+  for piece in pieces {
     key = key *% u64(automaton.digit_base(@letters)) +% u64(automaton.digit_of(@letters, piece))
-  }) catch Unspellable(_) {
-    return none
   }
 
-  (@pack(letters), key)
+  (@pack(pieces.filter_map(piece => piece)), key)
 }
 
 pub fn Reader.pack(self, letters: [Letter]) -> List<u64> {
@@ -209,7 +207,6 @@ pub fn Reader.spell(self, written: Str) -> Verdict {
   if written.has(alphabet.mark) { return :set_aside(vocabulary.key_of(written)) }
   word = alphabet.normalize(written)
   if @aside.has(word) { return :set_aside(word) }
-  var pieces = List<Letter?>()
-  @letters.split(word, piece => pieces.push(piece)) catch Unspellable(_) { pieces.clear() }
+  pieces = @letters.split(word) catch Unspellable(_) { return :set_aside(word) }
   if pieces.all(piece => piece is none) { :set_aside(word) } else { :spelled(pieces) }
 }
