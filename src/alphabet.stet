@@ -1,7 +1,7 @@
 // The language's letters, and how a written word splits into them.
 import unicode
 import ./source
-import ./splitting { accent_at, matches, pieces_of }
+import ./splitting { accent_at, letters_of, matches, pieces_of }
 
 // Keeps two letters apart that would otherwise be read as one, as in san|gu.
 pub const mark: u8 = '|'
@@ -76,8 +76,8 @@ pub fn Alphabet.show(self, letters: [Letter]) -> Text {
 
 // Returns the letters of a word as it's written.
 pub fn Alphabet.spell(self, written: Str) -> List<Letter> {
-  claim if pieces_of(@keys, normalize(written)) is some(pieces) {
-    succeeds and result == pieces.filter_map(piece => piece)
+  claim if letters_of(@keys, normalize(written)) is some(found) {
+    succeeds and result == found
   } else {
     fails
   }
@@ -113,6 +113,22 @@ pub fn Alphabet.split(self, word: Str) -> List<Letter?> {
   }
 
   pieces
+}
+
+// Returns the letter that some text begins with, unless what follows could make it a longer one.
+pub fn Alphabet.sure_match(self, text: [u8]) -> Letter? {
+  claim if result is not none {
+    result == splitting.longest(@keys, text) and not splitting.could_go_on(@keys, text)
+  }
+
+  candidates = @by_first_byte[try text.first()]
+  if candidates.any(
+    letter => @keys[letter].size > text.size and @keys[letter].bytes.starts_with(text)
+  ) {
+    return none
+  }
+
+  @longest_match(text)
 }
 
 fn Alphabet.longest_match(self, rest: [u8]) -> Letter? {

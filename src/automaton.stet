@@ -3,36 +3,58 @@
 //
 // It never gives a wrong spelling, but it may give none. It then calls the chunk unusual, and
 // leaves it to Alphabet.spell. That goes for every word that has a mark or can't be spelled.
+// Nothing is proved of how it's built. Instead, audit.stet checks each machine before it's used.
 //
 // The states are the beginnings of letters. When the next byte can't continue one, the machine
 // emits the letters that the longest match would have found so far, and carries on from what's
 // left, as Aho and Corasick's does.
 import unicode
 import ./alphabet { Alphabet, Letter }
+import ./audit
 import ./prose { Punctuation }
 
 // A step's flags, which hold for the whole chunk.
 pub const unusual: u8 = 1
 pub const punctuated: u8 = 2
+pub const special: u8 = 4  // It has a space, punctuation, or a character that may join another.
 
-// A state is where its row starts in the table. A row's size is a multiple of 4, so the flags fit
-// below a state in the same 16 bits.
+// A state is where its row starts in the table. A row's size is a multiple of 4, so the first two
+// flags fit below a state in the same 16 bits.
 pub type State = u16
 const max_steps = 1 << 16
 
 // Each chunk begins here.
-const start: State = 0
+pub const start: State = 0
 
 // A word is spelled in digits. Each letter's is its position plus 1, and the hyphen's comes last.
 pub fn digit_of(letters: Alphabet, piece: Letter?) -> Int { (piece else letters.size()) + 1 }
 pub fn digit_base(letters: Alphabet) -> Int { letters.size() + 2 }
 
-pub data Step { next: State = start, flags: u8 = 0, count: u8 = 0, digits: [u16; 3] = [0; 3] }
+pub type Count = u8 where it <= 3
+pub data Step { next: State = start, flags: u8 = 0, count: Count = 0, digits: [u16; 3] = [0; 3] }
 
 const stuck = Step { flags: unusual }
 
 // The step for a byte is at its state plus its class.
-pub data Automaton { classes: [u8; 256], steps: List<Step> }
+pub data Automaton {
+  classes: [u8; 256],
+  steps: List<Step>,
+  letter_count: Size,
+  held: Map<State, Text> = Map(),  // what each state between characters has read, and not emitted
+}
+
+pub inline fn Automaton.step(self, state: State, byte: u8) -> Step {
+  @steps.get(Int(state) + @classes[byte]) else stuck
+}
+
+// Returns the letters that a step emits, without any hyphen.
+pub fn Automaton.letters_in(self, step: Step) -> List<Letter> {
+  step.digits[..step.count].filter_map(digit => if 1 <= digit <= @letter_count {
+    Letter(digit - 1)
+  } else {
+    none
+  })
+}
 
 const other_class = 0
 const space_class = 1
@@ -54,6 +76,7 @@ pub inline fn Automaton.run(self, chunk: [u8], visit: fn(Int)) -> u8 {
 
 // A beginning of some letter.
 type Node {
+  text: Text = "",
   letter: Letter? = none,
   children: List<(Char, Size)> = [],
   accented: List<(Char, Size)> = [],  // where an accent leads, if it joins the last character
@@ -71,12 +94,25 @@ type Builder {
 }
 
 pub fn Automaton.new(letters: Alphabet, punctuation: Punctuation) -> Automaton {
-  if joins_plainly(letters.keys) {
-    { return build(letters, trie(letters.keys), punctuation) } catch TooLarge(_) {}
+  claim audit.is_faithful(result, letters.keys, punctuation)
+
+  if compile(letters, punctuation) is some(machine)
+      and audit.passes(machine, letters, punctuation) {
+    return machine
   }
 
   // With no letters, every chunk is unusual.
-  build(letters, trie([]), punctuation) catch TooLarge(_) { panic("punctuation takes few states") }
+  bare = build(letters, trie([]), punctuation) catch TooLarge(_) {
+    panic("punctuation takes few states")
+  }
+
+  if not audit.passes(bare, letters, punctuation) { panic("a machine with no letters spelled one") }
+  bare
+}
+
+fn compile(letters: Alphabet, punctuation: Punctuation) -> Automaton? {
+  if not joins_plainly(letters.keys) { return none }
+  build(letters, trie(letters.keys), punctuation) catch TooLarge(_) { return none }
 }
 
 // Says whether letters stay as they are when they're put side by side and normalized. Korean's
@@ -116,14 +152,14 @@ fn trie(keys: [Text]) -> List<Node> {
 fn child(edit nodes: List<Node>, parent: Size, c: Char) -> Size {
   if nodes[parent].children.first_where(edge => edge.0 == c) is some((_, known)) { return known }
   nodes[parent].children.push((c, nodes.size))
-  nodes.push(Node {})
+  nodes.push(Node { text: "{nodes[parent].text}{c}" })
   nodes.size - 1
 }
 
 fn Node.is_leaf(self) -> Bool { @children.is_empty() and @accented.is_empty() }
 
 fn build(letters: Alphabet, take nodes: List<Node>, punctuation: Punctuation) -> Automaton {
-  var builder = Builder.new(nodes, punctuation, digit_base(letters))
+  var builder = Builder.new(nodes, punctuation, letters)
 
   // These four states are before a word, after a letter, after a hyphen and after the word.
   _ = builder.add_state(stuck)
@@ -135,11 +171,22 @@ fn build(letters: Alphabet, take nodes: List<Node>, punctuation: Punctuation) ->
     if not builder.nodes[at].is_leaf() { builder.nodes[at].state = builder.add_state(stuck) }
   }
 
+  for state in [start, after_letter, after_hyphen, after_word] { builder.machine.held[state] = "" }
+  for node in builder.nodes[1..] {
+    if not node.is_leaf() and node.text.chars.all(c => Int(c) < 0x300) {
+      builder.machine.held[node.state] = node.text
+    }
+  }
+
   for c in punctuation.chars {
-    closing = Step { next: after_word, flags: punctuated }
+    closing = Step { next: after_word, flags: punctuated | special }
     is_hyphen = alphabet.plain_char(c) == '-'
-    builder.connect(start, c, Step { flags: punctuated })
-    builder.connect(after_letter, c, if is_hyphen { Step { next: after_hyphen } } else { closing })
+    builder.connect(start, c, Step { flags: punctuated | special })
+    builder.connect(
+      after_letter,
+      c,
+      if is_hyphen { Step { next: after_hyphen, flags: special } } else { closing },
+    )
     builder.connect(after_hyphen, c, closing)
     builder.connect(after_word, c, closing)
   }
@@ -152,7 +199,7 @@ fn build(letters: Alphabet, take nodes: List<Node>, punctuation: Punctuation) ->
 }
 
 // Each byte that matters gets a class, which keeps the rows short.
-fn Builder.new(take nodes: List<Node>, punctuation: Punctuation, base: Int) -> Builder {
+fn Builder.new(take nodes: List<Node>, punctuation: Punctuation, letters: Alphabet) -> Builder {
   var classes = [u8(other_class); 256], class_count = 2
   for byte in 0..128 {
     if is_space(u8(byte)) { classes[byte] = space_class }
@@ -168,9 +215,10 @@ fn Builder.new(take nodes: List<Node>, punctuation: Punctuation, base: Int) -> B
     }
   }
 
+  base = digit_base(letters)
   max_digits = [1, 2, 3].count(count => base.checked_pow(count) is some(scale) and scale < 1 << 16)
   Builder {
-    machine: Automaton { classes, steps: [] },
+    machine: Automaton { classes, steps: [], letter_count: letters.size() },
     class_count: class_count.round_up(4),
     max_digits,
     nodes,
@@ -182,7 +230,7 @@ fn Builder.add_state(edit self, at_space: Step) -> State {
   state = @machine.steps.size
   if state + @class_count > max_steps { fail TooLarge {} }
   @machine.steps.grow_by(@class_count, stuck)
-  @machine.steps[state + space_class] = at_space
+  @machine.steps[state + space_class] = Step { ..at_space, flags: at_space.flags | special }
   State(state)
 }
 
@@ -230,12 +278,13 @@ fn Builder.connect(edit self, from: State, c: Char, step: Step) {
 fn Builder.connect_node(edit self, node: Size, from: State, first: Step) {
   for (c, target) in @nodes[node].children + @nodes[node].accented {
     // A letter that can't get any longer is emitted at once.
-    step = if @nodes[target].is_leaf() and @nodes[target].letter is some(letter) {
+    var step = if @nodes[target].is_leaf() and @nodes[target].letter is some(letter) {
       @emit(letter + 1, @nodes[0].state)
     } else {
       Step { next: @nodes[target].state }
     }
 
+    if Int(c) >= 0x300 { step.flags |= special }
     for typed in alphabet.typed_forms(c) { @connect(from, typed, @then(first, step)) }
   }
 }

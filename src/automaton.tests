@@ -60,6 +60,9 @@ test "a chunk that isn't unusual is one word, spelled as the plain code spells i
   letters = Alphabet.parse(parts[rng.below(2)..].join(" ") + " " + names.join(" "))
   punctuation = Punctuation.of(letters)
   machine = Automaton.new(letters, punctuation)
+
+  // One that failed its audit would be replaced, and only the speed would show it.
+  expect compile(letters, punctuation) == machine
   for _ in 0..100 {
     var chunk = ""
     for _ in 0..rng.below(8) {
@@ -80,4 +83,18 @@ test "a chunk that isn't unusual is one word, spelled as the plain code spells i
     pieces = letters.split(alphabet.normalize(words[0]))
     expect digits == pieces.map(piece => digit_of(letters, piece))
   }
+}
+
+test "the audit finds a slip in any step that a word takes" {
+  letters = Alphabet.parse("a n g ng ŋ")
+  punctuation = Punctuation.of(letters)
+  var machine = Automaton.new(letters, punctuation), state = start
+  text = "“Nga-ŋan, gang ".bytes
+  at = each(0..text.size)
+  for byte in text[..at] { state = machine.step(state, byte).next }
+
+  // The step drops its letters, or emits an a if it has none.
+  edit step = machine.steps[Int(state) + machine.classes[text[at]]]
+  step = Step { ..step, count: if step.count == 0 { 1 } else { 0 }, digits: [1, 0, 0] }
+  expect not audit.passes(machine, letters, punctuation)
 }

@@ -31,7 +31,7 @@ pub fn Speller.new(machine: Automaton, bit_of: [Size], base: Int) -> Speller {
   table_size = (1 << u64(machine.steps.size - 1).bit_width()) + 256
   var tables = List.filled_by(packing.width(bit_of.size), _ => List.filled(table_size, u64(0)))
   for at, step in machine.steps {
-    for edit table in tables { table[at] = u64(step.next) | u64(step.flags) }
+    for edit table in tables { table[at] = u64(step.next) | (u64(step.flags) & flag_bits) }
     for digit in step.digits[..step.count] {
       bit = bit_of.get(Int(digit) - 1) else continue
       tables[packing.word_of(bit)][at] |= u64(1) << packing.bit_of(bit)

@@ -17,6 +17,10 @@ pub spec fn pieces_of(keys: [Text], word: [u8]) -> List<Letter?>? {
   some([none] + try pieces_of(keys, word[1..]))
 }
 
+pub spec fn letters_of(keys: [Text], word: [u8]) -> List<Letter>? {
+  some((try pieces_of(keys, word)).filter_map(piece => piece))
+}
+
 pub spec fn longest(keys: [Text], rest: [u8]) -> Letter? {
   claim if result is some(letter) { letter < keys.size and is_longest(keys, rest, keys[letter]) }
 
@@ -39,6 +43,18 @@ pub spec fn accent_at(text: [u8], at: Int) -> Bool {
     and utf8_whole(text, at)
     and alphabet.is_accent(utf8_point(text, at))
 }
+
+// Some letter begins with all of this text, and is longer.
+pub spec fn could_go_on(keys: [Text], text: [u8]) -> Bool {
+  any key in keys { key.size > text.size and key.bytes[..text.size] == text }
+}
+
+// It has only characters before U+0300. None is an accent, and normalizing never joins them.
+pub spec fn is_simple(text: [u8]) -> Bool {
+  every byte in text { byte < 0xcc }
+}
+
+pub spec fn typed(chars: [Char]) -> [u8] { chars.flat_map(c => utf8_of(Int(c))) }
 
 spec fn without_gaps(text: [u8]) -> [u8] { text.filter(byte => byte is not '|' | '-') }
 

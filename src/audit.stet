@@ -1,0 +1,294 @@
+// Checks a state machine against the alphabet, one state and one character at a time. That's enough
+// to prove that it spells any text as the longest match does, however it was built.
+//
+// The proof leaves out text with a character from U+0300 on in its plain form, such as an accent
+// that's typed by itself, because normalizing may join that to its neighbors.
+import ./alphabet { Alphabet, Letter, plain_char }
+import ./automaton { Automaton, State, special, unusual }
+import ./prose { Punctuation }
+import ./splitting { is_simple, letters_of }
+
+// Where some bytes lead, with the flags and the letters of the steps on the way.
+pub spec data Walk { state: State, is_unusual: Bool, is_special: Bool, letters: List<Letter> }
+
+pub spec fn walk(machine: Automaton, state: State, bytes: [u8]) -> Walk {
+  last = bytes.last() else return Walk { state, is_unusual: false, is_special: false, letters: [] }
+  before = walk(machine, state, bytes[..bytes.size - 1])
+  step = machine.step(before.state, last)
+  Walk {
+    state: step.next,
+    is_unusual: before.is_unusual or step.flags & unusual != 0,
+    is_special: before.is_special or step.flags & special != 0,
+    letters: before.letters + machine.letters_in(step),
+  }
+}
+
+pub fn is_gap(punctuation: Punctuation, c: Char) -> Bool {
+  c is ' ' | '\t'..='\r' or punctuation.has(c)
+}
+
+// What the rule for splitting is given for a character. Spaces and punctuation act as marks.
+spec fn seen_as(punctuation: Punctuation, c: Char) -> [u8] {
+  if is_gap(punctuation, c) { ['|'] } else { utf8_of(Int(plain_char(c))) }
+}
+
+pub spec fn seen(punctuation: Punctuation, chars: [Char]) -> [u8] {
+  chars.flat_map(c => seen_as(punctuation, c))
+}
+
+pub spec fn is_faithful(machine: Automaton, keys: [Text], punctuation: Punctuation) -> Bool {
+  machine.letter_count == keys.size
+    and machine.held.get(automaton.start) is some(nothing)
+    and nothing.size == 0
+    and every state, held in machine.held {
+      is_simple(held) and every c: Char { reads_well(machine, keys, punctuation, state, c) }
+    }
+}
+
+// From this state, the machine gives up on the character or does the right thing with it.
+spec fn reads_well(
+  machine: Automaton,
+  keys: [Text],
+  punctuation: Punctuation,
+  state: State,
+  c: Char,
+) -> Bool {
+  taken = walk(machine, state, utf8_of(Int(c)))
+  if taken.is_unusual { return true }
+  if not is_simple(seen_as(punctuation, c)) { return taken.is_special }
+  machine.held.get(state) is some(before)
+    and machine.held.get(taken.state) is some(after)
+    and settles(keys, before.bytes + seen_as(punctuation, c), taken.letters, after)
+    and if is_gap(punctuation, c) { after.size == 0 and taken.is_special }
+}
+
+// Whatever follows it, the text begins with these letters, and leaves just `after`.
+spec fn settles(keys: [Text], text: [u8], found: [Letter], after: [u8]) -> Bool {
+  decreases found.size
+
+  if found.size == 0 { return text == after or (text == ['|'] and after.size == 0) }
+  splitting.longest(keys, text) is some(letter)
+    and letter == found[0]
+    and not splitting.could_go_on(keys, text)
+    and settles(keys, text[keys[letter].size..], found[1..], after)
+}
+
+pub fn passes(machine: Automaton, letters: Alphabet, punctuation: Punctuation) -> Bool {
+  claim if result { is_faithful(machine, letters.keys, punctuation) }
+
+  if machine.letter_count != letters.size() or machine.held.get(automaton.start) != "" {
+    return false
+  }
+
+  for state, held in machine.held {
+    if not held.bytes.all(byte => byte < 0xcc) { return false }
+    if not check_from(machine, letters, punctuation, state, [], Progress { state }) { return false }
+  }
+
+  true
+}
+
+data Progress { state: State, is_special: Bool = false, letters: List<Letter> = [] }
+
+spec fn Progress.is_at(self, taken: Walk) -> Bool {
+  @state == taken.state and @is_special == taken.is_special and @letters == taken.letters
+}
+
+// Checks every character that begins with these bytes. Nearly all are unusual by the next byte.
+fn check_from(
+  machine: Automaton,
+  letters: Alphabet,
+  punctuation: Punctuation,
+  from: State,
+  bytes: [u8],
+  progress: Progress,
+) -> Bool {
+  proved require progress.is_at(walk(machine, from, bytes))
+  claim if result {
+    every c: Char {
+      if bytes.is_prefix_of(utf8_of(Int(c))) {
+        reads_well(machine, letters.keys, punctuation, from, c)
+      }
+    }
+  }
+
+  if bytes.decode_char(0) is some((whole, _)) {
+    prove Int(whole) == utf8_point(bytes, 0)
+    prove every c: Char {
+      if bytes.is_prefix_of(utf8_of(Int(c))) { c == whole and bytes == utf8_of(Int(c)) }
+    } by {
+      encoding_is_one_char(c, bytes)
+    }
+
+    return check_char(machine, letters, punctuation, from, whole, progress)
+  }
+
+  if bytes.size >= 4 { return false }
+  prove every c: Char {
+    if bytes.is_prefix_of(utf8_of(Int(c))) { bytes.size < utf8_of(Int(c)).size }
+  } by {
+    encoding_is_one_char(c, bytes)
+  }
+
+  for next in 0..256 {
+    invariant every c: Char {
+      if bytes.is_prefix_of(utf8_of(Int(c))) and utf8_of(Int(c))[bytes.size] < next {
+        reads_well(machine, letters.keys, punctuation, from, c)
+      }
+    }
+
+    step = machine.step(progress.state, u8(next))
+    prove every c: Char {
+      if bytes.is_prefix_of(utf8_of(Int(c))) and utf8_of(Int(c))[bytes.size] == next {
+        (bytes + [u8(next)]).is_prefix_of(utf8_of(Int(c)))
+      }
+    }
+
+    if step.flags & unusual != 0 {
+      prove every c: Char {
+        if (bytes + [u8(next)]).is_prefix_of(utf8_of(Int(c))) {
+          walk(machine, from, utf8_of(Int(c))).is_unusual
+        }
+      } by {
+        walks_join(machine, from, bytes + [u8(next)], utf8_of(Int(c))[bytes.size + 1..])
+      }
+
+      continue
+    }
+
+    further = Progress {
+      state: step.next,
+      is_special: progress.is_special or step.flags & special != 0,
+      letters: copy progress.letters + machine.letters_in(step),
+    }
+
+    if not check_from(machine, letters, punctuation, from, bytes + [u8(next)], further) {
+      return false
+    }
+  }
+
+  true
+}
+
+fn check_char(
+  machine: Automaton,
+  letters: Alphabet,
+  punctuation: Punctuation,
+  from: State,
+  c: Char,
+  progress: Progress,
+) -> Bool {
+  claim if result and progress.is_at(walk(machine, from, utf8_of(Int(c)))) {
+    reads_well(machine, letters.keys, punctuation, from, c)
+  }
+
+  plain = if is_gap(punctuation, c) { '|' } else { plain_char(c) }
+  if Int(plain) >= 0x300 { return progress.is_special }
+  before = machine.held.get(from) else return false
+  after = machine.held.get(progress.state) else return false
+  if is_gap(punctuation, c) and not (progress.is_special and after.is_empty()) { return false }
+  check_letters(letters, "{before}{plain}", progress.letters, after)
+}
+
+fn check_letters(letters: Alphabet, text: [u8], found: [Letter], after: [u8]) -> Bool {
+  claim if result { settles(letters.keys, text, found, after) }
+
+  letter = found.first() else return text == after or (text == "|" and after.is_empty())
+  letters.sure_match(text) == letter
+    and check_letters(letters, text[letters.keys[letter].size..], found[1..], after)
+}
+
+proof fn encoding_is_one_char(c: Char, bytes: [u8]) {
+  require bytes.is_prefix_of(utf8_of(Int(c)))
+  claim (bytes.size > 0 and utf8_whole(bytes, 0)) == (bytes == utf8_of(Int(c)))
+  claim if bytes == utf8_of(Int(c)) { utf8_whole(bytes, 0) and utf8_point(bytes, 0) == Int(c) }
+
+  utf8_one(Int(c))
+}
+
+pub proof fn walks_join(machine: Automaton, state: State, first: [u8], second: [u8]) {
+  decreases second.size
+
+  spec one = walk(machine, state, first)
+  spec other = walk(machine, one.state, second)
+  spec both = walk(machine, state, first + second)
+  claim both.state == other.state
+    and both.is_unusual == (one.is_unusual or other.is_unusual)
+    and both.is_special == (one.is_special or other.is_special)
+    and both.letters == one.letters + other.letters
+
+  if second.size > 0 {
+    walks_join(machine, state, first, second[..second.size - 1])
+    prove (first + second)[..first.size + second.size - 1] == first + second[..second.size - 1]
+  } else {
+    prove first + second == first
+  }
+}
+
+proof fn settled_letters_stay(keys: [Text], text: [u8], found: [Letter], after: [u8], more: [u8]) {
+  require settles(keys, text, found, after), is_simple(text), is_simple(more)
+  require every key in keys { not key.bytes.has('|') }
+  decreases found.size
+  claim if letters_of(keys, after + more) is some(rest) {
+    letters_of(keys, text + more) == some(found + rest)
+  }
+
+  if found.size == 0 {
+    splitting.a_mark_keeps_letters_apart(keys, [], more)
+  } else {
+    size = keys[found[0]].size
+    prove every key in keys {
+      splitting.matches(text + more, key) == splitting.matches(text, key)
+    }
+
+    prove splitting.longest(keys, text + more) == splitting.longest(keys, text)
+    prove (text + more)[size..] == text[size..] + more
+    settled_letters_stay(keys, text[size..], found[1..], after, more)
+  }
+}
+
+// Unless the machine calls some text unusual, it finds just the letters that the longest match
+// does. The text has to end with a space or punctuation.
+pub proof fn spells_as_the_rule_does(
+  machine: Automaton,
+  keys: [Text],
+  punctuation: Punctuation,
+  state: State,
+  chars: [Char],
+) {
+  require is_faithful(machine, keys, punctuation), machine.held.has(state)
+  require every key in keys { not key.bytes.has('|') }
+  require chars.last() is some(last) and is_gap(punctuation, last)
+  require is_simple(seen(punctuation, chars))
+  decreases chars.size
+
+  spec taken = walk(machine, state, splitting.typed(chars))
+  claim if not taken.is_unusual {
+    letters_of(keys, machine.held[state].bytes + seen(punctuation, chars)) == some(taken.letters)
+  }
+
+  (c, rest) = (chars[0], chars[1..])
+  first = walk(machine, state, utf8_of(Int(c)))
+  prove chars == [c] + rest
+  prove splitting.typed(chars) == utf8_of(Int(c)) + splitting.typed(rest)
+  prove seen(punctuation, chars) == seen_as(punctuation, c) + seen(punctuation, rest)
+  walks_join(machine, state, utf8_of(Int(c)), splitting.typed(rest))
+  prove is_simple(seen_as(punctuation, c)) and is_simple(seen(punctuation, rest))
+  prove reads_well(machine, keys, punctuation, state, c)
+  if not taken.is_unusual {
+    prove not first.is_unusual
+    if rest.size > 0 {
+      spells_as_the_rule_does(machine, keys, punctuation, first.state, rest)
+    }
+
+    text = machine.held[state].bytes + seen_as(punctuation, c)
+    settled_letters_stay(
+      keys,
+      text,
+      first.letters,
+      machine.held[first.state],
+      seen(punctuation, rest),
+    )
+    prove text + seen(punctuation, rest) == machine.held[state].bytes + seen(punctuation, chars)
+  }
+}
