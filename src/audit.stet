@@ -38,11 +38,24 @@ pub spec fn seen(punctuation: Punctuation, chars: [Char]) -> [u8] {
 
 pub spec fn is_faithful(machine: Automaton, keys: [Text], punctuation: Punctuation) -> Bool {
   machine.letter_count == keys.size
+    and restarts(machine)
     and machine.held.get(automaton.start) is some(nothing)
     and nothing.size == 0
     and every state, held in machine.held {
       is_simple(held) and every c: Char { reads_well(machine, keys, punctuation, state, c) }
     }
+}
+
+// A space leads back to the start, from wherever any bytes have led.
+pub spec fn restarts(machine: Automaton) -> Bool {
+  restarts_from(machine, automaton.start)
+    and every step in machine.steps { restarts_from(machine, step.next) }
+}
+
+spec fn restarts_from(machine: Automaton, state: State) -> Bool {
+  every byte: u8 {
+    if automaton.is_space(byte) { machine.step(state, byte).next == automaton.start }
+  }
 }
 
 // From this state, the machine gives up on the character or does the right thing with it.
@@ -80,12 +93,22 @@ pub fn passes(machine: Automaton, letters: Alphabet, punctuation: Punctuation) -
     return false
   }
 
+  if not check_spaces(machine) { return false }
   for state, held in machine.held {
     if not held.bytes.all(byte => byte < 0xcc) { return false }
     if not check_from(machine, letters, punctuation, state, [], Progress { state }) { return false }
   }
 
   true
+}
+
+fn check_spaces(machine: Automaton) -> Bool {
+  claim if result { restarts(machine) }
+
+  class = machine.classes[' ']
+  machine.classes['\t'..='\r'].all(other => other == class)
+    and machine.step(automaton.start, ' ').next == automaton.start
+    and machine.steps.all(step => machine.step(step.next, ' ').next == automaton.start)
 }
 
 data Progress { state: State, is_special: Bool = false, letters: List<Letter> = [] }

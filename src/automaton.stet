@@ -33,7 +33,7 @@ pub fn digit_base(letters: Alphabet) -> Int { letters.size() + 2 }
 pub type Count = u8 where it <= 3
 pub data Step { next: State = start, flags: u8 = 0, count: Count = 0, digits: [u16; 3] = [0; 3] }
 
-const stuck = Step { flags: unusual }
+pub const stuck = Step { flags: unusual }
 
 // The step for a byte is at its state plus its class.
 pub data Automaton {

@@ -4,6 +4,7 @@
 // a Reader sets aside.
 import parallel
 import ./alphabet { Alphabet, Letter }
+import ./audit
 import ./automaton { Automaton }
 import ./packing
 import ./prose { Punctuation }
@@ -14,11 +15,16 @@ import ./texts { Piece, Texts }
 import ./vocabulary { TooManyUses, Uses, Vocabulary, Word }
 
 pub type Census {
+  pub readonly punctuation: Punctuation,
   pub readonly machine: Automaton,
   pub readonly marks: Marks,
   pub readonly aside: Vocabulary = Vocabulary.new(),
   pub readonly first_offsets: List<Size> = [],  // of each of those words
   pub readonly spelled_uses: Uses = 0,          // of all the words that can be offered
+}
+
+pub spec fn Census.is_for(self, letters: Alphabet) -> Bool {
+  audit.is_faithful(@machine, letters.keys, @punctuation)
 }
 
 // Returns the words that can't be spelled, in the order that they first appear.
@@ -62,10 +68,12 @@ type Goal = masks | last_bit
 
 // Returns the uses of each mask, which is what a search needs.
 pub fn count_masks(letters: Alphabet, texts: Texts, size: Size = batch_size) -> (Census, Tally) {
+  claim if succeeds { result.0.is_for(letters) }
+
   // There can't be more masks than sets of letters, and most of the words are usually in the list.
   expected = min(texts.line_count(), 1 << min(letters.size(), 40))
   var masks = Tally.new(packing.width(letters.size()), expected)
-  order = List.filled_by(letters.size(), at => Letter(at))
+  order = packing.in_order(letters.size())
   census = take_census(letters, texts, order, :masks, size, sinks => {
     masks.collect(sinks, sink => sink.outbox)
   })
@@ -81,6 +89,8 @@ pub fn rescore(
   plan: [List<Letter>],
   size: Size = batch_size,
 ) -> (Census, List<Int>) {
+  claim if succeeds { result.0.is_for(letters) }
+
   var by_bit = List.filled(letters.size(), 0)
   census = take_census(letters, texts, plan.flatten(), :last_bit, size, sinks => {
     for sink in sinks {
@@ -106,12 +116,14 @@ fn take_census(
   size: Size,
   collect: fn([Sink]),
 ) -> Census {
+  claim if succeeds { result.is_for(letters) }
+
   punctuation = Punctuation.of(letters)
   (marks, machine) = parallel.both_complete(
     () => reading.find_marks(punctuation, texts),
     () => Automaton.new(letters, punctuation),
   )
-  reader = Reader.new(letters, machine, order, marks.words)
+  reader = Reader.new(letters, punctuation, machine, order, marks.words)
   batches = texts.batches(size, :between_words)
 
   // Only an outbox takes so much room that it has to be emptied on the way.
@@ -148,7 +160,7 @@ fn take_census(
   }
 
   collect(sinks)
-  Census { machine, marks, aside, first_offsets, spelled_uses: Int(total) }
+  Census { punctuation, machine, marks, aside, first_offsets, spelled_uses: Int(total) }
 }
 
 // Returns the words of some uses, and where each first appears. The cores share out the words.

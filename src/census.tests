@@ -16,7 +16,10 @@ fn check_against_plain(files: Invented, size: Size) {
   words = corpus.weighted_words()
   var expected = Map<List<u64>, u64>(), found = Map<List<u64>, u64>()
   for word in words {
-    expected.get_or_insert(packing.pack(word.mask.list(), letters.size()), 0) += u64(word.uses)
+    expected.get_or_insert(
+      packing.pack(word.mask.list(), packing.in_order(letters.size())),
+      0,
+    ) += u64(word.uses)
   }
 
   (counted, masks) = count_masks(letters, texts, size)
@@ -116,7 +119,7 @@ test "only a word that's marked somewhere or can't be spelled leaves the fast pa
 
   counted = count_masks(letters, texts).0
   order = List.filled_by(letters.size(), at => Letter(at))
-  reader = Reader.new(letters, counted.machine, order, counted.marks.words)
+  reader = Reader.new(letters, counted.punctuation, counted.machine, order, counted.marks.words)
   var scanner = Scanner.new(reader), slow = List<Text>()
   for piece in texts.batches(batch_size, :between_words).flatten() {
     scanner.scan(

@@ -46,6 +46,8 @@ pub fn material(
   amounts: Amounts,
   batch_size: Size = census.batch_size,
 ) -> (Material, List<Int>) {
+  proved require first_census.is_for(letters)
+
   var counted = first_census
   layout = Layout.new(texts.size(), plan.size)
   if not layout.holds(counted.spelled_uses) {
@@ -97,7 +99,8 @@ fn wanted(sizes: [Int], room: Size) -> List<Size> {
 
 // Returns the shortlisted words and those that were set aside, commonest first.
 fn word_items(letters: Alphabet, texts: Texts, counted: Census, common: [Entry]) -> List<Item> {
-  punctuation = Punctuation.of(letters)
+  proved require counted.is_for(letters)
+
   var words = copy counted.aside
   var entries = List.filled_by(words.words.size, at => Entry {
     offset: counted.first_offsets[at],
@@ -106,7 +109,7 @@ fn word_items(letters: Alphabet, texts: Texts, counted: Census, common: [Entry])
 
   var uncapitalized = Set<Text>()
   for entry in common {
-    written = reading.word_at(punctuation, texts, entry.offset)
+    written = reading.word_at(counted.punctuation, texts, entry.offset)
     _ = words.note(letters, written)
     entries.push(entry)
     if unicode.lower(written) != written { _ = uncapitalized.add(unicode.lower(written)) }

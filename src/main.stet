@@ -129,6 +129,7 @@ fn check_census(input: Input, files: Files, counted: Census) {
 data Planned { counted: Census, order: List<List<Letter>>, readable: List<Int> }
 
 fn plan(input: Input, options: Planning) -> Planned {
+  claim if succeeds { result.counted.is_for(input.letters) }
   claim if succeeds {
     schedule.teaches_each_once(result.order, input.letters.size())
   }

@@ -12,7 +12,7 @@ pub data Weighted { mask: BitSet, uses: Int }
 pub fn table_of(letter_count: Size, words: [Weighted]) -> Table {
   var outboxes = [Outbox.new()], masks = Tally.new(packing.width(letter_count), 0)
   for word in words {
-    outboxes[0].post(packing.pack(word.mask.list(), letter_count), u64(word.uses))
+    outboxes[0].post(packing.pack(word.mask.list(), packing.in_order(letter_count)), u64(word.uses))
   }
 
   masks.collect(outboxes, outbox => outbox)

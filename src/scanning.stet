@@ -3,7 +3,8 @@
 //
 // Each step is a loop of its own over a block's entries, which keeps it short enough for vectors.
 import ./automaton
-import ./blocks { Block, block_size }
+import ./blocks { Block, block_size, is_chunk, start_after }
+import ./packing
 import ./reading { Reader }
 import ./texts { Piece }
 
@@ -33,13 +34,50 @@ pub fn Scanner.new(reader: Reader, with_keys: Bool = false) -> Scanner {
 
 // Usual words that follow each other in a block, which starts at `base` within its piece. In a
 // story, a word's range is its whole chunk.
-pub data Run {
-  block: read Block,
-  base: Size,
+pub type Run {
+  reader: read Reader,
+  pub readonly block: read Block,
+  pub readonly base: Size,
+  pub readonly starts: [u16],
+  pub readonly ends: [u16],
+  pub readonly uses: [u64],
+  pub readonly masks: [u64],
+}
+  // Each word is a whole chunk of the block, and its mask has exactly its letters.
+  claim @starts.size == @uses.size
+    and @ends.size == @uses.size
+    and @masks.size == @uses.size * @reader.speller.width()
+  claim every at in 0..@uses.size { is_word(@reader, @block, @starts, @ends, @masks, at) }
+
+spec fn is_word(
+  reader: Reader,
+  block: Block,
   starts: [u16],
   ends: [u16],
-  uses: [u64],
   masks: [u64],
+  at: Int,
+) -> Bool {
+  width = reader.speller.width()
+  is_whole_chunk(block.bytes(), starts, ends, at)
+    and (at + 1) * width <= masks.size
+    and reader.is_mask_of(
+      block.bytes()[starts[at]..ends[at] + 1],
+      masks[at * width..(at + 1) * width],
+    )
+}
+
+spec fn is_whole_chunk(bytes: [u8], starts: [u16], ends: [u16], at: Int) -> Bool {
+  starts.get(at) is some(start)
+    and ends.get(at) is some(end)
+    and is_chunk(bytes, start, end)
+    and automaton.is_space(bytes[end])
+}
+
+// Each of the first `count` entries is unusual, or has the right mask.
+spec fn Scanner.is_loaded(self, reader: Reader, count: Int) -> Bool {
+  count <= @doubts.size and every at in 0..count {
+    @doubts[at] & is_unusual != 0 or is_word(reader, @block, @starts, @ends, @masks, at)
+  }
 }
 
 pub fn Run.size(self) -> Size { @uses.size }
@@ -60,7 +98,6 @@ pub inline fn Scanner.scan<C: Any>(
 ) {
   text = piece.text.bytes
   is_list = piece.story is none
-  width = reader.speller.width()
   var base: Size = 0
   while base < text.size {
     size = block_end(text[base..], is_list)
@@ -72,17 +109,7 @@ pub inline fn Scanner.scan<C: Any>(
       var first: Size = 0
       while first < count {
         miss = @next_miss(reader, first, count)
-        if first < miss {
-          usual(edit context, Run {
-            block: @block,
-            base,
-            starts: @starts[first..miss],
-            ends: @ends[first..miss],
-            uses: @uses[first..miss],
-            masks: @masks[first * width..miss * width],
-          })
-        }
-
+        if first < miss { usual(edit context, @run(reader, base, first, miss)) }
         if miss < count and @starts[miss] + 1 < @starts[miss + 1] {
           other(edit context, base + @starts[miss], base + @starts[miss + 1] - 1)
         }
@@ -95,6 +122,23 @@ pub inline fn Scanner.scan<C: Any>(
   }
 }
 
+inline fn Scanner.run(self, reader: Reader, base: Size, first: Size, end: Size) -> Run {
+  from self, reader
+  proved require every at in first..end { is_word(reader, @block, @starts, @ends, @masks, at) }
+
+  width = reader.speller.width()
+  (starts, ends, masks) =
+    (@starts[first..end], @ends[first..end], @masks[first * width..end * width])
+  prove every at in 0..end - first { is_word(reader, @block, starts, ends, masks, at) } by {
+    prove is_word(reader, @block, @starts, @ends, @masks, first + at)
+    prove 0 <= at * width and (at + 1) * width <= (end - first) * width
+    prove masks[at * width..(at + 1) * width]
+      == @masks[(first + at) * width..(first + at + 1) * width]
+  }
+
+  Run { reader, block: @block, base, starts, ends, uses: @uses[first..end], masks }
+}
+
 // Returns how much fits in a block, or the size of a first line or chunk that's too long for one.
 fn block_end(text: [u8], is_list: Bool) -> Size {
   if text.size < block_size { return text.size }
@@ -103,7 +147,10 @@ fn block_end(text: [u8], is_list: Bool) -> Size {
 
 // Fills in the entries for a block's text, and returns how many there are.
 fn Scanner.load(edit self, reader: Reader, text: [u8], is_list: Bool) -> Size {
+  claim @is_loaded(reader, result)
+
   @block.load(reader.speller, text)
+  @starts[0] = 0
   count = if is_list {
     split_lines(@block, edit @starts, edit @ends, edit @uses, edit @doubts)
   } else {
@@ -113,8 +160,30 @@ fn Scanner.load(edit self, reader: Reader, text: [u8], is_list: Bool) -> Size {
   // The word list may have no punctuation around its words.
   forbidden = if is_list { automaton.unusual | automaton.punctuated } else { automaton.unusual }
   @block.read_masks(@ends[..count], forbidden, edit @masks, edit @doubts)
+  prove every at in 0..count {
+    if @doubts[at] & is_unusual == 0 { is_word(reader, @block, @starts, @ends, @masks, at) }
+  } by {
+    prove is_whole_chunk(@block.bytes(), @starts, @ends, at) and @ends[at] <= text.size
+    mask = @masks.chunk(at, @block.width())
+    blocks.a_mask_is_its_chunks(
+      @block,
+      reader.speller,
+      text.size,
+      @starts[at],
+      @ends[at],
+      mask,
+      @doubts[at],
+    )
+    reading.the_speller_is_right(reader, @block.bytes()[@starts[at]..@ends[at] + 1], mask)
+  }
+
   reader.flag_suspects(@masks, edit @doubts[..count], is_suspect)
   count
+}
+
+// An entry's word ends at one of the spaces, and starts just after the one before.
+spec fn is_entry(spaces: [u16], start: u16, end: u16, at: Int) -> Bool {
+  spaces.get(at) == end and start == start_after(spaces, at)
 }
 
 simd fn split_chunks(
@@ -129,6 +198,8 @@ simd fn split_chunks(
     ends.size == room,
     uses.size == room,
     doubts.size == room
+  proved require starts[0] == 0
+  claim result <= room and every at in 0..result { is_entry(spaces, starts[at], ends[at], at) }
 
   for at, space in spaces { starts[at + 1] = space + 1 }
   ends[..spaces.size].copy_from(spaces)
@@ -146,12 +217,22 @@ simd fn split_lines(
   edit doubts: [u8],
 ) -> Size {
   require starts.size == room, ends.size == room, uses.size == room, doubts.size == room
+  proved require starts[0] == 0
+  claim result <= room and every line in 0..result {
+    any at in 0..block.spaces().size { is_entry(block.spaces(), starts[line], ends[line], at) }
+  }
 
   bytes = block.bytes()
   spaces = block.spaces()
   var count: Size = 0, at: Size = 0
   while at < spaces.size {
+    invariant count < room and starts[count] == start_after(spaces, at)
+    invariant every line in 0..count {
+      any space in 0..spaces.size { is_entry(spaces, starts[line], ends[line], space) }
+    }
+
     end: Size = spaces[at]
+    prove is_entry(spaces, starts[count], spaces[at], at)
     var number: u32? = 1, stop = end
     if bytes[end] is ' ' | '\t' {
       at += 1
@@ -191,8 +272,14 @@ inline fn parse_count(bytes: u64, size: Int) -> u32? {
 
 // Returns the next entry that needs the plain code, or `count` if there's none.
 fn Scanner.next_miss(self, reader: Reader, from: Size, count: Size) -> Size {
+  claim result <= count and every at in from..result { @doubts[at] & is_unusual == 0 }
+
   var at = from
   loop {
+    invariant every passed in from..at {
+      passed < @doubts.size and @doubts[passed] & is_unusual == 0
+    }
+
     at = first_nonzero(@doubts, at, count)
     if at == count
         or @doubts[at] != is_suspect
@@ -206,11 +293,20 @@ fn Scanner.next_miss(self, reader: Reader, from: Size, count: Size) -> Size {
 
 simd fn first_nonzero(bytes: [u8], from: Size, end: Size) -> Size {
   require bytes.size == room, end <= block_size
+  claim result <= end and every at in from..result { bytes[at] == 0 }
 
   for first in from..end by 64 {
+    invariant every at in from..min(first, end) { bytes[at] == 0 }
+
     var bits: u64 = 0
     for k in 0..64 {
+      invariant every done in 0..k { packing.is_set(bits, done) == (bytes[first + done] != 0) }
+
       bits |= if bytes[first + k] != 0 { u64(1) << k } else { 0 }
+    }
+
+    prove every at in first..first + bits.trailing_zeros() {
+      not packing.is_set(bits, at - first) and bytes[at] == 0
     }
 
     if bits != 0 { return min(first + bits.trailing_zeros(), end) }

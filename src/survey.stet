@@ -42,9 +42,11 @@ pub fn Survey.new(
   layout: Layout,
 ) -> Survey {
   from letters, counted
+  proved require counted.is_for(letters)
 
   // With a mask's bits in the order that they're taught, its last one says which lesson it's for.
-  reader = Reader.new(letters, counted.machine, plan.flatten(), counted.marks.words)
+  reader =
+    Reader.new(letters, counted.punctuation, counted.machine, plan.flatten(), counted.marks.words)
   var lesson_of_bit = List<Size>()
   for lesson, taught in plan { lesson_of_bit.grow_by(taught.size, lesson) }
 
@@ -232,10 +234,17 @@ pub fn find_written(
   texts: Texts,
   words: Set<Text>,
 ) -> Set<Text> {
+  proved require counted.is_for(letters)
+
   if words.is_empty() { return Set() }
-  order = List.filled_by(letters.size(), at => Letter(at))
-  reader =
-    Reader.new(letters, counted.machine, order, Set.of(words.map(word => alphabet.normalize(word))))
+  order = packing.in_order(letters.size())
+  reader = Reader.new(
+    letters,
+    counted.punctuation,
+    counted.machine,
+    order,
+    Set.of(words.map(word => alphabet.normalize(word))),
+  )
   found = parallel.map(texts.batches(census.batch_size, :between_words), batch => {
     var scanner = Scanner.new(reader), seen = Set<Text>()
     for piece in batch {
