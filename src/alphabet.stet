@@ -1,7 +1,7 @@
 // The language's letters, and how a written word splits into them.
 import unicode
 import ./source
-import ./splitting { accent_at, letters_of, matches, pieces_of }
+import ./splitting { accent_at, folded, is_simple, letters_of, matches, pieces_of }
 
 // Keeps two letters apart that would otherwise be read as one, as in san|gu.
 pub const mark: u8 = '|'
@@ -187,19 +187,50 @@ pub fn is_accent(code: Int) -> Bool {
 // Returns the form in which text is compared. It hides the differences that come from capitals,
 // keyboards and word processors.
 pub fn normalize(written: Str) -> Text {
-  if written.is_ascii() { return written.lower_ascii() }
+  claim if is_simple(folded(written.chars.remaining())) {
+    result == folded(written.chars.remaining())
+  }
+
+  if written.is_ascii() {
+    proof ascii_is_folded(written)
+    return written.lower_ascii()
+  }
+
   var plain = ""
   plain.reserve(written.size)
-  for c in written.chars { plain.push_char(plain_char(c)) }
+  for c in written.chars {
+    invariant plain.bytes + folded(_rest.chars.remaining()) == folded(written.chars.remaining())
+
+    plain.push_char(plain_char(c))
+  }
 
   // The accents begin at U+0300, whose first byte is 0xcc, and nothing before them ever changes.
   if plain.bytes.all(byte => byte < 0xcc) { plain } else { unicode.nfc(plain) }
+}
+
+// This is what `normalize` returns, in a form that a proof can use without calling it.
+pub spec fn normal_form(written: Str) -> [u8] {
+  plain = folded(written.chars.remaining())
+  if is_simple(plain) { plain } else { normalize(written).bytes }
+}
+
+proof fn ascii_is_folded(text: Str) {
+  require text.is_ascii()
+  decreases text.size
+  claim folded(text.chars.remaining()) == text.lower_ascii().bytes
+
+  if text.size > 0 {
+    ascii_is_folded(text[1..])
+    prove text.chars.remaining() == [Char(text[0])] + text[1..].chars.remaining()
+    prove text.lower_ascii().bytes == [text[0].lower_ascii()] + text[1..].lower_ascii().bytes
+  }
 }
 
 // A glottal stop gets typed as any of these apostrophes. If one were taken for punctuation, a
 // lesson could offer it untaught.
 pub fn plain_char(c: Char) -> Char {
   match c {
+    '\u{0}'..='\u{7f}' => c.lower_ascii()
     '‘' | '’' | 'ʻ' | 'ʼ' | 'Ꞌ' | 'ꞌ' => '\''
     '\u{2010}' | '\u{2011}' => '-'
     else => unicode.fold_char(c)

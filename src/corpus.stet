@@ -1,18 +1,19 @@
 // The practice material that comes from the team's files, once the order of the letters is known.
 //
 // A primer prints a few hundred words and sentences, however many there are. So a survey picks out
-// those that a lesson could want, and only they get their masks from the plain code.
-import bitset { BitSet }
+// those that a lesson could want, and only they get their masks from the glossary.
+import parallel
 import unicode
 import ./alphabet { Alphabet, Letter }
 import ./census { Census }
+import ./glossary { Glossary, is_spelled, is_text_mask, is_word_mask, needs }
 import ./lexicon { Entry, Layout, Lexicon }
 import ./passages { Sentence, Shelf }
 import ./prose { Punctuation }
 import ./reading
 import ./survey { Survey }
 import ./texts { Texts }
-import ./vocabulary { Mask, Vocabulary, Word }
+import ./vocabulary { Mask, Vocabulary }
 
 // The most that one lesson offers.
 pub data Amounts { words: Size, sentences: Size }
@@ -20,8 +21,8 @@ pub data Amounts { words: Size, sentences: Size }
 // Something that a lesson can offer, once every letter in its mask has been taught.
 pub data Item { text: Text, mask: Mask }
 
-// Each list has the best practice first. A story's text is its name, and its mask is the letters
-// of the lesson that completes it.
+// Each list has the best practice first. A story's text is its name, and its mask has the letters
+// of all its words.
 pub data Material { words: List<Item>, sentences: List<Item>, stories: List<Item> }
 
 // Reads word by word, and keeps them all.
@@ -29,35 +30,127 @@ pub fn every_word(letters: Alphabet, texts: Texts) -> Vocabulary {
   var words = Vocabulary.parse(letters, texts.word_list)
   punctuation = Punctuation.of(letters)
   for story in texts.stories {
-    punctuation.each_word(story.text.trim_prefix("\u{feff}"), (_, written) => {
-      _ = words.add_use(letters, written)
-    })
+    punctuation.each_word(story.body(), (_, written) => { _ = words.add_use(letters, written) })
   }
 
   words
+}
+
+// Each item's mask was worked out from its own text, or from that of the story that it names.
+pub spec fn is_true_to_text(
+  found: Material,
+  letters: Alphabet,
+  texts: Texts,
+  counted: Census,
+) -> Bool {
+  (every item in found.words { is_word_mask(letters, counted, item.text, item.mask) })
+    and (every item in found.sentences { covers(letters, counted, item.text, item.mask) })
+    and every item in found.stories { is_story(letters, counted, texts, item) }
+}
+
+pub spec fn is_story(letters: Alphabet, counted: Census, texts: Texts, item: Item) -> Bool {
+  any story in texts.stories {
+    story.name == item.text and is_text_mask(letters, counted, story.body(), item.mask)
+  }
+}
+
+pub spec fn covers(letters: Alphabet, counted: Census, text: Str, mask: Mask) -> Bool {
+  is_spelled(letters, counted, text) and every letter: Letter {
+    if needs(letters, counted, text, letter) { mask.has(letter) }
+  }
 }
 
 // Returns all that lessons of this size could offer, and how many words each lesson unlocks.
 pub fn material(
   letters: Alphabet,
   texts: Texts,
-  take first_census: Census,
+  counted: Census,
   plan: [List<Letter>],
   amounts: Amounts,
   batch_size: Size = census.batch_size,
 ) -> (Material, List<Int>) {
-  proved require first_census.is_for(letters)
+  proved require counted.is_for(letters)
+  claim is_true_to_text(result.0, letters, texts, counted)
 
-  var counted = first_census
   layout = Layout.new(texts.size(), plan.size)
-  if not layout.holds(counted.spelled_uses) {
-    counted.set_all_aside(every_word(letters, texts) catch _ { panic("the census has read these") })
+  chosen = if layout.holds(counted.spelled_uses) {
+    shortlist(letters, texts, counted, plan, layout, amounts, batch_size)
+  } else {
+    var all = copy counted
+    all.set_all_aside(every_word(letters, texts) catch _ { panic("the census has read these") })
+    shortlist(letters, texts, all, plan, layout, amounts, batch_size)
   }
+
+  glossary = Glossary.new(letters, counted)
+  found = Material {
+    words: chosen.words.filter_map(word => word_item(glossary, word)),
+    sentences: chosen.sentences.filter_map(
+      each => sentence_item(glossary, texts.slice(each.offset, each.size))
+    ),
+    stories: story_items(glossary, texts),
+  }
+
+  (found, chosen.word_counts)
+}
+
+fn word_item(glossary: Glossary, word: Str) -> Item? {
+  claim if result is some(item) {
+    is_word_mask(glossary.letters, glossary.counted, item.text, item.mask)
+  }
+
+  Item { text: word, mask: try glossary.word_mask(word) }
+}
+
+fn sentence_item(glossary: Glossary, written: Str) -> Item? {
+  claim if result is some(item) {
+    covers(glossary.letters, glossary.counted, item.text, item.mask)
+      and (written.has(alphabet.mark)
+        or is_text_mask(glossary.letters, glossary.counted, item.text, item.mask))
+  }
+
+  text = prose.printed(written)
+  var mask = try glossary.text_mask(text)
+
+  // A loose mark can make the words as they're written differ from those that are printed.
+  if written.has(alphabet.mark) { mask.add_all(try glossary.text_mask(written)) }
+  Item { text, mask }
+}
+
+// Leaves out a story with a word that can't be spelled, or with nothing to read.
+fn story_items(glossary: Glossary, texts: Texts) -> List<Item> {
+  claim every item in result { is_story(glossary.letters, glossary.counted, texts, item) }
+
+  masks = parallel.map(texts.stories, story => glossary.text_mask(story.body()))
+  var items = List<Item>()
+  for at, story in texts.stories {
+    invariant every item in items { is_story(glossary.letters, glossary.counted, texts, item) }
+
+    if masks[at] is some(mask) and not mask.is_empty() {
+      items.push(Item { text: story.name, mask })
+    }
+  }
+
+  items
+}
+
+// The best come first. A slip here could make a lesson poorer, but not harder than it should be.
+data Shortlist { words: List<Text>, sentences: List<Sentence>, word_counts: List<Int> }
+
+fn shortlist(
+  letters: Alphabet,
+  texts: Texts,
+  counted: Census,
+  plan: [List<Letter>],
+  layout: Layout,
+  amounts: Amounts,
+  batch_size: Size,
+) -> Shortlist {
+  proved require counted.is_for(letters)
 
   // No text has as many sentences as bytes, so a shelf of that capacity drops none.
   most_wanted = min(i128(amounts.sentences) * plan.size, texts.size())
   capacity = if counted.marks.any_is_loose { texts.size() } else { Size(most_wanted) }
-  var shelf = Shelf.new(plan.size, texts.stories.size, capacity)
+  var shelf = Shelf.new(plan.size, capacity)
   var words = Lexicon.new(layout, plan.size, texts.line_count())
   surveyed = Survey.new(letters, counted, plan, layout)
   surveyed.run(texts, batch_size, edit words, edit shelf)
@@ -68,21 +161,13 @@ pub fn material(
     if lesson < plan.size { word_counts[lesson] += 1 }
   }
 
-  var stories = List<Item>()
-  for at, story in texts.stories {
-    taught = plan.get(shelf.story_lessons[at] else continue) else continue
-    stories.push(Item { text: story.name, mask: BitSet.of(taught) })
-  }
-
   common = words.commonest(wanted(word_counts, amounts.words))
   sentences = shelf.best(texts, amounts.sentences, sizes => wanted(sizes, amounts.sentences))
-  material = Material {
-    words: word_items(letters, texts, counted, common),
-    sentences: sentence_items(letters, texts, counted.aside, sentences),
-    stories,
+  Shortlist {
+    words: best_words(letters, texts, counted, common),
+    sentences: sentences.sorted_by(each => (each.rank(), each.place)),
+    word_counts,
   }
-
-  (material, word_counts)
 }
 
 // Returns how many of each lesson's best items could ever be offered, given how many it has: enough
@@ -98,7 +183,7 @@ fn wanted(sizes: [Int], room: Size) -> List<Size> {
 }
 
 // Returns the shortlisted words and those that were set aside, commonest first.
-fn word_items(letters: Alphabet, texts: Texts, counted: Census, common: [Entry]) -> List<Item> {
+fn best_words(letters: Alphabet, texts: Texts, counted: Census, common: [Entry]) -> List<Text> {
   proved require counted.is_for(letters)
 
   var words = copy counted.aside
@@ -123,51 +208,5 @@ fn word_items(letters: Alphabet, texts: Texts, counted: Census, common: [Entry])
   List
     .filled_by(entries.size, at => Size(at))
     .sorted_by(at => (-entries[at].uses, entries[at].offset))
-    .filter_map(at => item(words.words[at].text, words.words, [at]))
-}
-
-fn sentence_items(
-  letters: Alphabet,
-  texts: Texts,
-  aside: Vocabulary,
-  take sentences: List<Sentence>,
-) -> List<Item> {
-  punctuation = Punctuation.of(letters)
-  var words = copy aside, items = List<Item>()
-  for sentence in sentences.sorted_by(each => (each.rank(), each.place)) {
-    var positions = List<Size>()
-    punctuation.each_word(texts.slice(sentence.offset, sentence.size), (_, written) => {
-      positions.push(words.note(letters, written))
-    })
-
-    if item(passages.printed(texts, sentence), words.words, positions) is some(found) {
-      items.push(found)
-    }
-  }
-
-  items
-}
-
-// Returns none if a word can't be spelled, or if there's nothing to read.
-fn item(text: Str, words: [Word], positions: [Size]) -> Item? {
-  mask = try letters_needed(words, positions)
-  if mask.is_empty() { none } else { Item { text, mask } }
-}
-
-fn letters_needed(words: [Word], positions: [Size]) -> Mask? {
-  require every at in positions { at < words.size }
-  claim (result is none) == any at in positions { words[at].stuck_at is not none }
-  claim if result is some(mask) {
-    every letter: Letter {
-      mask.has(letter) == any at in positions { words[at].mask.has(letter) }
-    }
-  }
-
-  var mask = BitSet.new()
-  for at in positions {
-    if words[at].stuck_at is not none { return none }
-    mask.add_all(words[at].mask)
-  }
-
-  mask
+    .map(at => words.words[at].text)
 }

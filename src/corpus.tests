@@ -1,3 +1,4 @@
+import bitset { BitSet }
 import random
 import ./invented { Invented, texts_of }
 import ./practice { Lesson }
@@ -40,7 +41,7 @@ test "a mark in the word list holds in the stories" {
 test "a mark in a later story reaches an earlier one" {
   material = material_of("", ["Angi.", "An|gi ma."], "a i m ng n g")
   expect material.sentences[1].mask.list() == [0, 1, 3, 4, 5]
-  expect material.stories[0].mask.list() == [5]
+  expect material.stories[0].mask.list() == [0, 1, 3, 4, 5]
 }
 
 test "what can't be spelled is left out, with its sentence and its story" {
@@ -48,6 +49,11 @@ test "what can't be spelled is left out, with its sentence and its story" {
   expect shown(material.words) == "Mi/na/Mama"
   expect shown(material.sentences) == "Mi na./Mama."
   expect shown(material.stories) == "story 2"
+}
+
+test "a loose mark can't make a sentence easier, as it's written or as it's printed" {
+  expect material_of("", ["Mi an|g-|"]).sentences[0].mask.list() == [0, 1, 2, 3, 4, 5]
+  expect material_of("an|g", ["Mi ang-|"]).sentences[0].mask.list() == [0, 1, 2, 3, 4, 5]
 }
 
 test "a lone dash is never offered as a word" {
@@ -85,6 +91,7 @@ fn check_against_plain(files: Invented, seed: Int, batch_size: Size) {
     material(letters, texts, census.count_masks(letters, texts).0, plan, amounts, batch_size)
   expect practice.lessons(shortlist, plan, amounts).map(lesson => printed(lesson))
     == practice.lessons(everything, plan, amounts).map(lesson => printed(lesson))
+  expect shortlist.stories == everything.stories
   for at in 0..plan.size {
     taught = BitSet.of(plan[..at + 1].flatten())
     expect unlocked[..at + 1].sum() == everything.words.count(word => taught.has_all(word.mask))

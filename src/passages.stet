@@ -1,4 +1,4 @@
-// Finds the sentences and the stories that each lesson unlocks, and keeps the best sentences.
+// Finds the sentences that each lesson unlocks, and keeps the best.
 //
 // Lessons count from 0 here, and what can never be read is in the lesson after the last.
 import parallel
@@ -14,23 +14,16 @@ pub fn Sentence.rank(self) -> Int {
 }
 
 // What a worker has found in one round, each with its lesson.
-pub type Finds {
-  sentences: List<(Size, Sentence)> = [],
-  stories: List<(Size, Size)> = [],  // A story is here for each piece of it that has a word.
-}
+pub type Finds { sentences: List<(Size, Sentence)> = [] }
 
 pub fn Finds.new() -> Finds { Finds {} }
 
-pub fn Finds.clear(edit self) {
-  @sentences.clear()
-  @stories.clear()
-}
+pub fn Finds.clear(edit self) { @sentences.clear() }
 
 // Follows one piece of a story, a chunk at a time.
 pub type Follower {
   draft: Draft = Draft.starting_at(0),
-  lesson: Size = 0,      // the latest that a word of the draft needs
-  latest: Size? = none,  // and that a word of an earlier sentence does
+  lesson: Size = 0,  // the latest that a word of the draft needs
 }
 
 pub fn Follower.new() -> Follower { Follower {} }
@@ -53,7 +46,7 @@ pub inline fn Follower.needs(edit self, lesson: Size) { @lesson = max(@lesson, l
 
 pub inline fn Follower.draft(self) -> edit Draft { @draft }
 
-inline fn Follower.end_sentence(edit self, piece: Piece, shelf: Shelf, edit finds: Finds) {
+pub inline fn Follower.end_sentence(edit self, piece: Piece, shelf: Shelf, edit finds: Finds) {
   if @draft.word_count == 0 { return }
   offset = piece.offset + @draft.start
   sentence = Sentence {
@@ -67,13 +60,7 @@ inline fn Follower.end_sentence(edit self, piece: Piece, shelf: Shelf, edit find
     finds.sentences.push((@lesson, sentence))
   }
 
-  @latest = max(@latest else 0, @lesson)
   @lesson = 0
-}
-
-pub fn Follower.finish(edit self, piece: Piece, shelf: Shelf, edit finds: Finds) {
-  @end_sentence(piece, shelf, edit finds)
-  if @latest is some(lesson) and piece.story is some(story) { finds.stories.push((lesson, story)) }
 }
 
 // One lesson's sentences. Among those of the same rank, they're in the order of the text.
@@ -81,27 +68,19 @@ type Group { sentences: List<Sentence> = [], rank_to_beat: Int = Int.max_value()
 
 pub type Shelf {
   groups: List<Group>,
-  capacity: Size,                           // the most that can be wanted from one lesson
-  pub readonly story_lessons: List<Size?>,  // none for a story with no words
+  capacity: Size,  // the most that can be wanted from one lesson
 }
 
 // Pruning costs more than it saves until a group has this many to spare.
 const slack = 1024
 
-pub fn Shelf.new(lesson_count: Size, story_count: Size, capacity: Size) -> Shelf {
-  Shelf {
-    groups: List.filled(lesson_count + 1, Group {}),
-    capacity,
-    story_lessons: List<Size?>.filled(story_count, none),
-  }
+pub fn Shelf.new(lesson_count: Size, capacity: Size) -> Shelf {
+  Shelf { groups: List.filled(lesson_count + 1, Group {}), capacity }
 }
 
 // The finds have to come in the order of the text.
 pub fn Shelf.add(edit self, finds: Finds) {
   for (lesson, sentence) in finds.sentences { @groups[lesson].sentences.push(sentence) }
-  for (lesson, story) in finds.stories {
-    @story_lessons[story] = max(@story_lessons[story] else 0, lesson)
-  }
 }
 
 // Drops the sentences that no lesson could want.

@@ -4,6 +4,7 @@
 // some punctuation around it, or only punctuation.
 import unicode
 import ./alphabet { Alphabet }
+import ./texts
 
 // Only these may be printed without being taught. Any other character counts as part of a word, so
 // that a digit, or a letter that the team forgot to list, can't slip into a lesson.
@@ -73,6 +74,37 @@ pub inline fn Punctuation.each_word<E>(self, text: Str, visit: fn(Size, Str) fai
       if not word.is_empty() { visit(start + opening.size, word) }
     },
   )
+}
+
+pub fn Punctuation.words(self, text: Str) -> List<Str> {
+  from text
+
+  var found = List<Str>()
+  @each_word(text, (start, word) => found.push(text[start..start + word.size]))
+  found
+}
+
+// Cuts a long text at spaces, so that the cores can share it.
+pub fn parts(text: Str, size: Size = 1 << 16) -> List<Str> {
+  from text
+  require size > 0
+  claim result.flat_map(part => part.bytes) == text.bytes
+
+  var found = List<Str>(), rest = text
+  while not rest.is_empty() {
+    invariant found.flat_map(part => part.bytes) + rest.bytes == text.bytes
+
+    end = if rest.size <= size {
+      rest.size
+    } else {
+      size + rest.bytes[size..].find_in_or_end(texts.spaces)
+    }
+
+    found.push(rest[..end])
+    rest = rest[end..]
+  }
+
+  found
 }
 
 // Returns the first word, without reading any further. It's empty if there's none.

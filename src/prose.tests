@@ -1,4 +1,5 @@
 import ./plain_prose { Sentence }
+import ./invented
 
 // Returns each sentence as it's written in the story.
 fn sentences(punctuation: Punctuation, story: Str) -> List<Str> {
@@ -106,5 +107,14 @@ test "sentences and words agree with the plain version" (pieces: List<Piece>) {
     expect split(letters, story) == expected
     expect Punctuation.of(Alphabet.parse(letters)).first_word(story)
       == (expected.first()?.words[0] else "")
+  }
+}
+
+test "a text has the same words when it's cut into parts" (seed: u32, size: u8) {
+  files = invented.files(seed, 20)
+  punctuation = Punctuation.of(files.letters)
+  for story in files.texts.stories {
+    expect parts(story.text, 1 + Int(size)).flat_map(part => punctuation.words(part))
+      == plain_prose.sentences(files.letters, "\n{story.text}").flat_map(sentence => sentence.words)
   }
 }

@@ -56,6 +56,10 @@ pub spec fn is_simple(text: [u8]) -> Bool {
 
 pub spec fn typed(chars: [Char]) -> [u8] { chars.flat_map(c => utf8_of(Int(c))) }
 
+pub spec fn folded(chars: [Char]) -> [u8] {
+  chars.flat_map(c => utf8_of(Int(alphabet.plain_char(c))))
+}
+
 spec fn without_gaps(text: [u8]) -> [u8] { text.filter(byte => byte is not '|' | '-') }
 
 spec fn written(keys: [Text], pieces: [Letter?]) -> [u8] {

@@ -1,5 +1,5 @@
-// Goes through all of the text again, once the lessons' letters are known, and files each word,
-// sentence and story under the lesson that unlocks it.
+// Goes through all of the text again, once the lessons' letters are known, and files each word
+// and sentence under the lesson that unlocks it.
 import parallel
 import ./alphabet { Alphabet, Letter }
 import ./automaton
@@ -87,7 +87,7 @@ fn Survey.read(self, batch: [Piece], shelf: Shelf, edit worker: Worker) {
       (edit notes, start, end) => @read_other(piece, start, end, shelf, edit notes),
     )
 
-    worker.notes.follower.finish(piece, shelf, edit worker.notes.finds)
+    worker.notes.follower.end_sentence(piece, shelf, edit worker.notes.finds)
   }
 }
 

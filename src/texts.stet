@@ -11,6 +11,8 @@ pub fn Story.new(take name: Text, take text: Text) -> Story {
   Story { has_marks: text.has(alphabet.mark), name, text }
 }
 
+pub fn Story.body(self) -> Str { @text.trim_prefix("\u{feff}") }
+
 pub type Texts {
   pub readonly word_list: Text,
   list_has_marks: Bool,

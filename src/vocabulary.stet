@@ -44,6 +44,7 @@ pub type Vocabulary {
   positions: Map<Text, Size> = Map(),
   total_uses: Uses = 0,  // While this fits in an Int, so does the sum for any group of words.
 }
+  claim every _, at in @positions { at < @words.size }
 
 pub fn Vocabulary.new() -> Vocabulary { Vocabulary {} }
 
@@ -104,7 +105,20 @@ pub fn Vocabulary.note(edit self, letters: Alphabet, written: Str) -> Size {
 // Returns the form in which a word is looked up.
 pub fn key_of(written: Str) -> Text { alphabet.normalize(without_marks(written)) }
 
-pub fn Vocabulary.position_of(self, key: Str) -> Size? { @positions.get(key) }
+pub fn Vocabulary.position_of(self, key: Str) -> Size? {
+  claim if result is some(at) {
+    at < @words.size and identical(@entry(key), some(@words[at]))
+  } else {
+    @entry(key) is none
+  }
+
+  @positions.get(key)
+}
+
+pub spec fn Vocabulary.entry(self, key: [u8]) -> Word? {
+  found = try @positions.entry_list().first_where(each => each.key.bytes == key)
+  @words.get(found.value)
+}
 
 // The other vocabulary can't have any of the same words.
 pub fn Vocabulary.append(edit self, take other: Vocabulary) {

@@ -1,0 +1,126 @@
+// Works out the mask of each word, sentence and story that a lesson might offer, from its text.
+import bitset { BitSet }
+import parallel
+import ./alphabet { Alphabet, Letter, Unspellable }
+import ./census { Census }
+import ./prose
+import ./splitting { letters_of }
+import ./vocabulary { Mask }
+
+pub type Glossary { pub readonly letters: read Alphabet, pub readonly counted: read Census }
+
+pub fn Glossary.new(letters: Alphabet, counted: Census) -> Glossary {
+  from letters, counted
+  claim identical(result.letters, letters) and identical(result.counted, counted)
+
+  Glossary { letters, counted }
+}
+
+// The letters that it takes to read a word, or none if it can't be spelled. One that's marked
+// anywhere needs those of each way that it's split. Any other is split by the longest match.
+pub spec fn letters_in(letters: Alphabet, counted: Census, written: Str) -> List<Letter>? {
+  word = alphabet.normal_form(written)
+  key = if word.has(alphabet.mark) { vocabulary.key_of(written).bytes } else { word }
+  if counted.aside.entry(key) is some(known) {
+    return if known.stuck_at is none { some(known.spellings.flat_map(each => each)) } else { none }
+  }
+
+  found = try letters_of(letters.keys, word)
+  if found.size == 0 { none } else { some(found) }
+}
+
+spec fn are_spelled(letters: Alphabet, counted: Census, words: [Str]) -> Bool {
+  every word in words { letters_in(letters, counted, word) is not none }
+}
+
+spec fn any_needs(letters: Alphabet, counted: Census, words: [Str], letter: Letter) -> Bool {
+  any word in words {
+    letters_in(letters, counted, word) is some(found) and found.has(letter)
+  }
+}
+
+// Every word of a sentence or a story can be spelled.
+pub spec fn is_spelled(letters: Alphabet, counted: Census, text: Str) -> Bool {
+  every part in prose.parts(text) {
+    are_spelled(letters, counted, counted.punctuation.words(part))
+  }
+}
+
+// Some word of it has this letter.
+pub spec fn needs(letters: Alphabet, counted: Census, text: Str, letter: Letter) -> Bool {
+  any part in prose.parts(text) {
+    any_needs(letters, counted, counted.punctuation.words(part), letter)
+  }
+}
+
+pub spec fn is_word_mask(letters: Alphabet, counted: Census, word: Str, mask: Mask) -> Bool {
+  letters_in(letters, counted, word) is some(found)
+    and every letter: Letter { mask.has(letter) == found.has(letter) }
+}
+
+pub spec fn is_text_mask(letters: Alphabet, counted: Census, text: Str, mask: Mask) -> Bool {
+  is_spelled(letters, counted, text)
+    and every letter: Letter { mask.has(letter) == needs(letters, counted, text, letter) }
+}
+
+pub fn Glossary.word_mask(self, written: Str) -> Mask? {
+  claim if result is some(mask) {
+    is_word_mask(@letters, @counted, written, mask)
+  } else {
+    letters_in(@letters, @counted, written) is none
+  }
+
+  word = alphabet.normalize(written)
+  key = if word.has(alphabet.mark) { vocabulary.key_of(written) } else { copy word }
+  if @counted.aside.position_of(key) is some(at) {
+    known = @counted.aside.words[at]
+    return if known.stuck_at is none { known.mask } else { none }
+  }
+
+  found = (@letters.split(word) catch Unspellable(_) { return none }).filter_map(piece => piece)
+  if found.is_empty() { none } else { BitSet.of(found) }
+}
+
+// Returns the mask of a sentence or a story, or none if one of its words can't be spelled.
+pub fn Glossary.text_mask(self, text: Str) -> Mask? {
+  claim if result is some(mask) {
+    is_text_mask(@letters, @counted, text, mask)
+  } else {
+    not is_spelled(@letters, @counted, text)
+  }
+
+  parts = prose.parts(text)
+  masks = parallel.map(parts, part => @mask_of_all(@counted.punctuation.words(part)))
+  var mask = BitSet.new()
+  for done, found in masks {
+    invariant every at in 0..done { masks[at] is not none }
+    invariant every letter: Letter {
+      mask.has(letter) == any at in 0..done { masks[at] is some(each) and each.has(letter) }
+    }
+
+    mask.add_all(try found)
+  }
+
+  mask
+}
+
+fn Glossary.mask_of_all(self, words: [Str]) -> Mask? {
+  claim (result is not none) == are_spelled(@letters, @counted, words)
+  claim if result is some(mask) {
+    every letter: Letter {
+      mask.has(letter) == any_needs(@letters, @counted, words, letter)
+    }
+  }
+
+  var mask = BitSet.new()
+  for done, word in words {
+    invariant are_spelled(@letters, @counted, words[..done])
+    invariant every letter: Letter {
+      mask.has(letter) == any_needs(@letters, @counted, words[..done], letter)
+    }
+
+    mask.add_all(try @word_mask(word))
+  }
+
+  mask
+}
