@@ -72,7 +72,7 @@ spec fn reads_well(
   machine.held.get(state) is some(before)
     and machine.held.get(taken.state) is some(after)
     and settles(keys, before.bytes + seen_as(punctuation, c), taken.letters, after)
-    and if is_gap(punctuation, c) { after.size == 0 and taken.is_special }
+    and if seen_as(punctuation, c) == ['|'] { after.size == 0 and taken.is_special }
 }
 
 // Whatever follows it, the text begins with these letters, and leaves just `after`.
@@ -179,10 +179,12 @@ fn check_from(
       continue
     }
 
+    var found = copy progress.letters
+    machine.push_letters(step, edit found)
     further = Progress {
       state: step.next,
       is_special: progress.is_special or step.flags & special != 0,
-      letters: copy progress.letters + machine.letters_in(step),
+      letters: found,
     }
 
     if not check_from(machine, letters, punctuation, from, bytes + [u8(next)], further) {
@@ -209,7 +211,7 @@ fn check_char(
   if Int(plain) >= 0x300 { return progress.is_special }
   before = machine.held.get(from) else return false
   after = machine.held.get(progress.state) else return false
-  if is_gap(punctuation, c) and not (progress.is_special and after.is_empty()) { return false }
+  if plain == '|' and not (progress.is_special and after.is_empty()) { return false }
   check_letters(letters, "{before}{plain}", progress.letters, after)
 }
 
@@ -314,4 +316,90 @@ pub proof fn spells_as_the_rule_does(
     )
     prove text + seen(punctuation, rest) == machine.held[state].bytes + seen(punctuation, chars)
   }
+}
+
+pub spec fn is_simple_word(machine: Automaton, word: [u8]) -> Bool {
+  taken = walk(machine, automaton.start, word)
+  not taken.is_unusual
+    and not taken.is_special
+    and not walk(machine, automaton.start, word + [' ']).is_unusual
+}
+
+proof fn nothing_special_is_simple(
+  machine: Automaton,
+  keys: [Text],
+  punctuation: Punctuation,
+  state: State,
+  chars: [Char],
+) {
+  require is_faithful(machine, keys, punctuation), machine.held.has(state)
+  require not walk(machine, state, splitting.typed(chars)).is_unusual
+  require not walk(machine, state, splitting.typed(chars)).is_special
+  decreases chars.size
+  claim seen(punctuation, chars) == splitting.folded(chars)
+  claim is_simple(splitting.folded(chars)) and not splitting.folded(chars).has('|')
+
+  if chars.size > 0 {
+    (c, rest) = (chars[0], chars[1..])
+    prove chars == [c] + rest
+    prove splitting.typed(chars) == utf8_of(Int(c)) + splitting.typed(rest)
+    prove seen(punctuation, chars) == seen_as(punctuation, c) + seen(punctuation, rest)
+    prove splitting.folded(chars) == utf8_of(Int(plain_char(c))) + splitting.folded(rest)
+    walks_join(machine, state, utf8_of(Int(c)), splitting.typed(rest))
+    prove reads_well(machine, keys, punctuation, state, c)
+    prove seen_as(punctuation, c) == utf8_of(Int(plain_char(c)))
+      and not seen_as(punctuation, c).has('|')
+    nothing_special_is_simple(
+      machine,
+      keys,
+      punctuation,
+      walk(machine, state, utf8_of(Int(c))).state,
+      rest,
+    )
+  }
+}
+
+proof fn text_is_typed(text: Str) {
+  decreases text.size
+  claim splitting.typed(text.chars.remaining()) == text.bytes
+
+  if text.size > 0 {
+    utf8_rest(text)
+    size = utf8_width(text[0])
+    first = text.chars.remaining()[0]
+    prove text.chars.remaining() == [first] + text[size..].chars.remaining()
+    prove Int(first) == utf8_point(text, 0)
+    prove utf8_of(Int(first)) == text.bytes[..size] by { decoding_is_undone(text) }
+    text_is_typed(text[size..])
+    prove text.bytes == text.bytes[..size] + text.bytes[size..]
+  }
+}
+
+proof fn decoding_is_undone(bytes: [u8]) {
+  require bytes.size > 0, utf8_whole(bytes, 0)
+  claim utf8_of(utf8_point(bytes, 0)) == bytes[..utf8_width(bytes[0])]
+}
+
+// A word with nothing special in it gets just the letters that the plain code would find.
+pub proof fn spells_a_simple_word(
+  machine: Automaton,
+  letters: Alphabet,
+  punctuation: Punctuation,
+  word: Str,
+) {
+  require is_faithful(machine, letters.keys, punctuation), is_simple_word(machine, word)
+
+  spec plain = splitting.folded(word.chars.remaining())
+  claim is_simple(plain) and not plain.has('|')
+  claim letters_of(letters.keys, plain)
+    == some(walk(machine, automaton.start, word.bytes + [' ']).letters)
+
+  chars = word.chars.remaining()
+  text_is_typed(word)
+  nothing_special_is_simple(machine, letters.keys, punctuation, automaton.start, chars)
+  prove splitting.typed(chars + [' ']) == word.bytes + [' ']
+  prove seen(punctuation, chars + [' ']) == plain + ['|']
+  spells_as_the_rule_does(machine, letters.keys, punctuation, automaton.start, chars + [' '])
+  prove machine.held[automaton.start].bytes + seen(punctuation, chars + [' ']) == plain + ['|'] + []
+  splitting.a_mark_keeps_letters_apart(letters.keys, plain, [])
 }

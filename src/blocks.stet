@@ -119,7 +119,9 @@ fn entry_for(machine: Automaton, step: Step, word: Int, state_bits: u64, bit_of:
 
   spare = u64(step.next) | (u64(step.flags) & flag_bits)
   if step.count == 0 { return spare }
-  bits = packing.word_of_mask(word, bit_of, machine.letters_in(step))
+  var letters = List<Size>()
+  machine.push_letters(step, edit letters)
+  bits = packing.word_of_mask(word, bit_of, letters)
   prove every k in 16..64 { is_set(spare | bits, k) == is_set(bits, k) }
   spare | bits
 }

@@ -40,7 +40,7 @@ pub fn Census.stuck_words(self) -> List<read Word> {
 
 // Replaces the words that were set aside with every word there is.
 pub fn Census.set_all_aside(edit self, take words: Vocabulary) {
-  @marks.words = words.keys()
+  @marks.words = Set.of(words.keys())
   @first_offsets = List.filled_by(words.words.size, at => Size(at))  // Only their order matters.
   @aside = words
 }

@@ -2,18 +2,44 @@
 import bitset { BitSet }
 import parallel
 import ./alphabet { Alphabet, Letter, Unspellable }
+import ./audit
 import ./census { Census }
 import ./prose
 import ./splitting { letters_of }
 import ./vocabulary { Mask }
 
-pub type Glossary { pub readonly letters: read Alphabet, pub readonly counted: read Census }
+pub type Glossary {
+  pub readonly letters: read Alphabet,
+  pub readonly counted: read Census,
+  suspects: Set<List<Letter>>,
+}
+  claim @counted.is_for(@letters)
+  // These have the letters that the longest match finds in each word that's been set aside.
+  claim has_suspects(@suspects, @letters, @counted.aside.key_list())
+
+spec fn has_suspects(suspects: Set<List<Letter>>, letters: Alphabet, keys: [Text]) -> Bool {
+  every key in keys {
+    if letters_of(letters.keys, key) is some(found) {
+      any suspect in suspects { suspect == found }
+    }
+  }
+}
 
 pub fn Glossary.new(letters: Alphabet, counted: Census) -> Glossary {
   from letters, counted
+  proved require counted.is_for(letters)
   claim identical(result.letters, letters) and identical(result.counted, counted)
 
-  Glossary { letters, counted }
+  keys = counted.aside.keys()
+  var suspects = Set<List<Letter>>()
+  for done, key in keys {
+    invariant has_suspects(suspects, letters, keys[..done])
+
+    pieces = letters.split(key) catch Unspellable(_) { continue }
+    suspects.add(pieces.filter_map(piece => piece))
+  }
+
+  Glossary { letters, counted, suspects }
 }
 
 // The letters that it takes to read a word, or none if it can't be spelled. One that's marked
@@ -112,15 +138,42 @@ fn Glossary.mask_of_all(self, words: [Str]) -> Mask? {
     }
   }
 
-  var mask = BitSet.new()
+  var mask = BitSet.new(), found = List<Letter>()
   for done, word in words {
     invariant are_spelled(@letters, @counted, words[..done])
     invariant every letter: Letter {
       mask.has(letter) == any_needs(@letters, @counted, words[..done], letter)
     }
 
-    mask.add_all(try @word_mask(word))
+    if @spell_quickly(word, edit found) {
+      spec before = mask
+      for at, next in found {
+        invariant every letter: Letter {
+          mask.has(letter) == (before.has(letter) or found[..at].has(letter))
+        }
+
+        mask.add(next)
+      }
+    } else {
+      mask.add_all(try @word_mask(word))
+    }
   }
 
   mask
+}
+
+// Has the state machine spell a word. It returns false if the plain code is needed after all.
+inline fn Glossary.spell_quickly(self, word: Str, edit found: List<Letter>) -> Bool {
+  claim if result {
+    letters_in(@letters, @counted, word) is some(all) and all == found
+  }
+
+  if not @counted.machine.spell_simple(word, edit found) { return false }
+  proof audit.spells_a_simple_word(@counted.machine, @letters, @counted.punctuation, word)
+  if found.is_empty() or @suspects.has(found) { return false }
+  spec plain = splitting.folded(word.chars.remaining())
+  prove letters_of(@letters.keys, plain) is some(all) and all == found
+  prove every key in @counted.aside.key_list() { key.bytes != plain }
+  prove @counted.aside.entry(plain) is none
+  true
 }

@@ -116,6 +116,8 @@ pub fn Vocabulary.position_of(self, key: Str) -> Size? {
 }
 
 pub spec fn Vocabulary.entry(self, key: [u8]) -> Word? {
+  claim result is none or any known in @key_list() { known.bytes == key }
+
   found = try @positions.entry_list().first_where(each => each.key.bytes == key)
   @words.get(found.value)
 }
@@ -129,7 +131,13 @@ pub fn Vocabulary.append(edit self, take other: Vocabulary) {
 }
 
 // Returns every word in its normalized form.
-pub fn Vocabulary.keys(self) -> Set<Text> { Set.of(@positions.keys()) }
+pub fn Vocabulary.keys(self) -> List<Text> {
+  claim result == @key_list()
+
+  @positions.keys()
+}
+
+pub spec fn Vocabulary.key_list(self) -> [Text] { @positions.entry_list().map(each => each.key) }
 
 fn Vocabulary.find_or_add(edit self, written: Str) -> Size {
   text = without_marks(written)
