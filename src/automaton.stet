@@ -74,33 +74,7 @@ pub inline fn Automaton.run(self, chunk: [u8], visit: fn(Int)) -> u8 {
   flags
 }
 
-// Finds the letters of a word by itself, unless it's unusual or has a special character.
-pub inline fn Automaton.spell_simple(self, word: [u8], edit found: List<Letter>) -> Bool {
-  claim if result {
-    audit.is_simple_word(self, word) and found == audit.walk(self, start, word + [' ']).letters
-  }
-
-  found.clear()
-  var state = start, flags: u8 = 0
-  for done, byte in word {
-    spec taken = audit.walk(self, start, word[..done])
-
-    invariant state == taken.state and found == taken.letters
-    invariant flags & (unusual | special) != 0 or not (taken.is_unusual or taken.is_special)
-
-    step = @step(state, byte)
-    @push_letters(step, edit found)
-    (state, flags) = (step.next, flags | step.flags)
-    prove word[..done + 1][..done] == word[..done]
-  }
-
-  last = @step(state, ' ')
-  @push_letters(last, edit found)
-  prove (word + [' '])[..word.size] == word
-  flags & (unusual | special) == 0 and last.flags & unusual == 0
-}
-
-pub inline fn Automaton.push_letters(self, step: Step, edit found: List<Letter>) {
+pub fn Automaton.push_letters(self, step: Step, edit found: List<Letter>) {
   claim found == old found + @letters_in(step)
 
   for done in 0..step.count {

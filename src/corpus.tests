@@ -137,3 +137,10 @@ test "the shortlist is right with counts too large for a lexicon" {
   texts = texts_of("an 4611686018427387904\nna 5", [Story.new("", "Aa an. Ana na aa x.")])
   check_against_plain(Invented { letters: Alphabet.parse("a n"), texts }, each(0..8), 4)
 }
+
+test "a story's mask is right past the letters that are skimmed" {
+  names = List.filled_by(130, at => "{Char(u8('b' + at / 10))}{Char(u8('p' + at % 10))}")
+  story = [63, 64, 127, 128, 129].map(at => "{names[0]}{names[at]}").join(" ")
+  expect material_of("", [story], names.join(" ")).stories[0].mask.list()
+    == [0, 63, 64, 127, 128, 129]
+}

@@ -5,22 +5,26 @@ import ./alphabet { Alphabet, Letter, Unspellable }
 import ./audit
 import ./census { Census }
 import ./prose
+import ./skimming { Bits, Skimmer, weight_of }
 import ./splitting { letters_of }
 import ./vocabulary { Mask }
 
 pub type Glossary {
   pub readonly letters: read Alphabet,
   pub readonly counted: read Census,
-  suspects: Set<List<Letter>>,
+  skimmer: Skimmer,
+  suspects: BitSet,  // A word that's been set aside has one of these weights.
 }
-  claim @counted.is_for(@letters)
-  // These have the letters that the longest match finds in each word that's been set aside.
+  claim @counted.is_for(@letters) and identical(@skimmer.machine, @counted.machine)
   claim has_suspects(@suspects, @letters, @counted.aside.key_list())
 
-spec fn has_suspects(suspects: Set<List<Letter>>, letters: Alphabet, keys: [Text]) -> Bool {
+// Only a weight's remainder is kept, so that the suspects fit in a core's cache.
+const weight_count = 1 << 19
+
+spec fn has_suspects(suspects: BitSet, letters: Alphabet, keys: [Text]) -> Bool {
   every key in keys {
     if letters_of(letters.keys, key) is some(found) {
-      any suspect in suspects { suspect == found }
+      suspects.has(found.sum(letter => weight_of(letter)) % weight_count)
     }
   }
 }
@@ -31,15 +35,15 @@ pub fn Glossary.new(letters: Alphabet, counted: Census) -> Glossary {
   claim identical(result.letters, letters) and identical(result.counted, counted)
 
   keys = counted.aside.keys()
-  var suspects = Set<List<Letter>>()
+  var suspects = BitSet.new()
   for done, key in keys {
     invariant has_suspects(suspects, letters, keys[..done])
 
-    pieces = letters.split(key) catch Unspellable(_) { continue }
-    suspects.add(pieces.filter_map(piece => piece))
+    found = (letters.split(key) catch Unspellable(_) { continue }).filter_map(piece => piece)
+    suspects.add(found.sum(letter => Int(weight_of(letter))) % weight_count)
   }
 
-  Glossary { letters, counted, suspects }
+  Glossary { letters, counted, skimmer: Skimmer.new(counted.machine), suspects }
 }
 
 // The letters that it takes to read a word, or none if it can't be spelled. One that's marked
@@ -138,42 +142,38 @@ fn Glossary.mask_of_all(self, words: [Str]) -> Mask? {
     }
   }
 
-  var mask = BitSet.new(), found = List<Letter>()
+  var mask = BitSet.new(), skimmed = Bits {}
   for done, word in words {
     invariant are_spelled(@letters, @counted, words[..done])
     invariant every letter: Letter {
-      mask.has(letter) == any_needs(@letters, @counted, words[..done], letter)
+      (mask.has(letter) or skimmed.has(letter))
+        == any_needs(@letters, @counted, words[..done], letter)
     }
 
-    if @spell_quickly(word, edit found) {
-      spec before = mask
-      for at, next in found {
-        invariant every letter: Letter {
-          mask.has(letter) == (before.has(letter) or found[..at].has(letter))
-        }
-
-        mask.add(next)
-      }
+    if @skim(word) is some(bits) {
+      skimmed = skimmed.union(bits)
     } else {
       mask.add_all(try @word_mask(word))
     }
   }
 
+  skimmed.add_to(edit mask)
   mask
 }
 
-// Has the state machine spell a word. It returns false if the plain code is needed after all.
-inline fn Glossary.spell_quickly(self, word: Str, edit found: List<Letter>) -> Bool {
-  claim if result {
-    letters_in(@letters, @counted, word) is some(all) and all == found
+// Has the state machine spell a word. It returns none if the plain code is needed after all.
+inline fn Glossary.skim(self, word: Str) -> Bits? {
+  claim if result is some(bits) {
+    letters_in(@letters, @counted, word) is some(all)
+      and every letter: Letter { bits.has(letter) == all.has(letter) }
   }
 
-  if not @counted.machine.spell_simple(word, edit found) { return false }
+  outline = try @skimmer.outline(word)
+  if outline.weight == 0 or @suspects.has(outline.weight % weight_count) { return none }
   proof audit.spells_a_simple_word(@counted.machine, @letters, @counted.punctuation, word)
-  if found.is_empty() or @suspects.has(found) { return false }
   spec plain = splitting.folded(word.chars.remaining())
-  prove letters_of(@letters.keys, plain) is some(all) and all == found
+  prove letters_of(@letters.keys, plain) is some(all) and outline.is_of(all) and all.size > 0
   prove every key in @counted.aside.key_list() { key.bytes != plain }
   prove @counted.aside.entry(plain) is none
-  true
+  outline.bits
 }

@@ -11,7 +11,11 @@ import ./texts
 const usual_punctuation = ".,;:!?…¿¡()[]\"'“”„«»‹›<>-–—"
 
 // The usual punctuation that no letter is written with, in each way that it may be typed.
-pub type Punctuation { pub readonly chars: List<Char>, is_ascii_among: [Bool; 128] }
+pub type Punctuation {
+  pub readonly chars: List<Char>,
+  is_ascii_among: [Bool; 128],
+  is_word_edge: [Bool; 256],  // No punctuation or mark begins or ends with this byte.
+}
 
 pub fn Punctuation.of(letters: Alphabet) -> Punctuation {
   // Some apostrophes, such as ꞌ, are only ever letters, even if the team hasn't listed one.
@@ -19,12 +23,14 @@ pub fn Punctuation.of(letters: Alphabet) -> Punctuation {
     .filter(c => not letters.writes_with(c))
     .flat_map(c => alphabet.typed_forms(c))
     .filter(c => not unicode.is_letter(c))
-  var is_ascii_among = [false; 128]
+  var is_ascii_among = [false; 128], is_word_edge = [true; 256]
+  is_word_edge[alphabet.mark] = false
   for c in chars {
+    for byte in "{c}".bytes { is_word_edge[byte] = false }
     if Int(c) < 128 { is_ascii_among[Int(c)] = true }
   }
 
-  Punctuation { chars, is_ascii_among }
+  Punctuation { chars, is_ascii_among, is_word_edge }
 }
 
 pub inline fn Punctuation.has(self, c: Char) -> Bool {
@@ -76,12 +82,53 @@ pub inline fn Punctuation.each_word<E>(self, text: Str, visit: fn(Size, Str) fai
   )
 }
 
+// Returns the words that `each_word` visits. It looks at 64 bytes at a time for what divides them.
 pub fn Punctuation.words(self, text: Str) -> List<Str> {
   from text
 
-  var found = List<Str>()
-  @each_word(text, (start, word) => found.push(text[start..start + word.size]))
+  var found = List<Str>(), start: Size = 0
+  found.reserve(text.size / 4)
+  for first in 0..text.size by 64 {
+    var bits = may_divide(text.bytes[first..].first_items(64))
+    while bits != 0 {
+      at = first + bits.trailing_zeros()
+      bits &= bits - 1
+      c = if text[at] == ' ' {
+        ' '
+      } else {
+        (text.bytes.decode_char(at) else panic("it's a first byte")).0
+      }
+
+      if c != ' ' and not @divides(c) { continue }
+      if @word_in(text[start..at]) is some(word) { found.push(word) }
+      start = at + c.utf8_size()
+    }
+  }
+
+  if @word_in(text[start..]) is some(word) { found.push(word) }
   found
+}
+
+// Returns a bit for each byte that could begin a space or a dash.
+simd fn may_divide(bytes: [u8]) -> u64 {
+  require bytes.size <= 64
+
+  var bits: u64 = 0
+  for k in 0..bytes.size {
+    byte = bytes[k]
+    bits |= if (byte <= ' ') | (byte == 0xc2) | (byte -% 0xe1 <= 2) { u64(1) << k } else { 0 }
+  }
+
+  bits
+}
+
+inline fn Punctuation.word_in(self, run: Str) -> Str? {
+  from run
+
+  if run.is_empty() { return none }
+  if @is_word_edge[run[0]] & @is_word_edge[run[run.size - 1]] { return run }
+  word = @part(run).word
+  if word.is_empty() { none } else { word }
 }
 
 // Cuts a long text at spaces, so that the cores can share it.

@@ -118,3 +118,13 @@ test "a text has the same words when it's cut into parts" (seed: u32, size: u8) 
       == plain_prose.sentences(files.letters, "\n{story.text}").flat_map(sentence => sentence.words)
   }
 }
+
+test "every space and dash divides words, and no other character does" {
+  punctuation = Punctuation.of(Alphabet.parse("a"))
+  for code in 0..0x3100 {
+    text = "a{Char.of(u32(code)) else panic("it's a character")}a"
+    var expected = List<Text>()
+    punctuation.each_word(text, (_, word) => expected.push(word))
+    expect punctuation.words(text).join("/") == expected.join("/")
+  }
+}
