@@ -6,7 +6,7 @@ import system
 import ./alphabet { Alphabet, Letter }
 import ./census { Census }
 import ./corpus { Amounts }
-import ./practice
+import ./primer
 import ./report
 import ./schedule { Fixed, OutOfReach, Pace, Positive }
 import ./scoring { Table }
@@ -45,6 +45,9 @@ Command is cli.Cli
 Planning is cli.Cli
 Printing is cli.Cli
 Files is cli.Cli { letters as "LETTERS", words as "WORDS", stories as "STORY" }
+
+// Lessons are only printed by the function that proves that a child can read them.
+claim never uses report.lessons except [primer.printed]
 
 type Failure = bad_input(Text) | unreadable(Text)
 
@@ -175,8 +178,7 @@ fn run(command: Command) -> Text {
       input = read_input(planning.files)
       Planned { counted, order, readable } = take plan(input, planning)
       amounts = Amounts { words: max_words, sentences: max_sentences }
-      (material, unlocked) = corpus.material(input.letters, input.texts, counted, order, amounts)
-      report.lessons(input.letters, readable, unlocked, practice.lessons(material, order, amounts))
+      primer.printed(input.letters, input.texts, counted, order, readable, amounts)
     }
     :order(options) => {
       input = read_input(options.files)

@@ -23,6 +23,13 @@ pub fn lessons(material: Material, plan: [List<Letter>], amounts: Amounts) -> Li
       and uses_only(lesson.stories, plan[..at + 1])
   }
 
+  // Each item keeps its text and its mask together, just as the material has them.
+  claim every lesson in result {
+    is_from(lesson.words, material.words)
+      and is_from(lesson.sentences, material.sentences)
+      and is_from(lesson.stories, material.stories)
+  }
+
   var made = List<Lesson>(), taught = BitSet.new()
   var words_shown = List.filled(material.words.size, 0)
   var sentences_shown = List.filled(material.sentences.size, 0)
@@ -46,6 +53,12 @@ pub fn lessons(material: Material, plan: [List<Letter>], amounts: Amounts) -> Li
   made
 }
 
+spec fn is_from(picks: Picks, items: [Item]) -> Bool {
+  every item in picks.fresh + picks.earlier {
+    any known in items { identical(known, item) }
+  }
+}
+
 spec fn uses_only(picks: Picks, lessons: [List<Letter>]) -> Bool {
   every item in picks.fresh + picks.earlier {
     every letter: Letter {
@@ -67,7 +80,7 @@ spec fn is_within(picks: Picks, taught: Mask) -> Bool {
 // Earlier items take turns, so those that have been shown least go first.
 fn pick(items: [Item], before: Mask, taught: Mask, room: Size, edit times_shown: [Int]) -> Picks {
   require times_shown.size == items.size
-  claim is_within(result, taught)
+  claim is_within(result, taught) and is_from(result, items)
 
   var fresh = List<Size>(), earlier = List<Size>()
   for at, item in items {
@@ -83,7 +96,7 @@ fn pick(items: [Item], before: Mask, taught: Mask, room: Size, edit times_shown:
 }
 
 fn all_unlocked(items: [Item], before: Mask, taught: Mask) -> Picks {
-  claim is_within(result, taught)
+  claim is_within(result, taught) and is_from(result, items)
 
   fresh = items.filter(item => taught.has_all(item.mask) and not before.has_all(item.mask))
   Picks { fresh, earlier: [] }

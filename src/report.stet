@@ -44,9 +44,15 @@ fn add_field(edit out: Text, label: Str, lines: [Text]) {
 fn one_per_line(picks: Picks) -> List<Text> { (picks.fresh + picks.earlier).map(item => item.text) }
 
 fn wrapped(words: [Item]) -> List<Text> {
+  claim result.join("  ") == words.map(word => word.text).join("  ")
+
   room = page_width - label_width - 3
   var lines = List<Text>()
-  for word in words {
+  for done, word in words {
+    invariant lines.join("  ") == words[..done].map(each => each.text).join("  ")
+    invariant lines.is_empty() == (done == 0)
+
+    prove words[..done + 1].map(each => each.text)[..done] == words[..done].map(each => each.text)
     if edit lines.last() is some(line) and unicode.display_width("{line}  {word.text}") <= room {
       line.add("  {word.text}")
     } else {

@@ -124,6 +124,7 @@ pub inline fn Scanner.scan<C: Any>(
 
 inline fn Scanner.run(self, reader: Reader, base: Size, first: Size, end: Size) -> Run {
   from self, reader
+  claim result.size() == end - first
   proved require every at in first..end { is_word(reader, @block, @starts, @ends, @masks, at) }
 
   width = reader.speller.width()
