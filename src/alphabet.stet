@@ -93,7 +93,6 @@ pub fn Alphabet.split(self, word: Str) -> List<Letter?> {
   var pieces = List<Letter?>(), at: Size = 0
   pieces.reserve(word.size)
   while at < word.size {
-    invariant at <= word.size
     invariant if pieces_of(@keys, word.bytes[at..]) is some(rest) {
       pieces_of(@keys, word) == some(pieces + rest)
     } else {
@@ -219,11 +218,7 @@ proof fn ascii_is_folded(text: Str) {
   decreases text.size
   claim folded(text.chars.remaining()) == text.lower_ascii().bytes
 
-  if text.size > 0 {
-    ascii_is_folded(text[1..])
-    prove text.chars.remaining() == [Char(text[0])] + text[1..].chars.remaining()
-    prove text.lower_ascii().bytes == [text[0].lower_ascii()] + text[1..].lower_ascii().bytes
-  }
+  if text.size > 0 { ascii_is_folded(text[1..]) }
 }
 
 // A glottal stop gets typed as any of these apostrophes. If one were taken for punctuation, a

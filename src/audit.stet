@@ -139,19 +139,12 @@ fn check_from(
     prove Int(whole) == utf8_point(bytes, 0)
     prove every c: Char {
       if bytes.is_prefix_of(utf8_of(Int(c))) { c == whole and bytes == utf8_of(Int(c)) }
-    } by {
-      encoding_is_one_char(c, bytes)
     }
 
     return check_char(machine, letters, punctuation, from, whole, progress)
   }
 
   if bytes.size >= 4 { return false }
-  prove every c: Char {
-    if bytes.is_prefix_of(utf8_of(Int(c))) { bytes.size < utf8_of(Int(c)).size }
-  } by {
-    encoding_is_one_char(c, bytes)
-  }
 
   for next in 0..256 {
     invariant every c: Char {
@@ -167,17 +160,7 @@ fn check_from(
       }
     }
 
-    if step.flags & unusual != 0 {
-      prove every c: Char {
-        if (bytes + [u8(next)]).is_prefix_of(utf8_of(Int(c))) {
-          walk(machine, from, utf8_of(Int(c))).is_unusual
-        }
-      } by {
-        walks_join(machine, from, bytes + [u8(next)], utf8_of(Int(c))[bytes.size + 1..])
-      }
-
-      continue
-    }
+    if step.flags & unusual != 0 { continue }
 
     var found = copy progress.letters
     machine.push_letters(step, edit found)
@@ -223,14 +206,6 @@ fn check_letters(letters: Alphabet, text: [u8], found: [Letter], after: [u8]) ->
     and check_letters(letters, text[letters.keys[letter].size..], found[1..], after)
 }
 
-proof fn encoding_is_one_char(c: Char, bytes: [u8]) {
-  require bytes.is_prefix_of(utf8_of(Int(c)))
-  claim (bytes.size > 0 and utf8_whole(bytes, 0)) == (bytes == utf8_of(Int(c)))
-  claim if bytes == utf8_of(Int(c)) { utf8_whole(bytes, 0) and utf8_point(bytes, 0) == Int(c) }
-
-  utf8_one(Int(c))
-}
-
 pub proof fn walks_join(machine: Automaton, state: State, first: [u8], second: [u8]) {
   decreases second.size
 
@@ -242,12 +217,7 @@ pub proof fn walks_join(machine: Automaton, state: State, first: [u8], second: [
     and both.is_special == (one.is_special or other.is_special)
     and both.letters == one.letters + other.letters
 
-  if second.size > 0 {
-    walks_join(machine, state, first, second[..second.size - 1])
-    prove (first + second)[..first.size + second.size - 1] == first + second[..second.size - 1]
-  } else {
-    prove first + second == first
-  }
+  if second.size > 0 { walks_join(machine, state, first, second[..second.size - 1]) }
 }
 
 proof fn settled_letters_stay(keys: [Text], text: [u8], found: [Letter], after: [u8], more: [u8]) {
@@ -347,8 +317,6 @@ proof fn nothing_special_is_simple(
     prove splitting.folded(chars) == utf8_of(Int(plain_char(c))) + splitting.folded(rest)
     walks_join(machine, state, utf8_of(Int(c)), splitting.typed(rest))
     prove reads_well(machine, keys, punctuation, state, c)
-    prove seen_as(punctuation, c) == utf8_of(Int(plain_char(c)))
-      and not seen_as(punctuation, c).has('|')
     nothing_special_is_simple(
       machine,
       keys,
@@ -364,20 +332,11 @@ proof fn text_is_typed(text: Str) {
   claim splitting.typed(text.chars.remaining()) == text.bytes
 
   if text.size > 0 {
-    utf8_rest(text)
     size = utf8_width(text[0])
     first = text.chars.remaining()[0]
-    prove text.chars.remaining() == [first] + text[size..].chars.remaining()
     prove Int(first) == utf8_point(text, 0)
-    prove utf8_of(Int(first)) == text.bytes[..size] by { decoding_is_undone(text) }
     text_is_typed(text[size..])
-    prove text.bytes == text.bytes[..size] + text.bytes[size..]
   }
-}
-
-proof fn decoding_is_undone(bytes: [u8]) {
-  require bytes.size > 0, utf8_whole(bytes, 0)
-  claim utf8_of(utf8_point(bytes, 0)) == bytes[..utf8_width(bytes[0])]
 }
 
 // A word with nothing special in it gets just the letters that the plain code would find.

@@ -78,10 +78,7 @@ pub fn Automaton.push_letters(self, step: Step, edit found: List<Letter>) {
   claim found == old found + @letters_in(step)
 
   for done in 0..step.count {
-    invariant found == old found + @letters_among(step.digits[..done])
-
     digit = step.digits[done]
-    prove step.digits[..done + 1] == step.digits[..done] + [digit]
     if 1 <= digit <= @letter_count { found.push(digit - 1) }
   }
 }

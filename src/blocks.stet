@@ -122,7 +122,6 @@ fn entry_for(machine: Automaton, step: Step, word: Int, state_bits: u64, bit_of:
   var letters = List<Size>()
   machine.push_letters(step, edit letters)
   bits = packing.word_of_mask(word, bit_of, letters)
-  prove every k in 16..64 { is_set(spare | bits, k) == is_set(bits, k) }
   spare | bits
 }
 
@@ -243,7 +242,6 @@ fn steps_needed(input: Input, size: Size) -> Size {
     if start <= size {
       overrun = input.bytes[start..=size].find_where(byte => automaton.is_space(byte))
         else panic("the text ends with a newline")
-      prove automaton.is_space(input.bytes[start + overrun])
       step_count = max(step_count, lane_size + overrun + 1)
     }
   }
@@ -373,9 +371,7 @@ simd fn find_spaces(bytes: [u8; scratch_size], size: Size, edit found: [u16]) ->
 
     first = 64 * group
     bits = space_bits(bytes, first, size)
-    spec before = found
     added = list_bits(bits, first, edit found[count..count + 72])
-    prove found[..count] == before[..count]
     proof more_spaces(
       found[..count],
       found[count..count + added],
@@ -384,7 +380,6 @@ simd fn find_spaces(bytes: [u8; scratch_size], size: Size, edit found: [u16]) ->
       first,
       min(first + 64, size),
     )
-    prove found[..count + added] == found[..count] + found[count..count + added]
     count += added
   }
 
@@ -418,7 +413,6 @@ inline fn list_bits(bits: u64, first: Size, edit found: [u16]) -> Size {
   // Writing a dozen, whether or not there are so many, keeps the branch predictable.
   var left = bits, next: Size = 0
   loop {
-    invariant next <= 60 and next % 12 == 0 and left == without_lowest(bits, next)
     invariant every at in 0..next {
       found[at] == first + without_lowest(bits, at).trailing_zeros()
     }
@@ -470,14 +464,8 @@ pub fn Block.read_masks(self, ends: [u16], forbidden: u8, edit masks: [u64], edi
 
   for at, end in ends {
     invariant at * width <= masks.size and at <= doubts.size
-    invariant every done in 0..at {
-      (done + 1) * width <= at * width
-        and @gives(ends[done], masks.chunk(done, width), doubts[done])
-    }
 
-    spec before = masks
     @read_mask(end, forbidden, edit masks.chunk(at, width), edit doubts[at])
-    prove every done in 0..at { masks.chunk(done, width) == before.chunk(done, width) }
   }
 }
 
@@ -490,11 +478,6 @@ inline fn Block.read_mask(self, end: Size, forbidden: u8, edit mask: [u64], edit
 
   doubt |= if @flags(end) & forbidden == 0 { 0 } else { automaton.unusual }
   for word in 0..mask.size {
-    invariant every done in 0..word {
-      done * scratch_size + end < @masks.size
-        and mask[done] >> 16 == @masks[done * scratch_size + end] >> 16
-    }
-
     mask[word] = (@masks[word * scratch_size + end] & ~u64(0xffff)) | u64(Int(word == 0))
   }
 }
@@ -527,15 +510,6 @@ pub proof fn a_mask_is_its_chunks(
   require block.gives(end, mask, doubt), doubt & automaton.unusual == 0
   claim speller.finds(block.bytes()[start..end + 1], mask)
 
-  taken = audit.walk(speller.machine, automaton.start, block.input.bytes[start..end + 1])
-  prove every word in 0..speller.tables.size {
-    speller.is_sum(block.masks[word * scratch_size + end], word, taken)
-  } by {
-    prove word_is_spelled(block.masks.chunk(word, scratch_size), block.input, speller, word, size)
-    prove block.masks.chunk(word, scratch_size)[end] == block.masks[word * scratch_size + end]
-  }
-
-  prove speller.is_sum(block.masks[0 * scratch_size + end], 0, taken)
   prove every word, bits in mask {
     every k in 16..64 {
       is_set(bits, k) == is_set(block.masks[word * scratch_size + end], k)

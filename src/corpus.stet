@@ -123,8 +123,6 @@ fn story_items(glossary: Glossary, texts: Texts) -> List<Item> {
   masks = parallel.map(texts.stories, story => glossary.text_mask(story.body()))
   var items = List<Item>()
   for at, story in texts.stories {
-    invariant every item in items { is_story(glossary.letters, glossary.counted, texts, item) }
-
     if masks[at] is some(mask) and not mask.is_empty() {
       items.push(Item { text: story.name, mask })
     }

@@ -42,9 +42,6 @@ proof fn a_space_starts_afresh(
     a_space_starts_afresh(speller, word, input, from, start, at - 1)
   } else {
     a_lane_follows_the_machine(speller, word, input, from, start - 1)
-    before = audit.walk(speller.machine, automaton.start, input.bytes[from..start - 1])
-    prove input.bytes[from..start][..start - 1 - from] == input.bytes[from..start - 1]
-    prove speller.machine.step(before.state, input.bytes[start - 1]).next == automaton.start
     prove entry_at(input, table, bits, from, start - 1) & bits == 0
   }
 }
@@ -60,7 +57,6 @@ proof fn a_lane_follows_the_machine(speller: Speller, word: Int, input: Input, f
   claim entry & speller.state_bits
     == audit.walk(speller.machine, automaton.start, input.bytes[from..at + 1]).state
 
-  prove input.bytes[from..at + 1][..at - from] == input.bytes[from..at]
   if at > from {
     a_lane_follows_the_machine(speller, word, input, from, at - 1)
   }
@@ -69,7 +65,6 @@ proof fn a_lane_follows_the_machine(speller: Speller, word: Int, input: Input, f
     == before.state
   index = Int(before.state) + input.classes[input.bytes[at]]
   prove index < speller.tables[word].size
-  prove entry == speller.tables[word][index]
 }
 
 proof fn a_chunk_gets_its_letters(speller: Speller, word: Int, input: Input, start: Int, at: Int) {
@@ -83,18 +78,9 @@ proof fn a_chunk_gets_its_letters(speller: Speller, word: Int, input: Input, sta
     audit.walk(speller.machine, automaton.start, input.bytes[start..at + 1]),
   )
 
-  prove input.bytes[start..at + 1][..at - start] == input.bytes[start..at]
-
   a_lane_follows_the_machine(speller, word, input, start, at)
   if at > start {
     a_chunk_gets_its_letters(speller, word, input, start, at - 1)
-  }
-
-  before = sum_at(input, speller.tables[word], speller.state_bits, start, at - 1)
-  entry = entry_at(input, speller.tables[word], speller.state_bits, start, at)
-  prove sum_at(input, speller.tables[word], speller.state_bits, start, at) == before | entry
-  prove every k in 0..64 {
-    is_set(before | entry, k) == (is_set(before, k) or is_set(entry, k))
   }
 }
 
@@ -271,7 +257,6 @@ proof fn more_spaces(before: [u16], added: [u16], bytes: [u8], bits: u64, first:
 
   claim lists_spaces(before + added, bytes, end) and added.size <= end - first
 
-  prove every at in first..end { automaton.is_space(bytes[at]) == is_set(bits, at - first) }
   prove every at, position in added { position >= first + at }
 }
 

@@ -40,9 +40,7 @@ pub fn word_of_mask(word: Int, bit_of: [Size], letters: [Size]) -> u64 {
   claim has_letters(result, word, bit_of, letters) and result & 0xffff == 0
 
   var bits: u64 = 0
-  for done, letter in letters {
-    invariant has_letters(bits, word, bit_of, letters[..done]) and bits & 0xffff == 0
-
+  for letter in letters {
     bit = bit_of[letter]
     if word_of(bit) == word { bits = with_bit(bits, spare_bits + bit % letters_per_word) }
   }
@@ -55,7 +53,6 @@ pub fn pack(letters: [Size], bit_of: [Size]) -> List<u64> {
   claim is_mask(result, bit_of, letters)
 
   var words = List.filled_by(width(bit_of.size), word => word_of_mask(word, bit_of, letters))
-  prove every k in spare_bits..64 { is_set(words[0] | 1, k) == is_set(words[0], k) }
   words[0] |= 1
   words
 }

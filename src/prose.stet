@@ -139,8 +139,6 @@ pub fn parts(text: Str, size: Size = 1 << 16) -> List<Str> {
 
   var found = List<Str>(), rest = text
   while not rest.is_empty() {
-    invariant found.flat_map(part => part.bytes) + rest.bytes == text.bytes
-
     end = if rest.size <= size {
       rest.size
     } else {

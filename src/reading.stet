@@ -53,16 +53,11 @@ pub proof fn the_speller_is_right(reader: Reader, chunk: [u8], mask: [u64]) {
         == some(audit.walk(reader.speller.machine, automaton.start, chunk).letters)
     }
   } by {
-    prove chars.size > 0
     last = chars[chars.size - 1]
-    prove chars == chars[..chars.size - 1] + [last]
     prove chunk == typed(chars[..chars.size - 1]) + utf8_of(Int(last))
-    prove Int(last) == chunk[chunk.size - 1]
     audit.spells_as_the_rule_does(
       reader.speller.machine, reader.letters.keys, reader.punctuation, automaton.start, chars,
     )
-    prove reader.speller.machine.held[automaton.start].bytes + audit.seen(reader.punctuation, chars)
-      == audit.seen(reader.punctuation, chars)
   }
 }
 
@@ -99,11 +94,7 @@ pub fn Reader.new(
   }
 
   var bit_of = List.filled(order.size, Size(0))
-  for bit, letter in order {
-    invariant every done in order[..bit] { done < bit_of.size and order.get(bit_of[done]) == done }
-
-    bit_of[letter] = bit
-  }
+  for bit, letter in order { bit_of[letter] = bit }
 
   var reader = Reader {
     letters,

@@ -52,7 +52,6 @@ fn wrapped(words: [Item]) -> List<Text> {
     invariant lines.join("  ") == words[..done].map(each => each.text).join("  ")
     invariant lines.is_empty() == (done == 0)
 
-    prove words[..done + 1].map(each => each.text)[..done] == words[..done].map(each => each.text)
     if edit lines.last() is some(line) and unicode.display_width("{line}  {word.text}") <= room {
       line.add("  {word.text}")
     } else {

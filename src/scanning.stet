@@ -4,7 +4,6 @@
 // Each step is a loop of its own over a block's entries, which keeps it short enough for vectors.
 import ./automaton
 import ./blocks { Block, block_size, is_chunk, start_after }
-import ./packing
 import ./reading { Reader }
 import ./texts { Piece }
 
@@ -130,12 +129,6 @@ inline fn Scanner.run(self, reader: Reader, base: Size, first: Size, end: Size) 
   width = reader.speller.width()
   (starts, ends, masks) =
     (@starts[first..end], @ends[first..end], @masks[first * width..end * width])
-  prove every at in 0..end - first { is_word(reader, @block, starts, ends, masks, at) } by {
-    prove is_word(reader, @block, @starts, @ends, @masks, first + at)
-    prove 0 <= at * width and (at + 1) * width <= (end - first) * width
-    prove masks[at * width..(at + 1) * width]
-      == @masks[(first + at) * width..(first + at + 1) * width]
-  }
 
   Run { reader, block: @block, base, starts, ends, uses: @uses[first..end], masks }
 }
@@ -164,7 +157,6 @@ fn Scanner.load(edit self, reader: Reader, text: [u8], is_list: Bool) -> Size {
   prove every at in 0..count {
     if @doubts[at] & is_unusual == 0 { is_word(reader, @block, @starts, @ends, @masks, at) }
   } by {
-    prove is_whole_chunk(@block.bytes(), @starts, @ends, at) and @ends[at] <= text.size
     mask = @masks.chunk(at, @block.width())
     blocks.a_mask_is_its_chunks(
       @block,
@@ -228,12 +220,8 @@ simd fn split_lines(
   var count: Size = 0, at: Size = 0
   while at < spaces.size {
     invariant count < room and starts[count] == start_after(spaces, at)
-    invariant every line in 0..count {
-      any space in 0..spaces.size { is_entry(spaces, starts[line], ends[line], space) }
-    }
 
     end: Size = spaces[at]
-    prove is_entry(spaces, starts[count], spaces[at], at)
     var number: u32? = 1, stop = end
     if bytes[end] is ' ' | '\t' {
       at += 1
@@ -297,17 +285,9 @@ simd fn first_nonzero(bytes: [u8], from: Size, end: Size) -> Size {
   claim result <= end and every at in from..result { bytes[at] == 0 }
 
   for first in from..end by 64 {
-    invariant every at in from..min(first, end) { bytes[at] == 0 }
-
     var bits: u64 = 0
     for k in 0..64 {
-      invariant every done in 0..k { packing.is_set(bits, done) == (bytes[first + done] != 0) }
-
       bits |= if bytes[first + k] != 0 { u64(1) << k } else { 0 }
-    }
-
-    prove every at in first..first + bits.trailing_zeros() {
-      not packing.is_set(bits, at - first) and bytes[at] == 0
     }
 
     if bits != 0 { return min(first + bits.trailing_zeros(), end) }

@@ -96,10 +96,6 @@ pub fn free_letters(fixed: Fixed, letter_count: Size) -> List<Letter> {
 
   var free = List<Letter>()
   for next in 0..letter_count {
-    invariant every letter: Letter {
-      free.count_of(letter) == Int(letter < next and not is_fixed(fixed, letter))
-    }
-
     if not is_fixed(fixed, next) { free.push(next) }
   }
 

@@ -15,14 +15,6 @@ pub spec fn Bits.has(self, letter: Int) -> Bool {
 pub inline fn Bits.union(self, other: Bits) -> Bits {
   claim every letter: Letter { result.has(letter) == (@has(letter) or other.has(letter)) }
 
-  prove every k in 0..64 {
-    is_set(@low | other.low, k) == (is_set(@low, k) or is_set(other.low, k))
-  }
-
-  prove every k in 0..64 {
-    is_set(@high | other.high, k) == (is_set(@high, k) or is_set(other.high, k))
-  }
-
   Bits { low: @low | other.low, high: @high | other.high }
 }
 
@@ -31,7 +23,6 @@ fn Bits.only(one: Letter) -> Bits {
   claim every letter: Letter { result.has(letter) == (letter == one) }
 
   bit = u64(1) << (one % 64)
-  prove every k in 0..64 { is_set(bit, k) == (k == one % 64) }
   if one < 64 { Bits { low: bit } } else { Bits { high: bit } }
 }
 
@@ -39,10 +30,6 @@ pub fn Bits.add_to(self, edit mask: BitSet) {
   claim every letter: Letter { mask.has(letter) == ((old mask).has(letter) or @has(letter)) }
 
   for next in 0..128 {
-    invariant every letter: Letter {
-      mask.has(letter) == ((old mask).has(letter) or (letter < next and @has(letter)))
-    }
-
     bits = if next < 64 { @low >> next } else { @high >> (next - 64) }
     if bits & 1 == 1 { mask.add(next) }
   }

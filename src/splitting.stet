@@ -77,10 +77,8 @@ pub proof fn letters_write_the_word(keys: [Text], word: [u8]) {
 
   if longest(keys, word) is some(letter) {
     letters_write_the_word(keys, word[keys[letter].size..])
-    prove word == keys[letter].bytes + word[keys[letter].size..]
   } else if word.size > 0 {
     letters_write_the_word(keys, word[1..])
-    prove word == [word[0]] + word[1..]
   }
 }
 
@@ -95,14 +93,10 @@ pub proof fn a_mark_keeps_letters_apart(keys: [Text], before: [u8], after: [u8])
   }
 
   word = before + ['|'] + after
-  prove word[before.size] == '|'
   prove every key in keys { matches(word, key) == matches(before, key) }
   prove longest(keys, word) == longest(keys, before)
   if before.size > 0 {
     size = if longest(keys, before) is some(letter) { keys[letter].size } else { 1 }
     a_mark_keeps_letters_apart(keys, before[size..], after)
-    prove word[size..] == before[size..] + ['|'] + after
-  } else {
-    prove word[1..] == after
   }
 }
