@@ -81,6 +81,14 @@ test "a printed order can be handed back and rescored" with scenarios {
   })
 }
 
+test "a comment doesn't hide the fixed lessons in a file with a Mac's old line ends"
+    with scenarios {
+  with_files(() => {
+    write_file("fixed", "# Begin with g.\r1: g\r")
+    expect run_command("lessons letters words --fixed fixed").stdout.lines()[0] == "Lesson 1: g"
+  })
+}
+
 test "words that can't be spelled get a warning, and don't count" with scenarios {
   with_files(() => {
     write_file("words", "mi\nm\u{1b}i 50")
