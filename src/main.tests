@@ -89,6 +89,24 @@ test "a comment doesn't hide the fixed lessons in a file with a Mac's old line e
   })
 }
 
+test "every file means the same, however its lines end" with scenarios {
+  with_files(() => {
+    files = [
+      ("letters", "# The letters\na i m n g  # single\nng\n"),
+      ("words", "# The words\nmama 9\nnanga\t4 # a name\n\nan|gi\n"),
+      ("story", "Mi na mama\n\nMi na\nangi. Nanga\n"),
+      ("fixed", "# The lessons\n1: g # first\n3:\n"),
+    ]
+
+    command = "lessons letters words story --fixed fixed"
+    for (name, text) in files { write_file(name, text) }
+    expected = run_command(command)
+    (name, text) = files[each(0..files.size)]
+    write_file(name, text.replace("\n", each("\r\n", "\r", "\u{2028}", "\u{2029}")))
+    expect expected.exit_code == 0 and run_command(command) == expected
+  })
+}
+
 test "words that can't be spelled get a warning, and don't count" with scenarios {
   with_files(() => {
     write_file("words", "mi\nm\u{1b}i 50")
