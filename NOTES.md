@@ -30,6 +30,7 @@
   other punctuation such as `:`, that character is part of a word wherever it appears in a story. So
   a language with a glottal stop should put speech in double quotes.
 - A letter can't have a comma, `|`, `#` or a control character in it.
+- A line may end with LF, CR LF, CR, or Unicode's line or paragraph separator.
 - A line of the word list whose word has only `-` and `|` is a mistake, even if `-` is a letter.
 - A word with no count is used once, and a word that's listed twice gets both counts. One with a count
   of 0 can be offered, but doesn't sway the order. If no word is in use, there's no primer.

@@ -55,7 +55,8 @@ type Failure = bad_input(Text) | unreadable(Text)
 const read_jobs = 32
 
 fn read_file(file: cli.File) -> Text {
-  text = io.read_text(file.path()) catch e { fail Failure.unreadable(e.unquoted()) }
+  saved = io.read_text(file.path()) catch e { fail Failure.unreadable(e.unquoted()) }
+  text = source.with_plain_line_ends(saved)
 
   // Windows editors begin a file with this byte-order mark.
   if text.strip_prefix("\u{feff}") is some(rest) { return rest }

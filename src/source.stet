@@ -8,6 +8,15 @@ pub data Line { number: Int, text: Str }
 
 pub fn Line.mistake(self, message: Str) -> Mistake { Mistake { line: @number, message } }
 
+// Ends every line with LF, which is all that the readers look for.
+pub fn with_plain_line_ends(take file: Text) -> Text {
+  for line_end in ["\r\n", "\r", "\u{2028}", "\u{2029}"] {
+    if file.contains(line_end) { file = file.replace(line_end, "\n") }
+  }
+
+  file
+}
+
 // Returns the lines that say something, without their comments.
 pub fn lines(file: Str) -> List<Line> {
   var kept = List<Line>()
