@@ -107,6 +107,15 @@ test "every file means the same, however its lines end" with scenarios {
   })
 }
 
+test "a second file of fixed lessons is refused, and doesn't replace the first" with scenarios {
+  with_files(() => {
+    write_file("early", "1: g")
+    write_file("late", "2: a")
+    expect run_command("{each("order", "lessons")} letters words --fixed early --fixed late")
+      == refusal(2, "--fixed was given twice (see --help)")
+  })
+}
+
 test "words that can't be spelled get a warning, and don't count" with scenarios {
   with_files(() => {
     write_file("words", "mi\nm\u{1b}i 50")
