@@ -38,6 +38,7 @@
 - A sentence ends at `.`, `!`, `?`, `…` or a blank line, but not inside speech in double quotes.
 - A fixed lesson teaches only the letters that the teacher gave it. Open lessons slow down, to as few
   as one letter each, to reach a late fixed lesson. If that isn't enough, the command refuses.
+- An option can only be given once, so all the fixed lessons go in one file.
 - A letter that no word uses is still taught. Letters that tie keep the team's order.
 - A lesson offers its newly readable words, commonest first, and fills any room that's left with
   earlier ones, least shown first. Sentences go the same way, shortest first, with those of one word

@@ -195,7 +195,7 @@ fn run(command: Command) -> Text {
 }
 
 fn main() -> u8 {
-  command = cli.read<Command>("primer") catch e { return cli.report(e) }
+  command = cli.read<Command>("primer", reject_repeats: true) catch e { return cli.report(e) }
   output = run(command) catch failure {
     return match failure {
       :bad_input(message) => io.report(1, "primer: {system.unquoted_line(message)}")
