@@ -116,6 +116,14 @@ test "a second file of fixed lessons is refused, and doesn't replace the first" 
   })
 }
 
+test "a letter that was pasted with a zero-width space is refused" with scenarios {
+  with_files(() => {
+    write_file("letters", "a i m n g\nng\u{200b}")
+    expect run_command("lessons letters words")
+      == refusal(1, "letters:2: a letter can't have the invisible character U+200B")
+  })
+}
+
 test "words that can't be spelled get a warning, and don't count" with scenarios {
   with_files(() => {
     write_file("words", "mi\nm\u{1b}i 50")
