@@ -42,6 +42,24 @@ test "a mistake in the letters names its line" {
   ) fails source.Mistake { line: 2, .. }
 }
 
+fn every_char_where(is_wanted: fn(Char) -> Bool) -> List<Char> {
+  var found = List<Char>()
+  for code in 0..=0x10ffff {
+    if Char.of(u32(code)) is some(c) and is_wanted(c) { found.push(c) }
+  }
+
+  found
+}
+
+test "whatever is accepted and looks like ng is the letter ng" {
+  for c in every_char_where(c => unicode.is_default_ignorable(c) or c.is_unsafe_to_print()) {
+    for name in ["{c}ng", "ng{c}"] {
+      alphabet = Alphabet.parse("a n g {name}") catch source.Mistake(_) { continue }
+      expect alphabet.size() == 4 and alphabet.spell("nga") == [3, 0]
+    }
+  }
+}
+
 type Symbol = a | n | g
 
 fn written(symbols: [Symbol]) -> Text { symbols.map(symbol => symbol.name).join("") }
