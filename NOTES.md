@@ -29,7 +29,8 @@
 - `'`, `‘`, `’`, `ʻ`, `ʼ` and `ꞌ` are all the same character. If a letter is written with it, or with
   other punctuation such as `:`, that character is part of a word wherever it appears in a story. So
   a language with a glottal stop should put speech in double quotes.
-- A letter can't have a comma, `|`, `#` or a control character in it.
+- A letter can't have a comma, `|`, `#`, a control character or an invisible one, such as a
+  zero-width space or joiner.
 - A line may end with LF, CR LF, CR, or Unicode's line or paragraph separator.
 - A line of the word list whose word has only `-` and `|` is a mistake, even if `-` is a letter.
 - A word with no count is used once, and a word that's listed twice gets both counts. One with a count

@@ -40,6 +40,11 @@ pub fn Alphabet.parse(file: Str) -> Alphabet {
         fail line.mistake("a letter can't have a control character")
       }
 
+      // Such a letter would look right and never match, so its words would be offered too early.
+      if name.chars.first_where(c => unicode.is_default_ignorable(c)) is some(unseen) {
+        fail line.mistake("a letter can't have the invisible character {code_of(unseen)}")
+      }
+
       if has_accent_at(name, 0) {
         fail line.mistake("write an accent together with its letter")
       }
@@ -176,6 +181,8 @@ fn has_accent_at(text: [u8], at: Int) -> Bool {
   prove Int(c) == utf8_point(text, at)
   is_accent(Int(c))
 }
+
+pub fn code_of(c: Char) -> Text { "U+{Int(c).hex(4).upper_ascii()}" }
 
 pub fn is_accent(code: Int) -> Bool {
   u32.of(code) is some(number)

@@ -123,5 +123,5 @@ pub fn spellings(letters: Alphabet, words: [Word]) -> Text {
 
 // The code helps when the character is invisible, or looks like another.
 fn no_letter_at(c: Char) -> Text {
-  "no letter matches at {printf.replace_control_chars("{c}")}, U+{Int(c).hex(4).upper_ascii()}"
+  "no letter matches at {printf.replace_control_chars("{c}")}, {alphabet.code_of(c)}"
 }
