@@ -81,6 +81,15 @@ test "a printed order can be handed back and rescored" with scenarios {
   })
 }
 
+test "and so it can when a capital's small form has more characters" with scenarios {
+  with_files(() => {
+    write_file("letters", "a i m n g ng İ")
+    printed = run_command("order letters words")
+    write_file("fixed", printed.stdout)
+    expect run_command("order letters words --fixed fixed") == printed
+  })
+}
+
 test "a comment doesn't hide the fixed lessons in a file with a Mac's old line ends"
     with scenarios {
   with_files(() => {
