@@ -60,6 +60,24 @@ test "whatever is accepted and looks like ng is the letter ng" {
   }
 }
 
+test "every letter is recognized as it's printed, and with its accents joined or apart" {
+  has_forms = every_char_where(c => {
+    unicode.is_letter(c) and (unicode.lower_char(c) != c or unicode.nfd("{c}") != "{c}")
+  })
+
+  missed = has_forms.filter(c => {
+    alphabet = Alphabet.parse("{c} {c}\u{323}")
+    ["{c}", "{c}\u{323}"].any(name => {
+      letter = alphabet.find(name) else return true
+      [alphabet.show([letter]), unicode.nfc(name), unicode.nfd(name)].any(
+        form => alphabet.find(form) != letter
+      )
+    })
+  })
+
+  expect missed == []
+}
+
 type Symbol = a | n | g
 
 fn written(symbols: [Symbol]) -> Text { symbols.map(symbol => symbol.name).join("") }
