@@ -211,7 +211,13 @@ pub fn normalize(written: Str) -> Text {
   }
 
   // The accents begin at U+0300, whose first byte is 0xcc, and nothing before them ever changes.
-  if plain.bytes.all(byte => byte < 0xcc) { plain } else { unicode.nfc(plain) }
+  if plain.bytes.all(byte => byte < 0xcc) { plain } else { with_accents_joined(plain) }
+}
+
+// İ is the only capital whose small form takes two characters, so it serves as their plain form.
+fn with_accents_joined(plain: Str) -> Text {
+  small = "i\u{307}"
+  unicode.nfc(plain.replace("İ", small)).replace(small, "İ")
 }
 
 // This is what `normalize` returns, in a form that a proof can use without calling it.
@@ -235,6 +241,7 @@ pub fn plain_char(c: Char) -> Char {
     '\u{0}'..='\u{7f}' => c.lower_ascii()
     '‘' | '’' | 'ʻ' | 'ʼ' | 'Ꞌ' | 'ꞌ' => '\''
     '\u{2010}' | '\u{2011}' => '-'
+    '\u{345}' => c  // Folding would turn this Greek accent into a letter.
     else => unicode.fold_char(c)
   }
 }

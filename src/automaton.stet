@@ -146,6 +146,7 @@ fn trie(keys: [Text]) -> List<Node> {
       if Int(c) >= 128
           and unicode.nfd("{c}").char_list() is [base, accent]
           and unicode.is_letter(base)
+          and alphabet.plain_char(base) == base
           and unicode.category(accent) == :nonspacing_mark {
         bare = child(edit nodes, parent, base)
         nodes[bare].accented.push_unique((accent, at))

@@ -16,6 +16,7 @@ fn spelled(file: Str, chunk: Str) -> Text? {
 test "ordinary text needs no help" {
   expect spelled("a n g ng ngg ŋ", "“Nanggaŋ-Ŋang!”") == "n a ngg a ŋ - ŋ a ng"
   expect spelled("a á aa áá ꞌ", each("áá’aa”", "a\u{301}Áʼaa”", "Áa\u{301}Ꞌaa")) == "áá ꞌ aa"
+  expect spelled("i n nİ", "ni") == "n i"
   expect spelled("a n g ngg", "anga") == "a n g a"
   expect spelled("a g g\u{303}", "ag\u{303}ga") == "a g\u{303} g a"
 }
@@ -29,7 +30,26 @@ test "so is every word of letters that would join, or that need too many states"
   expect spelled("a {"ab".repeat(4000)}", "a") is none
 }
 
-const letter_parts = ["a", "n", "g", "á", "'", "ŋ", "g\u{303}", "-", ":", "ấ", "â", "ạ", "ß", "σ"]
+const letter_parts = [
+  "a",
+  "n",
+  "g",
+  "á",
+  "'",
+  "ŋ",
+  "g\u{303}",
+  "-",
+  ":",
+  "ấ",
+  "â",
+  "ạ",
+  "ß",
+  "σ",
+  "i",
+  "İ",
+  "α",
+  "ᾳ",
+]
 
 const other_parts = [
   "A",
@@ -38,6 +58,7 @@ const other_parts = [
   "\u{301}",
   "\u{302}",
   "\u{303}",
+  "\u{307}",
   "\u{323}",
   "’",
   "ꞌ",
