@@ -52,6 +52,11 @@ test "speech stays in one piece" {
   expect texts("“Kam.\n\nMi go. Yu go.") == ["“Kam.", "Mi go.", "Yu go."]
 }
 
+test "and so it does with a quotation inside it, or in low quotes" {
+  speech = each("<<Em i tok, <Kam.> Mi no go. Yu go.>>", "„Kam. Sindaun.“")
+  expect texts("{speech} Mi go. Yu go.") == [speech, "Mi go.", "Yu go."]
+}
+
 test "punctuation alone is no sentence" { expect texts(each("", "\n\n", "... | -")).is_empty() }
 
 test "words lose the punctuation around them" {
