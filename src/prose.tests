@@ -57,6 +57,36 @@ test "and so it does with a quotation inside it, or in low quotes" {
   expect texts("{speech} Mi go. Yu go.") == [speech, "Mi go.", "Yu go."]
 }
 
+table Quotes | opening: Str | closing: Str {
+  curly      | "“"          | "”"
+  straight   | "\""         | "\""
+  mixed      | "“"          | "\""
+  low        | "„"          | "“"
+  low_curly  | "„"          | "”"
+  guillemets | "« "         | " »"
+  angles     | "<<"         | ">>"
+}
+
+table Saying    | text: Str {
+  bare          | "Kam nau!"
+  in_curly      | "Em i tok, ‘Kam. Nau.’"
+  in_guillemets | "‹Kam. Nau.›"
+  in_angles     | "<Kam. Nau.>"
+}
+
+// The story is built from known sentences, so this doesn't rely on the plain version.
+test "a story is split into the sentences that it was made of" (
+  drawn: List<(Quotes, Saying, List<Saying>)?>,
+) {
+  made_of: List<Text> = drawn.map(speech => {
+    (quotes, first, rest) = speech else return "Mi go."
+    said = ([first] + rest).map(saying => saying.text).join(" ")
+    "{quotes.opening}{said}{quotes.closing}"
+  })
+
+  expect texts(made_of.join(" ")) == made_of
+}
+
 test "punctuation alone is no sentence" { expect texts(each("", "\n\n", "... | -")).is_empty() }
 
 test "words lose the punctuation around them" {
