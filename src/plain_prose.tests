@@ -30,13 +30,13 @@ pub fn sentences(letters: Alphabet, story: Str) -> List<Sentence> {
 type Draft {
   text: Text = "",
   words: List<Str> = [],
-  has_stop: Bool = false,  // A full stop or the like has followed the last word.
-  is_quoting: Bool = false,
+  has_stop: Bool = false,    // A full stop or the like has followed the last word.
+  closers: List<Text> = [],  // Inside speech, these are the quotes that would end it.
 }
 
 // Speech is kept whole, and so is what follows it in: "Kam!" em i tok.
 fn Draft.ends_before(self, chunk: Str) -> Bool {
-  if not @has_stop or @is_quoting { return false }
+  if not @has_stop or not @closers.is_empty() { return false }
   is_after_speech = @text.bytes.last() is not some('.' | '!' | '?')
   not (is_after_speech and chunk.bytes.decode_char(0) is some((c, _)) and unicode.is_lower(c))
 }
@@ -60,14 +60,17 @@ fn Draft.add(edit self, chunk: Str, punctuation: [Char]) {
   }
 }
 
+// Each opening quote, and then those that close it.
+const quotes = ["“ ” \"", "\" ” \"", "„ “ ” \"", "« »", "<< >>", "< >"]
+
 fn Draft.follow(edit self, punctuation: Str) {
-  for c in punctuation.chars {
-    match c {
-      '.' | '!' | '?' | '…' => @has_stop = true
-      '“' | '«' | '<' => @is_quoting = true
-      '”' | '»' | '>' => @is_quoting = false
-      '"' => @is_quoting = not @is_quoting
-      else => {}
+  for (at, c) in unicode.char_indices(punctuation) {
+    if c is '.' | '!' | '?' | '…' { @has_stop = true }
+    rest = punctuation[at..]
+    if not @closers.is_empty() {
+      if @closers.any(closer => rest.starts_with(closer)) { @closers.clear() }
+    } else if quotes.first_where(row => rest.starts_with(row.cut(' ').0)) is some(row) {
+      @closers = unicode.words(row)[1..].map(closer => Text(closer))
     }
   }
 }

@@ -176,7 +176,7 @@ pub type Draft {
   pub readonly end: Size = 0,
   pub readonly word_count: Size = 0,
   has_stop: Bool = false,  // A full stop or the like has followed the last word.
-  is_quoting: Bool = false,
+  speech: Speech = :outside,
 }
 
 pub fn Draft.starting_at(start: Size) -> Draft { Draft { start, end: start } }
@@ -185,7 +185,7 @@ pub fn Draft.starting_at(start: Size) -> Draft { Draft { start, end: start } }
 // follows it in: "Kam!" em i tok.
 pub inline fn Draft.ends_before(self, story: Str, next: Size) -> Bool {
   if next - @end > 1 and story.bytes[@end..next].count(byte => byte == '\n') > 1 { return true }
-  if not @has_stop or @is_quoting { return false }
+  if not @has_stop or @speech != :outside { return false }
   is_after_speech = story[@end - 1] is not '.' | '!' | '?'
   not (is_after_speech and story.bytes.decode_char(next) is some((c, _)) and unicode.is_lower(c))
 }
@@ -217,13 +217,27 @@ pub inline fn Draft.add_words(edit self, count: Size, end: Size) {
 }
 
 inline fn Draft.follow(edit self, punctuation: Str) {
+  var previous: Char? = none
   for c in punctuation.chars {
-    match c {
-      '.' | '!' | '?' | '…' => @has_stop = true
-      '“' | '«' | '<' => @is_quoting = true
-      '”' | '»' | '>' => @is_quoting = false
-      '"' => @is_quoting = not @is_quoting
-      else => {}
-    }
+    if c is '.' | '!' | '?' | '…' { @has_stop = true }
+    @speech = speech_after(@speech, c, previous == c)
+    previous = c
   }
+}
+
+// The quotes that opened it. Only their partner closes it, so it may have other quotes inside.
+type Speech = outside | high | low | guillemets | one_angle | two_angles
+
+table speech_after(speech: Speech, c: Char, is_doubled: Bool) -> Speech {
+  :outside    | '“' or '"'        | _    => :high
+  :outside    | '„'               | _    => :low
+  :outside    | '«'               | _    => :guillemets
+  :outside    | '<'               | _    => :one_angle
+  :one_angle  | '<'               | true => :two_angles
+  :high       | '”' or '"'        | _    => :outside
+  :low        | '“' or '”' or '"' | _    => :outside
+  :guillemets | '»'               | _    => :outside
+  :one_angle  | '>'               | _    => :outside
+  :two_angles | '>'               | true => :outside
+  _           | _                 | _    => speech
 }
