@@ -57,6 +57,10 @@ test "and so it does with a quotation inside it, or in low quotes" {
   expect texts("{speech} Mi go. Yu go.") == [speech, "Mi go.", "Yu go."]
 }
 
+test "a speaker who begins with a glottal stop stays with the speech" {
+  expect words_of("a '", "“Kam!” 'em i tok.") == "Kam/'em/i/tok"
+}
+
 table Quotes | opening: Str | closing: Str {
   curly      | "“"          | "”"
   straight   | "\""         | "\""
