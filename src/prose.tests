@@ -61,6 +61,12 @@ test "a speaker who begins with a glottal stop stays with the speech" {
   expect words_of("a '", "“Kam!” 'em i tok.") == "Kam/'em/i/tok"
 }
 
+test "after speech, only a capital begins a sentence, however a glottal stop is typed" {
+  speech = "“Kam!” {each("", "'", "‘", "’", "ʻ", "ʼ", "ꞌ", "ʔ")}"
+  expect split("a ' ʔ", "{speech}em i tok.").size == 1
+  expect split("a ' ʔ", "{speech}{each("Em", "Ꞌem")} i go.").size == 2
+}
+
 table Quotes | opening: Str | closing: Str {
   curly      | "“"          | "”"
   straight   | "\""         | "\""
