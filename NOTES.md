@@ -37,7 +37,9 @@
   of 0 can be offered, but doesn't sway the order. If no word is in use, there's no primer.
 - A word is printed as it was first written, unless it later appears without its capitals.
 - A sentence ends at a blank line, or at `.`, `!`, `?` or `…` outside speech. Speech goes in `“ ”`,
-  `" "`, `„ “`, `« »`, `<< >>` or `< >`, and may have another kind of quotes inside it.
+  `" "`, `„ “`, `« »`, `<< >>` or `< >`, and may have another kind of quotes inside it. After `…`, or
+  a stop inside quotes or brackets, the sentence goes on if the next word begins with a small letter,
+  not counting a glottal stop.
 - A fixed lesson teaches only the letters that the teacher gave it. Open lessons slow down, to as few
   as one letter each, to reach a late fixed lesson. If that isn't enough, the command refuses.
 - An option can only be given once, so all the fixed lessons go in one file.

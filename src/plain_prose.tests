@@ -38,7 +38,12 @@ type Draft {
 fn Draft.ends_before(self, chunk: Str) -> Bool {
   if not @has_stop or not @closers.is_empty() { return false }
   is_after_speech = @text.bytes.last() is not some('.' | '!' | '?')
-  not (is_after_speech and chunk.bytes.decode_char(0) is some((c, _)) and unicode.is_lower(c))
+  first = chunk.chars.first_where(c => {
+    is_caseless = unicode.is_letter(c) and not unicode.is_lower(c) and not unicode.is_upper(c)
+    not is_caseless and c is not '\'' | '‘' | '’' | 'ꞌ'
+  })
+
+  not (is_after_speech and first is some(c) and unicode.is_lower(c))
 }
 
 fn Draft.add(edit self, chunk: Str, punctuation: [Char]) {

@@ -187,7 +187,19 @@ pub inline fn Draft.ends_before(self, story: Str, next: Size) -> Bool {
   if next - @end > 1 and story.bytes[@end..next].count(byte => byte == '\n') > 1 { return true }
   if not @has_stop or @speech != :outside { return false }
   is_after_speech = story[@end - 1] is not '.' | '!' | '?'
-  not (is_after_speech and story.bytes.decode_char(next) is some((c, _)) and unicode.is_lower(c))
+  not (is_after_speech and begins_small(story[next..]))
+}
+
+// A word that begins with a glottal stop may have its capital on the next letter.
+fn begins_small(text: Str) -> Bool {
+  for c in text.chars {
+    if unicode.is_upper(c) { return false }
+    if alphabet.plain_char(c) == '\'' { continue }
+    if unicode.is_lower(c) { return true }
+    if not unicode.is_letter(c) { return false }
+  }
+
+  false
 }
 
 pub fn Draft.add(edit self, punctuation: Punctuation, start: Size, chunk: Str) {
