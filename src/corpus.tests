@@ -29,6 +29,10 @@ test "a name keeps its capital" {
   expect shown(material_of("", ["Mama na Ani. Mi mama."]).words) == "mama/na/Ani/Mi"
 }
 
+test "any other word loses it, even if its apostrophe is typed in another way" {
+  expect shown(material_of("", ["Ma’a mi.", "mi ma'a."], "a i m '").words) == "ma'a/mi"
+}
+
 test "sentences come shortest first, once each and without marks" {
   expect shown(material_of("", ["Mi! Mi na mama. An|gi mi.", "Angi mi."]).sentences)
     == "Angi mi./Mi na mama./Mi!"
