@@ -102,6 +102,23 @@ fn check_against_plain(files: Invented, seed: Int, batch_size: Size) {
   }
 }
 
+test "no word is offered with a capital if it's ever written without one" (seed: u32) {
+  Invented { letters, texts } = invented.files(seed, 12)
+  punctuation = Punctuation.of(letters)
+  var small = Set<Text>()
+  for story in texts.stories {
+    for word in punctuation.words(story.body()) {
+      if not word.chars.any(c => unicode.is_upper(c)) { _ = small.add(vocabulary.key_of(word)) }
+    }
+  }
+
+  plan = [List.filled_by(letters.size(), at => Letter(at))]
+  counted = census.count_masks(letters, texts).0
+  (offered, _) = material(letters, texts, counted, plan, Amounts { words: 999, sentences: 0 })
+  names = offered.words.filter(word => word.text.chars.any(c => unicode.is_upper(c)))
+  expect shown(names.filter(name => small.has(vocabulary.key_of(name.text)))) == ""
+}
+
 test "the shortlist gives the same lessons as all of the material would" (seed: u32, size: u8) {
   files = invented.files(seed, size % 32)
   check_against_plain(files, seed, 1 + Int(size))
