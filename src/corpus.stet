@@ -3,7 +3,6 @@
 // A primer prints a few hundred words and sentences, however many there are. So a survey picks out
 // those that a lesson could want, and only they get their masks from the glossary.
 import parallel
-import unicode
 import ./alphabet { Alphabet, Letter }
 import ./census { Census }
 import ./glossary { Glossary, is_spelled, is_text_mask, is_word_mask, needs }
@@ -190,16 +189,16 @@ fn best_words(letters: Alphabet, texts: Texts, counted: Census, common: [Entry])
     uses: words.words[at].uses,
   })
 
-  var uncapitalized = Set<Text>()
+  var capitalized = Set<Text>()
   for entry in common {
     written = reading.word_at(counted.punctuation, texts, entry.offset)
     _ = words.note(letters, written)
     entries.push(entry)
-    if unicode.lower(written) != written { _ = uncapitalized.add(unicode.lower(written)) }
+    if vocabulary.has_capitals(written) { _ = capitalized.add(alphabet.normalize(written)) }
   }
 
   // A word loses its capitals if it's ever written without them.
-  for written in survey.find_written(letters, counted, texts, uncapitalized) {
+  for written in survey.find_without_capitals(letters, counted, texts, capitalized) {
     _ = words.note(letters, written)
   }
 

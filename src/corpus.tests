@@ -1,5 +1,6 @@
 import bitset { BitSet }
 import random
+import unicode
 import ./invented { Invented, texts_of }
 import ./practice { Lesson }
 import ./texts { Story }

@@ -227,8 +227,8 @@ fn each_checked(reader: Reader, piece: Piece, text: Str, visit: fn(Size, Str, Us
   }
 }
 
-// Returns those of the words that are written somewhere in just that way.
-pub fn find_written(
+// Returns each way that some normalized words are written without capitals, in the text's order.
+pub fn find_without_capitals(
   letters: Alphabet,
   counted: Census,
   texts: Texts,
@@ -238,13 +238,7 @@ pub fn find_written(
 
   if words.is_empty() { return Set() }
   order = packing.in_order(letters.size())
-  reader = Reader.new(
-    letters,
-    counted.punctuation,
-    counted.machine,
-    order,
-    Set.of(words.map(word => alphabet.normalize(word))),
-  )
+  reader = Reader.new(letters, counted.punctuation, counted.machine, order, words)
   found = parallel.map(texts.batches(census.batch_size, :between_words), batch => {
     var scanner = Scanner.new(reader), seen = Set<Text>()
     for piece in batch {
@@ -255,7 +249,8 @@ pub fn find_written(
         (_, _) => {},
         (edit kept, start, end) => {
           each_checked(reader, piece, piece.text[start..end], (_, written, _) => {
-            if words.has(written) { _ = kept.add(written) }
+            if vocabulary.has_capitals(written) { return }
+            if words.has(alphabet.normalize(written)) { _ = kept.add(written) }
           })
         },
       )

@@ -144,7 +144,7 @@ fn Vocabulary.find_or_add(edit self, written: Str) -> Size {
   at = @positions.get_or_insert(alphabet.normalize(text), @words.size)
   if at == @words.size {
     @words.push(Word { text })
-  } else if text != @words[at].text and text == unicode.lower(@words[at].text) {
+  } else if text != @words[at].text and has_capitals(@words[at].text) and not has_capitals(text) {
     @words[at].text = text  // It's no name, so its capital only began a sentence.
   }
 
@@ -157,3 +157,5 @@ fn Vocabulary.count(edit self, at: Size, uses: Uses) {
 }
 
 pub fn without_marks(written: Str) -> Text { written.replace("|", "") }
+
+pub fn has_capitals(written: Str) -> Bool { unicode.lower(written) != written }
