@@ -142,6 +142,8 @@ fn plan(input: Input, options: Planning) -> Planned {
     every schedule.parse_fixed(_, _) returned fixed { schedule.keeps_fixed(result.order, fixed) }
   }
 
+  claim if succeeds and options.fixed is not none { schedule.parse_fixed returned _ }
+
   Input { letters, texts, .. } = input
 
   // These say how to read the words, but a mistake in the words is reported first.
@@ -173,7 +175,22 @@ fn plan(input: Input, options: Planning) -> Planned {
   Planned { counted, readable: table.readable_after(order), order }
 }
 
+// If the teacher gave fixed lessons, they've been read, and this order keeps them.
+spec fn follows_the_teacher(command: Command, order: [List<Letter>]) -> Bool {
+  has_fixed = match command {
+    :lessons(printing) => printing.planning.fixed is not none
+    :order(planning) => planning.fixed is not none
+    :spell(_) => false
+  }
+
+  (not has_fixed or schedule.parse_fixed returned _)
+    and every schedule.parse_fixed(_, _) returned fixed { schedule.keeps_fixed(order, fixed) }
+}
+
 fn run(command: Command) -> Text {
+  claim before primer.printed(plan: printed) { follows_the_teacher(command, printed) }
+  claim before report.order(plan: printed) { follows_the_teacher(command, printed) }
+
   match command {
     :lessons(Printing { planning, max_words, max_sentences }) => {
       input = read_input(planning.files)

@@ -125,6 +125,11 @@ pub fn lay_out(fixed: Fixed, letter_count: Size, pace: Pace) -> List<Slot> {
     }
   }
 
+  // It only refuses if more open lessons come before a fixed one than there are letters for them.
+  claim if fails {
+    any number in fixed.keys() { number - fixed.size > free_letters(fixed, letter_count).size }
+  }
+
   last_fixed = fixed.keys().max() else 0
   free_count = free_letters(fixed, letter_count).size
   var left: Int = free_count
