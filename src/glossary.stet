@@ -51,7 +51,8 @@ pub fn Glossary.new(letters: Alphabet, counted: Census) -> Glossary {
 pub spec fn letters_in(letters: Alphabet, counted: Census, written: Str) -> List<Letter>? {
   word = alphabet.normal_form(written)
   key = if word.has(alphabet.mark) { vocabulary.key_of(written).bytes } else { word }
-  if counted.aside.entry(key) is some(known) {
+  is_marked = any marked in counted.marks.words { marked.bytes == key }
+  if is_marked and counted.aside.entry(key) is some(known) {
     return if known.stuck_at is none { some(known.spellings.flat_map(each => each)) } else { none }
   }
 
@@ -102,7 +103,7 @@ pub fn Glossary.word_mask(self, written: Str) -> Mask? {
 
   word = alphabet.normalize(written)
   key = if word.has(alphabet.mark) { vocabulary.key_of(written) } else { copy word }
-  if @counted.aside.position_of(key) is some(at) {
+  if @counted.marks.words.has(key) and @counted.aside.position_of(key) is some(at) {
     known = @counted.aside.words[at]
     return if known.stuck_at is none { known.mask } else { none }
   }

@@ -3,6 +3,7 @@ import bitset { BitSet }
 import unicode
 import ./alphabet { Alphabet, Letter, Unspellable }
 import ./source
+import ./splitting { letters_of }
 
 // A set of letters, with a bit for each. It's as wide as the alphabet needs: Yélî Dnye has some 90
 // sounds, so one machine word won't always do.
@@ -27,6 +28,15 @@ pub type Word {
   }
 
 fn Word.add_spelling(edit self, letters: Alphabet, written: Str) {
+  // The word waits for these letters as well, or is never offered if there are none.
+  claim if letters_of(letters.keys, alphabet.normalize(written)) is some(found) and found.size > 0 {
+    @spellings.has(found) and @stuck_at == old @stuck_at
+  } else {
+    @stuck_at is not none
+  }
+
+  claim every spelling in old @spellings { @spellings.has(spelling) }
+
   spelling = letters.spell(written) catch Unspellable(e) {
     @stuck_at = e.at
     return
