@@ -7,6 +7,16 @@
   number and the letters, and the command always chooses the practice.
 - Is a capital a letter to be taught separately? Here it isn't, so an alphabet in which `N` and `n`
   are different sounds can't be described.
+- Should a mark carry over to longer words? Here it holds only for the whole word. If just `san|ga`
+  is listed, `sanga-sanga` and `sangaim` are read with `ng`, and may be offered before `n` and `g`.
+  The alternative is to apply it to each part between hyphens, or wherever the word appears.
+- If the letters have no apostrophe but the word list has `ma'`, is a story's `ma'` that word? Here
+  it's `ma` and a closing quote, so its sentence is offered, though the listed word gets a warning.
+  The alternative leaves out every sentence in single quotes. In the same way, `”` is still
+  punctuation where `"` is a letter.
+- Should `Ani` replace a title's `ANI` as the way to print a name? Here the first is kept.
+- Is there a most letters that an alphabet can have? Here there isn't. The search takes ten seconds
+  on 3,000, so a long word list that's given as the letters by mistake can seem to hang.
 
 ## Rules that must always hold
 1. No lesson offers a word, a sentence or a story with a letter that hasn't been taught yet.
