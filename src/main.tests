@@ -1,5 +1,8 @@
 // These tests run the real main on a simulated machine.
+import random
+import unicode
 import server/scenarios { CommandResult, run_command, write_file }
+import ./vocabulary { key_of }
 
 fn with_files(scene: fn()) {
   scenarios.run(main, autostart: false, () => {
@@ -334,4 +337,139 @@ test "each word is first offered in the lesson that teaches its last letter" (
 
     expect taught.sorted() == ["a", "g", "n", "ng"]
   })
+}
+
+// One use of a word, on a line of the list or as a sentence of the story, and what's known of it.
+// If it can't be spelled, then it needs something that isn't a letter.
+data Use { typed: Text, word: Text, needs: List<Text> }
+
+const known_letters = ["a", "ng", "n", "g", "gw", "á"]
+
+// Returns what a printed lesson has under one label.
+fn field(lesson: Str, label: Str) -> List<Text> {
+  var items = List<Text>(), is_inside = false
+  for line in lesson.lines()[1..] {
+    if not line[..17].is_blank() { is_inside = line[..17].trim() == label }
+    if is_inside {
+      items.extend(line[17..].split_text("  ").map(item => Text(item)))
+    }
+  }
+
+  items
+}
+
+// Checks that `spell`, the lessons and the scores all read each word as it's known to be read. The
+// seed chooses the order of the letters.
+fn check_every_command(list: [Use], story: [Use], seed: Int) {
+  listed = [Use { typed: "aa", word: "aa", needs: ["a"] }] + list  // A primer needs some word.
+  uses = listed + story
+  spelled = uses.filter(use => use.needs.all(name => known_letters.has(name)))
+  var order = known_letters, rng = random.new(seed)
+  rng.shuffle(edit order)
+  with_files(() => {
+    write_file("letters", known_letters.join(" "))
+    write_file("words", listed.map(use => use.typed).join("\n"))
+    write_file("story", story.map(use => use.typed).join("\n\n"))
+    write_file("fixed", List.filled_by(order.size, at => "{at + 1}: {order[at]}").join("\n"))
+
+    var shown = Map<Text, Set<Text>>()
+    for line in run_command("spell letters words story").stdout.lines() {
+      (word, some(ways)) = line.cut(':') else panic("a word has no spelling")
+      if ways.contains("no letter matches") { continue }
+      shown[key_of(word)] = Set.of(ways.replace(" or ", "").words().map(name => Text(name)))
+    }
+
+    expect shown == Map.of(spelled, use => (use.word, Set.of(use.needs)))
+
+    lessons = run_command(
+      "lessons letters words story --fixed fixed --max-words 9999 --max-sentences 9999"
+    ).stdout
+    scores = run_command("order letters words story --fixed fixed").stdout
+    for at in 0..order.size {
+      lesson = lessons.split_text("\n\n").get(at) else panic("a lesson is missing")
+      readable = uses.filter(use => use.needs.all(name => order[..=at].has(name)))
+      words = field(lesson, "New words") + field(lesson, "More words")
+      expect Set.of(words.map(word => key_of(word))) == Set.of(readable.map(use => use.word))
+
+      sentences = story.filter(use => readable.has(use)).map(use => use.typed.replace("|", ""))
+      expect Set.of(field(lesson, "Sentences")) == Set.of(sentences)
+      is_completed = sentences.size == story.size and story.any(use => use.needs.has(order[at]))
+      expect field(lesson, "Whole stories").has("story") == is_completed
+
+      hundredths = 10_000 * readable.size / spelled.size
+      share = " {hundredths / 100}.{(hundredths % 100).zero_pad(2)}% "
+      expect lesson.contains(share) and scores.lines()[at].contains(share)
+    }
+  })
+}
+
+// A word with no hyphen, and how it splits by itself. The alphabet has no w.
+table Stem      | typed: Str | needs: Str {
+  bare          | "anga"     | "a ng"
+  marked        | "an|ga"    | "a n g"
+  marked_idly   | "a|nga"    | "a ng"
+  longer        | "angaa"    | "a ng"
+  accented      | "ángá"     | "á ng"
+  accent_marked | "án|gá"    | "á n g"
+  stuck         | "ngwa"     | "ng w a"
+  unstuck       | "n|gwa"    | "n gw a"
+}
+
+fn Stem.word(self) -> Text { @typed.replace("|", "") }
+
+type Typing = plain | capitals | accents_apart | true_hyphens | hard_hyphens
+
+data Joined { first: Stem, second: Stem?, third: Stem?, typing: Typing }
+
+fn Joined.stems(self) -> List<Stem> { [some(@first), @second, @third].filter_map(stem => stem) }
+
+fn Joined.word(self) -> Text { @stems().map(stem => stem.word()).join("-") }
+
+fn Joined.typed(self) -> Text {
+  typed = @stems().map(stem => stem.typed).join("-")
+  match @typing {
+    :plain => typed
+    :capitals => unicode.upper(typed)
+    :accents_apart => unicode.nfd(typed)
+    :true_hyphens => typed.replace("-", "\u{2010}")
+    :hard_hyphens => typed.replace("-", "\u{2011}")
+  }
+}
+
+// Returns the stems whose letters it needs, where it's written like this.
+fn Joined.ways(self, list: [Joined]) -> List<Stem> {
+  listed_alone = list.filter(line => line.stems().size == 1).map(line => line.first)
+  @stems().flat_map(stem => {
+    ways = listed_alone.filter(other => other.word() == stem.word())
+    if @stems().size == 1 or stem.typed.has('|') or ways.is_empty() { [stem].list() } else { ways }
+  })
+}
+
+fn Joined.use(self, list: [Joined], story: [Joined]) -> Use {
+  lines = list.filter(line => line.word() == @word())
+  told =
+    story.filter(other => other.word() == @word() and (lines.is_empty() or other.typed().has('|')))
+  ways = (lines + told).flat_map(other => other.ways(list))
+  Use {
+    typed: @typed(),
+    word: @word(),
+    needs: ways.flat_map(way => way.needs.words().map(name => Text(name))),
+  }
+}
+
+test "every command reads a joined word by its own marks, and else by the list's" (
+  stems: List<(Stem, Typing)>,
+  others: List<Joined>,
+  story: List<Joined>,
+  seed: u32,
+) with scenarios {
+  var list =
+    stems.map(((first, typing)) => Joined { first, second: none, third: none, typing }) + others
+  var rng = random.new(seed)
+  rng.shuffle(edit list)
+  check_every_command(
+    list.map(line => line.use(list, story)),
+    story.map(word => Use { ..word.use(list, story), typed: "“{word.typed()}!”" }),
+    seed,
+  )
 }
