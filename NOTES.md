@@ -7,9 +7,6 @@
   number and the letters, and the command always chooses the practice.
 - Is a capital a letter to be taught separately? Here it isn't, so an alphabet in which `N` and `n`
   are different sounds can't be described.
-- Should a mark carry over to longer words? Here it holds only for the whole word. If just `san|ga`
-  is listed, `sanga-sanga` and `sangaim` are read with `ng`, and may be offered before `n` and `g`.
-  The alternative is to apply it to each part between hyphens, or wherever the word appears.
 - If the letters have no apostrophe but the word list has `ma'`, is a story's `ma'` that word? Here
   it's `ma` and a closing quote, so its sentence is offered, though the listed word gets a warning.
   The alternative leaves out every sentence in single quotes. In the same way, `”` is still
@@ -21,7 +18,7 @@
 ## Rules that must always hold
 1. No lesson offers a word, a sentence or a story with a letter that hasn't been taught yet.
 2. A letter that's written with several characters counts as one. The longest match wins, unless
-   the team marks otherwise.
+   the team marks otherwise. A mark that carries into a part of a joined word is the team's mark.
 3. A lesson that the teacher fixed keeps its number and its letters.
 4. Every letter is taught, and in just one lesson.
 5. The same files and options always give the same primer.
@@ -35,6 +32,11 @@
 - A word that the team splits in two ways waits for the letters of both. A story's unmarked word is
   split as the word list has it, or by longest match if it isn't listed.
 - A hyphen inside a word keeps letters apart, as a mark does, unless it's part of a letter.
+- A joined word's part is split by its own marks, or else as the list has that whole part on any line,
+  or else by longest match. A story's marks don't carry into a part, and nothing carries from a joined
+  word back to its parts. A story's unmarked word that's listed whole is read as the list has it.
+- If the list splits a part in several ways, the joined word waits for the letters of them all.
+  `spell` shows each of those ways at least once, but not every combination.
 - An accented letter is a letter of its own, and has to be listed. How it was typed doesn't matter.
 - `'`, `‘`, `’`, `ʻ`, `ʼ` and `ꞌ` are all the same character. If a letter is written with it, or with
   other punctuation such as `:`, that character is part of a word wherever it appears in a story. So

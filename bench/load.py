@@ -19,11 +19,12 @@ WIDE = (
     "a i u e o â ê î ó é aa ii uu ee oo ââ êê îî óó éé a: i: u: e: o: â: ê:".split(),
 )
 
-# The name, the alphabet, words, stories, options, and how many rounds.
+# The name, the alphabet, words, stories, whether some words are joined, options, and how many rounds.
 LOADS = [
-    ("usual", SMALL, 50_000, 200, [], 10),
-    ("enlarged", SMALL, 1_000_000, 4_000, [], 1),
-    ("wide", WIDE, 50_000, 200, ["--beam", "1000"], 1),
+    ("usual", SMALL, 50_000, 200, False, [], 10),
+    ("joined", SMALL, 50_000, 200, True, [], 10),
+    ("enlarged", SMALL, 1_000_000, 4_000, False, [], 1),
+    ("wide", WIDE, 50_000, 200, False, ["--beam", "1000"], 1),
 ]
 
 
@@ -46,6 +47,19 @@ def invent_words(rng, consonants, vowels, count):
     return list(words.values())
 
 
+def join_some(rng, words):
+    """Keeps four dozen marks, and doubles or joins one word in ten. Every marked word is in one."""
+    marked = [word for word in words if "|" in word][:48]
+    words = [word if word in marked else word.replace("|", "") for word in words]
+    stems = words[:]
+    firsts = marked + rng.choices(stems, k=len(words) // 10 - len(marked))
+    rng.shuffle(firsts)
+    for at, first in zip(range(9, len(words), 10), firsts):
+        if "|" not in words[at]:
+            words[at] = f"{first}-{rng.choice([first, rng.choice(stems)])}".replace("|", "")
+    return words
+
+
 def invent_sentence(rng, words, odds):
     chosen = [word.replace("|", "") for word in rng.choices(words, cum_weights=odds, k=rng.randint(3, 12))]
     for at in range(len(chosen) - 1):
@@ -61,9 +75,11 @@ def invent_sentence(rng, words, odds):
     return " ".join(chosen) + stop
 
 
-def invent(folder, alphabet, word_count, story_count):
+def invent(folder, alphabet, word_count, story_count, has_joined=False):
     rng = random.Random(word_count)
     words = invent_words(rng, *alphabet, word_count)
+    if has_joined:
+        words = join_some(rng, words)
     odds = falling(word_count, 1)
     os.makedirs(folder, exist_ok=True)
 
@@ -104,12 +120,12 @@ def one_round(program, folder, story_count, options):
 
 
 def main(programs):
-    for name, alphabet, word_count, story_count, options, rounds in LOADS:
+    for name, alphabet, word_count, story_count, has_joined, options, rounds in LOADS:
         folder = f"tmp/load/{name}"
         if not os.path.exists(f"{folder}/letters"):
             # A child inherits its parent's peak memory, so this process has to stay small.
             if os.fork() == 0:
-                invent(folder, alphabet, word_count, story_count)
+                invent(folder, alphabet, word_count, story_count, has_joined)
                 os._exit(0)
             os.wait()
 

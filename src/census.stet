@@ -6,6 +6,7 @@ import parallel
 import ./alphabet { Alphabet, Letter }
 import ./audit
 import ./automaton { Automaton }
+import ./joining { Stems }
 import ./packing
 import ./prose { Punctuation }
 import ./reading { Malformed, Marks, Reader }
@@ -119,10 +120,11 @@ fn take_census(
   claim if succeeds { result.is_for(letters) }
 
   punctuation = Punctuation.of(letters)
-  (marks, machine) = parallel.both_complete(
+  (written_marks, machine) = parallel.both_complete(
     () => reading.find_marks(punctuation, texts),
     () => Automaton.new(letters, punctuation),
   )
+  marks = written_marks.carried(letters, punctuation, machine, texts)
   reader = Reader.new(letters, punctuation, machine, order, marks.words)
   batches = texts.batches(size, :between_words)
 
@@ -148,7 +150,7 @@ fn take_census(
   }
 
   // Only now can the marked words' masks be known.
-  (aside, first_offsets) = look_up(letters, texts, set_aside)
+  (aside, first_offsets) = look_up(letters, texts, marks, set_aside)
   sinks.truncate(1)
   sinks[0].clear()
   for word in aside.words {
@@ -164,10 +166,11 @@ fn take_census(
 }
 
 // Returns the words of some uses, and where each first appears. The cores share out the words.
-fn look_up(letters: Alphabet, texts: Texts, uses: [Use]) -> (Vocabulary, List<Size>) {
+fn look_up(letters: Alphabet, texts: Texts, marks: Marks, uses: [Use]) -> (Vocabulary, List<Size>) {
   if uses.is_empty() { return (Vocabulary.new(), []) }
+  stems = if marks.any_is_carried { stems_among(letters, texts, uses) } else { Stems.empty() }
   var parts = parallel.filled_by(part_count, part => {
-    var words = Vocabulary.new(), first_offsets = List<Size>()
+    var words = Vocabulary.new(stems), first_offsets = List<Size>()
     for use in uses {
       if use.part != part { continue }
       written = texts.slice(use.offset, use.size)
@@ -190,6 +193,11 @@ fn look_up(letters: Alphabet, texts: Texts, uses: [Use]) -> (Vocabulary, List<Si
   }
 
   (all, first_offsets)
+}
+
+fn stems_among(letters: Alphabet, texts: Texts, uses: [Use]) -> Stems {
+  listed = uses.filter(use => use.offset < texts.word_list.size)
+  Stems.of(letters, listed.map(use => texts.slice(use.offset, use.size)))
 }
 
 fn Sink.read(edit self, reader: Reader, batch: [Piece], goal: Goal) {

@@ -111,10 +111,10 @@ test "and so is any list" (alphabet: u8, keystrokes: List<Keystroke>) {
 }
 
 // The plain code gives the same answers ten times as slowly, so no other test here would notice.
-test "only a word that's marked somewhere or can't be spelled leaves the fast path" {
+test "only a word that a mark reaches, or that can't be spelled, leaves the fast path" {
   letters = Alphabet.parse("a n g ng á ŋ ꞌ a:")
   texts = texts_of("anga 70\nNá\t3\r\na-ŋa\nnan|ga 2\na’a: 12345678\n", [
-    Story.new("", "“Anga, ŊA\u{301} aꞌa!”\r\n\r\nNanga (a-ga) xa an."),
+    Story.new("", "“Anga, ŊA\u{301} aꞌa!”\r\n\r\nNanga (a-ga) xa an. A-nanga, a-anga."),
   ])
 
   counted = count_masks(letters, texts).0
@@ -131,5 +131,5 @@ test "only a word that's marked somewhere or can't be spelled leaves the fast pa
     )
   }
 
-  expect slow == ["nan|ga 2", "Nanga", "xa"]
+  expect slow == ["nan|ga 2", "Nanga", "xa", "A-nanga,"]
 }

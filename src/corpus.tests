@@ -58,7 +58,8 @@ test "what can't be spelled is left out, with its sentence and its story" {
 
 test "a loose mark can't make a sentence easier, as it's written or as it's printed" {
   expect material_of("", ["Mi an|g-|"]).sentences[0].mask.list() == [0, 1, 2, 3, 4, 5]
-  expect material_of("an|g", ["Mi ang-|"]).sentences[0].mask.list() == [0, 1, 2, 3, 4, 5]
+  expect material_of("an|g", ["Mi a|ng-|"]).sentences[0].mask.list() == [0, 1, 2, 3, 4, 5]
+  expect material_of("an|g", ["Mi ang-|"]).sentences[0].mask.list() == [0, 1, 2, 3, 4]
 }
 
 test "a lone dash is never offered as a word" {

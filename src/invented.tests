@@ -9,6 +9,7 @@ pub data Invented { letters: Alphabet, texts: Texts }
 
 const usual_letters = ["a", "n", "g", "ng", "á", "ŋ", "'", "aa", "g\u{303}", "a:", "ngg", "-"]
 const oddities = ["|", "|", "|", "-", "x", "3", "’", "ꞌ", ".", "\u{301}", "#", "\u{feff}"]
+const hyphens: List<Text> = ["-", "-", "\u{2010}", "\u{2011}"]
 const openings = ["“", "\"", "(", "—", "‘", "|", ".|", "<<"]
 const closings = [".", ".", ".", ",", "!”", "?\"", "…", "-", ".|", ">>", "—"]
 const gaps = ["\n", "\n\n", "\r\n", "\r\n \r\n", "  ", "\u{a0}", "—", " - ", "\n\u{2003}\n", "\t"]
@@ -49,11 +50,16 @@ pub fn files(seed: Int, size: Size) -> Invented {
 
   rarity = pick(edit rng, [3, 10, 100])
   longest = pick(edit rng, [2, 4, 4, 30])
-  words = List.filled_by(1 + size, _ => {
+  var words = List.filled_by(1 + size, _ => {
     List
       .filled_by(1 + rng.below(longest), _ => names[rng.below(names.size)][..])
       .map(name => Text(name))
   })
+
+  for _ in 0..size / 4 {
+    joined = pick(edit rng, words) + [pick(edit rng, hyphens)] + pick(edit rng, words)
+    words.insert(rng.below(words.size + 1), joined)
+  }
 
   var word_list = ""
   for word in words[..rng.below(words.size + 1)] {

@@ -1,14 +1,16 @@
 // Decides how each word is read. Most come straight from the automaton. The rest are spelled by the
 // plain code, or else set aside for a Vocabulary: those that can't be spelled, and every use of a
-// word that's marked anywhere.
+// word that's marked anywhere, or that has such a word for a part.
 import parallel
 import unicode
 import ./alphabet { Alphabet, Letter, Unspellable }
 import ./audit
-import ./automaton { Automaton }
+import ./automaton { Automaton, Step }
 import ./blocks { Speller }
+import ./joining
 import ./packing
 import ./prose { Punctuation }
+import ./skimming
 import ./splitting { is_simple, letters_of, pieces_of, typed }
 import ./tally
 import ./texts { Piece, Texts }
@@ -156,8 +158,9 @@ pub fn Reader.may_be_aside(self, chunk: [u8]) -> Bool {
 
 // The team's marks. One is loose if taking it out would change where its word begins or ends.
 pub data Marks {
-  words: Set<Text> = Set(),  // the normalized form of every word that has one somewhere
+  words: Set<Text> = Set(),  // the normalized form of every word that one may reach
   any_is_loose: Bool = false,
+  any_is_carried: Bool = false,  // Some joined word has a marked word for a part.
 }
 
 pub fn find_marks(punctuation: Punctuation, texts: Texts) -> Marks {
@@ -177,12 +180,9 @@ pub fn find_marks(punctuation: Punctuation, texts: Texts) -> Marks {
 
 fn Marks.add(edit self, punctuation: Punctuation, piece: Piece) {
   is_list = piece.story is none
-  var rest = piece.text
-  while rest.bytes.find(alphabet.mark) is some(at) {
-    start = (last_boundary(rest.bytes[..at], is_list) else -1) + 1
-    end = at + next_boundary(rest.bytes[at..], is_list)
+  each_with(piece, "|", text => {
     var unmarked = List<Text>()
-    each_written(punctuation, rest[start..end], is_list, (_, written, _) => {
+    each_written(punctuation, text, is_list, (_, written, _) => {
       word = vocabulary.without_marks(written)
       if word.size < written.size { _ = @words.add(alphabet.normalize(word)) }
       unmarked.push(word)
@@ -190,13 +190,95 @@ fn Marks.add(edit self, punctuation: Punctuation, piece: Piece) {
 
     if not is_list {
       var bare = List<Text>()
-      punctuation.each_word(
-        vocabulary.without_marks(rest[start..end]),
-        (_, word) => bare.push(word),
-      )
+      punctuation.each_word(vocabulary.without_marks(text), (_, word) => bare.push(word))
       if bare != unmarked { @any_is_loose = true }
     }
+  })
+}
 
+// Adds every joined word that has a marked word for a part. Stems decides which marks hold there.
+pub fn Marks.carried(
+  take self,
+  letters: Alphabet,
+  punctuation: Punctuation,
+  machine: Automaton,
+  texts: Texts,
+) -> Marks {
+  if @words.is_empty() or not joining.hyphens_join(letters) { return self }
+  sieve = Sieve.new(letters, machine, @words)
+  hyphens = alphabet.typed_forms('-').map(c => "{c}")
+  found = parallel.map(texts.batches(1 << 17, :between_words), batch => {
+    var joined = Set<Text>()
+    for piece in batch {
+      for hyphen in hyphens {
+        each_with(piece, hyphen, text => {
+          if not sieve.may_have_part(text) { return }
+          each_written(punctuation, text, piece.story is none, (_, written, _) => {
+            word = vocabulary.key_of(written)
+            if word.split('-').any(part => @words.has(part)) { joined.put(word) }
+          }) catch Malformed(_) {}  // The census reports it.
+        })
+      }
+    }
+
+    joined
+  })
+
+  @any_is_carried = found.any(joined => not joined.is_empty())
+  for joined in found { @words.add_all(joined) }
+  self
+}
+
+// Rules out most joined words without the plain code, by the weight of each part's letters.
+type Sieve { machine: read Automaton, weights: List<u64>, suspects: Filter }
+
+fn Sieve.new(letters: Alphabet, machine: Automaton, words: Set<Text>) -> Sieve {
+  from machine
+
+  var weights = List.filled(automaton.digit_base(letters), u64(0))
+  for letter in 0..letters.size() {
+    weights[automaton.digit_of(letters, letter)] = skimming.weight_of(letter)
+  }
+
+  var suspects = Filter.new(4 * words.size)
+  for word in words {
+    pieces = letters.split(word) catch Unspellable(_) { continue }
+    suspects.add([pieces.sum(piece => weights[automaton.digit_of(letters, piece)])])
+  }
+
+  Sieve { machine, weights, suspects }
+}
+
+// Says whether a text's first chunk may have one of the words for a part.
+fn Sieve.may_have_part(self, text: [u8]) -> Bool {
+  hyphen = @weights.size - 1
+  var state = automaton.start, flags: u8 = 0, weight: u64 = 0
+  for at in 0..=text.size {
+    byte = text.get(at) else ' '
+    Step { next, flags: raised, digits, .. } = @machine.step(state, byte)
+
+    // A hyphen's digit waits for the letter after it, so it's always the first of its step.
+    if digits[0] == hyphen {
+      if @suspects.has([weight]) { return true }
+      weight = 0
+    }
+
+    weight += @weights[digits[0]] + @weights[digits[1]] + @weights[digits[2]]
+    (state, flags) = (next, flags | raised)
+    if automaton.is_space(byte) { break }
+  }
+
+  @suspects.has([weight]) or flags & automaton.unusual != 0
+}
+
+// Visits each line of the list, or chunk of a story, that has a certain character.
+inline fn each_with(piece: Piece, character: Str, visit: fn(Str)) {
+  is_list = piece.story is none
+  var rest = piece.text
+  while rest.bytes.find_bytes(character) is some(at) {
+    start = (last_boundary(rest.bytes[..at], is_list) else -1) + 1
+    end = at + next_boundary(rest.bytes[at..], is_list)
+    visit(rest[start..end])
     rest = rest[end..]
   }
 }

@@ -2,6 +2,7 @@
 import bitset { BitSet }
 import unicode
 import ./alphabet { Alphabet, Letter, Unspellable }
+import ./joining { Stems }
 import ./source
 import ./splitting { letters_of }
 
@@ -49,19 +50,25 @@ fn Word.add_spelling(edit self, letters: Alphabet, written: Str) {
   @spellings.push(spelling)
 }
 
+fn Word.add_readings(edit self, letters: Alphabet, stems: Stems, written: Str) {
+  stems.each_reading(written, reading => @add_spelling(letters, reading))
+}
+
 pub type Vocabulary {
   pub readonly words: List<Word> = [],
   positions: Map<Text, Size> = Map(),
+  stems: Stems,
   total_uses: Uses = 0,  // While this fits in an Int, so does the sum for any group of words.
 }
   claim every _, at in @positions { at < @words.size }
 
-pub fn Vocabulary.new() -> Vocabulary { Vocabulary {} }
+pub fn Vocabulary.new(take stems: Stems = Stems.empty()) -> Vocabulary { Vocabulary { stems } }
 
 // Reads a word on each line, with an optional count of how often it's used.
 pub fn Vocabulary.parse(letters: Alphabet, file: Str) -> Vocabulary {
-  var vocabulary = Vocabulary {}
-  for line in source.lines(file) {
+  lines = source.lines(file)
+  var vocabulary = Vocabulary.new(Stems.of(letters, lines.map(line => split_entry(line.text).0)))
+  for line in lines {
     (written, uses) = parse_entry(line.text)
       else fail line.mistake("expected one word, and then a count or nothing")
 
@@ -73,9 +80,11 @@ pub fn Vocabulary.parse(letters: Alphabet, file: Str) -> Vocabulary {
   vocabulary
 }
 
+fn split_entry(line: Str) -> (Str, Str) { unicode.split_prefix_where(line, c => not c.is_space()) }
+
 // The line has to be trimmed, and to have no comment.
 pub fn parse_entry(line: Str) -> (Str, Uses)? {
-  (written, rest) = unicode.split_prefix_where(line, c => not c.is_space())
+  (written, rest) = split_entry(line)
   if written.chars.all(c => c is '|' | '-') { return none }
   if rest.is_empty() { return (written, 1) }
   (written, try Uses.of(try unicode.trim(rest).to_int()))
@@ -84,7 +93,7 @@ pub fn parse_entry(line: Str) -> (Str, Uses)? {
 // Counts a line of the word list, and returns the word's position.
 pub fn Vocabulary.add_entry(edit self, letters: Alphabet, written: Str, uses: Uses) -> Size {
   at = @find_or_add(written)
-  @words[at].add_spelling(letters, written)
+  @words[at].add_readings(letters, @stems, written)
   @words[at].is_settled = true
   @count(at, uses)
   at
@@ -103,9 +112,9 @@ pub fn Vocabulary.note(edit self, letters: Alphabet, written: Str) -> Size {
   at = @find_or_add(written)
   edit word = @words[at]
   if written.has(alphabet.mark) {
-    word.add_spelling(letters, written)
+    word.add_readings(letters, @stems, written)
   } else if not word.is_settled {
-    word.add_spelling(letters, written)
+    word.add_readings(letters, @stems, written)
     word.is_settled = true
   }
 
@@ -113,7 +122,10 @@ pub fn Vocabulary.note(edit self, letters: Alphabet, written: Str) -> Size {
 }
 
 // Returns the form in which a word is looked up.
-pub fn key_of(written: Str) -> Text { alphabet.normalize(without_marks(written)) }
+pub fn key_of(written: Str) -> Text {
+  if not written.has(alphabet.mark) { return alphabet.normalize(written) }
+  alphabet.normalize(without_marks(written))
+}
 
 pub fn Vocabulary.position_of(self, key: Str) -> Size? {
   claim if result is some(at) {
@@ -134,7 +146,7 @@ pub spec fn Vocabulary.entry(self, key: [u8]) -> Word? {
 
 // The other vocabulary can't have any of the same words.
 pub fn Vocabulary.append(edit self, take other: Vocabulary) {
-  Vocabulary { words, positions, total_uses } = take other
+  Vocabulary { words, positions, total_uses, .. } = take other
   @total_uses = @total_uses.checked_add(total_uses) else fail TooManyUses {}
   for (key, at) in take positions.into_list() { @positions.put(key, @words.size + at) }
   @words.append(words)
@@ -150,12 +162,13 @@ pub fn Vocabulary.keys(self) -> List<Text> {
 pub spec fn Vocabulary.key_list(self) -> [Text] { @positions.entry_list().map(each => each.key) }
 
 fn Vocabulary.find_or_add(edit self, written: Str) -> Size {
-  text = without_marks(written)
-  at = @positions.get_or_insert(alphabet.normalize(text), @words.size)
+  at = @positions.get_or_insert(key_of(written), @words.size)
   if at == @words.size {
-    @words.push(Word { text })
-  } else if text != @words[at].text and has_capitals(@words[at].text) and not has_capitals(text) {
-    @words[at].text = text  // It's no name, so its capital only began a sentence.
+    @words.push(Word { text: without_marks(written) })
+  } else if written != @words[at].text
+      and has_capitals(@words[at].text)
+      and not has_capitals(written) {
+    @words[at].text = without_marks(written)  // It's no name, so its capital only began a sentence.
   }
 
   at
