@@ -285,6 +285,53 @@ test "no mark carries where a letter is written with a hyphen" with scenarios {
   })
 }
 
+test "a story's word is the listed one that was left out, if it has that word's apostrophe"
+    with scenarios {
+  with_files(() => {
+    write_file("letters", "m a i k\n")
+    write_file("words", "mama' 5\nkam\n")
+    write_file("story", "Mama' i kam. Mama i kam.\n")
+    write_file("fixed", "1: m a i k\n")
+    stdout = """
+      Lesson 1: m a i k
+        New words      kam  i  Mama
+        Sentences      Mama i kam.
+        So far         3 words, 100.00% of all uses
+
+      """
+    expect run_command("lessons letters words story --fixed fixed")
+      == CommandResult { stdout, stderr: warning_of("mama'") }
+  })
+}
+
+test "any other apostrophe at a word's edge is a quote" with scenarios {
+  with_files(() => {
+    write_file("letters", "m a i k\n")
+    write_file("words", "'ama 5\nkam\n")
+    write_file("story", "Mi kam, ’ama! Kam, ‘mama’, kam.\n")
+    write_file("fixed", "1: m a k\n2: i\n")
+    stdout = """
+      Lesson 1: m a k
+        New words      kam  mama
+        Sentences      Kam, ‘mama’, kam.
+        So far         2 words, 83.33% of all uses
+
+      Lesson 2: i
+        New words      Mi
+        More words     kam  mama
+        Sentences      Kam, ‘mama’, kam.
+        So far         3 words, 100.00% of all uses
+
+      """
+    expect run_command("lessons letters words story --fixed fixed")
+      == CommandResult { stdout, stderr: warning_of("'ama") }
+  })
+}
+
+fn warning_of(word: Str) -> Text {
+  "primer: left out 1 word that the letters don't spell:\n  {word} (no letter matches at ', U+0027)\n"
+}
+
 // The rest checks the printed primer from end to end. Its words are built from known letters, so it
 // needs no speller of its own. The alphabet has no x.
 type Sound = a | n | g | ng | x
