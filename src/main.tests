@@ -520,3 +520,55 @@ test "every command reads a joined word by its own marks, and else by the list's
     seed,
   )
 }
+
+// A word's letters, which may have an apostrophe on either side.
+table Core | typed: Str | needs: Str {
+  plain    | "anga"     | "a ng"
+  accented | "gwá"      | "gw á"
+  marked   | "án|gá"    | "á n g"
+  joined   | "anga-gwá" | "a ng gw á"
+}
+
+// A saltillo is never a quote.
+table Apostrophe | typed: Str {
+  straight       | "'"
+  opening        | "‘"
+  closing        | "’"
+  saltillo       | "ꞌ"
+}
+
+data Edged { before: Apostrophe?, core: Core, after: Apostrophe?, is_capital: Bool }
+
+fn Edged.typed(self, gap: Str) -> Text {
+  core = if @is_capital { unicode.upper(@core.typed) } else { @core.typed }
+  "{@before?.typed else ""}{gap}{core}{gap}{@after?.typed else ""}"
+}
+
+fn Edged.has_apostrophe(self) -> Bool { @before is not none or @after is not none }
+
+// Every apostrophe of the listed word is in the same place here.
+fn Edged.shows(self, listed: Edged) -> Bool {
+  @core == listed.core
+    and (listed.before is none or @before is not none)
+    and (listed.after is none or @after is not none)
+}
+
+fn Edged.use(self, take typed: Text, is_left_out: Bool) -> Use {
+  needs = if is_left_out { "'" } else { @core.needs }
+  Use { typed, word: @core.typed.replace("|", ""), needs: needs.words().map(name => Text(name)) }
+}
+
+test "every command takes an apostrophe for a quote, unless the list has the word with it" (
+  list: List<Edged>,
+  story: List<(Edged, Bool)>,
+  seed: u32,
+) with scenarios {
+  told = story.map(((word, is_apart)) => {
+    is_listed = list.any(line => line.has_apostrophe() and word.shows(line))
+    has_saltillo = word.before == :saltillo or word.after == :saltillo
+    typed = word.typed(if is_apart { "…" } else { "" })
+    word.use("“{typed}!”", has_saltillo or (is_listed and not is_apart))
+  })
+
+  check_every_command(list.map(line => line.use(line.typed(""), line.has_apostrophe())), told, seed)
+}
