@@ -7,10 +7,6 @@
   number and the letters, and the command always chooses the practice.
 - Is a capital a letter to be taught separately? Here it isn't, so an alphabet in which `N` and `n`
   are different sounds can't be described.
-- If the letters have no apostrophe but the word list has `ma'`, is a story's `ma'` that word? Here
-  it's `ma` and a closing quote, so its sentence is offered, though the listed word gets a warning.
-  The alternative leaves out every sentence in single quotes. In the same way, `”` is still
-  punctuation where `"` is a letter.
 - Should `Ani` replace a title's `ANI` as the way to print a name? Here the first is kept.
 - Is there a most letters that an alphabet can have? Here there isn't. The search takes ten seconds
   on 3,000, so a long word list that's given as the letters by mistake can seem to hang.
@@ -23,11 +19,12 @@
 4. Every letter is taught, and in just one lesson.
 5. The same files and options always give the same primer.
 6. Rescoring fifty thousand words feels instant.
+7. A word that the letters don't spell is never offered, and nor is its sentence or its whole story.
+8. `spell`, the lessons and the scores all read a word in the same way.
 
 ## Other rules
-- A word that the letters don't spell is never offered, and nor is its sentence or its whole story.
-  It gets a warning, doesn't count in any percentage, and doesn't change the exit code. That includes
-  numbers, and words with a symbol or stray punctuation inside.
+- A word that the letters don't spell gets a warning, doesn't count in any percentage, and doesn't
+  change the exit code. That includes numbers, and words with a symbol or stray punctuation inside.
 - The longest match never backs up. With the letters `a`, `ab` and `bc`, the word `abc` needs a mark.
 - A word that the team splits in two ways waits for the letters of both. A story's unmarked word is
   split as the word list has it, or by longest match if it isn't listed.
@@ -41,6 +38,10 @@
 - `'`, `‘`, `’`, `ʻ`, `ʼ` and `ꞌ` are all the same character. If a letter is written with it, or with
   other punctuation such as `:`, that character is part of a word wherever it appears in a story. So
   a language with a glottal stop should put speech in double quotes.
+- If no letter has an apostrophe, a story's word is a listed one such as `'ama`, `mama'` or `'ama'`
+  when each of that word's apostrophes is right against it, in the same place. It's then no use of
+  the word without them. If several listed words fit, it's the longest, and then the one with more
+  apostrophes at its end.
 - A letter can't have a comma, `|`, `#`, a control character or an invisible one, such as a
   zero-width space or joiner.
 - A line may end with LF, CR LF, CR, or Unicode's line or paragraph separator.

@@ -189,6 +189,7 @@ fn build(letters: Alphabet, take nodes: List<Node>, punctuation: Punctuation) ->
   }
 
   for c in punctuation.chars {
+    if punctuation.depends_on_word(c) { continue }  // That leaves its chunk unusual.
     closing = Step { next: after_word, flags: punctuated | special }
     is_hyphen = alphabet.plain_char(c) == '-'
     builder.connect(start, c, Step { flags: punctuated | special })

@@ -9,7 +9,7 @@ fn run(machine: Automaton, chunk: Str) -> List<Int>? {
 
 fn spelled(file: Str, chunk: Str) -> Text? {
   letters = Alphabet.parse(file)
-  digits = try run(Automaton.new(letters, Punctuation.of(letters)), chunk)
+  digits = try run(Automaton.new(letters, Punctuation.of(letters, "")), chunk)
   digits.map(digit => copy (letters.names.get(digit - 1) else "-")).join(" ")
 }
 
@@ -79,7 +79,7 @@ test "a chunk that isn't unusual is one word, spelled as the plain code spells i
   })
 
   letters = Alphabet.parse(parts[rng.below(2)..].join(" ") + " " + names.join(" "))
-  punctuation = Punctuation.of(letters)
+  punctuation = Punctuation.of(letters, "")
   machine = Automaton.new(letters, punctuation)
 
   // One that failed its audit would be replaced, and only the speed would show it.
@@ -108,7 +108,7 @@ test "a chunk that isn't unusual is one word, spelled as the plain code spells i
 
 test "the audit finds a slip in any step that a word takes" {
   letters = Alphabet.parse("a n g ng ŋ")
-  punctuation = Punctuation.of(letters)
+  punctuation = Punctuation.of(letters, "")
   var machine = Automaton.new(letters, punctuation), state = start
   text = "“Nga-ŋan, gang ".bytes
   at = each(0..text.size)

@@ -119,7 +119,7 @@ fn take_census(
 ) -> Census {
   claim if succeeds { result.is_for(letters) }
 
-  punctuation = Punctuation.of(letters)
+  punctuation = Punctuation.of(letters, texts.word_list)
   (written_marks, machine) = parallel.both_complete(
     () => reading.find_marks(punctuation, texts),
     () => Automaton.new(letters, punctuation),

@@ -106,7 +106,7 @@ fn check_against_plain(files: Invented, seed: Int, batch_size: Size) {
 
 test "no word is offered with a capital if it's ever written without one" (seed: u32) {
   Invented { letters, texts } = invented.files(seed, 12)
-  punctuation = Punctuation.of(letters)
+  punctuation = Punctuation.of(letters, texts.word_list)
   var small = Set<Text>()
   for story in texts.stories {
     for word in punctuation.words(story.body()) {

@@ -61,6 +61,12 @@ pub fn files(seed: Int, size: Size) -> Invented {
     words.insert(rng.below(words.size + 1), joined)
   }
 
+  for _ in 0..pick(edit rng, [0, 0, size / 4]) {
+    (before, after) = pick(edit rng, [(1, 0), (0, 1), (1, 1)])
+    edged = List.filled(before, Text("'")) + pick(edit rng, words) + List.filled(after, Text("’"))
+    words.insert(rng.below(words.size + 1), edged)
+  }
+
   var word_list = ""
   for word in words[..rng.below(words.size + 1)] {
     written = typed(edit rng, word, rarity).replace("#", "x")

@@ -13,20 +13,21 @@ data Passage { text: Text, words: List<Size> }
 
 pub type Corpus {
   pub readonly letters: Alphabet,
+  word_list: Text,
   vocabulary: Vocabulary,
   sentences: Map<Text, List<Size>> = Map(),  // A sentence that's repeated is kept once.
   stories: List<Passage> = [],
 }
 
 pub fn Corpus.new(take letters: Alphabet, word_list: Str) -> Corpus {
-  Corpus { vocabulary: Vocabulary.parse(letters, word_list), letters }
+  Corpus { vocabulary: Vocabulary.parse(letters, word_list), letters, word_list }
 }
 
 pub fn Corpus.words(self) -> [Word] { @vocabulary.words }
 
 pub fn Corpus.add_story(edit self, name: Str, story: Str) {
   var story_words = List<Size>()
-  for sentence in plain_prose.sentences(@letters, story) {
+  for sentence in plain_prose.sentences(@letters, @word_list, story) {
     words = sentence.words.map(written => @vocabulary.add_use(@letters, written))
     story_words.extend(words)
     @sentences[vocabulary.without_marks(sentence.text)] = words

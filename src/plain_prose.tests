@@ -2,6 +2,8 @@
 // with.
 import unicode
 import ./alphabet { Alphabet }
+import ./source
+import ./vocabulary { key_of }
 
 // The text is on one line. It and the words still have their marks.
 pub data Sentence { text: Text, words: List<Str> }
@@ -10,7 +12,10 @@ pub data Sentence { text: Text, words: List<Str> }
 // that a digit, or a letter that the team forgot to list, can't slip into a lesson.
 const usual_punctuation = ".,;:!?…¿¡()[]\"'“”„«»‹›<>-–—"
 
-pub fn sentences(letters: Alphabet, story: Str) -> List<Sentence> {
+pub fn sentences(letters: Alphabet, word_list: Str, story: Str) -> List<Sentence> {
+  from story
+
+  listed = Set.of(source.lines(word_list).map(line => key_of(unicode.words(line.text)[0])))
   punctuation = usual_punctuation.char_list().filter(c => not letters.writes_with(c))
   var found = List<Sentence>(), draft = Draft {}
   for line in story.lines() {
@@ -18,7 +23,7 @@ pub fn sentences(letters: Alphabet, story: Str) -> List<Sentence> {
     if chunks.is_empty() { draft.finish(edit found) }
     for chunk in chunks {
       if draft.ends_before(chunk) { draft.finish(edit found) }
-      draft.add(chunk, punctuation)
+      draft.add(chunk, punctuation, listed)
     }
   }
 
@@ -46,7 +51,7 @@ fn Draft.ends_before(self, chunk: Str) -> Bool {
   not (is_after_speech and first is some(c) and unicode.is_lower(c))
 }
 
-fn Draft.add(edit self, chunk: Str, punctuation: [Char]) {
+fn Draft.add(edit self, chunk: Str, punctuation: [Char], listed: Set<Text>) {
   from chunk
 
   if not @text.is_empty() { @text.push(' ') }
@@ -57,12 +62,30 @@ fn Draft.add(edit self, chunk: Str, punctuation: [Char]) {
     (word, closing) = unicode.split_suffix_where(rest, c => is_among(punctuation, c))
     @follow(opening)
     if word.bytes.any(byte => byte != alphabet.mark) {
-      @words.push(word)
+      @words.push(as_listed(part, opening.size, opening.size + word.size, listed))
       @has_stop = false
     }
 
     @follow(closing)
   }
+}
+
+// Returns the word from `start` to `end`, with the apostrophes that make it a listed word, if any.
+fn as_listed(part: Str, start: Size, end: Size, listed: Set<Text>) -> Str {
+  from part
+
+  cuts = unicode.char_indices(part).map(((at, _)) => Int(at)) + [Int(part.size)]
+  var best = (0, 0, Int(start), Int(end))
+  for first in cuts.filter(at => at <= start) {
+    for last in cuts.filter(at => at >= end) {
+      (before, after) = (key_of(part[first..start]), key_of(part[end..last]))
+      if (before + after).chars.all(c => c == '\'') and listed.has(key_of(part[first..last])) {
+        best = max(best, (before.size + after.size, after.size, first, last))
+      }
+    }
+  }
+
+  part[best.2..best.3]
 }
 
 // Each opening quote, and then those that close it.

@@ -4,6 +4,7 @@
 // some punctuation around it, or only punctuation.
 import unicode
 import ./alphabet { Alphabet }
+import ./apostrophes { Edged }
 import ./texts
 
 // Only these may be printed without being taught. Any other character counts as part of a word, so
@@ -15,9 +16,10 @@ pub type Punctuation {
   pub readonly chars: List<Char>,
   is_ascii_among: [Bool; 128],
   is_word_edge: [Bool; 256],  // No punctuation or mark begins or ends with this byte.
+  edged: Edged,
 }
 
-pub fn Punctuation.of(letters: Alphabet) -> Punctuation {
+pub fn Punctuation.of(letters: Alphabet, word_list: Str) -> Punctuation {
   // Some apostrophes, such as ꞌ, are only ever letters, even if the team hasn't listed one.
   chars = usual_punctuation.char_list()
     .filter(c => not letters.writes_with(c))
@@ -30,11 +32,16 @@ pub fn Punctuation.of(letters: Alphabet) -> Punctuation {
     if Int(c) < 128 { is_ascii_among[Int(c)] = true }
   }
 
-  Punctuation { chars, is_ascii_among, is_word_edge }
+  Punctuation { chars, is_ascii_among, is_word_edge, edged: Edged.of(letters, word_list) }
 }
 
 pub inline fn Punctuation.has(self, c: Char) -> Bool {
   if Int(c) < 128 { @is_ascii_among[Int(c)] } else { @chars.has(c) }
+}
+
+// Says whether it takes a look in the word list to tell this punctuation from part of a word.
+pub fn Punctuation.depends_on_word(self, c: Char) -> Bool {
+  apostrophes.is_apostrophe(c) and not @edged.is_empty()
 }
 
 // Visits each chunk, with where it starts.
@@ -59,11 +66,12 @@ inline fn Punctuation.part(self, text: Str) -> Part {
 
   (opening, rest) = unicode.split_prefix_where(text, c => @has(c))
   (word, closing) = unicode.split_suffix_where(rest, c => @has(c))
-  Part {
-    opening,
-    word: if word.bytes.all(byte => byte == alphabet.mark) { "" } else { word },
-    closing,
-  }
+  if word.bytes.all(byte => byte == alphabet.mark) { return Part { opening, word: "", closing } }
+  if @edged.is_empty() { return Part { opening, word, closing } }
+
+  (before, after) = @edged.reach(opening, word, closing)
+  (start, end) = (opening.size - before, text.size - closing.size + after)
+  Part { opening: text[..start], word: text[start..end], closing: text[end..] }
 }
 
 inline fn Punctuation.is_dash(self, c: Char) -> Bool { c is '–' | '—' and @has(c) }

@@ -20,10 +20,10 @@ fn sentences(punctuation: Punctuation, story: Str) -> List<Str> {
 }
 
 // Gives the answer in the plain version's form.
-fn split(letters: Str, story: Str) -> List<Sentence> {
+fn split(letters: Str, story: Str, word_list: Str = "") -> List<Sentence> {
   from story
 
-  punctuation = Punctuation.of(Alphabet.parse(letters))
+  punctuation = Punctuation.of(Alphabet.parse(letters), word_list)
   sentences(punctuation, story).map(sentence => {
     var places = List<(Size, Size)>()
     punctuation.each_word(sentence, (start, word) => places.push((start, start + word.size)))
@@ -36,8 +36,8 @@ fn split(letters: Str, story: Str) -> List<Sentence> {
 
 fn texts(story: Str) -> List<Text> { split("a", story).map(sentence => sentence.text) }
 
-fn words_of(letters: Str, story: Str) -> Text {
-  split(letters, story).map(sentence => sentence.words.join("/")).join(" + ")
+fn words_of(letters: Str, story: Str, word_list: Str = "") -> Text {
+  split(letters, story, word_list).map(sentence => sentence.words.join("/")).join(" + ")
 }
 
 test "a sentence ends at a stop or a blank line, and not at the end of a line" {
@@ -113,6 +113,17 @@ test "punctuation that the alphabet uses is part of the word" {
   expect words_of("a a: ?", "ma: ma? ma.") == "ma:/ma?/ma"
 }
 
+test "an apostrophe is part of a word just where the list has it" {
+  expect words_of("a", "‘Ma’, 'ma ma,' ma'' a-ma'", "ma' 2") == "Ma’/ma/ma/ma'/a-ma"
+  expect words_of("a", "'ma ma' 'ma' ꞌma'", "'ma'") == "ma/ma/'ma'/ꞌma'"
+  expect words_of("a", "'ma ma' 'ma' ''ma''", "'ma\nma'\nma''") == "'ma/ma'/ma'/ma''"
+  expect words_of("a", "Anga' a|nga' ma'", " AN|GAʼ\t1 # ma'\n'") == "Anga'/a|nga'/ma"
+}
+
+test "a curly quote is punctuation, even where a straight one is a letter" {
+  expect words_of(`a "`, `“Ma” ma"`, `ma"`) == `Ma/ma"`
+}
+
 table Piece | text: Str {
   a         | "a"
   capital   | "A"
@@ -148,24 +159,28 @@ test "all that there is to read is in a sentence, and in that sentence's words" 
 test "sentences and words agree with the plain version" (pieces: List<Piece>) {
   story = pieces.map(piece => piece.text).join("")
   for letters in ["a", "a '", "a a- a—"] {
-    expected = plain_prose.sentences(Alphabet.parse(letters), story)
-    expect split(letters, story) == expected
-    expect Punctuation.of(Alphabet.parse(letters)).first_word(story)
-      == (expected.first()?.words[0] else "")
+    for list in ["", "a'\n'aa", "'a'\n'a\na''"] {
+      expected = plain_prose.sentences(Alphabet.parse(letters), list, story)
+      expect split(letters, story, list) == expected
+      expect Punctuation.of(Alphabet.parse(letters), list).first_word(story)
+        == (expected.first()?.words[0] else "")
+    }
   }
 }
 
 test "a text has the same words when it's cut into parts" (seed: u32, size: u8) {
   files = invented.files(seed, 20)
-  punctuation = Punctuation.of(files.letters)
+  list = files.texts.word_list
+  punctuation = Punctuation.of(files.letters, list)
   for story in files.texts.stories {
     expect parts(story.text, 1 + Int(size)).flat_map(part => punctuation.words(part))
-      == plain_prose.sentences(files.letters, "\n{story.text}").flat_map(sentence => sentence.words)
+      == plain_prose.sentences(files.letters, list, "\n{story.text}")
+        .flat_map(sentence => sentence.words)
   }
 }
 
 test "every space and dash divides words, and no other character does" {
-  punctuation = Punctuation.of(Alphabet.parse("a"))
+  punctuation = Punctuation.of(Alphabet.parse("a"), "")
   for code in 0..0x3100 {
     text = "a{Char.of(u32(code)) else panic("it's a character")}a"
     var expected = List<Text>()

@@ -180,7 +180,7 @@ pub fn find_marks(punctuation: Punctuation, texts: Texts) -> Marks {
 
 fn Marks.add(edit self, punctuation: Punctuation, piece: Piece) {
   is_list = piece.story is none
-  each_with(piece, "|", text => {
+  each_with(piece.text, is_list, "|", text => {
     var unmarked = List<Text>()
     each_written(punctuation, text, is_list, (_, written, _) => {
       word = vocabulary.without_marks(written)
@@ -210,10 +210,11 @@ pub fn Marks.carried(
   found = parallel.map(texts.batches(1 << 17, :between_words), batch => {
     var joined = Set<Text>()
     for piece in batch {
+      is_list = piece.story is none
       for hyphen in hyphens {
-        each_with(piece, hyphen, text => {
+        each_with(piece.text, is_list, hyphen, text => {
           if not sieve.may_have_part(text) { return }
-          each_written(punctuation, text, piece.story is none, (_, written, _) => {
+          each_written(punctuation, text, is_list, (_, written, _) => {
             word = vocabulary.key_of(written)
             if word.split('-').any(part => @words.has(part)) { joined.put(word) }
           }) catch Malformed(_) {}  // The census reports it.
@@ -272,9 +273,8 @@ fn Sieve.may_have_part(self, text: [u8]) -> Bool {
 }
 
 // Visits each line of the list, or chunk of a story, that has a certain character.
-inline fn each_with(piece: Piece, character: Str, visit: fn(Str)) {
-  is_list = piece.story is none
-  var rest = piece.text
+pub inline fn each_with(text: Str, is_list: Bool, character: Str, visit: fn(Str)) {
+  var rest = text
   while rest.bytes.find_bytes(character) is some(at) {
     start = (last_boundary(rest.bytes[..at], is_list) else -1) + 1
     end = at + next_boundary(rest.bytes[at..], is_list)
@@ -303,12 +303,15 @@ pub fn each_written(
   is_list: Bool,
   visit: fn(Size, Str, Uses),
 ) {
-  if not is_list {
+  if is_list {
+    each_listed(text, visit)
+  } else {
     punctuation.each_word(text, (start, written) => visit(start, written, 1))
-    return
   }
+}
 
-  (margin, entry) = unicode.split_prefix_where(text.cut('#').0, c => c.is_space())
+pub fn each_listed(line: Str, visit: fn(Size, Str, Uses)) {
+  (margin, entry) = unicode.split_prefix_where(line.cut('#').0, c => c.is_space())
   if entry.is_empty() { return }
   (written, uses) = vocabulary.parse_entry(unicode.trim(entry)) else fail Malformed {}
   visit(margin.size, written, uses)
