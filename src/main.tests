@@ -332,6 +332,29 @@ fn warning_of(word: Str) -> Text {
   "primer: left out 1 word that the letters don't spell:\n  {word} (no letter matches at ', U+0027)\n"
 }
 
+test "a name isn't practised as a title shouts it" with scenarios {
+  with_files(() => {
+    write_file("letters", "a n i p k m\n")
+    write_file("words", "na 3\n")
+    write_file("story", "ANI NA PIK\n\nAni i kam. Pik i kam. Kam, pik!\n")
+    write_file("fixed", "1: a n i p k m\n")
+    expected = """
+      Lesson 1: a n i p k m
+        New words      na  pik  kam  Ani  i
+        Sentences      Kam, pik!
+                       ANI NA PIK
+                       Ani i kam.
+                       Pik i kam.
+        Whole stories  story
+        So far         5 words, 100.00% of all uses
+
+      """
+    expect run_command("lessons letters words story --fixed fixed")
+      == CommandResult { stdout: expected }
+    expect run_command("spell letters words story").stdout.lines()[1] == "Ani: a n i"
+  })
+}
+
 // The rest checks the printed primer from end to end. Its words are built from known letters, so it
 // needs no speller of its own. The alphabet has no x.
 type Sound = a | n | g | ng | x
