@@ -595,3 +595,52 @@ test "every command takes an apostrophe for a quote, unless the list has the wor
 
   check_every_command(list.map(line => line.use(line.typed(""), line.has_apostrophe())), told, seed)
 }
+
+// A word, with a bit for each of its characters that's a capital.
+data Cased { core: Core, capitals: u8, has_accents_apart: Bool }
+
+fn Cased.chars(self) -> List<Char> { @core.typed.char_list() }
+
+fn Cased.is_capital(self, at: Int) -> Bool {
+  (@capitals >> at) & 1 == 1 and @chars()[at] is not '|' | '-'
+}
+
+fn Cased.capital_count(self) -> Int {
+  List.filled_by(@chars().size, at => Int(@is_capital(at))).sum()
+}
+
+fn Cased.typed(self) -> Text {
+  var typed = ""
+  for at, c in @chars() {
+    typed.push_char(if @is_capital(at) { unicode.upper_char(c) } else { c })
+  }
+
+  if @has_accents_apart { unicode.nfd(typed) } else { typed }
+}
+
+test "a word is printed in the first of its forms with the fewest capitals" (
+  list: List<Cased>,
+  story: List<Cased>,
+) with scenarios {
+  var best = Map<Core, Cased>()
+  for form in list + story {
+    edit known = best.get_or_insert(form.core, form)
+    if form.capital_count() < known.capital_count() { known = form }
+  }
+
+  expected: List<Text> = [Text("aa")] + best.map((_, form) => form.typed().replace("|", ""))
+  with_files(() => {
+    write_file("letters", known_letters.join(" "))
+    write_file("words", "aa\n" + list.map(form => form.typed()).join("\n"))
+    write_file("story", story.map(form => "“{form.typed()}!”").join("\n\n"))
+    expect run_command("spell letters words story").stdout
+        .lines()
+        .map(line => Text(line.cut(':').0))
+      == expected
+
+    lesson = run_command("lessons letters words story --first 9 --max-sentences 9999").stdout
+    expect field(lesson, "New words").sorted() == expected.sorted()
+    expect Set.of(field(lesson, "Sentences"))
+      == Set.of(story.map(form => "“{form.typed()}!”".replace("|", "")))
+  })
+}
