@@ -7,7 +7,6 @@
   number and the letters, and the command always chooses the practice.
 - Is a capital a letter to be taught separately? Here it isn't, so an alphabet in which `N` and `n`
   are different sounds can't be described.
-- Should `Ani` replace a title's `ANI` as the way to print a name? Here the first is kept.
 - Is there a most letters that an alphabet can have? Here there isn't. The search takes ten seconds
   on 3,000, so a long word list that's given as the letters by mistake can seem to hang.
 
@@ -48,7 +47,8 @@
 - A line of the word list whose word has only `-` and `|` is a mistake, even if `-` is a letter.
 - A word with no count is used once, and a word that's listed twice gets both counts. One with a count
   of 0 can be offered, but doesn't sway the order. If no word is in use, there's no primer.
-- A word is printed as it was first written, unless it later appears without its capitals.
+- A word is printed in whichever of its written forms has the fewest capitals, and the first of those
+  on a tie, with the list before the stories. A sentence is printed as it's written.
 - A sentence ends at a blank line, or at `.`, `!`, `?` or `…` outside speech. Speech goes in `“ ”`,
   `" "`, `„ “`, `« »`, `<< >>` or `< >`, and may have another kind of quotes inside it. After `…`, or
   a stop inside quotes or brackets, the sentence goes on if the next word begins with a small letter,

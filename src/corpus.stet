@@ -194,11 +194,11 @@ fn best_words(letters: Alphabet, texts: Texts, counted: Census, common: [Entry])
     written = reading.word_at(counted.punctuation, texts, entry.offset)
     _ = words.note(letters, written)
     entries.push(entry)
-    if vocabulary.has_capitals(written) { _ = capitalized.add(alphabet.normalize(written)) }
+    if vocabulary.capital_count(written) > 0 { _ = capitalized.add(alphabet.normalize(written)) }
   }
 
-  // A word loses its capitals if it's ever written without them.
-  for written in survey.find_without_capitals(letters, counted, texts, capitalized) {
+  // A later form may have fewer capitals.
+  for written in survey.find_forms(letters, counted, texts, capitalized) {
     _ = words.note(letters, written)
   }
 

@@ -227,13 +227,8 @@ fn each_checked(reader: Reader, piece: Piece, text: Str, visit: fn(Size, Str, Us
   }
 }
 
-// Returns each way that some normalized words are written without capitals, in the text's order.
-pub fn find_without_capitals(
-  letters: Alphabet,
-  counted: Census,
-  texts: Texts,
-  words: Set<Text>,
-) -> Set<Text> {
+// Returns each way that some normalized words are written, in the text's order.
+pub fn find_forms(letters: Alphabet, counted: Census, texts: Texts, words: Set<Text>) -> Set<Text> {
   proved require counted.is_for(letters)
 
   if words.is_empty() { return Set() }
@@ -249,7 +244,6 @@ pub fn find_without_capitals(
         (_, _) => {},
         (edit kept, start, end) => {
           each_checked(reader, piece, piece.text[start..end], (_, written, _) => {
-            if vocabulary.has_capitals(written) { return }
             if words.has(alphabet.normalize(written)) { _ = kept.add(written) }
           })
         },

@@ -165,10 +165,9 @@ fn Vocabulary.find_or_add(edit self, written: Str) -> Size {
   at = @positions.get_or_insert(key_of(written), @words.size)
   if at == @words.size {
     @words.push(Word { text: without_marks(written) })
-  } else if written != @words[at].text
-      and has_capitals(@words[at].text)
-      and not has_capitals(written) {
-    @words[at].text = without_marks(written)  // It's no name, so its capital only began a sentence.
+  } else if written != @words[at].text and capital_count(written) < capital_count(@words[at].text) {
+    // The other capitals only began a sentence, or were in a title.
+    @words[at].text = without_marks(written)
   }
 
   at
@@ -181,4 +180,8 @@ fn Vocabulary.count(edit self, at: Size, uses: Uses) {
 
 pub fn without_marks(written: Str) -> Text { written.replace("|", "") }
 
-pub fn has_capitals(written: Str) -> Bool { unicode.lower(written) != written }
+pub fn capital_count(written: Str) -> Size {
+  var count: Size = 0
+  for c in written.chars { count += Int(unicode.lower_char(c) != c) }
+  count
+}
