@@ -1,14 +1,9 @@
 # Notes
 
 ## Open questions
-- The spec doesn't say what makes a word useful. Here it's how often the word is used: its count in
-  the word list, plus each time that it appears in a story.
-- Does a teacher fix only a lesson's number and letters, or its practice words too? Here it's the
-  number and the letters, and the command always chooses the practice.
-- Is a capital a letter to be taught separately? Here it isn't, so an alphabet in which `N` and `n`
-  are different sounds can't be described.
-- Is there a most letters that an alphabet can have? Here there isn't. The search takes ten seconds
-  on 3,000, so a long word list that's given as the letters by mistake can seem to hang.
+- If the list has `mama'` and no letter has an apostrophe, should a story's `mama-mama'` be left out
+  too? Here its apostrophe is a quote unless that whole word is listed, since the ticket carries only
+  marks into a part. So its sentence is offered.
 
 ## Rules that must always hold
 1. No lesson offers a word, a sentence or a story with a letter that hasn't been taught yet.
@@ -22,6 +17,10 @@
 8. `spell`, the lessons and the scores all read a word in the same way.
 
 ## Other rules
+- A useful word is one that's often used: its count in the word list, plus each time that it appears
+  in a story.
+- A teacher fixes only a lesson's number and letters. The command always chooses the practice.
+- A capital isn't a letter of its own, and an alphabet has no limit on its size.
 - A word that the letters don't spell gets a warning, doesn't count in any percentage, and doesn't
   change the exit code. That includes numbers, and words with a symbol or stray punctuation inside.
 - The longest match never backs up. With the letters `a`, `ab` and `bc`, the word `abc` needs a mark.
