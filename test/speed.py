@@ -23,8 +23,9 @@ FILES = ["words"] + [f"story{story}" for story in range(STORY_COUNT)]
 
 # How many yardsticks each command may take. That's about four times what it does take.
 LOADS = [
-    ("usual", load.SMALL, {"order --fixed order": 1.2, "order": 2, "lessons": 4.5}),
-    ("wide", load.WIDE, {"order --fixed order": 1.7, "order": 4, "lessons": 8}),
+    ("usual", load.SMALL, False, {"order --fixed order": 1.2, "order": 2, "lessons": 4.5}),
+    ("joined", load.SMALL, True, {"order --fixed order": 1.2, "order": 2, "lessons": 4.5}),
+    ("wide", load.WIDE, False, {"order --fixed order": 1.7, "order": 4, "lessons": 8}),
 ]
 
 
@@ -60,8 +61,8 @@ def check(what, limit, measure):
 # Idle cores spin for a while, which would count as processor time.
 one_core = {**os.environ, "STET_CORES": "1"}
 
-for name, alphabet, limits in LOADS:
-    load.invent(name, alphabet, 50_000, STORY_COUNT)
+for name, alphabet, has_joined, limits in LOADS:
+    load.invent(name, alphabet, 50_000, STORY_COUNT, has_joined)
     with open(f"{name}/order", "wb") as file:
         file.write(run(name, "order")[0])
 
