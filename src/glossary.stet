@@ -46,8 +46,8 @@ pub fn Glossary.new(letters: Alphabet, counted: Census) -> Glossary {
   Glossary { letters, counted, skimmer: Skimmer.new(counted.machine), suspects }
 }
 
-// The letters that it takes to read a word, or none if it can't be spelled. One that's marked
-// anywhere needs those of each way that it's split. Any other is split by the longest match.
+// The letters that it takes to read a word, or none if it can't be spelled. One that any mark
+// reaches needs those of each way that it's split. Any other is split by the longest match.
 pub spec fn letters_in(letters: Alphabet, counted: Census, written: Str) -> List<Letter>? {
   word = alphabet.normal_form(written)
   key = if word.has(alphabet.mark) { vocabulary.key_of(written).bytes } else { word }
