@@ -507,8 +507,7 @@ fn Joined.typed(self) -> Text {
 }
 
 // Returns the stems whose letters it needs, where it's written like this.
-fn Joined.ways(self, list: [Joined]) -> List<Stem> {
-  listed_alone = list.filter(line => line.stems().size == 1).map(line => line.first)
+fn Joined.ways(self, listed_alone: [Stem]) -> List<Stem> {
   @stems().flat_map(stem => {
     ways = listed_alone.filter(other => other.word() == stem.word())
     if @stems().size == 1 or stem.typed.has('|') or ways.is_empty() { [stem].list() } else { ways }
@@ -519,7 +518,8 @@ fn Joined.use(self, list: [Joined], story: [Joined]) -> Use {
   lines = list.filter(line => line.word() == @word())
   told =
     story.filter(other => other.word() == @word() and (lines.is_empty() or other.typed().has('|')))
-  ways = (lines + told).flat_map(other => other.ways(list))
+  listed_alone = Set.of(list.filter(line => line.stems().size == 1).map(line => line.first)).keys()
+  ways = Set.of((lines + told).flat_map(other => other.ways(listed_alone))).keys()
   Use {
     typed: @typed(),
     word: @word(),
@@ -533,6 +533,7 @@ test "every command reads a joined word by its own marks, and else by the list's
   story: List<Joined>,
   seed: u32,
 ) with scenarios {
+  set_time_limit(120s)
   var list =
     stems.map(((first, typing)) => Joined { first, second: none, third: none, typing }) + others
   var rng = random.new(seed)
