@@ -1,9 +1,9 @@
 # Notes
 
 ## Open questions
-- If the list has `mama'` and no letter has an apostrophe, should a story's `mama-mama'` be left out
-  too? Here its apostrophe is a quote unless that whole word is listed, since the ticket carries only
-  marks into a part. So its sentence is offered.
+- Should the drafts file have comments? Here it has none, since a draft is read as a story is and a
+  heading has nothing else on its line. So a `#` note before the first heading is a mistake, and one
+  inside a draft keeps it from being ready.
 
 ## Rules that must always hold
 1. No lesson offers a word, a sentence or a story with a letter that hasn't been taught yet.
@@ -12,14 +12,20 @@
 3. A lesson that the teacher fixed keeps its number and its letters.
 4. Every letter is taught, and in just one lesson.
 5. The same files and options always give the same primer.
-6. Rescoring fifty thousand words feels instant.
+6. Rescoring fifty thousand words feels instant, and so does checking a hundred drafts against them.
 7. A word that the letters don't spell is never offered, and nor is its sentence or its whole story.
-8. `spell`, the lessons and the scores all read a word in the same way.
+8. `spell`, the lessons and the scores all read a word in the same way. A draft's word is read as it
+   would be if that draft alone were one more story.
+9. A lesson prints a draft only if a child can read all of it by then, and just when `check` calls it
+   ready.
+10. Drafts change nothing else: the order, the scores and every other line of the lessons are as
+    they'd be without them.
 
 ## Other rules
 - A useful word is one that's often used: its count in the word list, plus each time that it appears
   in a story.
-- A teacher fixes only a lesson's number and letters. The command always chooses the practice.
+- A teacher fixes only a lesson's number and letters. The command chooses all the practice but the
+  drafts.
 - A capital isn't a letter of its own, and an alphabet has no limit on its size.
 - A word that the letters don't spell gets a warning, doesn't count in any percentage, and doesn't
   change the exit code. That includes numbers, and words with a symbol or stray punctuation inside.
@@ -39,7 +45,7 @@
 - If no letter has an apostrophe, a story's word is a listed one such as `'ama`, `mama'` or `'ama'`
   when each of that word's apostrophes is right against it, in the same place. It's then no use of
   the word without them. If several listed words fit, it's the longest, and then the one with more
-  apostrophes at its end.
+  apostrophes at its end. The apostrophe of `mama-mama'` is a quote unless that whole word is listed.
 - A letter can't have a comma, `|`, `#`, a control character or an invisible one, such as a
   zero-width space or joiner.
 - A line may end with LF, CR LF, CR, or Unicode's line or paragraph separator.
@@ -59,3 +65,15 @@
 - A lesson offers its newly readable words, commonest first, and fills any room that's left with
   earlier ones, least shown first. Sentences go the same way, shortest first, with those of one word
   last. A whole story is named, by its file, in the lesson that completes it.
+- A draft's heading is `Lesson`, with that capital, a whole number and a colon, with any spaces around
+  them. Any other line is text. Headings may come in any order, and several may name one lesson.
+- Text before the first heading, a draft with no words and a number that isn't one of the primer's
+  lessons are mistakes. The first is reported, once the other files have none. A file with no drafts
+  is no mistake.
+- `check` names each word that holds a draft back once, in order of first appearance, as that draft
+  first writes it, without marks. Its untaught letters come in the order that the lessons print them.
+- A stray mark outside a hyphen, as in `an|g-|`, makes a draft's word differ from the one that's
+  printed, `ang`. The draft waits for both, as a story's sentence does. `check` names the printed one
+  last, and only if it asks for more than the written words do.
+- A ready draft's sentences are all printed, in its order and with repeats, whatever `--max-sentences`
+  is. One that isn't ready is left out whole, and isn't moved to a later lesson.
