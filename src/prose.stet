@@ -175,6 +175,24 @@ pub fn Punctuation.first_word(self, text: Str) -> Str {
   ""
 }
 
+// Returns each sentence as it's written in the story.
+pub fn Punctuation.sentences(self, story: Str) -> List<Str> {
+  from story
+
+  var found = List<Str>(), draft = Draft {}
+  each_chunk(story, (start, chunk) => {
+    if draft.ends_before(story, start) {
+      if draft.word_count > 0 { found.push(story[draft.start..draft.end]) }
+      draft = Draft.starting_at(start)
+    }
+
+    draft.add(self, start, chunk)
+  })
+
+  if draft.word_count > 0 { found.push(story[draft.start..draft.end]) }
+  found
+}
+
 // Returns a sentence on one line, without its marks.
 pub fn printed(sentence: Str) -> Text { unicode.words(sentence).join(" ").replace("|", "") }
 

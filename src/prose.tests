@@ -1,30 +1,12 @@
 import ./plain_prose { Sentence }
 import ./invented
 
-// Returns each sentence as it's written in the story.
-fn sentences(punctuation: Punctuation, story: Str) -> List<Str> {
-  from story
-
-  var found = List<Str>(), draft = Draft {}
-  each_chunk(story, (start, chunk) => {
-    if draft.ends_before(story, start) {
-      if draft.word_count > 0 { found.push(story[draft.start..draft.end]) }
-      draft = Draft.starting_at(start)
-    }
-
-    draft.add(punctuation, start, chunk)
-  })
-
-  if draft.word_count > 0 { found.push(story[draft.start..draft.end]) }
-  found
-}
-
 // Gives the answer in the plain version's form.
 fn split(letters: Str, story: Str, word_list: Str = "") -> List<Sentence> {
   from story
 
   punctuation = Punctuation.of(Alphabet.parse(letters), word_list)
-  sentences(punctuation, story).map(sentence => {
+  punctuation.sentences(story).map(sentence => {
     var places = List<(Size, Size)>()
     punctuation.each_word(sentence, (start, word) => places.push((start, start + word.size)))
     Sentence {
