@@ -5,7 +5,7 @@ import ./vocabulary
 // If a letter is written with a hyphen, then a hyphen doesn't show where a part ends.
 pub fn hyphens_join(letters: Alphabet) -> Bool { not letters.writes_with('-') }
 
-fn is_joined(written: Str) -> Bool { written.chars.any(c => alphabet.plain_char(c) == '-') }
+pub fn is_joined(written: Str) -> Bool { written.chars.any(c => alphabet.plain_char(c) == '-') }
 
 // The words whose marks carry into a part, each with every way that the list has it, normalized.
 pub type Stems { ways: Frozen<Map<Text, Set<Text>>> }

@@ -3,7 +3,7 @@ import bitset { BitSet }
 import unicode
 import ./alphabet { Alphabet, Letter, Unspellable }
 import ./joining { Stems }
-import ./source
+import ./source { Line }
 import ./splitting { letters_of }
 
 // A set of letters, with a bit for each. It's as wide as the alphabet needs: Yélî Dnye has some 90
@@ -67,7 +67,7 @@ pub fn Vocabulary.new(take stems: Stems = Stems.empty()) -> Vocabulary { Vocabul
 // Reads a word on each line, with an optional count of how often it's used.
 pub fn Vocabulary.parse(letters: Alphabet, file: Str) -> Vocabulary {
   lines = source.lines(file)
-  var vocabulary = Vocabulary.new(Stems.of(letters, lines.map(line => split_entry(line.text).0)))
+  var vocabulary = Vocabulary.new(stems_in(letters, lines))
   for line in lines {
     (written, uses) = parse_entry(line.text)
       else fail line.mistake("expected one word, and then a count or nothing")
@@ -78,6 +78,10 @@ pub fn Vocabulary.parse(letters: Alphabet, file: Str) -> Vocabulary {
   }
 
   vocabulary
+}
+
+pub fn stems_in(letters: Alphabet, word_list: [Line]) -> Stems {
+  Stems.of(letters, word_list.map(line => split_entry(line.text).0))
 }
 
 fn split_entry(line: Str) -> (Str, Str) { unicode.split_prefix_where(line, c => not c.is_space()) }
@@ -119,6 +123,23 @@ pub fn Vocabulary.note(edit self, letters: Alphabet, written: Str) -> Size {
   }
 
   at
+}
+
+// Starts a word from all that another vocabulary knows of it, unless it's here already.
+pub fn Vocabulary.adopt(edit self, other: Vocabulary, key: Str) {
+  if @positions.has(key) { return }
+  at = other.position_of(key) else return
+  @positions.put(key, @words.size)
+  @words.push(Word { ..other.words[at], uses: 0 })
+}
+
+// Returns a word in the form that it's written in. If it isn't here, the longest match splits it.
+pub fn Vocabulary.read(self, letters: Alphabet, written: Str) -> Word {
+  text = without_marks(written)
+  if @position_of(key_of(written)) is some(at) { return Word { ..@words[at], text } }
+  var word = Word { text }
+  word.add_spelling(letters, written)
+  word
 }
 
 // Returns the form in which a word is looked up.
