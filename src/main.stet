@@ -6,7 +6,9 @@ import system
 import ./alphabet { Alphabet, Letter }
 import ./census { Census }
 import ./corpus { Amounts }
+import ./drafts
 import ./primer
+import ./readiness { Assessment }
 import ./report
 import ./schedule { Fixed, OutOfReach, Pace, Positive }
 import ./scoring { Table }
@@ -19,6 +21,7 @@ import ./vocabulary { TooManyUses }
 type Command =
   | lessons(Printing)  // print the lessons, with words and sentences to practice
   | order(Planning)    // print each lesson's letters and score, in the form that --fixed reads
+  | check(Checking)    // say whether each draft can be read in its lesson, and what holds it back
   | spell(Files)       // show how each word splits into letters
 
 data Files {
@@ -41,9 +44,15 @@ data Printing {
   max_sentences: Size = 4,  // the most sentences that a lesson offers
 }
 
+data Checking {
+  planning: Planning,
+  drafts: cli.File,  // stories written for the lessons, each under a line such as Lesson 3:
+}
+
 Command is cli.Cli
 Planning is cli.Cli
 Printing is cli.Cli
+Checking is cli.Cli
 Files is cli.Cli { letters as "LETTERS", words as "WORDS", stories as "STORY" }
 
 // Lessons are only printed by the function that proves that a child can read them.
@@ -175,11 +184,25 @@ fn plan(input: Input, options: Planning) -> Planned {
   Planned { counted, readable: table.readable_after(order), order }
 }
 
+// The drafts are only read once the order is settled, so they can't sway it.
+fn assess_drafts(
+  input: Input,
+  counted: Census,
+  order: [List<Letter>],
+  file: cli.File,
+) -> List<Assessment> {
+  proved require counted.is_for(input.letters)
+
+  written = parse_file(file, text => drafts.parse(counted.punctuation, text, order.size))
+  readiness.assess(input.letters, input.texts, counted, order, written)
+}
+
 // If the teacher gave fixed lessons, they've been read, and this order keeps them.
 spec fn follows_the_teacher(command: Command, order: [List<Letter>]) -> Bool {
   has_fixed = match command {
     :lessons(printing) => printing.planning.fixed is not none
     :order(planning) => planning.fixed is not none
+    :check(checking) => checking.planning.fixed is not none
     :spell(_) => false
   }
 
@@ -187,39 +210,56 @@ spec fn follows_the_teacher(command: Command, order: [List<Letter>]) -> Bool {
     and every schedule.parse_fixed(_, _) returned fixed { schedule.keeps_fixed(order, fixed) }
 }
 
-fn run(command: Command) -> Text {
+data Outcome { output: Text, exit_code: u8 = 0 }
+
+fn run(command: Command) -> Outcome {
   claim before primer.printed(plan: printed) { follows_the_teacher(command, printed) }
   claim before report.order(plan: printed) { follows_the_teacher(command, printed) }
+  claim before report.drafts(plan: printed) { follows_the_teacher(command, printed) }
 
   match command {
     :lessons(Printing { planning, max_words, max_sentences }) => {
       input = read_input(planning.files)
       Planned { counted, order, readable } = take plan(input, planning)
       amounts = Amounts { words: max_words, sentences: max_sentences }
-      primer.printed(input.letters, input.texts, counted, order, readable, amounts)
+      Outcome {
+        output: primer.printed(input.letters, input.texts, counted, order, readable, amounts),
+      }
     }
     :order(options) => {
       input = read_input(options.files)
       planned = plan(input, options)
-      report.order(input.letters, planned.readable, planned.order)
+      Outcome { output: report.order(input.letters, planned.readable, planned.order) }
+    }
+    :check(Checking { planning, drafts: file }) => {
+      input = read_input(planning.files)
+      planned = plan(input, planning)
+      assessed = assess_drafts(input, planned.counted, planned.order, file)
+      Outcome {
+        output: report.drafts(input.letters, planned.order, assessed),
+        exit_code: if assessed.all(each => each.is_ready()) { 0 } else { 4 },
+      }
     }
     :spell(files) => {
       input = read_input(files)
       words = checked(input, files, () => corpus.every_word(input.letters, input.texts))
-      report.spellings(input.letters, words.words)
+      Outcome { output: report.spellings(input.letters, words.words) }
     }
   }
 }
 
 fn main() -> u8 {
   command = cli.read<Command>("primer", reject_repeats: true) catch e { return cli.report(e) }
-  output = run(command) catch failure {
+  outcome = run(command) catch failure {
     return match failure {
       :bad_input(message) => io.report(1, "primer: {system.unquoted_line(message)}")
       :unreadable(message) => io.report(2, "primer: {system.unquoted_line(message)}")
     }
   }
 
-  io.with_stdout(add => add(output)) catch e { return io.report(3, "primer: output was lost: {e}") }
-  0
+  io.with_stdout(add => add(outcome.output)) catch e {
+    return io.report(3, "primer: output was lost: {e}")
+  }
+
+  outcome.exit_code
 }

@@ -355,6 +355,154 @@ test "a name isn't practised as a title shouts it" with scenarios {
   })
 }
 
+// The word list and the lessons that most of the tests of drafts share.
+fn with_three_lessons(scene: fn()) {
+  with_files(() => {
+    write_file("letters", "a i m n p k\n")
+    write_file("words", "mama 9\nna 6\ni 5\npapa 4\nkam 3\npik 2\n")
+    write_file("fixed", "1: a i n m\n2: p\n3: k\n")
+    scene()
+  })
+}
+
+test "check says whether each draft is ready, and what holds it back" with scenarios {
+  with_three_lessons(() => {
+    write_file(
+      "drafts",
+      "Lesson 2:\nMama na papa.\n\nLesson 1:\nPik i, pik i.\n\nLesson 3:\nMama i kam. 2 pik i kam.\n",
+    )
+    stdout = """
+      Line 1, lesson 2: ready
+      Line 4, lesson 1: not until lesson 3
+        Pik: p in lesson 2, k in lesson 3
+        unused new letters: a n m
+      Line 7, lesson 3: never ready
+        2: (no letter matches at 2, U+0032)
+
+      """
+    expect run_command("check letters words --fixed fixed --drafts drafts")
+      == CommandResult { exit_code: 4, stdout }
+  })
+}
+
+test "a draft may be for a review, and be ready without its lesson's letters" with scenarios {
+  with_three_lessons(() => {
+    write_file("fixed", "1: a m\n2: p n\n3:\n4: k i\n")
+    write_file(
+      "drafts",
+      "\n  Lesson 3:  \nMama na papa\nLesson 2:\nMama, mama!\nLesson 4:\nMama na papa i kam.\n",
+    )
+    stdout = """
+      Line 2, lesson 3: ready
+      Line 4, lesson 2: ready
+        unused new letters: p n
+      Line 6, lesson 4: ready
+
+      """
+    expect run_command("check letters words --fixed fixed --drafts drafts")
+      == CommandResult { stdout }
+  })
+}
+
+test "marks, hyphens and apostrophes count in a draft as they do in a story" with scenarios {
+  with_files(() => {
+    write_file("letters", "s a n g ng i m k\n")
+    write_file("words", "san|ga 5\nmama' 2\nmi 3\n")
+    write_file("story", "Mi man|gi.\n")
+    write_file("fixed", "1: s a ng i m\n2: g n\n3: k\n")
+    write_file(
+      "drafts",
+      "Lesson 1:\nMi Sanga-sanga. Mi mangi. Mi sin|ga.\nLesson 1:\nMi singa.\nLesson 1:\nMama’ i kam. Kikim mi.\n",
+    )
+    stdout = """
+      Line 1, lesson 1: not until lesson 2
+        Sanga-sanga: g in lesson 2, n in lesson 2
+        mangi: g in lesson 2, n in lesson 2
+        singa: g in lesson 2, n in lesson 2
+      Line 3, lesson 1: ready
+      Line 5, lesson 1: never ready
+        Mama’: (no letter matches at ', U+0027)
+        kam: k in lesson 3
+        Kikim: k in lesson 3
+        unused new letters: s ng
+
+      """
+    expect run_command("check letters words story --fixed fixed --drafts drafts")
+      == CommandResult { exit_code: 4, stdout, stderr: warning_of("mama'") }
+  })
+}
+
+test "a draft's uses don't sway the order that it's checked against" with scenarios {
+  with_files(() => {
+    write_file("letters", "a k p m\n")
+    write_file("words", "ma 5\npa 3\nka 1\n")
+    write_file("fixed", "1: a m\n")
+    write_file("drafts", "Lesson 1:\nKa ka ka ka ka ka ka ka ka ka.\nLesson 2:\nMama, papa.\n")
+    stdout = """
+      Line 1, lesson 1: not until lesson 3
+        Ka: k in lesson 3
+        unused new letters: m
+      Line 3, lesson 2: ready
+
+      """
+    expect run_command("check letters words --fixed fixed --pace 1 --drafts drafts")
+      == CommandResult { exit_code: 4, stdout }
+  })
+}
+
+test "a mistake in the drafts is named, and nothing is printed" with scenarios {
+  with_three_lessons(() => {
+    command = "check letters words --fixed fixed --drafts drafts"
+    expect run_command(command) == refusal(2, "drafts: no such file or folder")
+    write_file("drafts", "Lesson 1:\nMama.\nLesson 4:\nPik i kam.\n")
+    expect run_command(command)
+      == refusal(1, "drafts:3: there's no lesson 4 in a primer of 3 lessons")
+    write_file("drafts", "Lesson 1:\nMama.\n\nLesson 2:\n\nLesson 3:\nPik i kam.\n")
+    expect run_command(command) == refusal(1, "drafts:4: this draft has no words")
+    write_file("drafts", "\u{feff}\r\nMama.\rLesson 1:\rMama.")
+    expect run_command(command)
+      == refusal(1, "drafts:2: expected a heading such as Lesson 3: before any text")
+  })
+}
+
+test "check needs one file of drafts, which may be empty" with scenarios {
+  with_files(() => {
+    write_file("drafts", "")
+    expect run_command("check letters words --drafts drafts") == CommandResult {}
+    expect run_command("check letters words").exit_code == 2
+    expect run_command("check letters words --drafts drafts --drafts drafts").exit_code == 2
+  })
+}
+
+test "a loose mark can't make a draft easier, as it's written or as it's printed" with scenarios {
+  with_files(() => {
+    write_file("words", "mi\nan|g")
+    write_file("fixed", "1: a m i ng\n2: n g")
+    write_file("drafts", "Lesson 1:\nMi a|ng-|\nLesson 1:\nMi an|g-|\nLesson 1:\nMi ang,| a")
+    stdout = """
+      Line 1, lesson 1: not until lesson 2
+        ang: n in lesson 2, g in lesson 2
+      Line 3, lesson 1: not until lesson 2
+        ang-: n in lesson 2, g in lesson 2
+        unused new letters: ng
+      Line 5, lesson 1: never ready
+        ang,: (no letter matches at ,, U+002C)
+        unused new letters: ng
+
+      """
+    expect run_command("check letters words --fixed fixed --drafts drafts")
+      == CommandResult { exit_code: 4, stdout }
+  })
+}
+
+test "check doesn't print a draft's control characters" with scenarios {
+  with_files(() => {
+    write_file("drafts", "Lesson 1:\nm\u{1b}i")
+    ran = run_command("check letters words --drafts drafts")
+    expect ran.stdout.contains("U+001B") and not ran.stdout.has(0x1b)
+  })
+}
+
 // The rest checks the printed primer from end to end. Its words are built from known letters, so it
 // needs no speller of its own. The alphabet has no x.
 type Sound = a | n | g | ng | x

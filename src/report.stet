@@ -4,6 +4,7 @@ import unicode
 import ./alphabet { Alphabet, Letter }
 import ./corpus { Item }
 import ./practice { Lesson, Picks }
+import ./readiness { Assessment }
 import ./schedule { OutOfReach }
 import ./vocabulary { Word }
 
@@ -107,6 +108,41 @@ pub fn left_out(words: [read Word]) -> Text? {
 
   if stuck.size > max_examples { out.add("\n  and more, which `primer spell` shows") }
   out
+}
+
+// Says whether each draft is ready, and what holds it back.
+pub fn drafts(letters: Alphabet, plan: [List<Letter>], assessed: [Assessment]) -> Text {
+  var out = ""
+  for each in assessed {
+    out.add("Line {each.draft.line}, lesson {each.draft.lesson}: {verdict(each)}\n")
+    for word in each.hard_words {
+      reason = why_hard(letters, plan, each.draft.lesson, word)
+      out.add("  {printf.replace_control_chars(word.text)}: {reason}\n")
+    }
+
+    if not each.unused.is_empty() {
+      out.add("  unused new letters: {letters.show(each.unused)}\n")
+    }
+  }
+
+  out
+}
+
+fn verdict(assessed: Assessment) -> Text {
+  if assessed.is_ready() { return "ready" }
+  if assessed.ready_from is some(first) { "not until lesson {first}" } else { "never ready" }
+}
+
+fn why_hard(letters: Alphabet, plan: [List<Letter>], lesson: Size, word: Word) -> Text {
+  if word.stuck_at is some(c) { return "({no_letter_at(c)})" }
+  var untaught = List<Text>()
+  for at in lesson..plan.size {
+    for letter in plan[at] {
+      if word.mask.has(letter) { untaught.push("{letters.names[letter]} in lesson {at + 1}") }
+    }
+  }
+
+  untaught.join(", ")
 }
 
 // Shows how each word was split, so that the team can see where a mark is needed.
