@@ -42,6 +42,7 @@ data Printing {
   planning: Planning,
   max_words: Size = 12,     // the most words that a lesson offers
   max_sentences: Size = 4,  // the most sentences that a lesson offers
+  drafts: cli.File?,        // stories written for the lessons, each under a line such as Lesson 3:
 }
 
 data Checking {
@@ -197,6 +198,14 @@ fn assess_drafts(
   readiness.assess(input.letters, input.texts, counted, order, written)
 }
 
+fn warn_of_unready(file: cli.File, assessed: [Assessment]) {
+  for each in assessed {
+    if not each.is_ready() {
+      io.print_error("primer: {report.left_out_draft(file.text(), each)}")
+    }
+  }
+}
+
 // If the teacher gave fixed lessons, they've been read, and this order keeps them.
 spec fn follows_the_teacher(command: Command, order: [List<Letter>]) -> Bool {
   has_fixed = match command {
@@ -218,12 +227,20 @@ fn run(command: Command) -> Outcome {
   claim before report.drafts(plan: printed) { follows_the_teacher(command, printed) }
 
   match command {
-    :lessons(Printing { planning, max_words, max_sentences }) => {
+    :lessons(Printing { planning, max_words, max_sentences, drafts: given }) => {
       input = read_input(planning.files)
       Planned { counted, order, readable } = take plan(input, planning)
+      var assessed = List<Assessment>()
+      if given is some(file) {
+        assessed = assess_drafts(input, counted, order, file)
+        warn_of_unready(file, assessed)
+      }
+
       amounts = Amounts { words: max_words, sentences: max_sentences }
       Outcome {
-        output: primer.printed(input.letters, input.texts, counted, order, readable, amounts),
+        output: primer.printed(
+          input.letters, input.texts, counted, order, readable, amounts, assessed,
+        ),
       }
     }
     :order(options) => {

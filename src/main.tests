@@ -452,7 +452,7 @@ test "a draft's uses don't sway the order that it's checked against" with scenar
 
 test "a mistake in the drafts is named, and nothing is printed" with scenarios {
   with_three_lessons(() => {
-    command = "check letters words --fixed fixed --drafts drafts"
+    command = "{each("check", "lessons")} letters words --fixed fixed --drafts drafts"
     expect run_command(command) == refusal(2, "drafts: no such file or folder")
     write_file("drafts", "Lesson 1:\nMama.\nLesson 4:\nPik i kam.\n")
     expect run_command(command)
@@ -500,6 +500,83 @@ test "check doesn't print a draft's control characters" with scenarios {
     write_file("drafts", "Lesson 1:\nm\u{1b}i")
     ran = run_command("check letters words --drafts drafts")
     expect ran.stdout.contains("U+001B") and not ran.stdout.has(0x1b)
+  })
+}
+
+test "lessons prints each ready draft whole, and warns of the others" with scenarios {
+  with_three_lessons(() => {
+    write_file("story", "Mama i kam. Mi na papa.\n")
+    written = """
+      Lesson 2:
+      Mama na papa. Papa, papa!
+      Mama na
+      papa.
+
+      Lesson 1:
+      Mama i nam. Pik i kam.
+
+      Lesson 1:
+      Mama na A|ni
+      Lesson 2:
+      “Papa! Papa!” Ani i nap.
+      Lesson 3:
+      Pik i kam.
+
+      """
+    write_file("drafts", written)
+    stdout = """
+      Lesson 1: a i n m
+        New words      mama  na  i  Mi
+        Story          Mama na Ani
+        So far         4 words, 68.57% of all uses
+
+      Lesson 2: p
+        New words      papa
+        More words     mama  na  i  Mi
+        Sentences      Mi na papa.
+        Story          Mama na papa.
+                       Papa, papa!
+                       Mama na papa.
+        Story          “Papa! Papa!”
+                       Ani i nap.
+        So far         5 words, 82.85% of all uses
+
+      Lesson 3: k
+        New words      kam  pik
+        More words     papa  mama  na  i  Mi
+        Sentences      Mama i kam.
+        Whole stories  story
+        Story          Pik i kam.
+        So far         7 words, 100.00% of all uses
+
+      """
+    stderr = "primer: drafts:6: left out this draft for lesson 1: not until lesson 3\n"
+    expect run_command(
+      "lessons letters words story --fixed fixed --max-sentences 1 --drafts drafts"
+    ) == CommandResult { stdout, stderr }
+  })
+}
+
+test "a draft's mark isn't printed, and doesn't reach another draft or the list" with scenarios {
+  with_files(() => {
+    write_file("letters", "s a n g ng i m\n")
+    write_file("words", "singa 4\nmi 2\n")
+    write_file("fixed", "1: s a ng i m\n2: n g\n")
+    write_file("drafts", "Lesson 2:\nMi sin|ga.\nLesson 1:\nMi singa.\n")
+    stdout = """
+      Lesson 1: s a ng i m
+        New words      singa  mi
+        Story          Mi singa.
+        So far         2 words, 100.00% of all uses
+
+      Lesson 2: n g
+        More words     singa  mi
+        Story          Mi singa.
+        So far         2 words, 100.00% of all uses
+
+      """
+    expect run_command("lessons letters words --fixed fixed --drafts drafts")
+      == CommandResult { stdout }
   })
 }
 

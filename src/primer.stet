@@ -4,6 +4,7 @@ import ./census { Census }
 import ./corpus { Amounts }
 import ./glossary { is_spelled, letters_in, needs }
 import ./practice { Lesson }
+import ./readiness { Assessment }
 import ./report
 import ./schedule
 import ./texts { Texts }
@@ -16,20 +17,25 @@ pub fn printed(
   plan: [List<Letter>],
   readable: [Int],
   amounts: Amounts,
+  drafts: [Assessment],
 ) -> Text {
   proved require counted.is_for(letters) and schedule.teaches_each_once(plan, letters.size())
 
   // No lesson prints a word or a sentence, or names a story, with a letter that isn't taught yet.
-  claim before report.lessons(names, _, _, course) {
+  claim before report.lessons(names, _, _, course, _) {
     identical(names, letters) and course.size == plan.size and every at, lesson in course {
       lesson.letters == plan[at] and can_be_read(letters, texts, counted, lesson, plan[..at + 1])
     }
   }
 
-  claim any report.lessons(_, _, _, _) returned text { text == result }
+  claim any report.lessons(_, _, _, _, _) returned text { text == result }
 
   (material, unlocked) = corpus.material(letters, texts, counted, plan, amounts)
-  report.lessons(letters, readable, unlocked, practice.lessons(material, plan, amounts))
+  ready = List.filled_by(
+    plan.size,
+    at => drafts.filter(each => each.draft.lesson == at + 1 and each.is_ready()),
+  )
+  report.lessons(letters, readable, unlocked, practice.lessons(material, plan, amounts), ready)
 }
 
 spec fn can_be_read(

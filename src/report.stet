@@ -13,9 +13,15 @@ const page_width = 80
 const label_width = 14
 
 // `readable` has the uses of the words that can be read after each lesson, so its last is the
-// total. `unlocked` has how many words become readable in each.
-pub fn lessons(letters: Alphabet, readable: [Int], unlocked: [Int], course: [Lesson]) -> Text {
-  require readable.size == course.size, unlocked.size == course.size
+// total. `unlocked` has how many words become readable in each, and `ready` its drafts.
+pub fn lessons(
+  letters: Alphabet,
+  readable: [Int],
+  unlocked: [Int],
+  course: [Lesson],
+  ready: [List<Assessment>],
+) -> Text {
+  require readable.size == course.size, unlocked.size == course.size, ready.size == course.size
 
   var out = "", word_count = 0
   for index, lesson in course {
@@ -29,6 +35,7 @@ pub fn lessons(letters: Alphabet, readable: [Int], unlocked: [Int], course: [Les
     add_field(edit out, "More words", wrapped(lesson.words.earlier))
     add_field(edit out, "Sentences", one_per_line(lesson.sentences))
     add_field(edit out, "Whole stories", one_per_line(lesson.stories))
+    for each in ready[index] { add_field(edit out, "Story", each.sentences) }
     add_field(edit out, "So far", ["{word_count.with_noun("word", "words")}, {share} of all uses"])
   }
 
@@ -126,6 +133,11 @@ pub fn drafts(letters: Alphabet, plan: [List<Letter>], assessed: [Assessment]) -
   }
 
   out
+}
+
+// Warns of a draft that its lesson can't print.
+pub fn left_out_draft(file: Str, assessed: Assessment) -> Text {
+  "{file}:{assessed.draft.line}: left out this draft for lesson {assessed.draft.lesson}: {verdict(assessed)}"
 }
 
 fn verdict(assessed: Assessment) -> Text {
