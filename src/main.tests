@@ -770,6 +770,96 @@ test "every command reads a joined word by its own marks, and else by the list's
   )
 }
 
+// Returns what `check` should say of a draft whose words are known.
+fn expected_report(line: Int, lesson: Int, draft: [Use], order: [List<Text>]) -> Text {
+  later =
+    List.filled_by(order.size, at => order[at].map(name => (name, at + 1)))[lesson..].flatten()
+  spelled = draft.filter(use => not use.needs.has("w"))
+  var details = "", seen = Set<Text>(), last = lesson
+  for use in draft {
+    if not seen.add(use.word) { continue }
+    untaught = later.filter(((name, _)) => use.needs.has(name))
+    last = max(last, untaught.last()?.1 else lesson)
+    reason: Text = if spelled.has(use) {
+      untaught.map(((name, number)) => "{name} in lesson {number}").join(", ")
+    } else {
+      "(no letter matches at w, U+0077)"
+    }
+
+    if not reason.is_empty() { details.add("  {use.typed.replace("|", "")}: {reason}\n") }
+  }
+
+  unused = order[lesson - 1].filter(name => not spelled.any(use => use.needs.has(name)))
+  if not unused.is_empty() { details.add("  unused new letters: {unused.join(" ")}\n") }
+  verdict: Text = if spelled.size < draft.size {
+    "never ready"
+  } else if last > lesson {
+    "not until lesson {last}"
+  } else {
+    "ready"
+  }
+
+  "Line {line}, lesson {lesson}: {verdict}\n{details}"
+}
+
+// Returns the names of each lesson's letters.
+fn order_in(scores: Str) -> List<List<Text>> {
+  scores.lines().filter_map(line => {
+    names = try line.cut('#').0.cut(':').1
+    names.words().map(name => Text(name))
+  })
+}
+
+test "the lessons gain just the drafts that check calls ready, and nothing else changes" (
+  stems: List<Stem>,
+  story: List<Joined>,
+  written: List<(u8, Joined, Joined?, Joined?)>,
+  pinned: u8,
+) with scenarios {
+  set_time_limit(120s)
+  list = stems.map(first => Joined { first, second: none, third: none, typing: :plain })
+  with_files(() => {
+    write_file("letters", known_letters.join(" "))
+    write_file("words", "aa\n" + list.map(line => line.typed()).join("\n"))
+    write_file("story", story.map(word => word.typed()).join(" "))
+    write_file("fixed", "2: {known_letters[pinned % 6]}\n3:")
+    given = "letters words story --fixed fixed --first 2"
+    order = order_in(run_command("order {given}").stdout)
+    plain = run_command("lessons {given}")
+
+    var file = "", reports = "", warned = List<Text>()
+    var pages = plain.stdout.split_text("\n\n").map(page => Text(page))
+    for (number, first, second, third) in written {
+      lesson = 1 + Int(number) % order.size
+      words = [some(first), second, third].filter_map(word => word)
+      draft = words.map(word => word.use(list, story + words))
+      line = file.count("\n") + 1
+      file.add("Lesson {lesson}:\n{draft.map(use => "{use.typed}!").join(" ")}\n")
+      reports.add(expected_report(line, lesson, draft, order))
+
+      if draft.all(use => use.needs.all(name => order[..lesson].flatten().has(name))) {
+        sentences = draft.map(use => "{use.typed.replace("|", "")}!\n").join(" ".repeat(17))
+        pages[lesson - 1] =
+          pages[lesson - 1].replace("  So far", "  Story          {sentences}  So far")
+      } else {
+        warned.push("primer: drafts:{line}")
+      }
+    }
+
+    write_file("drafts", file)
+    expect run_command("check {given} --drafts drafts") == CommandResult {
+      exit_code: if warned.is_empty() { 0 } else { 4 },
+      stdout: reports,
+      stderr: plain.stderr,
+    }
+
+    ran = run_command("lessons {given} --drafts drafts")
+    expect ran.exit_code == 0 and ran.stdout == pages.join("\n\n")
+    expect ran.stderr.trim_prefix(plain.stderr).lines().map(line => Text(line.cut_text(": left").0))
+      == warned
+  })
+}
+
 // A word's letters, which may have an apostrophe on either side.
 table Core | typed: Str | needs: Str {
   plain    | "anga"     | "a ng"
