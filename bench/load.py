@@ -75,6 +75,15 @@ def invent_sentence(rng, words, odds):
     return " ".join(chosen) + stop
 
 
+def invent_drafts(rng, words, odds):
+    """Makes a hundred drafts of ten sentences. One in five has a mark of its own."""
+    drafts = ""
+    for draft in range(100):
+        text = " ".join(invent_sentence(rng, words, odds) for _ in range(10))
+        drafts += f"Lesson {1 + draft % 14}:\n{text if draft % 5 else text.replace('ng', 'n|g', 1)}\n\n"
+    return drafts
+
+
 def invent(folder, alphabet, word_count, story_count, has_joined=False):
     rng = random.Random(word_count)
     words = invent_words(rng, *alphabet, word_count)
@@ -91,6 +100,7 @@ def invent(folder, alphabet, word_count, story_count, has_joined=False):
         gaps = [" "] * 6 + ["\n", "\n\n"]
         save(f"story{story}", "".join(invent_sentence(rng, words, odds) + rng.choice(gaps) for _ in range(100)))
     save("words", "".join(f"{word} {4 * word_count // (rank + 1)}\n" for rank, word in enumerate(words)))
+    save("drafts", invent_drafts(rng, words, odds))
     save("three", "1: a m i n\n3: k u\n6: ng\n")
     save("letters", " ".join(alphabet[0]) + "\n" + " ".join(alphabet[1]) + "\n")
 

@@ -62,6 +62,17 @@ try_each_command() {
       }
     }
     END { if (checked < 200) exit 1 }' spellings lessons
+
+  # Each sentence becomes a draft. The lessons gain those that are ready, and nothing else.
+  awk '{ print "Lesson " 1 + NR % 14 ":"; print }' story > drafts
+  code=0
+  quickly check letters words story --drafts drafts > report || code=$?
+  test "$code" -eq 4
+  test "$(grep -c '^Line' report)" -eq 20000
+  quickly lessons letters words story --drafts drafts > drafted 2> warnings
+  grep -v '^  Story' drafted | cmp - lessons
+  test "$(grep -c '^  Story' drafted)" -eq "$(grep -c ': ready$' report)"
+  test "$(wc -l < warnings)" -eq "$(grep -c ': not until' report)"
 }
 
 invent 'n m k t p l s ng w r y b d g mb nd ngg h v kw gw ŋ' 'a i u e o aa ii ë' 50000 20000
@@ -75,3 +86,6 @@ invent 'n m k t p l s ng w r y b d g mb nd ngg h v kw gw ŋ' 'a i u e o aa ii ë
 quickly order letters words story > order
 quickly order letters words story --fixed order | cmp - order
 quickly lessons letters words story | tail -n 1 | grep -q '1,000,000 words, 100.00%'
+
+(echo 'Lesson 14:'; head -n 20000 story) > drafts
+test "$(quickly check letters words story --drafts drafts)" = 'Line 1, lesson 14: ready'

@@ -1,5 +1,5 @@
 #!/usr/bin/env python3
-"""Checks that $PROGRAM is still fast on 50,000 words and 20,000 sentences.
+"""Checks that $PROGRAM is still fast on 50,000 words, 20,000 sentences and 100 drafts.
 
 Machines differ, so each command's processor time is compared with a yardstick: the time that zlib
 takes to compress the same files. A busy machine only ever adds time, so the best of many runs counts.
@@ -21,11 +21,13 @@ MAX_RUNS = 40
 STORY_COUNT = 200
 FILES = ["words"] + [f"story{story}" for story in range(STORY_COUNT)]
 
+CHECK = "check --drafts drafts"
+
 # How many yardsticks each command may take. That's about four times what it does take.
 LOADS = [
-    ("usual", load.SMALL, False, {"order --fixed order": 1.2, "order": 2, "lessons": 4.5}),
-    ("joined", load.SMALL, True, {"order --fixed order": 1.2, "order": 2, "lessons": 4.5}),
-    ("wide", load.WIDE, False, {"order --fixed order": 1.7, "order": 4, "lessons": 8}),
+    ("usual", load.SMALL, False, {"order --fixed order": 1.2, "order": 2, "lessons": 4.5, CHECK: 3.5}),
+    ("joined", load.SMALL, True, {"order --fixed order": 1.2, "order": 2, "lessons": 4.5, CHECK: 4.5}),
+    ("wide", load.WIDE, False, {"order --fixed order": 1.7, "order": 4, "lessons": 8, CHECK: 6}),
 ]
 
 
@@ -44,7 +46,8 @@ def run(folder, command, env=None):
     child = subprocess.Popen(args, cwd=folder, stdout=subprocess.PIPE, stderr=subprocess.DEVNULL, env=env)
     output = child.stdout.read()
     _, status, usage = os.wait4(child.pid, 0)
-    assert status == 0, f"{command} failed"
+    # Some of the drafts aren't ready.
+    assert os.waitstatus_to_exitcode(status) == (4 if command == CHECK else 0), f"{command} failed"
     return output, time.perf_counter() - start, usage.ru_utime + usage.ru_stime
 
 
@@ -67,6 +70,8 @@ for name, alphabet, has_joined, limits in LOADS:
         file.write(run(name, "order")[0])
 
     check(f"{name}, waiting for a rescore", INSTANT_SECONDS, lambda: run(name, "order --fixed order")[1])
+    if name == "usual":
+        check(f"{name}, waiting for a check", INSTANT_SECONDS, lambda: run(name, CHECK)[1])
     for command, yardsticks in limits.items():
         unit = min(yardstick(name) for _ in range(3))
         check(f"{name}, {command}", yardsticks * unit, lambda: run(name, command, one_core)[2])
