@@ -193,6 +193,9 @@ fn assess_drafts(
   file: cli.File,
 ) -> List<Assessment> {
   proved require counted.is_for(input.letters)
+  claim if succeeds {
+    every each in result { each.is_for(input.letters, counted.punctuation, order) }
+  }
 
   written = parse_file(file, text => drafts.parse(counted.punctuation, text, order.size))
   readiness.assess(input.letters, input.texts, counted, order, written)

@@ -6,7 +6,7 @@ import ./glossary { is_spelled, letters_in, needs }
 import ./practice { Lesson }
 import ./readiness { Assessment }
 import ./report
-import ./schedule
+import ./schedule { is_taught }
 import ./texts { Texts }
 
 // `readable` has the uses of the words that can be read after each lesson.
@@ -20,11 +20,23 @@ pub fn printed(
   drafts: [Assessment],
 ) -> Text {
   proved require counted.is_for(letters) and schedule.teaches_each_once(plan, letters.size())
+  proved require every each in drafts { each.is_for(letters, counted.punctuation, plan) }
 
   // No lesson prints a word or a sentence, or names a story, with a letter that isn't taught yet.
   claim before report.lessons(names, _, _, course, _) {
     identical(names, letters) and course.size == plan.size and every at, lesson in course {
       lesson.letters == plan[at] and can_be_read(letters, texts, counted, lesson, plan[..at + 1])
+    }
+  }
+
+  // A lesson prints a draft just when it was written for that lesson, and a child can read it
+  // there.
+  claim before report.lessons(_, _, _, _, ready) {
+    ready.size == plan.size and every at, own in ready {
+      identical(own, drafts.filter(each => each.draft.lesson == at + 1 and each.is_ready()))
+        and every each in own {
+          each.can_be_read(letters, counted.punctuation, plan[..at + 1])
+        }
     }
   }
 
@@ -69,8 +81,4 @@ spec fn text_can_be_read(
   is_spelled(letters, counted, text) and every letter: Letter {
     if needs(letters, counted, text, letter) { is_taught(letter, so_far) }
   }
-}
-
-spec fn is_taught(letter: Letter, so_far: [List<Letter>]) -> Bool {
-  any lesson in so_far { lesson.has(letter) }
 }

@@ -6,16 +6,56 @@ import ./census { Census }
 import ./drafts { Draft }
 import ./precedents { Precedents }
 import ./prose { Punctuation }
-import ./schedule { Positive }
+import ./schedule { Positive, is_taught }
 import ./texts { Texts }
 import ./vocabulary { Mask, Vocabulary, Word }
 
 pub type Assessment {
   pub readonly draft: Draft,
-  pub readonly sentences: List<Text>,   // as they're printed
-  pub readonly ready_from: Positive?,   // the first lesson that could have it, if there's any
-  pub readonly hard_words: List<Word>,  // those that hold it back, as it first writes them
-  pub readonly unused: List<Letter>,    // the lesson's own letters that no spelled word needs
+  pub readonly sentences: List<Text>,            // as they're printed
+  pub readonly ready_from: Positive?,            // the first lesson that could have it
+  pub readonly hard_words: List<Word>,           // what holds it back, as it's first written
+  pub readonly unused: List<Letter>,             // its lesson's letters that it doesn't need
+  pub readonly gathered: ProofOnly<Vocabulary>,  // its words that a mark may reach
+}
+
+// Each word of the draft, as it's written and as it's printed, has only these lessons' letters.
+pub spec fn Assessment.can_be_read(
+  self,
+  letters: Alphabet,
+  punctuation: Punctuation,
+  so_far: [List<Letter>],
+) -> Bool {
+  are_readable(letters, @gathered, punctuation.words(@draft.text), so_far)
+    and every sentence in @sentences {
+      are_readable(letters, @gathered, punctuation.words(sentence), so_far)
+    }
+}
+
+spec fn are_readable(
+  letters: Alphabet,
+  gathered: Vocabulary,
+  words: [Str],
+  so_far: [List<Letter>],
+) -> Bool {
+  every word in words {
+    gathered.letters_in(letters, word) is some(found) and every letter: Letter {
+      if found.has(letter) { is_taught(letter, so_far) }
+    }
+  }
+}
+
+// The draft can be read from the lesson that it's said to be ready in, and in none before that.
+pub spec fn Assessment.is_for(
+  self,
+  letters: Alphabet,
+  punctuation: Punctuation,
+  plan: [List<Letter>],
+) -> Bool {
+  @draft.lesson <= plan.size and every lesson in 1..plan.size + 1 {
+    @can_be_read(letters, punctuation, plan[..lesson])
+      == (@ready_from is some(first) and first <= lesson)
+  }
 }
 
 // Both `check` and the lessons go by this.
@@ -29,6 +69,9 @@ pub fn assess(
   drafts: [Draft],
 ) -> List<Assessment> {
   proved require counted.is_for(letters)
+  claim result.size == drafts.size and every at, each in result {
+    each.draft == drafts[at] and each.is_for(letters, counted.punctuation, plan)
+  }
 
   known = Precedents.new(letters, texts, counted, drafts)
   parallel.map(drafts, draft => {
@@ -44,6 +87,7 @@ fn Assessment.new(
   draft: Draft,
 ) -> Assessment {
   require draft.lesson <= plan.size
+  claim result.draft == draft and result.is_for(letters, punctuation, plan)
 
   sentences = punctuation.sentences(draft.text).map(sentence => prose.printed(sentence))
   needs = Needs.of(
@@ -60,6 +104,7 @@ fn Assessment.new(
     hard_words: needs.words.values().filter(word => not is_within(word, taught)),
     unused: plan[draft.lesson - 1].filter(letter => not needs.mask.has(letter)),
     sentences,
+    gathered: proof_only(gathered),
   }
 }
 
@@ -71,12 +116,46 @@ type Needs {
   is_stuck: Bool = false,
 }
 
+spec fn Needs.is_of(
+  self,
+  letters: Alphabet,
+  gathered: Vocabulary,
+  written: [Str],
+  printed: [Str],
+) -> Bool {
+  @is_stuck
+      == (any_is_stuck(letters, gathered, written) or any_is_stuck(letters, gathered, printed))
+    and (@is_stuck or every letter: Letter {
+      @mask.has(letter)
+        == (any_needs(letters, gathered, written, letter)
+          or any_needs(letters, gathered, printed, letter))
+    })
+}
+
+spec fn any_is_stuck(letters: Alphabet, gathered: Vocabulary, words: [Str]) -> Bool {
+  any word in words { gathered.letters_in(letters, word) is none }
+}
+
+spec fn any_needs(letters: Alphabet, gathered: Vocabulary, words: [Str], letter: Letter) -> Bool {
+  any word in words {
+    gathered.letters_in(letters, word) is some(found) and found.has(letter)
+  }
+}
+
 fn Needs.of(letters: Alphabet, gathered: Vocabulary, written: [Str], printed: [Str]) -> Needs {
+  claim result.is_of(letters, gathered, written, printed)
+
   var needs = Needs {}
-  for form in written { needs.add(gathered.read(letters, form)) }
+  for done, form in written {
+    invariant needs.is_of(letters, gathered, written[..done], [])
+
+    needs.add(gathered.read(letters, form))
+  }
 
   // These are the same words, unless a loose mark makes them differ.
-  for form in printed {
+  for done, form in printed {
+    invariant needs.is_of(letters, gathered, written, printed[..done])
+
     word = gathered.read(letters, form)
     if not needs.is_stuck and not is_within(word, needs.mask) { needs.add(word) }
   }
@@ -91,11 +170,24 @@ fn Needs.add(edit self, take word: Word) {
 
 // Returns the lesson by which all of a mask's letters have been taught.
 fn first_lesson_with(mask: Mask, plan: [List<Letter>]) -> Positive? {
+  claim every count in 1..plan.size + 1 {
+    is_all_taught(mask, plan[..count]) == (result is some(first) and first <= count)
+  }
+
   var taught = BitSet.new()
   for at, lesson in plan {
+    invariant every letter: Letter { taught.has(letter) == is_taught(letter, plan[..at]) }
+    invariant every count in 1..at + 1 { not is_all_taught(mask, plan[..count]) }
+
     taught.add_all(BitSet.of(lesson))
     if taught.has_all(mask) { return at + 1 }
   }
 
   none
+}
+
+spec fn is_all_taught(mask: Mask, so_far: [List<Letter>]) -> Bool {
+  every letter: Letter {
+    if mask.has(letter) { is_taught(letter, so_far) }
+  }
 }

@@ -25,6 +25,10 @@ pub spec fn teaches_each_once(plan: [List<Letter>], letter_count: Int) -> Bool {
   }
 }
 
+pub spec fn is_taught(letter: Letter, so_far: [List<Letter>]) -> Bool {
+  any lesson in so_far { lesson.has(letter) }
+}
+
 // Each fixed lesson has its own number, and exactly its letters.
 pub spec fn keeps_fixed(plan: [List<Letter>], fixed: Fixed) -> Bool {
   every number, letters in fixed { number <= plan.size and plan[number - 1] == letters }

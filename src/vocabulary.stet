@@ -37,6 +37,10 @@ fn Word.add_spelling(edit self, letters: Alphabet, written: Str) {
   }
 
   claim every spelling in old @spellings { @spellings.has(spelling) }
+  claim every spelling in @spellings {
+    (old @spellings).has(spelling)
+      or letters_of(letters.keys, alphabet.normalize(written)) == some(spelling)
+  }
 
   spelling = letters.spell(written) catch Unspellable(e) {
     @stuck_at = e.at
@@ -133,8 +137,28 @@ pub fn Vocabulary.adopt(edit self, other: Vocabulary, key: Str) {
   @words.push(Word { ..other.words[at], uses: 0 })
 }
 
-// Returns a word in the form that it's written in. If it isn't here, the longest match splits it.
+// The letters that it takes to read a word, or none if it can't be spelled. One that's here needs
+// those of each way that it's split. Any other is split by the longest match.
+pub spec fn Vocabulary.letters_in(self, letters: Alphabet, written: Str) -> List<Letter>? {
+  word = alphabet.normal_form(written)
+  key = if written.has(alphabet.mark) { key_of(written).bytes } else { word }
+  if @entry(key) is some(known) {
+    return if known.stuck_at is none { some(known.spellings.flat_map(each => each)) } else { none }
+  }
+
+  found = try letters_of(letters.keys, word)
+  if found.size == 0 { none } else { some(found) }
+}
+
+// Returns a word in the form that it's written in, whether it's here or not.
 pub fn Vocabulary.read(self, letters: Alphabet, written: Str) -> Word {
+  claim if @letters_in(letters, written) is some(found) {
+    result.stuck_at is none
+      and every letter: Letter { result.mask.has(letter) == found.has(letter) }
+  } else {
+    result.stuck_at is not none
+  }
+
   text = without_marks(written)
   if @position_of(key_of(written)) is some(at) { return Word { ..@words[at], text } }
   var word = Word { text }
