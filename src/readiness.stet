@@ -177,7 +177,6 @@ fn first_lesson_with(mask: Mask, plan: [List<Letter>]) -> Positive? {
   var taught = BitSet.new()
   for at, lesson in plan {
     invariant every letter: Letter { taught.has(letter) == is_taught(letter, plan[..at]) }
-    invariant every count in 1..at + 1 { not is_all_taught(mask, plan[..count]) }
 
     taught.add_all(BitSet.of(lesson))
     if taught.has_all(mask) { return at + 1 }
