@@ -9,6 +9,17 @@ test ! -s warnings
 grep -qx 'Lesson 1: a m p i n' lessons
 grep -qx 'Lesson 4: review' lessons
 
+code=0
+"$PROGRAM" check letters.txt words.txt pik.txt kanu.txt --fixed fixed.txt --drafts drafts.txt > report || code=$?
+test "$code" -eq 4
+grep -qx 'Line 7, lesson 3: ready' report
+grep -qx 'Line 10, lesson 3: not until lesson 7' report
+
+"$PROGRAM" lessons letters.txt words.txt pik.txt kanu.txt --fixed fixed.txt --drafts drafts.txt > drafted 2> warnings
+grep -qx '  Story          Ani i lap long papa.' drafted
+test "$(grep -c '^  Story' drafted)" -eq 3
+grep -q '^primer: drafts.txt:10: ' warnings
+
 "$PROGRAM" order letters.txt words.txt > order
 "$PROGRAM" order letters.txt words.txt --fixed order | cmp - order
 
