@@ -1,24 +1,33 @@
 # Notes
 
 ## Open questions
-- Should the drafts file have comments? Here it has none, since a draft is read as a story is and a
-  heading has nothing else on its line. So a `#` note before the first heading is a mistake, and one
-  inside a draft keeps it from being ready.
+- May a keyword have letters that aren't taught yet? The ticket doesn't rule that out, but rule 1
+  does. So here a keyword is the best of the words that can be read in its lesson, and an early letter
+  may have none.
+- Does a word that's split in two ways have the letters of both? For a keyword, here it has only those
+  that are in every way that `spell` shows, to be sure of rule 11. So with both `san|ga` and `sanga`,
+  it may stand for `s` or `a`, but not for `n`, `g` or `ng`. Likewise it only begins with a letter if
+  every way does, and it's no keyword if any way has just one letter.
 
 ## Rules that must always hold
-1. No lesson offers a word, a sentence or a story with a letter that hasn't been taught yet.
+1. No lesson offers a word, a sentence or a story with a letter that hasn't been taught yet. A
+   keyword is such a word.
 2. A letter that's written with several characters counts as one. The longest match wins, unless
    the team marks otherwise. A mark that carries into a part of a joined word is the team's mark.
 3. A lesson that the teacher fixed keeps its number and its letters.
 4. Every letter is taught, and in just one lesson.
 5. The same files and options always give the same primer.
-6. Rescoring fifty thousand words feels instant, and so does checking a hundred drafts against them.
+6. Rescoring fifty thousand words feels instant, and so does checking a hundred drafts against them,
+   or making their lessons with keywords.
 7. A word that the letters don't spell is never offered, and nor is its sentence or its whole story.
 8. `spell`, the lessons and the scores all read a word in the same way. A draft's word is read as it
    would be if that draft alone were one more story.
 9. A lesson prints a draft only if a child can read all of it by then, and just when `check` calls it
    ready.
 10. Drafts change nothing else: the order, the scores and every other line of the lessons are as
+    they'd be without them.
+11. A keyword always has the letter that it stands for.
+12. Keywords change nothing else: the order, the scores and every other line of the lessons are as
     they'd be without them.
 
 ## Other rules
@@ -67,6 +76,8 @@
   last. A whole story is named, by its file, in the lesson that completes it.
 - A draft's heading is `Lesson`, with that capital, a whole number and a colon, with any spaces around
   them. Any other line is text. Headings may come in any order, and several may name one lesson.
+- The drafts file has no comments. A `#` note before the first heading is a mistake, and one inside a
+  draft keeps it from being ready.
 - Text before the first heading, a draft with no words and a number that isn't one of the primer's
   lessons are mistakes. The first is reported, once the other files have none. A file with no drafts
   is no mistake.
@@ -77,3 +88,8 @@
   last, and only if it asks for more than the written words do.
 - A ready draft's sentences are all printed, in its order and with repeats, whatever `--max-sentences`
   is. One that isn't ready is left out whole, and isn't moved to a later lesson.
+- Of the words that would do as a keyword, it's the most used, and on a tie the first in the word list
+  and then in the stories. A draft's words don't count. Two letters may have the same keyword.
+- A keyword's letters are those that it's split into, so `nga` doesn't begin with `n`, and `ng` is a
+  word of one letter. A hyphen that isn't a letter doesn't count, so `-ma` begins with `m`.
+- A keyword takes no room from a lesson's other words, may be among them, and doesn't count as shown.
