@@ -112,6 +112,17 @@ pub fn Glossary.word_mask(self, written: Str) -> Mask? {
   if found.is_empty() { none } else { BitSet.of(found) }
 }
 
+// Returns each way that a printed word is split, of which there are none if it can't be spelled.
+pub fn spellings(letters: Alphabet, counted: Census, printed: Str) -> List<List<Letter>> {
+  word = alphabet.normalize(printed)
+  if counted.marks.words.has(word) and counted.aside.position_of(word) is some(at) {
+    known = counted.aside.words[at]
+    return if known.stuck_at is none { known.spellings } else { [] }
+  }
+
+  [(letters.split(word) catch Unspellable(_) { return [] }).filter_map(piece => piece)]
+}
+
 // Returns the mask of a sentence or a story, or none if one of its words can't be spelled.
 pub fn Glossary.text_mask(self, text: Str) -> Mask? {
   claim if result is some(mask) {
