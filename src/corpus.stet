@@ -14,8 +14,8 @@ import ./survey { Survey }
 import ./texts { Texts }
 import ./vocabulary { Mask, Vocabulary }
 
-// The most that one lesson offers.
-pub data Amounts { words: Size, sentences: Size }
+// The most that one lesson offers. Its keywords, if it has them, come on top of its words.
+pub data Amounts { words: Size, sentences: Size, has_keywords: Bool = false }
 
 // Something that a lesson can offer, once every letter in its mask has been taught.
 pub data Item { text: Text, mask: Mask }
@@ -158,7 +158,13 @@ fn shortlist(
     if lesson < plan.size { word_counts[lesson] += 1 }
   }
 
-  common = words.commonest(wanted(word_counts, amounts.words))
+  var common = words.commonest(wanted(word_counts, amounts.words))
+  if amounts.has_keywords {
+    // Any that these add rank below all that their lessons want, so they're never picked as
+    // practice.
+    common = Set.of(common + surveyed.possible_keywords(words)).keys()
+  }
+
   sentences = shelf.best(texts, amounts.sentences, sizes => wanted(sizes, amounts.sentences))
   Shortlist {
     words: best_words(letters, texts, counted, common),

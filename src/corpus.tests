@@ -2,6 +2,7 @@ import bitset { BitSet }
 import random
 import unicode
 import ./invented { Invented, texts_of }
+import ./keywords
 import ./practice { Lesson }
 import ./texts { Story }
 
@@ -93,14 +94,25 @@ fn check_against_plain(files: Invented, seed: Int, batch_size: Size) {
   }
 
   everything = files.plain_corpus().material()
-  (shortlist, unlocked) =
-    material(letters, texts, census.count_masks(letters, texts).0, plan, amounts, batch_size)
+  counted = census.count_masks(letters, texts).0
+  (shortlist, unlocked) = material(letters, texts, counted, plan, amounts, batch_size)
   expect practice.lessons(shortlist, plan, amounts).map(lesson => printed(lesson))
     == practice.lessons(everything, plan, amounts).map(lesson => printed(lesson))
   expect shortlist.stories == everything.stories
   for at in 0..plan.size {
     taught = BitSet.of(plan[..at + 1].flatten())
     expect unlocked[..at + 1].sum() == everything.words.count(word => taught.has_all(word.mask))
+  }
+
+  // Asking for keywords finds them, and changes nothing else.
+  (longer, also_unlocked) =
+    material(letters, texts, counted, plan, Amounts { ..amounts, has_keywords: true }, batch_size)
+  expect practice.lessons(longer, plan, amounts) == practice.lessons(shortlist, plan, amounts)
+  expect also_unlocked == unlocked
+  plain = files.plain_corpus()
+  for at in 0..plan.size {
+    expect keywords.choose(letters, counted, longer.words, plan[..=at])
+      == plain.keywords(plan[..=at])
   }
 }
 

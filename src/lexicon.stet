@@ -17,6 +17,17 @@ pub fn add_digit(edit key: List<u64>, digit: Int, base: Int) {
   }
 }
 
+// Visits a key's digits, from the last to the first. None of them can be 0.
+pub inline fn each_digit_backward(key: [u64], base: Int, visit: fn(Int)) {
+  for word in reverse key {
+    var rest = word
+    while rest > 0 {
+      visit(Int(rest % u64(base)))
+      rest /= u64(base)
+    }
+  }
+}
+
 // How a value's bits are shared out. The offset is lowest, and the uses are highest.
 pub type Layout { offset_bits: Shift, uses_shift: Shift }
 type Shift = Int where 0 <= it < 64
@@ -34,6 +45,13 @@ pub inline fn Layout.value(self, uses: u64, lesson: Size, offset: Size) -> u64 {
 }
 
 fn Layout.lesson(self, value: u64) -> Int { Int((value & low_bits(@uses_shift)) >> @offset_bits) }
+
+// With the offset's bits flipped, a larger value is a better word.
+fn Layout.rank(self, value: u64) -> u64 { value ^ low_bits(@offset_bits) }
+
+fn Layout.entry(self, rank: u64) -> Entry {
+  Entry { offset: Size(~rank & low_bits(@offset_bits)), uses: Int(rank >> @uses_shift) }
+}
 
 fn low_bits(count: Shift) -> u64 { (u64(1) << count) - 1 }
 
@@ -74,16 +92,16 @@ pub fn Lexicon.collect(edit self, mail: [read Mail]) {
   }
 }
 
-// Visits the values in one shard of each tally.
-inline fn Lexicon.each(self, shard: Int, visit: fn(u64)) {
-  for _, words in @by_width { words.shards[shard].each((_, value) => visit(value)) }
+// Visits the keys and values in one shard of each tally.
+inline fn Lexicon.each(self, shard: Int, visit: fn([u64], u64)) {
+  for _, words in @by_width { words.shards[shard].each((key, value) => visit(key, value)) }
 }
 
 // Returns how many words each lesson unlocks.
 pub fn Lexicon.sizes(self) -> List<Int> {
   by_shard = parallel.filled_by(tally.shard_count, shard => {
     var sizes = List.filled(@lesson_count, 0)
-    @each(shard, value => { sizes[@layout.lesson(value)] += 1 })
+    @each(shard, (_, value) => { sizes[@layout.lesson(value)] += 1 })
     sizes
   })
 
@@ -96,14 +114,12 @@ pub data Entry { offset: Size, uses: Uses }
 // Returns the commonest words of each lesson, up to the number that's wanted for it. Of those that
 // tie, the first to appear wins.
 pub fn Lexicon.commonest(self, wanted: [Size]) -> List<Entry> {
-  // With the offset's bits flipped, a larger value is a better word.
-  flip = low_bits(@layout.offset_bits)
   by_shard = parallel.filled_by(tally.shard_count, shard => {
     var best = List.filled(@lesson_count, List<u64>()), floors = List.filled(@lesson_count, u64(0))
-    @each(shard, value => {
-      lesson = @layout.lesson(value)
-      if value ^ flip >= floors[lesson] {
-        best[lesson].push(value ^ flip)
+    @each(shard, (_, value) => {
+      (lesson, rank) = (@layout.lesson(value), @layout.rank(value))
+      if rank >= floors[lesson] {
+        best[lesson].push(rank)
         if best[lesson].size / 2 > wanted[lesson] {
           keep_largest(edit best[lesson], wanted[lesson])
           floors[lesson] = best[lesson].last() else u64.max_value()
@@ -119,12 +135,33 @@ pub fn Lexicon.commonest(self, wanted: [Size]) -> List<Entry> {
   for lesson, count in wanted {
     var best = by_shard.flat_map(each => copy each[lesson])
     keep_largest(edit best, count)
-    for value in best {
-      entries.push(Entry { offset: Size(~value & flip), uses: Int(value >> @layout.uses_shift) })
-    }
+    for rank in best { entries.push(@layout.entry(rank)) }
   }
 
   entries
+}
+
+// Returns the commonest word of each group that has one, with ties settled in the same way.
+// `classify` is given a word's key and its lesson, and lists the groups that it's in.
+pub fn Lexicon.commonest_by_group(
+  self,
+  group_count: Size,
+  classify: pure fn([u64], Int, edit List<Size>),
+) -> List<Entry> {
+  by_shard = parallel.filled_by(tally.shard_count, shard => {
+    var best = List<u64?>.filled(group_count, none), groups = List<Size>()
+    @each(shard, (key, value) => {
+      groups.clear()
+      classify(key, @layout.lesson(value), edit groups)
+      for group in groups { best[group] = max(best[group] else 0, @layout.rank(value)) }
+    })
+
+    best
+  })
+
+  List
+    .filled_by(group_count, group => by_shard.filter_map(best => best[group]).max())
+    .filter_map(rank => @layout.entry(try rank))
 }
 
 fn keep_largest(edit values: List<u64>, count: Size) {

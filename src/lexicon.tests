@@ -9,6 +9,13 @@ test "a key takes another word when its digits don't fit" {
   expect key_of([32; 13]) == [key_of([32; 12])[0], 32]
 }
 
+test "a key's digits can be read back" (drawn: List<u8>) {
+  digits = drawn.map(byte => 1 + Int(byte) % 32)
+  var found = List<Int>()
+  each_digit_backward(key_of(digits), 33, digit => found.push(digit))
+  expect found.reversed() == digits
+}
+
 test "uses that may not fit are refused" {
   expect Layout.new(1 << 20, 15).holds(1 << 38) and not Layout.new(1 << 20, 15).holds(1 << 39)
 }

@@ -3,6 +3,7 @@
 import bitset { BitSet }
 import ./alphabet { Alphabet, Letter }
 import ./corpus { Item, Material }
+import ./keywords { Keyword }
 import ./plain_prose
 import ./plain_search { Weighted }
 import ./vocabulary { Mask, Vocabulary, Word }
@@ -57,6 +58,22 @@ pub fn Corpus.material(self) -> Material {
     sentences: shortest.filter_map(sentence => item(sentence.text, words, sentence.words)),
     stories: @stories.filter_map(story => item(story.text, words, story.words)),
   }
+}
+
+// Returns the keywords of the last of these lessons.
+pub fn Corpus.keywords(self, so_far: [List<Letter>]) -> List<Keyword> {
+  taught = so_far.flatten()
+  usable = @words().filter(word => {
+    word.stuck_at is none
+      and word.spellings.all(way => way.size > 1 and way.all(letter => taught.has(letter)))
+  })
+
+  so_far[so_far.size - 1].filter_map(letter => {
+    having = usable.filter(word => word.spellings.all(way => way.has(letter)))
+    beginning = having.filter(word => word.spellings.all(way => way[0] == letter))
+    ranked = beginning.sorted_by(word => -word.uses) + having.sorted_by(word => -word.uses)
+    Keyword { letter, word: (try ranked.first()).text }
+  })
 }
 
 // Returns none if a word can't be spelled, or if there's nothing to read.

@@ -5,7 +5,7 @@ import ./alphabet { Alphabet, Letter }
 import ./automaton
 import ./blocks { block_size }
 import ./census { Census }
-import ./lexicon { Layout, Lexicon, Mail }
+import ./lexicon { Entry, Layout, Lexicon, Mail }
 import ./packing
 import ./passages { Finds, Follower, Shelf }
 import ./prose
@@ -72,6 +72,26 @@ pub fn Survey.run(self, texts: Texts, batch_size: Size, edit words: Lexicon, edi
     for worker in workers { shelf.add(worker.notes.finds) }
     shelf.prune(texts)
   }
+}
+
+// Returns the words of a lexicon that could be keywords. Of those that a letter's lesson unlocks,
+// they're the commonest that begins with it, and the commonest that has it anywhere.
+pub fn Survey.possible_keywords(self, words: Lexicon) -> List<Entry> {
+  lesson_of = @reader.bit_of.map(bit => @lesson_of_bit[bit])
+  letter_count = lesson_of.size
+  base = automaton.digit_base(@reader.letters)
+  words.commonest_by_group(2 * letter_count, (key, lesson, edit groups) => {
+    var first: Letter = 0, length = 0
+    lexicon.each_digit_backward(key, base, digit => {
+      if digit > letter_count { return }  // It's a hyphen.
+      first = digit - 1
+      length += 1
+      if lesson_of[first] == lesson { groups.push(first) }
+    })
+
+    if lesson_of[first] == lesson { groups.push(letter_count + first) }
+    if length == 1 { groups.clear() }
+  })
 }
 
 fn Survey.read(self, batch: [Piece], shelf: Shelf, edit worker: Worker) {
