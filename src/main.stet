@@ -43,6 +43,7 @@ data Printing {
   max_words: Size = 12,     // the most words that a lesson offers
   max_sentences: Size = 4,  // the most sentences that a lesson offers
   drafts: cli.File?,        // stories written for the lessons, each under a line such as Lesson 3:
+  keywords: Bool,           // give each new letter a word, such as m as in mama
 }
 
 data Checking {
@@ -230,7 +231,7 @@ fn run(command: Command) -> Outcome {
   claim before report.drafts(plan: printed) { follows_the_teacher(command, printed) }
 
   match command {
-    :lessons(Printing { planning, max_words, max_sentences, drafts: given }) => {
+    :lessons(Printing { planning, max_words, max_sentences, drafts: given, keywords }) => {
       input = read_input(planning.files)
       Planned { counted, order, readable } = take plan(input, planning)
       var assessed = List<Assessment>()
@@ -239,7 +240,7 @@ fn run(command: Command) -> Outcome {
         warn_of_unready(file, assessed)
       }
 
-      amounts = Amounts { words: max_words, sentences: max_sentences }
+      amounts = Amounts { words: max_words, sentences: max_sentences, has_keywords: keywords }
       Outcome {
         output: primer.printed(
           input.letters, input.texts, counted, order, readable, amounts, assessed,

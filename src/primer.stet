@@ -3,6 +3,7 @@ import ./alphabet { Alphabet, Letter }
 import ./census { Census }
 import ./corpus { Amounts }
 import ./glossary { is_spelled, letters_in, needs }
+import ./keywords { Keyword }
 import ./practice { Lesson }
 import ./readiness { Assessment }
 import ./report
@@ -23,7 +24,7 @@ pub fn printed(
   proved require every each in drafts { each.is_for(letters, counted.punctuation, plan) }
 
   // No lesson prints a word or a sentence, or names a story, with a letter that isn't taught yet.
-  claim before report.lessons(names, _, _, course, _) {
+  claim before report.lessons(names, _, _, course, _, _) {
     identical(names, letters) and course.size == plan.size and every at, lesson in course {
       lesson.letters == plan[at] and can_be_read(letters, texts, counted, lesson, plan[..at + 1])
     }
@@ -31,7 +32,7 @@ pub fn printed(
 
   // A lesson prints a draft just when it was written for that lesson, and a child can read it
   // there.
-  claim before report.lessons(_, _, _, _, ready) {
+  claim before report.lessons(_, _, _, _, ready, _) {
     ready.size == plan.size and every at, own in ready {
       identical(own, drafts.filter(each => each.draft.lesson == at + 1 and each.is_ready()))
         and every each in own {
@@ -40,14 +41,23 @@ pub fn printed(
     }
   }
 
-  claim any report.lessons(_, _, _, _, _) returned text { text == result }
+  claim any report.lessons(_, _, _, _, _, _) returned text { text == result }
 
   (material, unlocked) = corpus.material(letters, texts, counted, plan, amounts)
   ready = List.filled_by(
     plan.size,
     at => drafts.filter(each => each.draft.lesson == at + 1 and each.is_ready()),
   )
-  report.lessons(letters, readable, unlocked, practice.lessons(material, plan, amounts), ready)
+  chosen = List<List<Keyword>>.filled_by(plan.size, at => {
+    if amounts.has_keywords {
+      keywords.choose(letters, counted, material.words, plan[..at + 1])
+    } else {
+      []
+    }
+  })
+
+  course = practice.lessons(material, plan, amounts)
+  report.lessons(letters, readable, unlocked, course, ready, chosen)
 }
 
 spec fn can_be_read(

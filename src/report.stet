@@ -3,6 +3,7 @@ import printf
 import unicode
 import ./alphabet { Alphabet, Letter }
 import ./corpus { Item }
+import ./keywords { Keyword }
 import ./practice { Lesson, Picks }
 import ./readiness { Assessment }
 import ./schedule { OutOfReach }
@@ -20,8 +21,10 @@ pub fn lessons(
   unlocked: [Int],
   course: [Lesson],
   ready: [List<Assessment>],
+  keywords: [List<Keyword>],
 ) -> Text {
   require readable.size == course.size, unlocked.size == course.size, ready.size == course.size
+  require keywords.size == course.size
 
   var out = "", word_count = 0
   for index, lesson in course {
@@ -31,6 +34,7 @@ pub fn lessons(
 
     if index > 0 { out.push('\n') }
     out.add("Lesson {index + 1}: {title}\n")
+    add_field(edit out, "Keywords", keywords[index].map(each => as_in(letters, each)))
     add_field(edit out, "New words", wrapped(lesson.words.fresh))
     add_field(edit out, "More words", wrapped(lesson.words.earlier))
     add_field(edit out, "Sentences", one_per_line(lesson.sentences))
@@ -47,6 +51,10 @@ fn add_field(edit out: Text, label: Str, lines: [Text]) {
     margin = if index == 0 { label } else { "" }
     out.add("  {margin.pad_end(label_width)} {printf.replace_control_chars(line)}\n")
   }
+}
+
+fn as_in(letters: Alphabet, keyword: Keyword) -> Text {
+  "{letters.names[keyword.letter]} as in {keyword.word}"
 }
 
 fn one_per_line(picks: Picks) -> List<Text> { (picks.fresh + picks.earlier).map(item => item.text) }
