@@ -848,6 +848,57 @@ test "each word is first offered in the lesson that teaches its last letter" (
   })
 }
 
+// Returns the word that should stand for a letter. Each line of the list has a count.
+fn expected_keyword(letter: Sound, taught: [Sound], list: [(List<Sound>, Int)]) -> Text? {
+  ranked = list.filter_map(((sounds, _)) => {
+    lines = list.filter(line => on_the_page(line.0) == on_the_page(sounds))
+    ways = lines.map(line => line.0)
+    would_do =
+      ways.all(way => way.size > 1 and way.has(letter) and way.all(each => taught.has(each)))
+    if not would_do { return none }
+    (ways.any(way => way[0] != letter), -lines.sum(line => line.1), on_the_page(sounds))
+  })
+
+  ranked.sorted_by(each => (each.0, each.1)).first()?.2
+}
+
+test "the lessons gain just the best keywords that can be read, and nothing else changes" (
+  drawn: List<(Sound, Sound?, Sound?, u8)>,
+  room: u8,
+  first: u8,
+) with scenarios {
+  set_time_limit(120s)
+  var list: List<(List<Sound>, Int)> = [([:a], 1)]  // A primer needs some word.
+  for (sound, second, third, count) in drawn {
+    list.push(([some(sound), second, third].filter_map(each => each), count % 3))
+  }
+
+  with_files(() => {
+    write_file("letters", "a n g ng")
+    write_file("words", list.map(((word, count)) => "{as_typed(word)} {count}").join("\n"))
+    write_file("fixed", "2:")
+    command = "lessons letters words --fixed fixed --first {1 + first % 4} --max-words {room % 3}"
+    plain = run_command(command)
+    expect plain.exit_code == 0
+
+    var stdout = "", taught = List<Sound>()
+    for line in plain.stdout.lines() {
+      stdout.add("{line}\n")
+      if not line.starts_with("Lesson") { continue }
+      own = line.words().filter_map(name => Sound.from_name(name))
+      taught.extend(own)
+      var label = "Keywords"
+      for letter in own {
+        word = expected_keyword(letter, taught, list) else continue
+        stdout.add("  {label.pad_end(15)}{letter.name} as in {word}\n")
+        label = ""
+      }
+    }
+
+    expect run_command("{command} --keywords") == CommandResult { ..plain, stdout }
+  })
+}
+
 // One use of a word, on a line of the list or as a sentence of the story, and what's known of it.
 // If it can't be spelled, then it needs something that isn't a letter.
 data Use { typed: Text, word: Text, needs: List<Text> }
