@@ -63,6 +63,19 @@ try_each_command() {
     }
     END { if (checked < 200) exit 1 }' spellings lessons
 
+  # Every letter gets a keyword that has it and can be read, and nothing else changes.
+  quickly lessons letters words story --keywords > keyed
+  grep -v ' as in [^ .]*$' keyed | cmp - lessons
+  test "$(grep -c ' as in [^ .]*$' keyed)" -eq "$(wc -w < letters)"
+  awk '
+    NR == FNR { spelling[substr($1, 1, length($1) - 1)] = $0 " "; next }
+    /^Lesson/ { for (i = 3; i <= NF; i++) taught[$i] = 1; next }
+    / as in [^ .]*$/ {
+      if (!index(spelling[$NF], " " $(NF - 3) " ")) { print "without its letter: " $NF; exit 1 }
+      for (i = split(spelling[$NF], parts, " "); i >= 2; i--)
+        if (!(parts[i] in taught)) { print "too early: " $NF; exit 1 }
+    }' spellings keyed
+
   # Each sentence becomes a draft. The lessons gain those that are ready, and nothing else.
   awk '{ print "Lesson " 1 + NR % 14 ":"; print }' story > drafts
   code=0
@@ -85,7 +98,11 @@ try_each_command
 invent 'n m k t p l s ng w r y b d g mb nd ngg h v kw gw ŋ' 'a i u e o aa ii ë' 1000000 400000
 quickly order letters words story > order
 quickly order letters words story --fixed order | cmp - order
-quickly lessons letters words story | tail -n 1 | grep -q '1,000,000 words, 100.00%'
+quickly lessons letters words story > lessons
+tail -n 1 lessons | grep -q '1,000,000 words, 100.00%'
+quickly lessons letters words story --keywords > keyed
+grep -v ' as in [^ .]*$' keyed | cmp - lessons
+test "$(grep -c ' as in [^ .]*$' keyed)" -eq "$(wc -w < letters)"
 
 (echo 'Lesson 14:'; head -n 20000 story) > drafts
 test "$(quickly check letters words story --drafts drafts)" = 'Line 1, lesson 14: ready'

@@ -22,12 +22,13 @@ STORY_COUNT = 200
 FILES = ["words"] + [f"story{story}" for story in range(STORY_COUNT)]
 
 CHECK = "check --drafts drafts"
+KEYWORDS = "lessons --keywords"
 
 # How many yardsticks each command may take. That's about four times what it does take.
 LOADS = [
-    ("usual", load.SMALL, False, {"order --fixed order": 1.2, "order": 2, "lessons": 4.5, CHECK: 3.5}),
-    ("joined", load.SMALL, True, {"order --fixed order": 1.2, "order": 2, "lessons": 4.5, CHECK: 4.5}),
-    ("wide", load.WIDE, False, {"order --fixed order": 1.7, "order": 4, "lessons": 8, CHECK: 6}),
+    ("usual", load.SMALL, False, {"order --fixed order": 1.2, "order": 2, "lessons": 4.5, KEYWORDS: 5, CHECK: 3.5}),
+    ("joined", load.SMALL, True, {"order --fixed order": 1.2, "order": 2, "lessons": 4.5, KEYWORDS: 5, CHECK: 4.5}),
+    ("wide", load.WIDE, False, {"order --fixed order": 1.7, "order": 4, "lessons": 8, KEYWORDS: 9, CHECK: 6}),
 ]
 
 
@@ -72,6 +73,7 @@ for name, alphabet, has_joined, limits in LOADS:
     check(f"{name}, waiting for a rescore", INSTANT_SECONDS, lambda: run(name, "order --fixed order")[1])
     if name == "usual":
         check(f"{name}, waiting for a check", INSTANT_SECONDS, lambda: run(name, CHECK)[1])
+        check(f"{name}, waiting for keywords", INSTANT_SECONDS, lambda: run(name, KEYWORDS)[1])
     for command, yardsticks in limits.items():
         unit = min(yardstick(name) for _ in range(3))
         check(f"{name}, {command}", yardsticks * unit, lambda: run(name, command, one_core)[2])
