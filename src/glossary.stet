@@ -60,6 +60,17 @@ pub spec fn letters_in(letters: Alphabet, counted: Census, written: Str) -> List
   if found.size == 0 { none } else { some(found) }
 }
 
+// Each way that a printed word is split, of which there are none if it can't be spelled.
+pub spec fn ways_of(letters: Alphabet, counted: Census, printed: Str) -> [List<Letter>] {
+  word = alphabet.normal_form(printed)
+  is_marked = any marked in counted.marks.words { marked.bytes == word }
+  if is_marked and counted.aside.entry(word) is some(known) {
+    return if known.stuck_at is none { known.spellings } else { [] }
+  }
+
+  if letters_of(letters.keys, word) is some(found) { [found] } else { [] }
+}
+
 spec fn are_spelled(letters: Alphabet, counted: Census, words: [Str]) -> Bool {
   every word in words { letters_in(letters, counted, word) is not none }
 }
@@ -112,8 +123,9 @@ pub fn Glossary.word_mask(self, written: Str) -> Mask? {
   if found.is_empty() { none } else { BitSet.of(found) }
 }
 
-// Returns each way that a printed word is split, of which there are none if it can't be spelled.
 pub fn spellings(letters: Alphabet, counted: Census, printed: Str) -> List<List<Letter>> {
+  claim result == ways_of(letters, counted, printed)
+
   word = alphabet.normalize(printed)
   if counted.marks.words.has(word) and counted.aside.position_of(word) is some(at) {
     known = counted.aside.words[at]

@@ -1,8 +1,8 @@
 // Puts the lessons together, and claims the main rule of the text that they print, with no masks.
 import ./alphabet { Alphabet, Letter }
 import ./census { Census }
-import ./corpus { Amounts }
-import ./glossary { is_spelled, letters_in, needs }
+import ./corpus { Amounts, Item }
+import ./glossary { is_spelled, is_word_mask, letters_in, needs, ways_of }
 import ./keywords { Keyword }
 import ./practice { Lesson }
 import ./readiness { Assessment }
@@ -41,6 +41,9 @@ pub fn printed(
     }
   }
 
+  // A keyword is for one of its lesson's own letters, has that letter, and can be read there.
+  claim before report.lessons(_, _, _, _, _, given) { are_keywords(letters, counted, given, plan) }
+
   claim any report.lessons(_, _, _, _, _, _) returned text { text == result }
 
   (material, unlocked) = corpus.material(letters, texts, counted, plan, amounts)
@@ -48,16 +51,47 @@ pub fn printed(
     plan.size,
     at => drafts.filter(each => each.draft.lesson == at + 1 and each.is_ready()),
   )
-  chosen = List<List<Keyword>>.filled_by(plan.size, at => {
-    if amounts.has_keywords {
-      keywords.choose(letters, counted, material.words, plan[..at + 1])
-    } else {
-      []
-    }
-  })
-
   course = practice.lessons(material, plan, amounts)
+  prove every at, lesson in course { can_be_read(letters, texts, counted, lesson, plan[..at + 1]) }
+  chosen = keywords_of(letters, counted, material.words, plan, amounts)
   report.lessons(letters, readable, unlocked, course, ready, chosen)
+}
+
+// Returns each lesson's keywords, if they're wanted.
+fn keywords_of(
+  letters: Alphabet,
+  counted: Census,
+  words: [Item],
+  plan: [List<Letter>],
+  amounts: Amounts,
+) -> List<List<Keyword>> {
+  proved require every word in words { is_word_mask(letters, counted, word.text, word.mask) }
+  claim are_keywords(letters, counted, result, plan)
+
+  if not amounts.has_keywords { return List.filled(plan.size, List<Keyword>()) }
+  var chosen = List<List<Keyword>>()
+  for at in 0..plan.size {
+    invariant are_keywords(letters, counted, chosen, plan[..at])
+
+    chosen.push(keywords.choose(letters, counted, words, plan[..at + 1]))
+  }
+
+  chosen
+}
+
+spec fn are_keywords(
+  letters: Alphabet,
+  counted: Census,
+  given: [List<Keyword>],
+  plan: [List<Letter>],
+) -> Bool {
+  given.size == plan.size and every at, own in given {
+    every each in own {
+      plan[at].has(each.letter)
+        and keywords.shows(ways_of(letters, counted, each.word), each.letter)
+        and word_can_be_read(letters, counted, each.word, plan[..at + 1])
+    }
+  }
 }
 
 spec fn can_be_read(
@@ -68,9 +102,7 @@ spec fn can_be_read(
   so_far: [List<Letter>],
 ) -> Bool {
   (every word in lesson.words.fresh + lesson.words.earlier {
-    letters_in(letters, counted, word.text) is some(found) and every letter: Letter {
-      if found.has(letter) { is_taught(letter, so_far) }
-    }
+    word_can_be_read(letters, counted, word.text, so_far)
   })
     and (every sentence in lesson.sentences.fresh + lesson.sentences.earlier {
       text_can_be_read(letters, counted, sentence.text, so_far)
@@ -80,6 +112,17 @@ spec fn can_be_read(
         story.name == named.text and text_can_be_read(letters, counted, story.body(), so_far)
       }
     }
+}
+
+spec fn word_can_be_read(
+  letters: Alphabet,
+  counted: Census,
+  word: Str,
+  so_far: [List<Letter>],
+) -> Bool {
+  letters_in(letters, counted, word) is some(found) and every letter: Letter {
+    if found.has(letter) { is_taught(letter, so_far) }
+  }
 }
 
 spec fn text_can_be_read(
