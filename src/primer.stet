@@ -71,8 +71,6 @@ fn keywords_of(
   if not amounts.has_keywords { return List.filled(plan.size, List<Keyword>()) }
   var chosen = List<List<Keyword>>()
   for at in 0..plan.size {
-    invariant are_keywords(letters, counted, chosen, plan[..at])
-
     chosen.push(keywords.choose(letters, counted, words, plan[..at + 1]))
   }
 
