@@ -9,6 +9,11 @@ test ! -s warnings
 grep -qx 'Lesson 1: a m p i n' lessons
 grep -qx 'Lesson 4: review' lessons
 
+"$PROGRAM" lessons letters.txt words.txt pik.txt kanu.txt --fixed fixed.txt --keywords > keyed
+grep -qx '  Keywords       e as in em' keyed
+grep -qx '                 o as in no' keyed
+grep -v ' as in ' keyed | cmp - lessons
+
 code=0
 "$PROGRAM" check letters.txt words.txt pik.txt kanu.txt --fixed fixed.txt --drafts drafts.txt > report || code=$?
 test "$code" -eq 4
