@@ -71,3 +71,71 @@ The practice may be poor:
   `Ani i tok, ‘Kam.` and `Kam nau!’`. Three typed dots always end a sentence, unlike `…`.
 - **A title with no blank line after it joins the first sentence,** as in `Pik na Ani Ani i kam.` A
   quote that's never closed joins all the sentences up to the next blank line.
+
+## 2027-01-07, a second review, at 60000c5
+The code is unchanged, so the four bugs above still stand. Here are seven more small ones. I found no
+panic, no lost output, and no new way to offer an untaught letter.
+
+### What I tried
+- 40,000 drawn sets of messy files, with punctuation as letters, stray marks, stacked accents, odd
+  spaces and invisible characters. `spell`, the warning and the lessons agreed on every word. A saved
+  order rescored the same, and a draft waited for the same lesson as that text did as a story.
+- Some 2,000 Latin, Greek, Cyrillic and Armenian letters, small and capital, with accents joined and
+  apart. Only capitals such as `I` for `ı` and `SS` for `ß` weren't matched, and those get a warning.
+- The default search against the exact best order, on 240 lists with 16 to 22 letters, most with fixed
+  lessons. It found the best on 238, and was at most 0.27 points short. Ties, on 4,000 small lists.
+- Quotes, brackets and dashes by hand. Links, named pipes, odd file names, closed outputs, and the
+  command's output as its own input.
+- 50,000 words with 20,000 story files, 2,000 lessons, no limit on practice, or a whole story as one
+  draft. Each took under 0.2 s.
+
+### Bugs, worst first
+All but the last use the files and the command of the review above, and none gets a warning.
+
+1. **A dash that's typed as `--` makes one word of two, and it's taught.** The story is
+   `Em i kam--Ani i go.`
+   - Right: the words `kam` and `Ani`, as with `—`. Or else a warning, which NOTES.md promises for
+     stray punctuation inside a word. No owner would want `kam--Ani` given to a child as a word.
+   - Got: `kam--Ani` under `New words`, and with `--keywords`, `k as in kam--Ani`. Neither `kam` nor
+     `Ani` is offered or counted.
+2. **More kinds of nested speech are cut apart.** These have other quotes than bug 1 above.
+   - Right: one sentence each, since by NOTES.md speech "may have another kind of quotes inside it".
+   - `Ani i tok, “Em i tok, ‘Ol i tok, “Kam.” Go.’ Em i go.”`, which is the usual way to nest three
+     deep, is offered as `Em i go.”`, `Ani i tok, “Em i tok, ‘Ol i tok, “Kam.”` and `Go.’`
+   - `Ani i tok, <Mama i tok <<Kam.>> Em i go.>` is offered as `Em i go.>` and
+     `Ani i tok, <Mama i tok <<Kam.>>`.
+3. **After speech in straight quotes that has a blank line, later stops are missed.** The story is
+   `Ani i tok, "Em i kam.`, a blank line, and `Em i go." Papa i lap. Ol i go.`
+   - Right: `Papa i lap.` and `Ol i go.` are sentences, since their stops are outside speech.
+   - Got: `Em i go." Papa i lap. Ol i go.` as one sentence.
+4. **A sentence is offered twice in one lesson if its accent was typed in two ways.** Add `ë` to the
+   letters and to lesson 1, and give `--max-sentences 2`. The story is `Em i këm. Em i këm. Ani i go.`,
+   with U+00EB in the first sentence, and `e` and U+0308 in the second.
+   - Right: `Em i këm.` and `Ani i go.`, as when both are typed alike. By NOTES.md, "how it was typed
+     doesn't matter".
+   - Got: `Em i këm.` twice, and no `Ani i go.`
+5. **A stop inside brackets ends the sentence, unless the bracket closes right there.** The story is
+   `Em i singaut (kam! kam!) na em i go.`
+   - Right: one sentence. By NOTES.md, after "a stop inside quotes or brackets, the sentence goes on if
+     the next word begins with a small letter".
+   - Got: `Em i singaut (kam!` and `kam!) na em i go.` The same happens with `‘kam! kam!’`.
+6. **Some glottal stops aren't passed over after speech.** Add the glottal stop to the letters and to
+   lesson 1. The story is `“Kam!” ?em i tok. “Go!” ?Ani i go.`
+   - Right: `“Kam!” ?em i tok.`, `“Go!”` and `?Ani i go.`, since NOTES.md looks for a small letter "not
+     counting a glottal stop". That's what `'` and `ʔ` give.
+   - Got: with `?` or `7`, the first sentence is cut in two. With `ˀ` (U+02C0), the last two are joined.
+7. **Letters that tie don't always keep the team's order.** The letters are `a m i`, the words are `ma`
+   and `i`, and the command is `primer order letters words --first 2`.
+   - Right: `1: a m` and `2: i`. NOTES.md says "Letters that tie keep the team's order", and that order
+     scores 50% and then 100%.
+   - Got: `1: i a` and `2: m`, with just the same scores. It does little harm.
+
+### For the owner to decide
+- **Rescoring into the same file loses the teacher's order.** With
+  `primer order letters words --fixed mine > mine`, the shell empties `mine` first. An empty file of
+  fixed lessons gets no warning, so the search's own order takes its place, with exit code 0.
+- **A word that's broken at a line's end becomes two words.** `ma-` and then `ma.` on the next line
+  offers the word `ma`, and the sentence is printed with `ma- ma.`
+- **Speech is cut from its speaker's name, even after a comma.** `“Kam!”, Ani i tok.` is offered as
+  `Ani i tok.` and `“Kam!”,`
+- **Speech in `» «` joins the sentences after it,** up to the next blank line.
