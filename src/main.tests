@@ -794,6 +794,66 @@ test "only lessons takes --keywords, and with no value" with scenarios {
   })
 }
 
+test "two hyphens in a story are a dash, and one still joins" with scenarios {
+  with_files(() => {
+    write_file("letters", "a e i o m n g k\n")
+    write_file("words", "mama 3\n")
+    write_file("story", "Em i kam--Ani i go. Mama---mama-mama i kam.\n")
+    write_file("fixed", "1: a i m k\n2: e o n g\n")
+    stdout = """
+      Lesson 1: a i m k
+        Keywords       a as in mama
+                       m as in mama
+                       k as in kam
+        New words      mama  i  kam  mama-mama
+        Sentences      Mama---mama-mama i kam.
+        So far         4 words, 76.92% of all uses
+
+      Lesson 2: e o n g
+        Keywords       e as in Em
+                       o as in go
+                       n as in Ani
+                       g as in go
+        New words      Em  Ani  go
+        More words     mama  i  kam  mama-mama
+        Sentences      Em i kam--Ani i go.
+                       Mama---mama-mama i kam.
+        Whole stories  story
+        So far         7 words, 100.00% of all uses
+
+      """
+    expect run_command("lessons letters words story --fixed fixed --keywords")
+      == CommandResult { stdout }
+  })
+}
+
+test "and so they are in a draft" with scenarios {
+  with_files(() => {
+    write_file("letters", "a m k\n")
+    write_file("words", "mama 9\nkam 1\n")
+    write_file("fixed", "# none fixed yet\n")
+    write_file("drafts", "Lesson 1:\nMama--kam--mama.\n")
+    stdout = "Line 1, lesson 1: not until lesson 2\n  kam: k in lesson 2\n"
+    expect run_command("check letters words --fixed fixed --drafts drafts --first 2")
+      == CommandResult { exit_code: 4, stdout }
+  })
+}
+
+test "but not in the word list, or where a letter is written with a hyphen" with scenarios {
+  with_files(() => {
+    write_file("letters", "a i m n k -\n")
+    write_file("words", "mama\n")
+    write_file("story", "Mama i kam--Ani i kam.\n")
+    expect run_command("spell letters words story").stdout
+      == "mama: m a m a\ni: i\nkam--Ani: k a m - - a n i\nkam: k a m\n"
+
+    write_file("letters", "a i m n k\n")
+    write_file("words", "kam--ani 9\n")
+    expect run_command("lessons letters words story --first 5").stdout.lines()[1]
+      == "  New words      kam--ani  i  kam  Mama  Ani"
+  })
+}
+
 // The rest checks the printed primer from end to end. Its words are built from known letters, so it
 // needs no speller of its own. The alphabet has no x.
 type Sound = a | n | g | ng | x
