@@ -12,7 +12,21 @@ const oddities = ["|", "|", "|", "-", "x", "3", "’", "ꞌ", ".", "\u{301}", "#
 const hyphens: List<Text> = ["-", "-", "\u{2010}", "\u{2011}"]
 const openings = ["“", "\"", "(", "—", "‘", "|", ".|", "<<"]
 const closings = [".", ".", ".", ",", "!”", "?\"", "…", "-", ".|", ">>", "—"]
-const gaps = ["\n", "\n\n", "\r\n", "\r\n \r\n", "  ", "\u{a0}", "—", " - ", "\n\u{2003}\n", "\t"]
+
+const gaps = [
+  "\n",
+  "\n\n",
+  "\r\n",
+  "\r\n \r\n",
+  "  ",
+  "\u{a0}",
+  "—",
+  "--",
+  "\u{2011}--",
+  " - ",
+  "\n\u{2003}\n",
+  "\t",
+]
 
 const counts = [
   "",

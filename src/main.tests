@@ -1185,6 +1185,57 @@ test "the lessons gain just the drafts that check calls ready, and nothing else 
   })
 }
 
+type Hyphens = List<Hyphen> where 2 <= it.size <= 4
+
+table Hyphen | typed: Str {
+  keyboard   | "-"
+  typeset    | "\u{2010}"
+  hard       | "\u{2011}"
+}
+
+// What comes before a dash, and after it.
+table Margins | before: Str | after: Str {
+  tight       | ""          | ""
+  spaced      | " "         | " "
+  trailing    | ""          | " "
+  leading     | ". "        | ""
+  quoted      | "!”"        | "“"
+}
+
+test "every command finds the words on both sides of a dash, however it's typed" (
+  stems: List<Stem>,
+  story: List<(Joined, Margins)>,
+  hyphens: Hyphens,
+) with scenarios {
+  set_time_limit(120s)
+  dash = hyphens.map(hyphen => hyphen.typed).join("")
+  text = story.map(((word, gap)) => "{word.typed()}{gap.before}—{gap.after}").join("") + "aa"
+  commands = [
+    "spell letters words story",
+    "order letters words story",
+    "lessons letters words story --keywords --max-sentences 9999 --drafts drafts",
+    "check letters words --drafts drafts",
+  ]
+
+  with_files(() => {
+    write_file("letters", known_letters.join(" "))
+    write_file("words", "aa\n" + stems.map(stem => stem.typed).join("\n"))
+    write_file("story", text)
+    write_file("drafts", "Lesson 1:\n{text}\nLesson 2:\n{text}")
+    expected = commands.map(command => run_command(command))
+    expect Set.of(expected[0].stdout.lines().map(line => key_of(line.cut(':').0)))
+      == Set.of(story.map(((word, _)) => word.word()) + stems.map(stem => stem.word()) + ["aa"])
+
+    typed = text.replace("—", dash)
+    write_file("story", typed)
+    write_file("drafts", "Lesson 1:\n{typed}\nLesson 2:\n{typed}")
+    for at, command in commands {
+      expect run_command(command)
+        == CommandResult { ..expected[at], stdout: expected[at].stdout.replace("—", dash) }
+    }
+  })
+}
+
 // A word's letters, which may have an apostrophe on either side.
 table Core | typed: Str | needs: Str {
   plain    | "anga"     | "a ng"

@@ -57,7 +57,7 @@ fn Draft.add(edit self, chunk: Str, punctuation: [Char], listed: Set<Text>) {
   if not @text.is_empty() { @text.push(' ') }
   @text.add(chunk)
 
-  for part in unicode.split_where(chunk, c => c is '–' | '—' and is_among(punctuation, c)) {
+  for part in between_dashes(chunk, punctuation) {
     (opening, rest) = unicode.split_prefix_where(part, c => is_among(punctuation, c))
     (word, closing) = unicode.split_suffix_where(rest, c => is_among(punctuation, c))
     @follow(opening)
@@ -68,6 +68,23 @@ fn Draft.add(edit self, chunk: Str, punctuation: [Char], listed: Set<Text>) {
 
     @follow(closing)
   }
+}
+
+// A hyphen that's next to another is a dash.
+fn between_dashes(chunk: Str, punctuation: [Char]) -> List<Str> {
+  from chunk
+
+  plain = chunk.char_list().map(c => alphabet.plain_char(c))
+  var parts = List<Str>(), start = 0
+  for index, (at, c) in unicode.char_indices(chunk).list() {
+    is_typed = plain[index] == '-' and (plain.get(index - 1) == '-' or plain.get(index + 1) == '-')
+    if (is_typed or c is '–' | '—') and is_among(punctuation, c) {
+      parts.push(chunk[start..at])
+      start = at + c.utf8_size()
+    }
+  }
+
+  parts + [chunk[start..]]
 }
 
 // Returns the word from `start` to `end`, with the apostrophes that make it a listed word, if any.

@@ -115,6 +115,7 @@ table Piece | text: Str {
   quote     | "\""
   dash      | "—"
   hyphen    | "-"
+  hyphens   | "-\u{2010}"
   mark      | "|"
   space     | " "
   line      | "\n"
@@ -168,5 +169,14 @@ test "every space and dash divides words, and no other character does" {
     var expected = List<Text>()
     punctuation.each_word(text, (_, word) => expected.push(word))
     expect punctuation.words(text).join("/") == expected.join("/")
+  }
+}
+
+test "a typed dash divides words wherever it falls in a long text" {
+  punctuation = Punctuation.of(Alphabet.parse("a"), "")
+  dash = each("--", "---", "\u{2010}-", "-\u{2011}", "-".repeat(70))
+  for size in 1..140 {
+    first = "a".repeat(size)
+    expect punctuation.words("{first}{dash}a-a{dash}").join("/") == "{first}/a-a"
   }
 }
