@@ -20,8 +20,8 @@
 6. Rescoring fifty thousand words feels instant, and so does checking a hundred drafts against them,
    or making their lessons with keywords.
 7. A word that the letters don't spell is never offered, and nor is its sentence or its whole story.
-8. `spell`, the lessons and the scores all read a word in the same way. A draft's word is read as it
-   would be if that draft alone were one more story.
+8. `spell`, the lessons, the scores and `check` all find the same words in a text, and read a word in
+   the same way. A draft's word is read as it would be if that draft alone were one more story.
 9. A lesson prints a draft only if a child can read all of it by then, and just when `check` calls it
    ready.
 10. Drafts change nothing else: the order, the scores and every other line of the lessons are as
@@ -41,7 +41,8 @@
 - The longest match never backs up. With the letters `a`, `ab` and `bc`, the word `abc` needs a mark.
 - A word that the team splits in two ways waits for the letters of both. A story's unmarked word is
   split as the word list has it, or by longest match if it isn't listed.
-- A hyphen inside a word keeps letters apart, as a mark does, unless it's part of a letter.
+- A hyphen inside a word keeps letters apart, as a mark does, unless it's part of a letter. `-`, `‐`
+  and `‑` are all the same hyphen, so any two in a row make a dash in a story or a draft.
 - A joined word's part is split by its own marks, or else as the list has that whole part on any line,
   or else by longest match. A story's marks don't carry into a part, and nothing carries from a joined
   word back to its parts. A story's unmarked word that's listed whole is read as the list has it.

@@ -1,7 +1,7 @@
 // Splits a story into sentences, and those into words. It copies nothing, and says where they are.
 //
 // A chunk is what lies between spaces. Dashes divide it into parts, each of which is a word with
-// some punctuation around it, or only punctuation.
+// some punctuation around it, or only punctuation. Two or more hyphens in a row are a dash too.
 import unicode
 import ./alphabet { Alphabet }
 import ./apostrophes { Edged }
@@ -46,15 +46,11 @@ pub fn Punctuation.depends_on_word(self, c: Char) -> Bool {
 
 // Visits each chunk, with where it starts.
 pub inline fn each_chunk<E>(text: Str, visit: fn(Size, Str) fails E) {
-  each_between(text, c => c.is_space(), visit)
-}
-
-inline fn each_between<E>(text: Str, is_gap: fn(Char) -> Bool, visit: fn(Size, Str) fails E) {
   var rest = text
   while not rest.is_empty() {
-    (run, after) = unicode.split_prefix_where(rest, c => not is_gap(c))
-    if not run.is_empty() { visit(text.size - rest.size, run) }
-    rest = unicode.split_prefix_where(after, is_gap).1
+    (chunk, after) = unicode.split_prefix_where(rest, c => not c.is_space())
+    if not chunk.is_empty() { visit(text.size - rest.size, chunk) }
+    rest = unicode.split_prefix_where(after, c => c.is_space()).1
   }
 }
 
@@ -74,20 +70,48 @@ inline fn Punctuation.part(self, text: Str) -> Part {
   Part { opening: text[..start], word: text[start..end], closing: text[end..] }
 }
 
-inline fn Punctuation.is_dash(self, c: Char) -> Bool { c is '–' | '—' and @has(c) }
+// Returns the size of the space or dash that a text begins with, or 0 if it begins with neither.
+fn Punctuation.gap_size(self, text: Str) -> Size {
+  (c, size) = text.bytes.decode_char(0) else return 0
+  if c.is_space() or (c is '–' | '—' and @has(c)) { return size }
+  if not @has('-') { return 0 }
+  hyphens = unicode.split_prefix_where(text, next => alphabet.plain_char(next) == '-').0
+  if hyphens.size > size { hyphens.size } else { 0 }
+}
 
-inline fn Punctuation.divides(self, c: Char) -> Bool { c.is_space() or @is_dash(c) }
+// Returns what comes before the first space or dash, and what comes after it.
+inline fn Punctuation.cut(self, text: Str) -> (Str, Str) {
+  from text
+
+  for at, byte in text.bytes {
+    if not may_begin_gap(byte) { continue }
+    size = @gap_size(text[at..])
+    if size > 0 { return (text[..at], text[at + size..]) }
+  }
+
+  (text, "")
+}
+
+inline fn may_begin_gap(byte: u8) -> Bool {
+  (byte <= ' ') | (byte == '-') | (byte == 0xc2) | (byte -% 0xe1 <= 2)
+}
+
+// Visits each part, with where it starts.
+inline fn Punctuation.each_part<E>(self, text: Str, visit: fn(Size, Str) fails E) {
+  var rest = text
+  while not rest.is_empty() {
+    (run, after) = @cut(rest)
+    if not run.is_empty() { visit(text.size - rest.size, run) }
+    rest = after
+  }
+}
 
 // Visits each word, with where it starts.
 pub inline fn Punctuation.each_word<E>(self, text: Str, visit: fn(Size, Str) fails E) {
-  each_between(
-    text,
-    c => @divides(c),
-    (start, run) => {
-      Part { opening, word, .. } = @part(run)
-      if not word.is_empty() { visit(start + opening.size, word) }
-    },
-  )
+  @each_part(text, (start, run) => {
+    Part { opening, word, .. } = @part(run)
+    if not word.is_empty() { visit(start + opening.size, word) }
+  })
 }
 
 // Returns the words that `each_word` visits. It looks at 64 bytes at a time for what divides them.
@@ -101,15 +125,11 @@ pub fn Punctuation.words(self, text: Str) -> List<Str> {
     while bits != 0 {
       at = first + bits.trailing_zeros()
       bits &= bits - 1
-      c = if text[at] == ' ' {
-        ' '
-      } else {
-        (text.bytes.decode_char(at) else panic("it's a first byte")).0
-      }
-
-      if c != ' ' and not @divides(c) { continue }
+      if at < start { continue }  // It's inside a row of hyphens.
+      size = if text[at] == ' ' { 1 } else { @gap_size(text[at..]) }
+      if size == 0 { continue }
       if @word_in(text[start..at]) is some(word) { found.push(word) }
-      start = at + c.utf8_size()
+      start = at + size
     }
   }
 
@@ -123,8 +143,7 @@ simd fn may_divide(bytes: [u8]) -> u64 {
 
   var bits: u64 = 0
   for k in 0..bytes.size {
-    byte = bytes[k]
-    bits |= if (byte <= ' ') | (byte == 0xc2) | (byte -% 0xe1 <= 2) { u64(1) << k } else { 0 }
+    bits |= if may_begin_gap(bytes[k]) { u64(1) << k } else { 0 }
   }
 
   bits
@@ -166,10 +185,10 @@ pub fn Punctuation.first_word(self, text: Str) -> Str {
 
   var rest = text
   while not rest.is_empty() {
-    (run, after) = unicode.split_prefix_where(rest, c => not @divides(c))
+    (run, after) = @cut(rest)
     word = @part(run).word
     if not word.is_empty() { return word }
-    rest = unicode.split_prefix_where(after, c => @divides(c)).1
+    rest = after
   }
 
   ""
@@ -229,12 +248,7 @@ fn begins_small(text: Str) -> Bool {
 }
 
 pub fn Draft.add(edit self, punctuation: Punctuation, start: Size, chunk: Str) {
-  each_between(
-    chunk,
-    c => punctuation.is_dash(c),
-    (at, run) => { @add_part(punctuation, start + at, run) },
-  )
-
+  punctuation.each_part(chunk, (at, run) => { @add_part(punctuation, start + at, run) })
   @end = start + chunk.size
 }
 

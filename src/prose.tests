@@ -165,10 +165,12 @@ test "a text has the same words when it's cut into parts" (seed: u32, size: u8) 
 test "every space and dash divides words, and no other character does" {
   punctuation = Punctuation.of(Alphabet.parse("a"), "")
   for code in 0..0x3100 {
-    text = "a{Char.of(u32(code)) else panic("it's a character")}a"
-    var expected = List<Text>()
-    punctuation.each_word(text, (_, word) => expected.push(word))
-    expect punctuation.words(text).join("/") == expected.join("/")
+    c = Char.of(u32(code)) else panic("it's a character")
+    text = "a{c}a"
+    var visited = List<Text>()
+    punctuation.each_word(text, (_, word) => visited.push(word))
+    expected: Text = if c.is_space() or c is '–' | '—' { "a/a" } else { text }
+    expect punctuation.words(text).join("/") == expected and visited.join("/") == expected
   }
 }
 
