@@ -128,6 +128,23 @@ test "a second file of fixed lessons is refused, and doesn't replace the first" 
   })
 }
 
+test "an empty file of fixed lessons is refused, but one with only comments or blank lines isn't"
+    with scenarios {
+  with_files(() => {
+    write_file("drafts", "")
+    command = "{each("order", "lessons", "check --drafts drafts")} letters words"
+    write_file("mine", each("", "\u{feff}"))
+    expect run_command("{command} --fixed mine") == refusal(
+      1,
+      "mine: it's empty (> empties a file before it's read, so save under a new name)",
+    )
+
+    write_file("mine", each("\n", " ", "# none yet"))
+    ran = run_command("{command} --fixed mine")
+    expect ran.exit_code == 0 and ran == run_command(command)
+  })
+}
+
 test "a letter that was pasted with a zero-width space is refused" with scenarios {
   with_files(() => {
     write_file("letters", "a i m n g\nng\u{200b}")

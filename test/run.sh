@@ -28,6 +28,14 @@ grep -q '^primer: drafts.txt:10: ' warnings
 "$PROGRAM" order letters.txt words.txt > order
 "$PROGRAM" order letters.txt words.txt --fixed order | cmp - order
 
+# The shell empties the file first, and the search's own order mustn't take its place.
+cp order mine
+code=0
+"$PROGRAM" order letters.txt words.txt --fixed mine > mine 2> errors || code=$?
+test "$code" -eq 1
+test ! -s mine
+grep -q "mine: it's empty" errors
+
 "$PROGRAM" spell letters.txt words.txt > spellings
 grep -qx 'singsing: s i ng s i ng' spellings
 grep -qx 'sanglas: s a n g l a s' spellings
