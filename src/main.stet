@@ -150,7 +150,9 @@ fn plan(input: Input, options: Planning) -> Planned {
   }
 
   claim if succeeds {
-    every schedule.parse_fixed(_, _) returned fixed { schedule.keeps_fixed(result.order, fixed) }
+    every schedule.parse_fixed(_, text) returned fixed {
+      text.size > 0 and schedule.keeps_fixed(result.order, fixed)
+    }
   }
 
   claim if succeeds and options.fixed is not none { schedule.parse_fixed returned _ }
@@ -210,7 +212,8 @@ fn warn_of_unready(file: cli.File, assessed: [Assessment]) {
   }
 }
 
-// If the teacher gave fixed lessons, they've been read, and this order keeps them.
+// If the teacher gave fixed lessons, they've been read from a file that hadn't been emptied, and
+// this order keeps them.
 spec fn follows_the_teacher(command: Command, order: [List<Letter>]) -> Bool {
   has_fixed = match command {
     :lessons(printing) => printing.planning.fixed is not none
@@ -220,7 +223,9 @@ spec fn follows_the_teacher(command: Command, order: [List<Letter>]) -> Bool {
   }
 
   (not has_fixed or schedule.parse_fixed returned _)
-    and every schedule.parse_fixed(_, _) returned fixed { schedule.keeps_fixed(order, fixed) }
+    and every schedule.parse_fixed(_, text) returned fixed {
+      text.size > 0 and schedule.keeps_fixed(order, fixed)
+    }
 }
 
 data Outcome { output: Text, exit_code: u8 = 0 }
