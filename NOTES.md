@@ -68,6 +68,8 @@
   `" "`, `„ “`, `« »`, `<< >>` or `< >`, and may have another kind of quotes inside it. After `…`, or
   a stop inside quotes or brackets, the sentence goes on if the next word begins with a small letter,
   not counting a glottal stop.
+- A file of fixed lessons with only a byte-order mark is empty, and so a mistake. One with only spaces,
+  blank lines or comments is fine.
 - A fixed lesson teaches only the letters that the teacher gave it. Open lessons slow down, to as few
   as one letter each, to reach a late fixed lesson. If that isn't enough, the command refuses.
 - An option can only be given once, so all the fixed lessons go in one file.

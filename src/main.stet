@@ -78,7 +78,13 @@ fn located(file: cli.File, mistake: Mistake) -> Failure {
   :bad_input("{file.text()}:{mistake.line}: {mistake.message}")
 }
 
-fn parse_file<T: Owned>(file: cli.File, parse: fn(Str) -> T fails Mistake) -> T {
+fn emptied(file: cli.File) -> Failure {
+  :bad_input(
+    "{file.text()}: it's empty (> empties a file before it's read, so save under a new name)"
+  )
+}
+
+fn parse_file<T: Owned>(file: cli.File, parse: fn(Str) -> T fails Mistake | Failure) -> T {
   parse(read_file(file)) catch Mistake(mistake) { fail located(file, mistake) }
 }
 
@@ -163,7 +169,10 @@ fn plan(input: Input, options: Planning) -> Planned {
   var fixed = Fixed(), fixed_failure: Failure? = none
   if options.fixed is some(file) {
     {
-      fixed = parse_file(file, text => schedule.parse_fixed(letters, text))
+      fixed = parse_file(file, text => {
+        if text.is_empty() { fail emptied(file) }
+        schedule.parse_fixed(letters, text)
+      })
     } catch failure {
       fixed_failure = failure
     }
