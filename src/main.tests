@@ -871,6 +871,34 @@ test "but not in the word list, or where a letter is written with a hyphen" with
   })
 }
 
+// Checks that the sentences, one after another, are split into just those, both as a story and as a
+// draft.
+fn check_sentences(sentences: [Text]) {
+  text = sentences.join(" ")
+  with_files(() => {
+    write_file("letters", "a e i o u m n g k p s t l")
+    write_file("words", "mama")
+    write_file("story", text)
+    write_file("drafts", "Lesson 1:\n{text}")
+    lesson =
+      run_command("lessons letters words story --first 13 --max-sentences 9999 --drafts drafts")
+    expect field(lesson.stdout, "Story") == sentences
+    expect Set.of(field(lesson.stdout, "Sentences")) == Set.of(sentences.list())
+  })
+}
+
+test "speech in single quotes is one sentence, but not in straight ones" with scenarios {
+  check_sentences([
+    "Ani i tok, ‘Kam. Kam nau!’",
+    "Papa i lap.",
+    "‘Go! Go!’ em i tok.",
+    "“Mama i tok ‘kam.”",
+    "Ol i go.",
+    "Mi tok, 'Kam.",
+    "Go nau!'",
+  ])
+}
+
 // The rest checks the printed primer from end to end. Its words are built from known letters, so it
 // needs no speller of its own. The alphabet has no x.
 type Sound = a | n | g | ng | x
