@@ -11,7 +11,7 @@ const usual_letters = ["a", "n", "g", "ng", "á", "ŋ", "'", "aa", "g\u{303}", "
 const oddities = ["|", "|", "|", "-", "x", "3", "’", "ꞌ", ".", "\u{301}", "#", "\u{feff}"]
 const hyphens: List<Text> = ["-", "-", "\u{2010}", "\u{2011}"]
 const openings = ["“", "\"", "(", "—", "‘", "|", ".|", "<<"]
-const closings = [".", ".", ".", ",", "!”", "?\"", "…", "-", ".|", ">>", "—"]
+const closings = [".", ".", ".", ",", "!”", "?\"", "…", ".’", "—’", "-", ".|", ">>", "—"]
 
 const gaps = [
   "\n",

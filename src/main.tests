@@ -899,6 +899,53 @@ test "speech in single quotes is one sentence, but not in straight ones" with sc
   ])
 }
 
+table Lead   | text: Str {
+  bare       | "‘Kam"
+  told       | "Ani i tok, ‘Kam"
+  after_dash | "Ani i tok—‘Kam"
+  with_dash  | "‘—Kam"
+  with_dots  | "‘…Kam"
+  spaced     | "‘ Kam"
+}
+
+// An apostrophe on the wrong side of a word is no quote, and a straight one never is.
+table Middle | text: Str {
+  stop       | ". Kam"
+  shout      | " nau! Kam"
+  clipped    | ". ’Em i go. Kam"
+  straight   | ". 'Go'. Kam"
+}
+
+table Ending  | text: Str {
+  inside      | ".’"
+  outside     | "’."
+  spaced      | ". ’"
+  broken_off  | "—’ em i tok."
+  typed_dash  | " --’ em i tok."
+  before_dash | "!’—em i tok."
+}
+
+table Narration | text: Str {
+  plain         | "Mi go."
+  closing       | "Ol mama’ i go."
+  backward      | "Mi‘ go."
+  straight      | "'Mi go."
+}
+
+type Told = narration(Narration) | speech(Lead, List<Middle>, Ending)
+
+test "no sentence ends inside single quotes, and every stop outside them ends one" (
+  story: List<Told>,
+) with scenarios {
+  check_sentences(
+    story.map(told => match told {
+      :narration(sentence) => Text(sentence.text)
+      :speech(lead, middles, ending) =>
+        "{lead.text}{middles.map(each => each.text).join("")}{ending.text}"
+    }) + ["Pinis."]
+  )
+}
+
 // The rest checks the printed primer from end to end. Its words are built from known letters, so it
 // needs no speller of its own. The alphabet has no x.
 type Sound = a | n | g | ng | x

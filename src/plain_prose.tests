@@ -57,17 +57,28 @@ fn Draft.add(edit self, chunk: Str, punctuation: [Char], listed: Set<Text>) {
   if not @text.is_empty() { @text.push(' ') }
   @text.add(chunk)
 
-  for part in between_dashes(chunk, punctuation) {
-    (opening, rest) = unicode.split_prefix_where(part, c => is_among(punctuation, c))
-    (word, closing) = unicode.split_suffix_where(rest, c => is_among(punctuation, c))
-    @follow(opening)
-    if word.bytes.any(byte => byte != alphabet.mark) {
-      @words.push(as_listed(part, opening.size, opening.size + word.size, listed))
+  parts = between_dashes(chunk, punctuation)
+  places = parts.map(part => word_in(part, punctuation, listed))
+  for at, part in parts {
+    if places[at] is some((start, end)) {
+      @follow(part[..start], :before)
+      @words.push(part[start..end])
       @has_stop = false
+      @follow(part[end..], :after)
+    } else if places[..at].any(place => place is not none) {
+      @follow(part, :after)
+    } else {
+      @follow(part, if places.any(place => place is not none) { :before } else { :apart })
     }
-
-    @follow(closing)
   }
+}
+
+// Returns where the word of a part starts and ends.
+fn word_in(part: Str, punctuation: [Char], listed: Set<Text>) -> (Int, Int)? {
+  (opening, rest) = unicode.split_prefix_where(part, c => is_among(punctuation, c))
+  word = unicode.split_suffix_where(rest, c => is_among(punctuation, c)).0
+  if word.bytes.all(byte => byte == alphabet.mark) { return none }
+  as_listed(part, opening.size, opening.size + word.size, listed)
 }
 
 // A hyphen that's next to another is a dash.
@@ -87,10 +98,8 @@ fn between_dashes(chunk: Str, punctuation: [Char]) -> List<Str> {
   parts + [chunk[start..]]
 }
 
-// Returns the word from `start` to `end`, with the apostrophes that make it a listed word, if any.
-fn as_listed(part: Str, start: Size, end: Size, listed: Set<Text>) -> Str {
-  from part
-
+// Widens a word's place to take in the apostrophes that make it a listed word, if any.
+fn as_listed(part: Str, start: Size, end: Size, listed: Set<Text>) -> (Int, Int) {
   cuts = unicode.char_indices(part).map(((at, _)) => Int(at)) + [Int(part.size)]
   var best = (0, 0, Int(start), Int(end))
   for first in cuts.filter(at => at <= start) {
@@ -102,15 +111,19 @@ fn as_listed(part: Str, start: Size, end: Size, listed: Set<Text>) -> Str {
     }
   }
 
-  part[best.2..best.3]
+  (best.2, best.3)
 }
 
 // Each opening quote, and then those that close it.
-const quotes = ["“ ” \"", "\" ” \"", "„ “ ” \"", "« »", "<< >>", "< >"]
+const quotes = ["“ ” \"", "\" ” \"", "„ “ ” \"", "« »", "<< >>", "< >", "‘ ’"]
 
-fn Draft.follow(edit self, punctuation: Str) {
+// Where some punctuation is, beside a word of its chunk.
+type Side = before | after | apart
+
+fn Draft.follow(edit self, punctuation: Str, side: Side) {
   for (at, c) in unicode.char_indices(punctuation) {
     if c is '.' | '!' | '?' | '…' { @has_stop = true }
+    if (c, side) is ('‘', :after) | ('’', :before) { continue }
     rest = punctuation[at..]
     if not @closers.is_empty() {
       if @closers.any(closer => rest.starts_with(closer)) { @closers.clear() }

@@ -39,6 +39,17 @@ test "and so it does with a quotation inside it, or in low quotes" {
   expect texts("{speech} Mi go. Yu go.") == [speech, "Mi go.", "Yu go."]
 }
 
+test "an apostrophe that's a letter, or that belongs to a listed word, is no quote" {
+  expect words_of("a '", "‘Kam. Nau’ go. Mi go.") == "‘Kam + Nau’/go + Mi/go"
+  expect words_of("a", "‘Ama kam. Mi go.", "'ama") == "‘Ama/kam + Mi/go"
+  expect words_of("a", "‘Mama’ kam. Nau.’ Mi go.", "mama'") == "Mama’/kam/Nau + Mi/go"
+  expect words_of("a", "‘‘Ama. Mama’’. Mi go.", "'ama\nmama'") == "‘Ama/Mama’ + Mi/go"
+}
+
+test "one that isn't listed may open speech, which then lasts until a blank line" {
+  expect texts("‘Ama kam. Mi go.\n\nYu go. Ol go.") == ["‘Ama kam. Mi go.", "Yu go.", "Ol go."]
+}
+
 test "a speaker who begins with a glottal stop stays with the speech" {
   expect words_of("a '", "“Kam!” 'em i tok.") == "Kam/'em/i/tok"
 }
@@ -124,6 +135,7 @@ table Piece | text: Str {
   opening   | "“"
   closing   | "”"
   saltillo  | "ꞌ"
+  single    | "‘"
 }
 
 fn to_be_read(text: Str) -> List<Char> { text.char_list().filter(c => c is 'a' | 'A' | '’' | '3') }
