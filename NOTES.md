@@ -65,9 +65,11 @@
 - A word is printed in whichever of its written forms has the fewest capitals, and the first of those
   on a tie, with the list before the stories. A sentence is printed as it's written.
 - A sentence ends at a blank line, or at `.`, `!`, `?` or `…` outside speech. Speech goes in `“ ”`,
-  `" "`, `„ “`, `« »`, `<< >>` or `< >`, and may have another kind of quotes inside it. After `…`, or
-  a stop inside quotes or brackets, the sentence goes on if the next word begins with a small letter,
-  not counting a glottal stop.
+  `" "`, `„ “`, `‘ ’`, `« »`, `<< >>` or `< >`, and may have another kind of quotes inside it. After
+  `…`, or a stop inside quotes or brackets, the sentence goes on if the next word begins with a small
+  letter, not counting a glottal stop.
+- Other punctuation may come between a single quote and its word, as in `‘…kam—’`. With spaces between
+  it and any word, `‘` still opens speech and `’` still closes it.
 - A file of fixed lessons with only a byte-order mark is empty, and so a mistake. One with only spaces,
   blank lines or comments is fine.
 - A fixed lesson teaches only the letters that the teacher gave it. Open lessons slow down, to as few

@@ -248,17 +248,30 @@ fn begins_small(text: Str) -> Bool {
 }
 
 pub fn Draft.add(edit self, punctuation: Punctuation, start: Size, chunk: Str) {
-  punctuation.each_part(chunk, (at, run) => { @add_part(punctuation, start + at, run) })
+  var done: Size = 0  // where the last word ended
+  punctuation.each_part(chunk, (at, run) => {
+    Part { opening, word, .. } = punctuation.part(run)
+    if word.is_empty() { return }
+    if done > 0 {
+      @follow(chunk[done..at], :after)
+      done = at
+    }
+
+    @follow(chunk[done..at + opening.size], :before)
+    done = at + opening.size + word.size
+    @add_words(1, start + done)
+  })
+
+  @follow(chunk[done..], if done > 0 { :after } else { :apart })
   @end = start + chunk.size
 }
 
-// This is `add` for a chunk that's known to have no dash between two words.
-pub inline fn Draft.add_part(edit self, punctuation: Punctuation, start: Size, chunk: Str) {
-  Part { opening, word, closing } = punctuation.part(chunk)
-  @follow(opening)
-  if not word.is_empty() { @add_words(1, start + opening.size + word.size) }
-  @follow(closing)
-  @end = start + chunk.size
+// This is `add` for a chunk that's known to have just one word.
+pub inline fn Draft.add_word(edit self, punctuation: Punctuation, start: Size, chunk: Str) {
+  Part { opening, closing, .. } = punctuation.part(chunk)
+  @follow(opening, :before)
+  @add_words(1, start + chunk.size)
+  @follow(closing, :after)
 }
 
 // This is `add` for chunks that are known to be words with no punctuation.
@@ -268,26 +281,34 @@ pub inline fn Draft.add_words(edit self, count: Size, end: Size) {
   @end = end
 }
 
-inline fn Draft.follow(edit self, punctuation: Str) {
+// Where some punctuation stands, beside a word of its chunk. It's apart if the chunk has none.
+type Side = before | after | apart
+
+inline fn Draft.follow(edit self, punctuation: Str, side: Side) {
   var previous: Char? = none
   for c in punctuation.chars {
     if c is '.' | '!' | '?' | '…' { @has_stop = true }
-    @speech = speech_after(@speech, c, previous == c)
+    if (c, side) is not ('‘', :after) | ('’', :before) {
+      @speech = speech_after(@speech, c, previous == c)
+    }
+
     previous = c
   }
 }
 
 // The quotes that opened it. Only their partner closes it, so it may have other quotes inside.
-type Speech = outside | high | low | guillemets | one_angle | two_angles
+type Speech = outside | high | low | single | guillemets | one_angle | two_angles
 
 table speech_after(speech: Speech, c: Char, is_doubled: Bool) -> Speech {
   :outside    | '“' or '"'        | _    => :high
   :outside    | '„'               | _    => :low
+  :outside    | '‘'               | _    => :single
   :outside    | '«'               | _    => :guillemets
   :outside    | '<'               | _    => :one_angle
   :one_angle  | '<'               | true => :two_angles
   :high       | '”' or '"'        | _    => :outside
   :low        | '“' or '”' or '"' | _    => :outside
+  :single     | '’'               | _    => :outside
   :guillemets | '»'               | _    => :outside
   :one_angle  | '>'               | _    => :outside
   :two_angles | '>'               | true => :outside

@@ -188,7 +188,7 @@ fn Survey.follow_words(
     follower.reach(piece, run.base + run.starts[first], shelf, edit finds)
     follower.needs(latest)
     if first < at { follower.draft().add_words(at - first, start - 1) }
-    follower.draft().add_part(@reader.punctuation, start, piece.text[start..end])
+    follower.draft().add_word(@reader.punctuation, start, piece.text[start..end])
     first = at + 1
   }
 }
