@@ -899,6 +899,23 @@ test "speech in single quotes is one sentence, but not in straight ones" with sc
   ])
 }
 
+test "speech is whole, whatever other quotes are inside it" with scenarios {
+  check_sentences([
+    `Ani i tok, "Mama i tok “Kam.” Em i go."`,
+    "Papa i lap.",
+    "Ol i go.",
+    `Ani i tok, “Mama i tok "Kam. Kam nau." Em i go.”`,
+    "Ani i tok, “Em i tok, ‘Ol i tok, “Kam.” Go.’ Em i go.”",
+    "Ani i tok, <Mama i tok <<Kam.>> Em i go.>",
+    "<<Em i tok, <Ol i tok, <<Kam.>> Go.> Em i go.>>",
+    "Mi lap.",
+    `“Kam."`,
+    "Em i go.",
+    "“Kam. “Go.”",
+    "Em i kam.",
+  ])
+}
+
 table Lead   | text: Str {
   bare       | "‘Kam"
   told       | "Ani i tok, ‘Kam"
