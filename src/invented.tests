@@ -10,7 +10,7 @@ pub data Invented { letters: Alphabet, texts: Texts }
 const usual_letters = ["a", "n", "g", "ng", "á", "ŋ", "'", "aa", "g\u{303}", "a:", "ngg", "-"]
 const oddities = ["|", "|", "|", "-", "x", "3", "’", "ꞌ", ".", "\u{301}", "#", "\u{feff}"]
 const hyphens: List<Text> = ["-", "-", "\u{2010}", "\u{2011}"]
-const openings = ["“", "\"", "(", "—", "‘", "|", ".|", "<<"]
+const openings = ["“", "\"", "(", "—", "‘", "|", ".|", "<<", "<", "„"]
 const closings = [".", ".", ".", ",", "!”", "?\"", "…", ".’", "—’", "-", ".|", ">>", "—"]
 
 const gaps = [

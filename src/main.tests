@@ -916,6 +916,49 @@ test "speech is whole, whatever other quotes are inside it" with scenarios {
   ])
 }
 
+table Quotes | opening: Str | closing: Str {
+  curly      | "“"          | "”"
+  straight   | "\""         | "\""
+  low        | "„"          | "“"
+  single     | "‘"          | "’"
+  guillemets | "« "         | " »"
+  one_angle  | "<"          | ">"
+  two_angles | "<<"         | ">>"
+}
+
+// `give_up` closes the innermost speech of one kind, and leaves what's inside that open.
+type Turn = say | begin(Quotes) | finish | give_up(Quotes)
+
+// Returns a sentence that's all speech.
+fn nested(outermost: Quotes, turns: [Turn]) -> Text {
+  var open: List<Quotes> = [outermost], text = "{outermost.opening}Kam."
+  for turn in turns {
+    match turn {
+      :say => text.add(" Go nau!")
+      :begin(quotes) => if open.last() != quotes {
+        open.push(quotes)
+        text.add(" Em i tok, {quotes.opening}Kam.")
+      }
+      :finish => if open.size > 1 { text.add(open.remove(open.size - 1).closing) }
+      :give_up(quotes) => if open.find_last_where(each => each == quotes) is some(depth) {
+        open.truncate(depth)
+        text.add(" Inap.{quotes.closing}")
+        if open.is_empty() { return text }
+        text.add(" Ol i go.")
+      }
+    }
+  }
+
+  text + open.reversed().map(quotes => quotes.closing).join("")
+}
+
+test "no sentence ends inside speech of any depth, and every stop outside it ends one" (
+  story: List<(Quotes, List<Turn>)>,
+) with scenarios {
+  speeches = story.map(((outermost, turns)) => nested(outermost, turns))
+  check_sentences(speeches.flat_map(speech => [speech, "Mi go."].list()) + ["Pinis."])
+}
+
 table Lead   | text: Str {
   bare       | "‘Kam"
   told       | "Ani i tok, ‘Kam"

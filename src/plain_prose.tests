@@ -35,13 +35,13 @@ pub fn sentences(letters: Alphabet, word_list: Str, story: Str) -> List<Sentence
 type Draft {
   text: Text = "",
   words: List<Str> = [],
-  has_stop: Bool = false,    // A full stop or the like has followed the last word.
-  closers: List<Text> = [],  // Inside speech, these are the quotes that would end it.
+  has_stop: Bool = false,  // A full stop or the like has followed the last word.
+  open: List<Text> = [],   // the opening quote of each speech that it's in, outermost first
 }
 
 // Speech is kept whole, and so is what follows it in: "Kam!" em i tok.
 fn Draft.ends_before(self, chunk: Str) -> Bool {
-  if not @has_stop or not @closers.is_empty() { return false }
+  if not @has_stop or not @open.is_empty() { return false }
   is_after_speech = @text.bytes.last() is not some('.' | '!' | '?')
   first = chunk.chars.first_where(c => {
     is_caseless = unicode.is_letter(c) and not unicode.is_lower(c) and not unicode.is_upper(c)
@@ -114,23 +114,71 @@ fn as_listed(part: Str, start: Size, end: Size, listed: Set<Text>) -> (Int, Int)
   (best.2, best.3)
 }
 
-// Each opening quote, and then those that close it.
-const quotes = ["“ ” \"", "\" ” \"", "„ “ ” \"", "« »", "<< >>", "< >", "‘ ’"]
+// Each opening quote, and its own closing one.
+const quotes = [
+  ("“", "”"),
+  ("\"", "\""),
+  ("„", "“"),
+  ("‘", "’"),
+  ("«", "»"),
+  ("‹", "›"),
+  ("<<", ">>"),
+  ("<", ">"),
+]
 
 // Where some punctuation is, beside a word of its chunk.
 type Side = before | after | apart
 
 fn Draft.follow(edit self, punctuation: Str, side: Side) {
-  for (at, c) in unicode.char_indices(punctuation) {
-    if c is '.' | '!' | '?' | '…' { @has_stop = true }
-    if (c, side) is ('‘', :after) | ('’', :before) { continue }
-    rest = punctuation[at..]
-    if not @closers.is_empty() {
-      if @closers.any(closer => rest.starts_with(closer)) { @closers.clear() }
-    } else if quotes.first_where(row => rest.starts_with(row.cut(' ').0)) is some(row) {
-      @closers = unicode.words(row)[1..].map(closer => Text(closer))
+  if punctuation.chars.any(c => c is '.' | '!' | '?' | '…') { @has_stop = true }
+  var rest = punctuation
+  while not rest.is_empty() {
+    sign = @first_sign(rest)
+    rest = rest[sign.size..]
+    if @closed_by(sign, side) is some(depth) {
+      @open.truncate(depth)
+    } else if @is_opened_by(sign, side) {
+      @open.push(sign)
     }
   }
+}
+
+// Returns a character, or two angles. A longer row of angles is shared out between the two kinds.
+fn Draft.first_sign(self, rest: Str) -> Text {
+  first = rest.char_list()[0]
+  count = unicode.split_prefix_where(rest, c => c == first).0.char_count()
+  angles = @open.filter(quote => quote.starts_with("<"))
+  is_pair = match (first, count) {
+    (_, 1) => false
+    ('<', 2) => true
+    ('<', _) => @open.last() != "<<"
+    ('>', 2) => angles.has("<<")
+    ('>', _) => angles.last() == "<<"
+    else => false
+  }
+
+  "{first}".repeat(if is_pair { 2 } else { 1 })
+}
+
+// Returns the depth of the speech that a sign closes.
+fn Draft.closed_by(self, sign: Str, side: Side) -> Size? {
+  may_close = match sign {
+    "’" | "“" => side != :before
+    "\"" => side != :before or @open.last() == "\""
+    else => true
+  }
+
+  if not may_close { return none }
+  own = @open.find_last_where(quote => quotes.any(pair => pair.0 == quote and pair.1 == sign))
+  if own is not none or sign is not "”" | "\"" { return own }
+  @open.find_last_where(quote => quote is "“" | "\"" | "„")
+}
+
+fn Draft.is_opened_by(self, sign: Str, side: Side) -> Bool {
+  quotes.any(pair => pair.0 == sign)
+    and @open.last() != sign
+    and not (sign == "‘" and side == :after)
+    and not (sign == "‹" and @open.is_empty())
 }
 
 fn Draft.finish(edit self, edit found: List<Sentence>) {

@@ -39,6 +39,29 @@ test "and so it does with a quotation inside it, or in low quotes" {
   expect texts("{speech} Mi go. Yu go.") == [speech, "Mi go.", "Yu go."]
 }
 
+test "and where one quote stands right against another" {
+  speech = each(
+    `“"Kam. Nau." Em i go.”`,
+    `"“Kam. Nau.” Em i go."`,
+    `“Em i tok, "—Kam. Nau." Em i go.”`,
+    "<<<Kam.> Em i go.>>",
+    "<Em i tok, <<<Kam.> Nau.>> Em i go.>",
+    "<<Em i tok, <<<Kam.>> Nau.> Em i go.>>",
+    "«Em i tok, ‹Ol i tok, «Kam.» Go.› Em i go.»",
+  )
+
+  expect texts("{speech} Mi go. Yu go.") == [speech, "Mi go.", "Yu go."]
+}
+
+test "a double quote with no partner of its own closes the innermost double quotes" {
+  speech = each(`"Kam.”`, `„Kam."`, `“Kam. "`, `“Em i tok, „Kam." Nau.”`, `«Em i tok, "Kam.” Nau.»`)
+  expect texts("{speech} Mi go. Yu go.") == [speech, "Mi go.", "Yu go."]
+}
+
+test "a blank line closes all the speech that's open" {
+  expect texts("“Em ‘i <tok.\n\nMi go. Yu go.") == ["“Em ‘i <tok.", "Mi go.", "Yu go."]
+}
+
 test "an apostrophe that's a letter, or that belongs to a listed word, is no quote" {
   expect words_of("a '", "‘Kam. Nau’ go. Mi go.") == "‘Kam + Nau’/go + Mi/go"
   expect words_of("a", "‘Ama kam. Mi go.", "'ama") == "‘Ama/kam + Mi/go"
@@ -193,4 +216,30 @@ test "a typed dash divides words wherever it falls in a long text" {
     first = "a".repeat(size)
     expect punctuation.words("{first}{dash}a-a{dash}").join("/") == "{first}/a-a"
   }
+}
+
+table Token | text: Str {
+  small     | "a"
+  capital   | "A"
+  space     | " "
+  stop      | ". "
+  dash      | "—"
+  curly     | "“"
+  uncurly   | "”"
+  straight  | "\""
+  low       | "„"
+  single    | "‘"
+  unsingle  | "’"
+  french    | "«"
+  unfrench  | "»"
+  inner     | "‹"
+  uninner   | "›"
+  angle     | "<"
+  unangle   | ">"
+}
+
+test "any jumble of quotes is split as the plain version splits it" (tokens: List<Token>) {
+  // The ending shows whether any speech is still open.
+  story = tokens.map(token => token.text).join("") + " A. A."
+  expect split("a", story) == plain_prose.sentences(Alphabet.parse("a"), "", story)
 }
