@@ -29,6 +29,7 @@
 11. A keyword always has the letter that it stands for.
 12. Keywords change nothing else: the order, the scores and every other line of the lessons are as
     they'd be without them.
+13. No sentence ends inside speech, except at a blank line.
 
 ## Other rules
 - A useful word is one that's often used: its count in the word list, plus each time that it appears
@@ -65,9 +66,16 @@
 - A word is printed in whichever of its written forms has the fewest capitals, and the first of those
   on a tie, with the list before the stories. A sentence is printed as it's written.
 - A sentence ends at a blank line, or at `.`, `!`, `?` or `…` outside speech. Speech goes in `“ ”`,
-  `" "`, `„ “`, `‘ ’`, `« »`, `<< >>` or `< >`, and may have another kind of quotes inside it. After
-  `…`, or a stop inside quotes or brackets, the sentence goes on if the next word begins with a small
-  letter, not counting a glottal stop.
+  `" "`, `„ “`, `‘ ’`, `« »`, `<< >>` or `< >`, and inside other speech also in `‹ ›`. After `…`, or
+  a stop inside quotes or brackets, the sentence goes on if the next word begins with a small letter,
+  not counting a glottal stop.
+- Quotes don't nest right inside their own kind. There a second `"` closes the speech, and any other
+  opening quote is passed over.
+- Inside another kind of speech, `"` and `“` open speech if they come before a word. A `”` or `"` that
+  has no partner of its own closes the innermost `“`, `"` or `„`.
+- A `"` that has nothing to close opens speech, even after a word, and so does `«`. So the closing `"`
+  of speech that had a blank line in it, or speech in `» «`, joins the sentences after it.
+- `<<<` at the start of speech is `<<` and then `<`.
 - Other punctuation may come between a single quote and its word, as in `‘…kam—’`. With spaces between
   it and any word, `‘` still opens speech and `’` still closes it.
 - A file of fixed lessons with only a byte-order mark is empty, and so a mistake. One with only spaces,

@@ -5,6 +5,7 @@
 import unicode
 import ./alphabet { Alphabet }
 import ./apostrophes { Edged }
+import ./speech { Side, Speech }
 import ./texts
 
 // Only these may be printed without being taught. Any other character counts as part of a word, so
@@ -221,7 +222,7 @@ pub type Draft {
   pub readonly end: Size = 0,
   pub readonly word_count: Size = 0,
   has_stop: Bool = false,  // A full stop or the like has followed the last word.
-  speech: Speech = :outside,
+  speech: Speech = Speech.new(),
 }
 
 pub fn Draft.starting_at(start: Size) -> Draft { Draft { start, end: start } }
@@ -230,7 +231,7 @@ pub fn Draft.starting_at(start: Size) -> Draft { Draft { start, end: start } }
 // follows it in: "Kam!" em i tok.
 pub inline fn Draft.ends_before(self, story: Str, next: Size) -> Bool {
   if next - @end > 1 and story.bytes[@end..next].count(byte => byte == '\n') > 1 { return true }
-  if not @has_stop or @speech != :outside { return false }
+  if not @has_stop or @speech.is_open() { return false }
   is_after_speech = story[@end - 1] is not '.' | '!' | '?'
   not (is_after_speech and begins_small(story[next..]))
 }
@@ -281,36 +282,8 @@ pub inline fn Draft.add_words(edit self, count: Size, end: Size) {
   @end = end
 }
 
-// Where some punctuation stands, beside a word of its chunk. It's apart if the chunk has none.
-type Side = before | after | apart
-
 inline fn Draft.follow(edit self, punctuation: Str, side: Side) {
-  var previous: Char? = none
-  for c in punctuation.chars {
-    if c is '.' | '!' | '?' | '…' { @has_stop = true }
-    if (c, side) is not ('‘', :after) | ('’', :before) {
-      @speech = speech_after(@speech, c, previous == c)
-    }
-
-    previous = c
-  }
-}
-
-// The quotes that opened it. Only their partner closes it, so it may have other quotes inside.
-type Speech = outside | high | low | single | guillemets | one_angle | two_angles
-
-table speech_after(speech: Speech, c: Char, is_doubled: Bool) -> Speech {
-  :outside    | '“' or '"'        | _    => :high
-  :outside    | '„'               | _    => :low
-  :outside    | '‘'               | _    => :single
-  :outside    | '«'               | _    => :guillemets
-  :outside    | '<'               | _    => :one_angle
-  :one_angle  | '<'               | true => :two_angles
-  :high       | '”' or '"'        | _    => :outside
-  :low        | '“' or '”' or '"' | _    => :outside
-  :single     | '’'               | _    => :outside
-  :guillemets | '»'               | _    => :outside
-  :one_angle  | '>'               | _    => :outside
-  :two_angles | '>'               | true => :outside
-  _           | _                 | _    => speech
+  if punctuation.is_empty() { return }
+  if punctuation.chars.any(c => c is '.' | '!' | '?' | '…') { @has_stop = true }
+  @speech.follow(punctuation, side)
 }
