@@ -1006,6 +1006,27 @@ test "no sentence ends inside single quotes, and every stop outside them ends on
   )
 }
 
+test "speech stays with the words that go on after it, whatever punctuation comes first"
+    with scenarios {
+  check_sentences([
+    "“Kam!” – em i tok.",
+    "“Go!” (em i tok).",
+    "Em i tok… “kam nau.”",
+    "“Lap!” -- mama i tok.",
+    "“Sanap!”",
+    "– Ani i go.",
+  ])
+}
+
+test "and so it does with nested speech and a typed dash beside it" with scenarios {
+  check_sentences([
+    "Ani i tok, ‘Papa i tok, “Kam. Kam nau!” Mi go.’",
+    "“Go!” — em i tok.",
+    "Mama i lap--ol i lap.",
+    "Em nau.",
+  ])
+}
+
 // The rest checks the printed primer from end to end. Its words are built from known letters, so it
 // needs no speller of its own. The alphabet has no x.
 type Sound = a | n | g | ng | x
