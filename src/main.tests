@@ -1027,6 +1027,53 @@ test "and so it does with nested speech and a typed dash beside it" with scenari
   ])
 }
 
+// After each of these, the next word decides whether the sentence goes on.
+table Pause  | text: Str {
+  dots       | "Em i tok…"
+  curly      | "“Kam!”"
+  straight   | "\"Kam.\""
+  low        | "„Kam!“"
+  single     | "‘Kam?’"
+  guillemets | "« Kam ! »"
+  angles     | "<<Kam.>>"
+  round      | "(Kam!)"
+  square     | "[Kam.]"
+  with_comma | "“Kam!”,"
+}
+
+// Punctuation before the next word, and what closes it later.
+table Filler | before: Str | after: Str {
+  dash       | "– "        | ""
+  tight_dash | "—"         | ""
+  typed_dash | "-- "       | ""
+  comma      | ", "        | ""
+  dots       | "…"         | ""
+  typed_dots | "..."       | ""
+  question   | "¿"         | ""
+  bracket    | "("         | ")"
+  curly      | "“"         | "”"
+  guillemets | "« "        | " »"
+  apostrophe | "'"         | ""
+}
+
+test "after a pause, the next word's first letter alone says whether the sentence goes on" (
+  story: List<(Pause, List<Filler>, Bool)>,
+) with scenarios {
+  check_sentences(
+    story.flat_map(((pause, drawn, goes_on)) => {
+      // Dots that stand alone at a sentence's start are in no sentence.
+      fillers = drawn.filter(filler => goes_on or filler is not :dots | :typed_dots)
+      before = fillers.map(filler => filler.before).join("")
+      after = fillers.reversed().map(filler => filler.after).join("")
+      if goes_on {
+        ["{pause.text} {before}em i tok{after}."].list()
+      } else {
+        [Text(pause.text), "{before}Ani i go{after}."].list()
+      }
+    }) + ["Pinis."]
+  )
+}
+
 // The rest checks the printed primer from end to end. Its words are built from known letters, so it
 // needs no speller of its own. The alphabet has no x.
 type Sound = a | n | g | ng | x

@@ -18,16 +18,28 @@ pub fn sentences(letters: Alphabet, word_list: Str, story: Str) -> List<Sentence
   listed = Set.of(source.lines(word_list).map(line => key_of(unicode.words(line.text)[0])))
   punctuation = usual_punctuation.char_list().filter(c => not letters.writes_with(c))
   var found = List<Sentence>(), draft = Draft {}
-  for line in story.lines() {
-    chunks = unicode.words(line)
-    if chunks.is_empty() { draft.finish(edit found) }
-    for chunk in chunks {
-      if draft.ends_before(chunk) { draft.finish(edit found) }
+  for chunks in paragraphs(story) {
+    for at, chunk in chunks {
+      if draft.ends_before(chunks[at..], punctuation) { draft.finish(edit found) }
       draft.add(chunk, punctuation, listed)
     }
+
+    draft.finish(edit found)
   }
 
-  draft.finish(edit found)
+  found
+}
+
+// Returns the chunks of each.
+fn paragraphs(story: Str) -> List<List<Str>> {
+  from story
+
+  var found = [List<Str>()].list()
+  for line in story.lines() {
+    chunks = unicode.words(line)
+    if chunks.is_empty() { found.push([]) } else { found[found.size - 1].append(chunks) }
+  }
+
   found
 }
 
@@ -35,20 +47,35 @@ pub fn sentences(letters: Alphabet, word_list: Str, story: Str) -> List<Sentence
 type Draft {
   text: Text = "",
   words: List<Str> = [],
-  has_stop: Bool = false,  // A full stop or the like has followed the last word.
-  open: List<Text> = [],   // the opening quote of each speech that it's in, outermost first
+  tail: Text = "",            // the punctuation since the last word
+  awaits_word: Bool = false,  // It's been settled that the sentence goes on to another.
+  open: List<Text> = [],      // the opening quote of each speech that it's in, outermost first
 }
 
 // Speech is kept whole, and so is what follows it in: "Kam!" em i tok.
-fn Draft.ends_before(self, chunk: Str) -> Bool {
-  if not @has_stop or not @open.is_empty() { return false }
-  is_after_speech = @text.bytes.last() is not some('.' | '!' | '?')
+fn Draft.ends_before(edit self, ahead: [Str], punctuation: [Char]) -> Bool {
+  tail = @tail.char_list()
+  stop = tail.find_last_where(c => c is '.' | '!' | '?' | '…') else return false
+  if @awaits_word or not @open.is_empty() { return false }
+  if tail[stop] != '…' and not tail[stop..].any(c => "”\"“’'»›>)]".char_list().has(c)) {
+    return @text.bytes.last() is some('.' | '!' | '?') or not begins_small(ahead[0])
+  }
+
+  bare = ahead.map(
+    chunk => unicode.split_prefix_where(chunk, c => c == '|' or is_among(punctuation, c)).1
+  )
+  @awaits_word =
+    bare.first_where(chunk => not chunk.is_empty()) is some(word) and begins_small(word)
+  not @awaits_word
+}
+
+fn begins_small(chunk: Str) -> Bool {
   first = chunk.chars.first_where(c => {
     is_caseless = unicode.is_letter(c) and not unicode.is_lower(c) and not unicode.is_upper(c)
     not is_caseless and c is not '\'' | '‘' | '’' | 'ꞌ'
   })
 
-  not (is_after_speech and first is some(c) and unicode.is_lower(c))
+  first is some(c) and unicode.is_lower(c)
 }
 
 fn Draft.add(edit self, chunk: Str, punctuation: [Char], listed: Set<Text>) {
@@ -63,7 +90,8 @@ fn Draft.add(edit self, chunk: Str, punctuation: [Char], listed: Set<Text>) {
     if places[at] is some((start, end)) {
       @follow(part[..start], :before)
       @words.push(part[start..end])
-      @has_stop = false
+      @tail = ""
+      @awaits_word = false
       @follow(part[end..], :after)
     } else if places[..at].any(place => place is not none) {
       @follow(part, :after)
@@ -130,7 +158,7 @@ const quotes = [
 type Side = before | after | apart
 
 fn Draft.follow(edit self, punctuation: Str, side: Side) {
-  if punctuation.chars.any(c => c is '.' | '!' | '?' | '…') { @has_stop = true }
+  @tail.add(punctuation)
   var rest = punctuation
   while not rest.is_empty() {
     sign = @first_sign(rest)

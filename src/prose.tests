@@ -83,6 +83,27 @@ test "after speech, only a capital begins a sentence, however a glottal stop is 
   expect split("a ' ʔ", "{speech}{each("Em", "Ꞌem")} i go.").size == 2
 }
 
+test "the next word isn't looked for past a blank line" {
+  expect texts("“Kam!” –\nem i tok. “Go!” –\n \nem i tok.")
+    == ["“Kam!” – em i tok.", "“Go!”", "em i tok."]
+}
+
+test "nor past a letter that looks like punctuation, but it is past a mark" {
+  expect split("a -", "“Kam!” - em i tok.").size == 2
+  expect split("a", "“Kam!” | (|em i tok).").size == 1
+}
+
+test "any other stop ends the sentence before a dash, a bracket or a quote" {
+  first = each("Em i kam.", "Em i kam.—", "“Kam”!", "“Kam!”.", "Em i tok….")
+  second = each("– em i go.", "(em i go).", "“em i go.”")
+  expect texts("{first} {second}") == [first, second]
+}
+
+test "a sentence only ends at a space" {
+  story = each("Em i kam.—Ani i go.", "Em i kam.--Ani i go.", "“Kam!”—Ani i go.")
+  expect texts(story) == [story]
+}
+
 table Quotes | opening: Str | closing: Str {
   curly      | "“"          | "”"
   straight   | "\""         | "\""
@@ -223,6 +244,9 @@ table Token | text: Str {
   capital   | "A"
   space     | " "
   stop      | ". "
+  dots      | "… "
+  bracket   | ")"
+  line      | "\n"
   dash      | "—"
   curly     | "“"
   uncurly   | "”"
