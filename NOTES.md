@@ -66,9 +66,11 @@
 - A word is printed in whichever of its written forms has the fewest capitals, and the first of those
   on a tie, with the list before the stories. A sentence is printed as it's written.
 - A sentence ends at a blank line, or at `.`, `!`, `?` or `…` outside speech. Speech goes in `“ ”`,
-  `" "`, `„ “`, `‘ ’`, `« »`, `<< >>` or `< >`, and inside other speech also in `‹ ›`. After `…`, or
-  a stop inside quotes or brackets, the sentence goes on if the next word begins with a small letter,
-  not counting a glottal stop.
+  `" "`, `„ “`, `‘ ’`, `« »`, `<< >>` or `< >`, and inside other speech also in `‹ ›`.
+- After `…`, or a stop just inside closing quotes or brackets, the sentence goes on if the next word
+  begins with a small letter, not counting a glottal stop. It isn't looked for past a blank line.
+- After a stop with other punctuation right behind it, as in `kam.,` or `kam.—`, the sentence goes on
+  only if a small letter comes straight after the space.
 - Quotes don't nest right inside their own kind. There a second `"` closes the speech, and any other
   opening quote is passed over.
 - Inside another kind of speech, `"` and `“` open speech if they come before a word. A `”` or `"` that

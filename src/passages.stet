@@ -22,7 +22,7 @@ pub fn Finds.clear(edit self) { @sentences.clear() }
 
 // Follows one piece of a story, a chunk at a time.
 pub type Follower {
-  draft: Draft = Draft.starting_at(0),
+  draft: Draft = Draft.new(),
   lesson: Size = 0,  // the latest that a word of the draft needs
 }
 
@@ -31,14 +31,15 @@ pub fn Follower.new() -> Follower { Follower {} }
 // Call this before each chunk is added.
 pub inline fn Follower.reach(
   edit self,
+  punctuation: Punctuation,
   piece: Piece,
   start: Size,
   shelf: Shelf,
   edit finds: Finds,
 ) {
-  if @draft.ends_before(piece.text, start) {
+  if @draft.ends_before(punctuation, piece.text, start) {
     @end_sentence(piece, shelf, edit finds)
-    @draft = Draft.starting_at(start)
+    @draft.restart(start)
   }
 }
 

@@ -201,9 +201,9 @@ pub fn Punctuation.sentences(self, story: Str) -> List<Str> {
 
   var found = List<Str>(), draft = Draft {}
   each_chunk(story, (start, chunk) => {
-    if draft.ends_before(story, start) {
+    if draft.ends_before(self, story, start) {
       if draft.word_count > 0 { found.push(story[draft.start..draft.end]) }
-      draft = Draft.starting_at(start)
+      draft.restart(start)
     }
 
     draft.add(self, start, chunk)
@@ -221,19 +221,61 @@ pub type Draft {
   pub readonly start: Size = 0,
   pub readonly end: Size = 0,
   pub readonly word_count: Size = 0,
-  has_stop: Bool = false,  // A full stop or the like has followed the last word.
+  stop: Stop = :absent,
   speech: Speech = Speech.new(),
+  ahead: Ahead = Ahead {},
 }
 
-pub fn Draft.starting_at(start: Size) -> Draft { Draft { start, end: start } }
+// What has followed the last word. A pause is …, or a stop inside closing quotes or brackets.
+type Stop = absent | full | pause
+
+// The word that was last looked for, after a pause. It's kept so that a long run of punctuation is
+// only searched once.
+data Ahead { start: Size = 0, is_small: Bool = false }
+
+pub fn Draft.new() -> Draft { Draft {} }
+
+// Begins the next sentence of the same text.
+pub inline fn Draft.restart(edit self, start: Size) {
+  self = Draft { start, end: start, ahead: @ahead }
+}
 
 // Says whether the chunk at `next` begins another sentence. Speech is kept whole, and so is what
-// follows it in: "Kam!" em i tok.
-pub inline fn Draft.ends_before(self, story: Str, next: Size) -> Bool {
+// follows it in: "Kam!" – em i tok.
+pub inline fn Draft.ends_before(
+  edit self,
+  punctuation: Punctuation,
+  story: Str,
+  next: Size,
+) -> Bool {
   if next - @end > 1 and story.bytes[@end..next].count(byte => byte == '\n') > 1 { return true }
-  if not @has_stop or @speech.is_open() { return false }
-  is_after_speech = story[@end - 1] is not '.' | '!' | '?'
-  not (is_after_speech and begins_small(story[next..]))
+  if @stop == :absent or @speech.is_open() { return false }
+  if @ahead.is_small and next <= @ahead.start { return false }  // It's on its way to that word.
+  if @stop == :full {
+    return story[@end - 1] is '.' | '!' | '?' or not begins_small(story[next..])
+  }
+
+  if next > @ahead.start { @ahead = punctuation.look_ahead(story, next) }
+  not @ahead.is_small
+}
+
+// Passes over spaces, marks and punctuation to the next word, but stops at a blank line.
+fn Punctuation.look_ahead(self, story: Str, next: Size) -> Ahead {
+  var start = next, line_ends = 0
+  for c in story[next..].chars {
+    if c.is_space() {
+      line_ends += Int(c == '\n')
+      if line_ends > 1 { break }
+    } else if @has(c) or c == Char(alphabet.mark) {
+      line_ends = 0
+    } else {
+      break
+    }
+
+    start += c.utf8_size()
+  }
+
+  Ahead { start, is_small: begins_small(story[start..]) }
 }
 
 // A word that begins with a glottal stop may have its capital on the next letter.
@@ -278,12 +320,19 @@ pub inline fn Draft.add_word(edit self, punctuation: Punctuation, start: Size, c
 // This is `add` for chunks that are known to be words with no punctuation.
 pub inline fn Draft.add_words(edit self, count: Size, end: Size) {
   @word_count += count
-  @has_stop = false
+  @stop = :absent
   @end = end
 }
 
 inline fn Draft.follow(edit self, punctuation: Str, side: Side) {
   if punctuation.is_empty() { return }
-  if punctuation.chars.any(c => c is '.' | '!' | '?' | '…') { @has_stop = true }
+  for c in punctuation.chars { @stop = stop_after(@stop, c) }
   @speech.follow(punctuation, side)
+}
+
+table stop_after(stop: Stop, c: Char) -> Stop {
+  _     | '.' or '!' or '?' => :full
+  _     | '…'               => :pause
+  :full | '”' or '"' or '“' or '’' or '\'' or '»' or '›' or '>' or ')' or ']' => :pause
+  _     | _                 => stop
 }

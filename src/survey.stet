@@ -185,7 +185,7 @@ fn Survey.follow_words(
     }
 
     (start, end) = (run.base + run.starts[at], run.base + run.ends[at])
-    follower.reach(piece, run.base + run.starts[first], shelf, edit finds)
+    follower.reach(@reader.punctuation, piece, run.base + run.starts[first], shelf, edit finds)
     follower.needs(latest)
     if first < at { follower.draft().add_words(at - first, start - 1) }
     follower.draft().add_word(@reader.punctuation, start, piece.text[start..end])
@@ -201,7 +201,7 @@ fn Survey.read_other(self, piece: Piece, start: Size, end: Size, shelf: Shelf, e
   }
 
   prose.each_chunk(text, (at, chunk) => {
-    notes.follower.reach(piece, start + at, shelf, edit notes.finds)
+    notes.follower.reach(@reader.punctuation, piece, start + at, shelf, edit notes.finds)
     notes.follower.needs(@read_plainly(piece, start + at, chunk, edit notes.mail))
     notes.follower.draft().add(@reader.punctuation, start + at, chunk)
   })
