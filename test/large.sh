@@ -106,3 +106,17 @@ test "$(grep -c ' as in [^ .]*$' keyed)" -eq "$(wc -w < letters)"
 
 (echo 'Lesson 14:'; head -n 20000 story) > drafts
 test "$(quickly check letters words story --drafts drafts)" = 'Line 1, lesson 14: ready'
+
+# Deep speech, stray closing quotes and long runs of punctuation take no longer than other text.
+echo 'a k m' > letters
+echo 'mama' > words
+repeated() { yes "$1" | head -n 200000 | tr '\n' ' '; }
+{
+  repeated '“‘a'; repeated 'a» a>>>'; printf '\n\nKam… '
+  repeated '…'; printf 'Mama… '
+  repeated '–'; echo 'kam--mama.'
+} > story
+(echo 'Lesson 1:'; cat story) > drafts
+quickly lessons letters words story --drafts drafts > lessons
+grep -q '^ *Mama… – – .* kam--mama\.$' lessons
+tail -n 1 lessons | grep -q '3 words, 100.00%'
