@@ -1,13 +1,10 @@
 # Notes
 
 ## Open questions
-- May a keyword have letters that aren't taught yet? The ticket doesn't rule that out, but rule 1
-  does. So here a keyword is the best of the words that can be read in its lesson, and an early letter
-  may have none.
-- Does a word that's split in two ways have the letters of both? For a keyword, here it has only those
-  that are in every way that `spell` shows, to be sure of rule 11. So with both `san|ga` and `sanga`,
-  it may stand for `s` or `a`, but not for `n`, `g` or `ng`. Likewise it only begins with a letter if
-  every way does, and it's no keyword if any way has just one letter.
+- Is `“Kam!”—Ani i go.` two sentences? The next word is to decide, whatever punctuation comes before
+  it, but `kam.—Ani` is to stay in one sentence. Here a sentence only ends at a space, so both are one.
+- Does `“Kam!”. em i tok.` go on? Here the stop right after the quote ends the sentence, as any stop
+  outside speech does. With a space first, as in `“Kam!” ... em i tok.`, it goes on.
 
 ## Rules that must always hold
 1. No lesson offers a word, a sentence or a story with a letter that hasn't been taught yet. A
@@ -49,7 +46,8 @@
   word back to its parts. A story's unmarked word that's listed whole is read as the list has it.
 - If the list splits a part in several ways, the joined word waits for the letters of them all.
   `spell` shows each of those ways at least once, but not every combination.
-- An accented letter is a letter of its own, and has to be listed. How it was typed doesn't matter.
+- An accented letter is a letter of its own, and has to be listed. How it was typed doesn't matter in
+  a word, but a sentence that's typed in both ways counts as two, and both may be offered.
 - `'`, `‘`, `’`, `ʻ`, `ʼ` and `ꞌ` are all the same character. If a letter is written with it, or with
   other punctuation such as `:`, that character is part of a word wherever it appears in a story. So
   a language with a glottal stop should put speech in double quotes.
@@ -65,16 +63,20 @@
   of 0 can be offered, but doesn't sway the order. If no word is in use, there's no primer.
 - A word is printed in whichever of its written forms has the fewest capitals, and the first of those
   on a tie, with the list before the stories. A sentence is printed as it's written.
-- A sentence ends at a blank line, or at `.`, `!`, `?` or `…` outside speech. Speech goes in `“ ”`,
-  `" "`, `„ “`, `‘ ’`, `« »`, `<< >>` or `< >`, and inside other speech also in `‹ ›`.
+- A sentence ends at a blank line, or at the first space after a `.`, `!`, `?` or `…` outside speech.
+  So `kam.—Ani` doesn't end one. Brackets aren't speech, so one ends inside `(kam! kam!)`.
 - After `…`, or a stop just inside closing quotes or brackets, the sentence goes on if the next word
-  begins with a small letter, not counting a glottal stop. It isn't looked for past a blank line.
+  begins with a small letter. That word isn't looked for past a blank line. Three typed dots aren't `…`.
+- A glottal stop at that word's start is passed over if it's an apostrophe or `ʔ`. The letters `?` and
+  `7` end the sentence there, and `ˀ` counts as a small letter.
 - After a stop with other punctuation right behind it, as in `kam.,` or `kam.—`, the sentence goes on
   only if a small letter comes straight after the space.
+- Speech goes in `“ ”`, `" "`, `„ “`, `‘ ’`, `« »`, `<< >>` or `< >`, and inside other speech also in
+  `‹ ›`.
 - Quotes don't nest right inside their own kind. There a second `"` closes the speech, and any other
   opening quote is passed over.
-- Inside another kind of speech, `"` and `“` open speech if they come before a word. A `”` or `"` that
-  has no partner of its own closes the innermost `“`, `"` or `„`.
+- Inside another kind of speech, `"` and `“` open speech if they come before a word with no space
+  between. A `”` or `"` that has no partner of its own closes the innermost `“`, `"` or `„`.
 - A `"` that has nothing to close opens speech, even after a word, and so does `«`. So the closing `"`
   of speech that had a blank line in it, or speech in `» «`, joins the sentences after it.
 - `<<<` at the start of speech is `<<` and then `<`.
@@ -84,8 +86,9 @@
   blank lines or comments is fine.
 - A fixed lesson teaches only the letters that the teacher gave it. Open lessons slow down, to as few
   as one letter each, to reach a late fixed lesson. If that isn't enough, the command refuses.
-- An option can only be given once, so all the fixed lessons go in one file.
-- A letter that no word uses is still taught. Letters that tie keep the team's order.
+- An option with a value can only be given once, so all the fixed lessons go in one file.
+- A letter that no word uses is still taught. The team's order breaks ties at each step of the search,
+  but of two whole orders with the same score, the one that's printed may not follow it.
 - A lesson offers its newly readable words, commonest first, and fills any room that's left with
   earlier ones, least shown first. Sentences go the same way, shortest first, with those of one word
   last. A whole story is named, by its file, in the lesson that completes it.
@@ -107,4 +110,7 @@
   and then in the stories. A draft's words don't count. Two letters may have the same keyword.
 - A keyword's letters are those that it's split into, so `nga` doesn't begin with `n`, and `ng` is a
   word of one letter. A hyphen that isn't a letter doesn't count, so `-ma` begins with `m`.
+- A word that's split in several ways has to fit as a keyword in each way that `spell` shows. With both
+  `san|ga` and `sanga`, it may stand for `s` or `a`, but not for `n`, `g` or `ng`. It only begins with
+  a letter if every way does, and it's no keyword if any way has just one letter.
 - A keyword takes no room from a lesson's other words, may be among them, and doesn't count as shown.

@@ -1,5 +1,9 @@
 # Reviews
 
+Each review describes the commit that it names. Since then, bugs 1 and 2 of both have been fixed, speech
+in single quotes is kept whole, and an empty file of fixed lessons is refused. The owner has decided
+that the other findings stay as built.
+
 ## 2027-01-07, at e849e8d
 Four small bugs, three of them in where a sentence ends. I found no panic, no wrong score or keyword,
 and nothing offered with an untaught letter, apart from the known gaps that are listed last.
