@@ -24,6 +24,24 @@ test "spell shows how each word splits" with scenarios {
   })
 }
 
+test "spell shows a dead end, each way to split a word, and punctuation that's in a letter"
+    with scenarios {
+  with_files(() => {
+    write_file("letters", "a a: m mb bw n g ng\n")
+    write_file("words", "ambwa\nam|bwa-ma\nman|ga\nmanga\n")
+    write_file("story", "Ma: (mama), manga!\n")
+    stdout = """
+      ambwa: (no letter matches at w, U+0077)
+      ambwa-ma: a m bw a m a
+      manga: m a n g a  or  m a ng a
+      Ma:: m a:
+      mama: m a m a
+
+      """
+    expect run_command("spell letters words story") == CommandResult { stdout }
+  })
+}
+
 test "a file that's wrong or can't be read is named" with scenarios {
   with_files(() => {
     write_file("words", "mi\nmama mother")
@@ -32,6 +50,56 @@ test "a file that's wrong or can't be read is named" with scenarios {
     expect run_command("spell letters lost") == refusal(2, "lost: no such file or folder")
     write_file("words", [u8(0xe9)])
     expect run_command("spell letters words") == refusal(2, "words: it isn't UTF-8 text")
+  })
+}
+
+test "of several mistakes, the first is named, and the next once that's mended" with scenarios {
+  with_files(() => {
+    command = "{each("lessons", "check")} letters words lost --fixed fixed --drafts drafts"
+    write_file("letters", "a, m")
+    write_file("words", "ma 5\npa three\n")
+    write_file("fixed", "")
+    write_file("drafts", "Ma.")
+    expect run_command(command)
+      == refusal(1, "letters:1: separate letters with spaces, and not with commas")
+    write_file("letters", "")
+    expect run_command(command)
+      == refusal(1, "words:2: expected one word, and then a count or nothing")
+    write_file("words", "ma 0\n")
+    expect run_command(command) == refusal(2, "lost: no such file or folder")
+    write_file("lost", "")
+    expect run_command(command) == refusal(1, "letters: it has no letters")
+    write_file("letters", "a m")
+    expect run_command(command) == refusal(1, "words: the letters spell no word that's in use")
+
+    // The words that are left out get their warning before the fixed lessons are refused.
+    write_file("words", "ma 5\nma' 1\n")
+    write_file("fixed", "1: z")
+    expect run_command(command) == CommandResult {
+      exit_code: 1,
+      stderr: warning_of("ma'") + "primer: fixed:1: z isn't one of the letters\n",
+    }
+
+    write_file("words", "ma 5\n")
+    write_file("fixed", "5: m")
+    expect run_command(command).stderr.starts_with("primer: lesson 5 can't stay in place")
+    write_file("fixed", "1: a m")
+    expect run_command(command)
+      == refusal(1, "drafts:1: expected a heading such as Lesson 3: before any text")
+  })
+}
+
+test "the word list and a lost story are named before the fixed lessons, whatever those are"
+    with scenarios {
+  with_files(() => {
+    command = "order letters words lost --fixed fixed"
+    write_file("letters", "a m p k\n")
+    write_file("fixed", each("1: z\n", "", "1: a m p k\n"))
+    write_file("words", "ma 5\npa three\n")
+    expect run_command(command)
+      == refusal(1, "words:2: expected one word, and then a count or nothing")
+    write_file("words", "ma 5\npa 3\nka 1\na 2\n")
+    expect run_command(command) == refusal(2, "lost: no such file or folder")
   })
 }
 
@@ -72,6 +140,46 @@ test "order prints the lessons and their score" with scenarios {
   with_files(() => {
     expect run_command("order letters words --first 2 --pace 1")
       == CommandResult { stdout: best_order }
+  })
+}
+
+test "the letters of the most used words come first, wherever they're listed" with scenarios {
+  with_files(() => {
+    write_file("letters", "k p m a\n")
+    write_file("words", "ma 5\npa 3\nka 1\na 2\n")
+    stdout = """
+      1:  a  #   18.18% readable
+      2:  m  #   63.63% readable
+      3:  p  #   90.90% readable
+      4:  k  #  100.00% readable
+      # Score: 68.18% readable after the average lesson
+
+      """
+    expect run_command("order letters words --first 1 --pace 1") == CommandResult { stdout }
+  })
+}
+
+test "open lessons slow down to reach a late fixed lesson, and it's refused if they can't"
+    with scenarios {
+  with_files(() => {
+    write_file("letters", "a m p k\n")
+    write_file("words", "ma 5\npa 3\nka 1\na 2\n")
+    write_file("fixed", "# m comes late\n5: M  #  63.63% readable\n2:\n")
+    stdout = """
+      1:  a  #   18.18% readable
+      2:     #   18.18% readable
+      3:  p  #   45.45% readable
+      4:  k  #   54.54% readable
+      5:  m  #  100.00% readable
+      # Score: 47.27% readable after the average lesson
+
+      """
+    expect run_command("order letters words --fixed fixed") == CommandResult { stdout }
+    write_file("fixed", "5: m\n")
+    expect run_command("lessons letters words --fixed fixed") == refusal(
+      1,
+      "lesson 5 can't stay in place: it follows 4 open lessons, with 3 letters to fill them",
+    )
   })
 }
 
@@ -116,6 +224,40 @@ test "every file means the same, however its lines end" with scenarios {
     (name, text) = files[each(0..files.size)]
     write_file(name, text.replace("\n", each("\r\n", "\r", "\u{2028}", "\u{2029}")))
     expect expected.exit_code == 0 and run_command(command) == expected
+  })
+}
+
+test "files from Windows are read with one byte-order mark or two" with scenarios {
+  with_files(() => {
+    start = each("\u{feff}", "\u{feff}\u{feff}")
+    write_file("letters", "{start}a m k\r\në ꞌ\r\n")
+    write_file("words", "{start}mama 3\r\nkëm 2\r\nma'a\r\n")
+    write_file("story", "{start}Mama kam\r\n\r\nMa’a këm.\r\n")
+    write_file("fixed", "{start}1: a m k\r\n2: ë\r\n3: '\r\n")
+    stdout = """
+      Lesson 1: a m k
+        New words      mama  kam
+        Sentences      Mama kam
+        So far         2 words, 50.00% of all uses
+
+      Lesson 2: ë
+        New words      këm
+        More words     mama  kam
+        Sentences      Mama kam
+        So far         3 words, 80.00% of all uses
+
+      Lesson 3: ꞌ
+        New words      ma'a
+        More words     këm  mama  kam
+        Sentences      Ma’a këm.
+                       Mama kam
+        Whole stories  story
+        So far         4 words, 100.00% of all uses
+
+      """
+    expect run_command("lessons letters words story --fixed fixed") == CommandResult { stdout }
+    expect run_command("spell letters words story").stdout
+      == "mama: m a m a\nkëm: k ë m\nma'a: m a ꞌ a\nkam: k a m\n"
   })
 }
 
@@ -1025,6 +1167,39 @@ test "and so it does with nested speech and a typed dash beside it" with scenari
     "Mama i lap--ol i lap.",
     "Em nau.",
   ])
+}
+
+test "a sentence ends at a stop after a quote or inside brackets, but not without a space"
+    with scenarios {
+  with_files(() => {
+    write_file("letters", "a e i o m n g k t\n")
+    write_file("words", "mama\n")
+    write_file("fixed", "1: a e i o m n g k t\n")
+    written = """
+      Lesson 1:
+      “Kam!”—Ani i go. “Kam!”. em i tok. Mi tok (kam! kam!) na go.
+      ‘Ama i kam. Mi go.
+
+      Em i go. Ani i kam.
+
+      """
+    write_file("drafts", written)
+    stdout = """
+      Lesson 1: a e i o m n g k t
+        Story          “Kam!”—Ani i go.
+                       “Kam!”.
+                       em i tok.
+                       Mi tok (kam!
+                       kam!) na go.
+                       ‘Ama i kam. Mi go.
+                       Em i go.
+                       Ani i kam.
+        So far         1 word, 100.00% of all uses
+
+      """
+    expect run_command("lessons letters words --fixed fixed --drafts drafts --max-words 0")
+      == CommandResult { stdout }
+  })
 }
 
 // After each of these, the next word decides whether the sentence goes on.
