@@ -5,7 +5,7 @@
 // that's typed by itself, because normalizing may join that to its neighbors.
 import ./alphabet { Alphabet, Letter, plain_char }
 import ./automaton { Automaton, State, special, unusual }
-import ./prose { Punctuation }
+import ./punctuation { Punctuation }
 import ./splitting { is_simple, letters_of }
 
 // Where some bytes lead, with the flags and the letters of the steps on the way.

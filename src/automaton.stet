@@ -11,7 +11,7 @@
 import unicode
 import ./alphabet { Alphabet, Letter }
 import ./audit
-import ./prose { Punctuation }
+import ./punctuation { Punctuation }
 
 // A step's flags, which hold for the whole chunk.
 pub const unusual: u8 = 1

@@ -8,7 +8,7 @@ import ./audit
 import ./automaton { Automaton }
 import ./joining { Stems }
 import ./packing
-import ./prose { Punctuation }
+import ./punctuation { Punctuation }
 import ./reading { Malformed, Marks, Reader }
 import ./scanning { Run, Scanner }
 import ./tally { Outbox, Tally }
@@ -50,10 +50,10 @@ pub fn Census.set_all_aside(edit self, take words: Vocabulary) {
 pub const worker_count = 8
 pub const batch_size = 1 << 16
 
-// A word that's been set aside, where it's written. All the uses of a word are in the same part.
-data Use { offset: Size, size: Size, uses: Uses, part: Int }
+// A word that's been set aside, where it's written. All the uses of a word are in the same share.
+data Use { offset: Size, size: Size, uses: Uses, share: Int }
 
-const part_count = 8
+const share_count = 8
 
 // Where a worker puts the words of one round.
 type Sink {
@@ -169,10 +169,10 @@ fn take_census(
 fn look_up(letters: Alphabet, texts: Texts, marks: Marks, uses: [Use]) -> (Vocabulary, List<Size>) {
   if uses.is_empty() { return (Vocabulary.new(), []) }
   stems = if marks.any_is_carried { stems_among(letters, texts, uses) } else { Stems.empty() }
-  var parts = parallel.filled_by(part_count, part => {
+  var shares = parallel.filled_by(share_count, share => {
     var words = Vocabulary.new(stems), first_offsets = List<Size>()
     for use in uses {
-      if use.part != part { continue }
+      if use.share != share { continue }
       written = texts.slice(use.offset, use.size)
       at = if use.offset < texts.word_list.size {
         words.add_entry(letters, written, use.uses)
@@ -187,7 +187,7 @@ fn look_up(letters: Alphabet, texts: Texts, marks: Marks, uses: [Use]) -> (Vocab
   })
 
   var all = Vocabulary.new(), first_offsets = List<Size>()
-  for (words, offsets) in take parts {
+  for (words, offsets) in take shares {
     all.append(words)
     first_offsets.extend(offsets)
   }
@@ -237,8 +237,8 @@ fn Sink.add_plainly(edit self, reader: Reader, piece: Piece, start: Size, end: S
     match reader.spell(written) {
       :spelled(pieces) => @add(reader.pack(pieces.filter_map(letter => letter)), uses, goal)
       :set_aside(word) => {
-        part = word.bytes.sum(byte => Int(byte)) % part_count
-        @aside.push(Use { offset: piece.offset + start + at, size: written.size, uses, part })
+        share = word.bytes.sum(byte => Int(byte)) % share_count
+        @aside.push(Use { offset: piece.offset + start + at, size: written.size, uses, share })
       }
     }
   }) catch Malformed(_) {

@@ -8,8 +8,9 @@ import ./census { Census }
 import ./glossary { Glossary, is_spelled, is_text_mask, is_word_mask, needs }
 import ./lexicon { Entry, Layout, Lexicon }
 import ./passages { Sentence, Shelf }
-import ./prose { Punctuation }
+import ./punctuation { Punctuation }
 import ./reading
+import ./sentences
 import ./survey { Survey }
 import ./texts { Texts }
 import ./vocabulary { Mask, Vocabulary }
@@ -107,7 +108,7 @@ fn sentence_item(glossary: Glossary, written: Str) -> Item? {
         or is_text_mask(glossary.letters, glossary.counted, item.text, item.mask))
   }
 
-  text = prose.printed(written)
+  text = sentences.printed(written)
   var mask = try glossary.text_mask(text)
 
   // A loose mark can make the words as they're written differ from those that are printed.

@@ -1,6 +1,6 @@
 // The file of small stories that the team writes, each for one lesson.
 import unicode
-import ./prose { Punctuation }
+import ./punctuation { Punctuation }
 import ./schedule { Positive }
 import ./source { Mistake }
 

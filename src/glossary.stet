@@ -4,9 +4,9 @@ import parallel
 import ./alphabet { Alphabet, Letter, Unspellable }
 import ./audit
 import ./census { Census }
-import ./prose
 import ./skimming { Bits, Skimmer, weight_of }
 import ./splitting { letters_of }
+import ./texts
 import ./vocabulary { Mask }
 
 pub type Glossary {
@@ -83,15 +83,15 @@ spec fn any_needs(letters: Alphabet, counted: Census, words: [Str], letter: Lett
 
 // Every word of a sentence or a story can be spelled.
 pub spec fn is_spelled(letters: Alphabet, counted: Census, text: Str) -> Bool {
-  every part in prose.parts(text) {
-    are_spelled(letters, counted, counted.punctuation.words(part))
+  every share in texts.shares(text) {
+    are_spelled(letters, counted, counted.punctuation.words(share))
   }
 }
 
 // Some word of it has this letter.
 pub spec fn needs(letters: Alphabet, counted: Census, text: Str, letter: Letter) -> Bool {
-  any part in prose.parts(text) {
-    any_needs(letters, counted, counted.punctuation.words(part), letter)
+  any share in texts.shares(text) {
+    any_needs(letters, counted, counted.punctuation.words(share), letter)
   }
 }
 
@@ -143,8 +143,8 @@ pub fn Glossary.text_mask(self, text: Str) -> Mask? {
     not is_spelled(@letters, @counted, text)
   }
 
-  parts = prose.parts(text)
-  masks = parallel.map(parts, part => @mask_of_all(@counted.punctuation.words(part)))
+  shares = texts.shares(text)
+  masks = parallel.map(shares, share => @mask_of_all(@counted.punctuation.words(share)))
   var mask = BitSet.new()
   for done, found in masks {
     invariant every at in 0..done { masks[at] is not none }

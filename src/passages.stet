@@ -2,7 +2,8 @@
 //
 // Lessons count from 0 here, and what can never be read is in the lesson after the last.
 import parallel
-import ./prose { Draft, Punctuation }
+import ./punctuation { Punctuation }
+import ./sentences { OpenSentence }
 import ./texts { Piece, Texts }
 
 // Its place breaks ties, and is nearly always its offset.
@@ -22,8 +23,8 @@ pub fn Finds.clear(edit self) { @sentences.clear() }
 
 // Follows one piece of a story, a chunk at a time.
 pub type Follower {
-  draft: Draft = Draft.new(),
-  lesson: Size = 0,  // the latest that a word of the draft needs
+  open: OpenSentence = OpenSentence.new(),
+  lesson: Size = 0,  // the latest that a word of the open sentence needs
 }
 
 pub fn Follower.new() -> Follower { Follower {} }
@@ -37,23 +38,23 @@ pub inline fn Follower.reach(
   shelf: Shelf,
   edit finds: Finds,
 ) {
-  if @draft.ends_before(punctuation, piece.text, start) {
+  if @open.ends_before(punctuation, piece.text, start) {
     @end_sentence(piece, shelf, edit finds)
-    @draft.restart(start)
+    @open.restart(start)
   }
 }
 
 pub inline fn Follower.needs(edit self, lesson: Size) { @lesson = max(@lesson, lesson) }
 
-pub inline fn Follower.draft(self) -> edit Draft { @draft }
+pub inline fn Follower.sentence(self) -> edit OpenSentence { @open }
 
 pub inline fn Follower.end_sentence(edit self, piece: Piece, shelf: Shelf, edit finds: Finds) {
-  if @draft.word_count == 0 { return }
-  offset = piece.offset + @draft.start
+  if @open.word_count == 0 { return }
+  offset = piece.offset + @open.start
   sentence = Sentence {
     offset,
-    size: @draft.end - @draft.start,
-    word_count: @draft.word_count,
+    size: @open.end - @open.start,
+    word_count: @open.word_count,
     place: offset,
   }
 
@@ -131,7 +132,7 @@ pub fn Shelf.best(
 }
 
 pub fn printed(texts: Texts, sentence: Sentence) -> Text {
-  prose.printed(texts.slice(sentence.offset, sentence.size))
+  sentences.printed(texts.slice(sentence.offset, sentence.size))
 }
 
 // Returns up to `count` sentences, leaving out those that print the same as an earlier one.

@@ -8,7 +8,7 @@ import ./vocabulary { key_of }
 // The text is on one line. It and the words still have their marks.
 pub data Sentence { text: Text, words: List<Str> }
 
-// Only these may be printed without being taught. Any other character counts as part of a word, so
+// Only these may be printed without being taught. Any other character counts as token of a word, so
 // that a digit, or a letter that the team forgot to list, can't slip into a lesson.
 const usual_punctuation = ".,;:!?…¿¡()[]\"'“”„«»‹›<>-–—"
 
@@ -17,14 +17,14 @@ pub fn sentences(letters: Alphabet, word_list: Str, story: Str) -> List<Sentence
 
   listed = Set.of(source.lines(word_list).map(line => key_of(unicode.words(line.text)[0])))
   punctuation = usual_punctuation.char_list().filter(c => not letters.writes_with(c))
-  var found = List<Sentence>(), draft = Draft {}
+  var found = List<Sentence>(), sentence = OpenSentence {}
   for chunks in paragraphs(story) {
     for at, chunk in chunks {
-      if draft.ends_before(chunks[at..], punctuation) { draft.finish(edit found) }
-      draft.add(chunk, punctuation, listed)
+      if sentence.ends_before(chunks[at..], punctuation) { sentence.finish(edit found) }
+      sentence.add(chunk, punctuation, listed)
     }
 
-    draft.finish(edit found)
+    sentence.finish(edit found)
   }
 
   found
@@ -44,7 +44,7 @@ fn paragraphs(story: Str) -> List<List<Str>> {
 }
 
 // A sentence that's being read, a chunk at a time. A chunk is what lies between spaces.
-type Draft {
+type OpenSentence {
   text: Text = "",
   words: List<Str> = [],
   tail: Text = "",            // the punctuation since the last word
@@ -53,7 +53,7 @@ type Draft {
 }
 
 // Speech is kept whole, and so is what follows it in: "Kam!" em i tok.
-fn Draft.ends_before(edit self, ahead: [Str], punctuation: [Char]) -> Bool {
+fn OpenSentence.ends_before(edit self, ahead: [Str], punctuation: [Char]) -> Bool {
   tail = @tail.char_list()
   stop = tail.find_last_where(c => c is '.' | '!' | '?' | '…') else return false
   if @awaits_word or not @open.is_empty() { return false }
@@ -78,35 +78,35 @@ fn begins_small(chunk: Str) -> Bool {
   first is some(c) and unicode.is_lower(c)
 }
 
-fn Draft.add(edit self, chunk: Str, punctuation: [Char], listed: Set<Text>) {
+fn OpenSentence.add(edit self, chunk: Str, punctuation: [Char], listed: Set<Text>) {
   from chunk
 
   if not @text.is_empty() { @text.push(' ') }
   @text.add(chunk)
 
-  parts = between_dashes(chunk, punctuation)
-  places = parts.map(part => word_in(part, punctuation, listed))
-  for at, part in parts {
+  tokens = between_dashes(chunk, punctuation)
+  places = tokens.map(token => word_in(token, punctuation, listed))
+  for at, token in tokens {
     if places[at] is some((start, end)) {
-      @follow(part[..start], :before)
-      @words.push(part[start..end])
+      @follow(token[..start], :before)
+      @words.push(token[start..end])
       @tail = ""
       @awaits_word = false
-      @follow(part[end..], :after)
+      @follow(token[end..], :after)
     } else if places[..at].any(place => place is not none) {
-      @follow(part, :after)
+      @follow(token, :after)
     } else {
-      @follow(part, if places.any(place => place is not none) { :before } else { :apart })
+      @follow(token, if places.any(place => place is not none) { :before } else { :apart })
     }
   }
 }
 
-// Returns where the word of a part starts and ends.
-fn word_in(part: Str, punctuation: [Char], listed: Set<Text>) -> (Int, Int)? {
-  (opening, rest) = unicode.split_prefix_where(part, c => is_among(punctuation, c))
+// Returns where the word of a token starts and ends.
+fn word_in(token: Str, punctuation: [Char], listed: Set<Text>) -> (Int, Int)? {
+  (opening, rest) = unicode.split_prefix_where(token, c => is_among(punctuation, c))
   word = unicode.split_suffix_where(rest, c => is_among(punctuation, c)).0
   if word.bytes.all(byte => byte == alphabet.mark) { return none }
-  as_listed(part, opening.size, opening.size + word.size, listed)
+  as_listed(token, opening.size, opening.size + word.size, listed)
 }
 
 // A hyphen that's next to another is a dash.
@@ -114,26 +114,26 @@ fn between_dashes(chunk: Str, punctuation: [Char]) -> List<Str> {
   from chunk
 
   plain = chunk.char_list().map(c => alphabet.plain_char(c))
-  var parts = List<Str>(), start = 0
+  var tokens = List<Str>(), start = 0
   for index, (at, c) in unicode.char_indices(chunk).list() {
     is_typed = plain[index] == '-' and (plain.get(index - 1) == '-' or plain.get(index + 1) == '-')
     if (is_typed or c is '–' | '—') and is_among(punctuation, c) {
-      parts.push(chunk[start..at])
+      tokens.push(chunk[start..at])
       start = at + c.utf8_size()
     }
   }
 
-  parts + [chunk[start..]]
+  tokens + [chunk[start..]]
 }
 
 // Widens a word's place to take in the apostrophes that make it a listed word, if any.
-fn as_listed(part: Str, start: Size, end: Size, listed: Set<Text>) -> (Int, Int) {
-  cuts = unicode.char_indices(part).map(((at, _)) => Int(at)) + [Int(part.size)]
+fn as_listed(token: Str, start: Size, end: Size, listed: Set<Text>) -> (Int, Int) {
+  cuts = unicode.char_indices(token).map(((at, _)) => Int(at)) + [Int(token.size)]
   var best = (0, 0, Int(start), Int(end))
   for first in cuts.filter(at => at <= start) {
     for last in cuts.filter(at => at >= end) {
-      (before, after) = (key_of(part[first..start]), key_of(part[end..last]))
-      if (before + after).chars.all(c => c == '\'') and listed.has(key_of(part[first..last])) {
+      (before, after) = (key_of(token[first..start]), key_of(token[end..last]))
+      if (before + after).chars.all(c => c == '\'') and listed.has(key_of(token[first..last])) {
         best = max(best, (before.size + after.size, after.size, first, last))
       }
     }
@@ -157,7 +157,7 @@ const quotes = [
 // Where some punctuation is, beside a word of its chunk.
 type Side = before | after | apart
 
-fn Draft.follow(edit self, punctuation: Str, side: Side) {
+fn OpenSentence.follow(edit self, punctuation: Str, side: Side) {
   @tail.add(punctuation)
   var rest = punctuation
   while not rest.is_empty() {
@@ -172,7 +172,7 @@ fn Draft.follow(edit self, punctuation: Str, side: Side) {
 }
 
 // Returns a character, or two angles. A longer row of angles is shared out between the two kinds.
-fn Draft.first_sign(self, rest: Str) -> Text {
+fn OpenSentence.first_sign(self, rest: Str) -> Text {
   first = rest.char_list()[0]
   count = unicode.split_prefix_where(rest, c => c == first).0.char_count()
   angles = @open.filter(quote => quote.starts_with("<"))
@@ -189,7 +189,7 @@ fn Draft.first_sign(self, rest: Str) -> Text {
 }
 
 // Returns the depth of the speech that a sign closes.
-fn Draft.closed_by(self, sign: Str, side: Side) -> Size? {
+fn OpenSentence.closed_by(self, sign: Str, side: Side) -> Size? {
   may_close = match sign {
     "’" | "“" => side != :before
     "\"" => side != :before or @open.last() == "\""
@@ -202,15 +202,15 @@ fn Draft.closed_by(self, sign: Str, side: Side) -> Size? {
   @open.find_last_where(quote => quote is "“" | "\"" | "„")
 }
 
-fn Draft.is_opened_by(self, sign: Str, side: Side) -> Bool {
+fn OpenSentence.is_opened_by(self, sign: Str, side: Side) -> Bool {
   quotes.any(pair => pair.0 == sign)
     and @open.last() != sign
     and not (sign == "‘" and side == :after)
     and not (sign == "‹" and @open.is_empty())
 }
 
-fn Draft.finish(edit self, edit found: List<Sentence>) {
-  Draft { text, words, .. } = replace(edit self, Draft {})
+fn OpenSentence.finish(edit self, edit found: List<Sentence>) {
+  OpenSentence { text, words, .. } = replace(edit self, OpenSentence {})
   if not words.is_empty() { found.push(Sentence { text, words }) }
 }
 

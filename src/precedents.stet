@@ -6,7 +6,7 @@ import ./alphabet { Alphabet }
 import ./census { Census }
 import ./drafts { Draft }
 import ./joining { Stems }
-import ./prose
+import ./sentences
 import ./source
 import ./survey
 import ./texts { Texts }
@@ -65,7 +65,7 @@ pub fn Precedents.gather(self, draft: Draft) -> Vocabulary {
 
   // A loose mark can make the words that are printed differ from those that are written.
   if not marked.is_empty() {
-    for printed in @counted.punctuation.words(prose.printed(draft.text)) {
+    for printed in @counted.punctuation.words(sentences.printed(draft.text)) {
       gathered.adopt(@counted.aside, key_of(printed))
     }
   }

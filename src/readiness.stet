@@ -5,8 +5,9 @@ import ./alphabet { Alphabet, Letter }
 import ./census { Census }
 import ./drafts { Draft }
 import ./precedents { Precedents }
-import ./prose { Punctuation }
+import ./punctuation { Punctuation }
 import ./schedule { Positive, is_taught }
+import ./sentences
 import ./texts { Texts }
 import ./vocabulary { Mask, Vocabulary, Word }
 
@@ -89,12 +90,12 @@ fn Assessment.new(
   require draft.lesson <= plan.size
   claim result.draft == draft and result.is_for(letters, punctuation, plan)
 
-  sentences = punctuation.sentences(draft.text).map(sentence => prose.printed(sentence))
+  printed = sentences.split(punctuation, draft.text).map(sentence => sentences.printed(sentence))
   needs = Needs.of(
     letters,
     gathered,
     punctuation.words(draft.text),
-    sentences.flat_map(sentence => punctuation.words(sentence)),
+    printed.flat_map(sentence => punctuation.words(sentence)),
   )
 
   taught = BitSet.of(plan[..draft.lesson].flatten())
@@ -103,7 +104,7 @@ fn Assessment.new(
     ready_from: if needs.is_stuck { none } else { first_lesson_with(needs.mask, plan) },
     hard_words: needs.words.values().filter(word => not is_within(word, taught)),
     unused: plan[draft.lesson - 1].filter(letter => not needs.mask.has(letter)),
-    sentences,
+    sentences: printed,
     gathered: proof_only(gathered),
   }
 }

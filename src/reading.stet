@@ -9,7 +9,7 @@ import ./automaton { Automaton, Step }
 import ./blocks { Speller }
 import ./joining
 import ./packing
-import ./prose { Punctuation }
+import ./punctuation { Punctuation }
 import ./skimming
 import ./splitting { is_simple, letters_of, pieces_of, typed }
 import ./tally

@@ -8,9 +8,9 @@ import ./census { Census }
 import ./lexicon { Entry, Layout, Lexicon, Mail }
 import ./packing
 import ./passages { Finds, Follower, Shelf }
-import ./prose
 import ./reading { Malformed, Reader }
 import ./scanning { Run, Scanner }
+import ./sentences
 import ./texts { Piece, Texts }
 import ./vocabulary { Uses }
 
@@ -187,8 +187,8 @@ fn Survey.follow_words(
     (start, end) = (run.base + run.starts[at], run.base + run.ends[at])
     follower.reach(@reader.punctuation, piece, run.base + run.starts[first], shelf, edit finds)
     follower.needs(latest)
-    if first < at { follower.draft().add_words(at - first, start - 1) }
-    follower.draft().add_word(@reader.punctuation, start, piece.text[start..end])
+    if first < at { follower.sentence().add_words(at - first, start - 1) }
+    follower.sentence().add_word(@reader.punctuation, start, piece.text[start..end])
     first = at + 1
   }
 }
@@ -200,10 +200,10 @@ fn Survey.read_other(self, piece: Piece, start: Size, end: Size, shelf: Shelf, e
     return
   }
 
-  prose.each_chunk(text, (at, chunk) => {
+  sentences.each_chunk(text, (at, chunk) => {
     notes.follower.reach(@reader.punctuation, piece, start + at, shelf, edit notes.finds)
     notes.follower.needs(@read_plainly(piece, start + at, chunk, edit notes.mail))
-    notes.follower.draft().add(@reader.punctuation, start + at, chunk)
+    notes.follower.sentence().add(@reader.punctuation, start + at, chunk)
   })
 }
 

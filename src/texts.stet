@@ -96,6 +96,27 @@ pub fn Texts.batches(self, size: Size, cut: Cut) -> List<List<Piece>> {
   batches
 }
 
+// Cuts a long text at spaces, into shares for the cores.
+pub fn shares(text: Str, size: Size = 1 << 16) -> List<Str> {
+  from text
+  require size > 0
+  claim result.flat_map(share => share.bytes) == text.bytes
+
+  var found = List<Str>(), rest = text
+  while not rest.is_empty() {
+    end = if rest.size <= size {
+      rest.size
+    } else {
+      size + rest.bytes[size..].find_in_or_end(spaces)
+    }
+
+    found.push(rest[..end])
+    rest = rest[end..]
+  }
+
+  found
+}
+
 pub const spaces = ascii_set(" \t\n\u{b}\u{c}\r")
 
 fn next_cut(text: [u8], is_list: Bool, cut: Cut) -> Size {

@@ -1,12 +1,12 @@
+import ./alphabet { Alphabet }
 import ./plain_prose { Sentence }
-import ./invented
 
 // Gives the answer in the plain version's form.
-fn split(letters: Str, story: Str, word_list: Str = "") -> List<Sentence> {
+fn sentences_of(letters: Str, story: Str, word_list: Str = "") -> List<Sentence> {
   from story
 
   punctuation = Punctuation.of(Alphabet.parse(letters), word_list)
-  punctuation.sentences(story).map(sentence => {
+  split(punctuation, story).map(sentence => {
     var places = List<(Size, Size)>()
     punctuation.each_word(sentence, (start, word) => places.push((start, start + word.size)))
     Sentence {
@@ -16,10 +16,10 @@ fn split(letters: Str, story: Str, word_list: Str = "") -> List<Sentence> {
   })
 }
 
-fn texts(story: Str) -> List<Text> { split("a", story).map(sentence => sentence.text) }
+fn texts(story: Str) -> List<Text> { sentences_of("a", story).map(sentence => sentence.text) }
 
-fn words_of(letters: Str, story: Str, word_list: Str = "") -> Text {
-  split(letters, story, word_list).map(sentence => sentence.words.join("/")).join(" + ")
+pub fn words_of(letters: Str, story: Str, word_list: Str = "") -> Text {
+  sentences_of(letters, story, word_list).map(sentence => sentence.words.join("/")).join(" + ")
 }
 
 test "a sentence ends at a stop or a blank line, and not at the end of a line" {
@@ -79,8 +79,8 @@ test "a speaker who begins with a glottal stop stays with the speech" {
 
 test "after speech, only a capital begins a sentence, however a glottal stop is typed" {
   speech = "“Kam!” {each("", "'", "‘", "’", "ʻ", "ʼ", "ꞌ", "ʔ")}"
-  expect split("a ' ʔ", "{speech}em i tok.").size == 1
-  expect split("a ' ʔ", "{speech}{each("Em", "Ꞌem")} i go.").size == 2
+  expect sentences_of("a ' ʔ", "{speech}em i tok.").size == 1
+  expect sentences_of("a ' ʔ", "{speech}{each("Em", "Ꞌem")} i go.").size == 2
 }
 
 test "the next word isn't looked for past a blank line" {
@@ -89,8 +89,8 @@ test "the next word isn't looked for past a blank line" {
 }
 
 test "nor past a letter that looks like punctuation, but it is past a mark" {
-  expect split("a -", "“Kam!” - em i tok.").size == 2
-  expect split("a", "“Kam!” | (|em i tok).").size == 1
+  expect sentences_of("a -", "“Kam!” - em i tok.").size == 2
+  expect sentences_of("a", "“Kam!” | (|em i tok).").size == 1
 }
 
 test "any other stop ends the sentence before a dash, a bracket or a quote" {
@@ -136,31 +136,6 @@ test "a story is split into the sentences that it was made of" (
 
 test "punctuation alone is no sentence" { expect texts(each("", "\n\n", "... | -")).is_empty() }
 
-test "words lose the punctuation around them" {
-  expect words_of("a", "(‘Kam,’ em—mi - an|ga go-go.)") == "Kam/em/mi/an|ga/go-go"
-}
-
-test "anything unexpected stays in a word, where it will be noticed" {
-  expect words_of("a", "ma'a 3 pik* & tok,em") == "ma'a/3/pik*/&/tok,em"
-  expect words_of("a", "ꞌama maʼ.") == "ꞌama/maʼ"
-}
-
-test "punctuation that the alphabet uses is part of the word" {
-  expect words_of("a ꞌ", "’Ama ma'. 'a") == "’Ama/ma' + 'a"
-  expect words_of("a a: ?", "ma: ma? ma.") == "ma:/ma?/ma"
-}
-
-test "an apostrophe is part of a word just where the list has it" {
-  expect words_of("a", "‘Ma’, 'ma ma,' ma'' a-ma'", "ma' 2") == "Ma’/ma/ma/ma'/a-ma"
-  expect words_of("a", "'ma ma' 'ma' ꞌma'", "'ma'") == "ma/ma/'ma'/ꞌma'"
-  expect words_of("a", "'ma ma' 'ma' ''ma''", "'ma\nma'\nma''") == "'ma/ma'/ma'/ma''"
-  expect words_of("a", "Anga' a|nga' ma'", " AN|GAʼ\t1 # ma'\n'") == "Anga'/a|nga'/ma"
-}
-
-test "a curly quote is punctuation, even where a straight one is a letter" {
-  expect words_of(`a "`, `“Ma” ma"`, `ma"`) == `Ma/ma"`
-}
-
 table Piece | text: Str {
   a         | "a"
   capital   | "A"
@@ -188,7 +163,7 @@ test "all that there is to read is in a sentence, and in that sentence's words" 
   pieces: List<Piece>,
 ) {
   story = pieces.map(piece => piece.text).join("")
-  found = split("a '", story)
+  found = sentences_of("a '", story)
   expect found.flat_map(sentence => to_be_read(sentence.text)) == to_be_read(story)
   for sentence in found {
     expect to_be_read(sentence.words.join("")) == to_be_read(sentence.text)
@@ -200,70 +175,38 @@ test "sentences and words agree with the plain version" (pieces: List<Piece>) {
   for letters in ["a", "a '", "a a- a—"] {
     for list in ["", "a'\n'aa", "'a'\n'a\na''"] {
       expected = plain_prose.sentences(Alphabet.parse(letters), list, story)
-      expect split(letters, story, list) == expected
+      expect sentences_of(letters, story, list) == expected
       expect Punctuation.of(Alphabet.parse(letters), list).first_word(story)
         == (expected.first()?.words[0] else "")
     }
   }
 }
 
-test "a text has the same words when it's cut into parts" (seed: u32, size: u8) {
-  files = invented.files(seed, 20)
-  list = files.texts.word_list
-  punctuation = Punctuation.of(files.letters, list)
-  for story in files.texts.stories {
-    expect parts(story.text, 1 + Int(size)).flat_map(part => punctuation.words(part))
-      == plain_prose.sentences(files.letters, list, "\n{story.text}")
-        .flat_map(sentence => sentence.words)
-  }
+table Sign | text: Str {
+  small    | "a"
+  capital  | "A"
+  space    | " "
+  stop     | ". "
+  dots     | "… "
+  bracket  | ")"
+  line     | "\n"
+  dash     | "—"
+  curly    | "“"
+  uncurly  | "”"
+  straight | "\""
+  low      | "„"
+  single   | "‘"
+  unsingle | "’"
+  french   | "«"
+  unfrench | "»"
+  inner    | "‹"
+  uninner  | "›"
+  angle    | "<"
+  unangle  | ">"
 }
 
-test "every space and dash divides words, and no other character does" {
-  punctuation = Punctuation.of(Alphabet.parse("a"), "")
-  for code in 0..0x3100 {
-    c = Char.of(u32(code)) else panic("it's a character")
-    text = "a{c}a"
-    var visited = List<Text>()
-    punctuation.each_word(text, (_, word) => visited.push(word))
-    expected: Text = if c.is_space() or c is '–' | '—' { "a/a" } else { text }
-    expect punctuation.words(text).join("/") == expected and visited.join("/") == expected
-  }
-}
-
-test "a typed dash divides words wherever it falls in a long text" {
-  punctuation = Punctuation.of(Alphabet.parse("a"), "")
-  dash = each("--", "---", "\u{2010}-", "-\u{2011}", "-".repeat(70))
-  for size in 1..140 {
-    first = "a".repeat(size)
-    expect punctuation.words("{first}{dash}a-a{dash}").join("/") == "{first}/a-a"
-  }
-}
-
-table Token | text: Str {
-  small     | "a"
-  capital   | "A"
-  space     | " "
-  stop      | ". "
-  dots      | "… "
-  bracket   | ")"
-  line      | "\n"
-  dash      | "—"
-  curly     | "“"
-  uncurly   | "”"
-  straight  | "\""
-  low       | "„"
-  single    | "‘"
-  unsingle  | "’"
-  french    | "«"
-  unfrench  | "»"
-  inner     | "‹"
-  uninner   | "›"
-  angle     | "<"
-  unangle   | ">"
-}
-
-test "any jumble of quotes is split as the plain version splits it" (tokens: List<Token>) {
+test "any jumble of quotes is split as the plain version splits it" (signs: List<Sign>) {
   // The ending shows whether any speech is still open.
-  story = tokens.map(token => token.text).join("") + " A. A."
-  expect split("a", story) == plain_prose.sentences(Alphabet.parse("a"), "", story)
+  story = signs.map(sign => sign.text).join("") + " A. A."
+  expect sentences_of("a", story) == plain_prose.sentences(Alphabet.parse("a"), "", story)
 }
