@@ -3,7 +3,7 @@
 // Lessons count from 0 here, and what can never be read is in the lesson after the last.
 import parallel
 import ./punctuation { Punctuation }
-import ./sentences { OpenSentence }
+import ./sentences { OpenSentence, Span }
 import ./texts { Piece, Texts }
 
 // Its place breaks ties, and is nearly always its offset.
@@ -38,9 +38,8 @@ pub inline fn Follower.reach(
   shelf: Shelf,
   edit finds: Finds,
 ) {
-  if @open.ends_before(punctuation, piece.text, start) {
-    @end_sentence(piece, shelf, edit finds)
-    @open.restart(start)
+  if @open.advance(punctuation, piece.text, start) is some(ended) {
+    @file(piece, ended, shelf, edit finds)
   }
 }
 
@@ -48,16 +47,15 @@ pub inline fn Follower.needs(edit self, lesson: Size) { @lesson = max(@lesson, l
 
 pub inline fn Follower.sentence(self) -> edit OpenSentence { @open }
 
-pub inline fn Follower.end_sentence(edit self, piece: Piece, shelf: Shelf, edit finds: Finds) {
-  if @open.word_count == 0 { return }
-  offset = piece.offset + @open.start
-  sentence = Sentence {
-    offset,
-    size: @open.end - @open.start,
-    word_count: @open.word_count,
-    place: offset,
-  }
+// Call this at the end of the piece.
+pub inline fn Follower.finish(edit self, piece: Piece, shelf: Shelf, edit finds: Finds) {
+  if @open.span() is some(last) { @file(piece, last, shelf, edit finds) }
+}
 
+inline fn Follower.file(edit self, piece: Piece, span: Span, shelf: Shelf, edit finds: Finds) {
+  Span { start, end, word_count } = span
+  offset = piece.offset + start
+  sentence = Sentence { offset, size: end - start, word_count, place: offset }
   if sentence.rank() < shelf.groups[@lesson].rank_to_beat {
     finds.sentences.push((@lesson, sentence))
   }

@@ -6,8 +6,7 @@
 // There are three ways to ask for the words. They agree, and differ in what they cost:
 // - `each_word` says where each one starts and makes no list, which suits the many short texts that
 //   the automaton can't spell.
-// - `words` returns a list, which a claim can speak of, and uses vectors to get through a long
-//   text.
+// - `words` returns a list, which a claim can speak of. It uses vectors, which suits a long text.
 // - `first_word` stops there, so it can be given all the rest of a file.
 import unicode
 import ./alphabet { Alphabet }

@@ -19,28 +19,27 @@ pub inline fn each_chunk<E>(text: Str, visit: fn(Size, Str) fails E) {
 pub fn split(punctuation: Punctuation, story: Str) -> List<Str> {
   from story
 
-  var found = List<Str>(), open = OpenSentence {}
+  var spans = List<Span>(), open = OpenSentence {}
   each_chunk(story, (start, chunk) => {
-    if open.ends_before(punctuation, story, start) {
-      if open.word_count > 0 { found.push(story[open.start..open.end]) }
-      open.restart(start)
-    }
-
+    if open.advance(punctuation, story, start) is some(ended) { spans.push(ended) }
     open.add(punctuation, start, chunk)
   })
 
-  if open.word_count > 0 { found.push(story[open.start..open.end]) }
-  found
+  if open.span() is some(last) { spans.push(last) }
+  spans.map(span => story[span.start..span.end])
 }
 
 // Returns a sentence on one line, without its marks.
 pub fn printed(sentence: Str) -> Text { unicode.words(sentence).join(" ").replace("|", "") }
 
-// A sentence that's being read, a chunk at a time. It's no sentence unless it has a word.
+// Where a sentence is in its text.
+pub data Span { start: Size, end: Size, word_count: Size }
+
+// A sentence that's being read. For each chunk, call `advance` and then `add`.
 pub type OpenSentence {
-  pub readonly start: Size = 0,
-  pub readonly end: Size = 0,
-  pub readonly word_count: Size = 0,
+  start: Size = 0,
+  end: Size = 0,
+  word_count: Size = 0,
   stop: Stop = :absent,
   speech: Speech = Speech.new(),
   ahead: Ahead = Ahead {},
@@ -53,30 +52,60 @@ type Stop = absent | full | pause
 // only searched once.
 data Ahead { start: Size = 0, is_small: Bool = false }
 
+// The space before a chunk, with a case for each rule on where a sentence ends.
+type Space =
+  | blank_line
+  | in_speech           // “Kam. Go.”
+  | between_words       // kam, go
+  | after_stop          // kam. go
+  | after_covered_stop  // kam.— go
+  | after_pause         // “Kam!” – em i tok, at either of its first two spaces
+
 pub fn OpenSentence.new() -> OpenSentence { OpenSentence {} }
 
-// Begins the next sentence of the same text.
-pub inline fn OpenSentence.restart(edit self, start: Size) {
-  self = OpenSentence { start, end: start, ahead: @ahead }
+// Returns what's been read so far, which is no sentence unless it has a word.
+pub inline fn OpenSentence.span(self) -> Span? {
+  if @word_count == 0 { return none }
+  Span { start: @start, end: @end, word_count: @word_count }
 }
 
-// Says whether the chunk at `next` begins another sentence. Speech is kept whole, and so is what
-// follows it in: "Kam!" – em i tok.
-pub inline fn OpenSentence.ends_before(
+// Moves on to the chunk at `next`. If a sentence ends there, it returns that and opens the next.
+pub inline fn OpenSentence.advance(
   edit self,
   punctuation: Punctuation,
   story: Str,
   next: Size,
-) -> Bool {
-  if next - @end > 1 and story.bytes[@end..next].count(byte => byte == '\n') > 1 { return true }
-  if @stop == :absent or @speech.is_open() { return false }
-  if @ahead.is_small and next <= @ahead.start { return false }  // It's on its way to that word.
-  if @stop == :full {
-    return story[@end - 1] is '.' | '!' | '?' or not begins_small(story[next..])
+) -> Span? {
+  goes_on = match @space_before(story, next) {
+    :blank_line | :after_stop => false
+    :in_speech | :between_words => true
+    :after_covered_stop => begins_small(story[next..])
+    :after_pause => {
+      if next > @ahead.start { @ahead = look_ahead(punctuation, story, next) }
+      @ahead.is_small
+    }
   }
 
-  if next > @ahead.start { @ahead = look_ahead(punctuation, story, next) }
-  not @ahead.is_small
+  if goes_on { return none }
+  ended = @span()
+  self = OpenSentence { start: next, end: next, ahead: @ahead }
+  ended
+}
+
+inline fn OpenSentence.space_before(self, story: Str, next: Size) -> Space {
+  if next - @end > 1 and story.bytes[@end..next].count(byte => byte == '\n') > 1 {
+    return :blank_line
+  }
+
+  if @speech.is_open() { return :in_speech }
+  match @stop {
+    :absent => :between_words
+    :pause => :after_pause
+    // A pause lasts until the word that carries it on, even past a stop, as in “Kam!” ... em i tok.
+    :full if @ahead.is_small and next <= @ahead.start => :after_pause
+    :full if story[@end - 1] is '.' | '!' | '?' => :after_stop
+    :full => :after_covered_stop
+  }
 }
 
 // Passes over spaces, marks and punctuation to the next word, but stops at a blank line.

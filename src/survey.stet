@@ -107,7 +107,7 @@ fn Survey.read(self, batch: [Piece], shelf: Shelf, edit worker: Worker) {
       (edit notes, start, end) => @read_other(piece, start, end, shelf, edit notes),
     )
 
-    worker.notes.follower.end_sentence(piece, shelf, edit worker.notes.finds)
+    worker.notes.follower.finish(piece, shelf, edit worker.notes.finds)
   }
 }
 
