@@ -3,7 +3,7 @@
 import parallel
 import unicode
 import ./alphabet { Alphabet }
-import ./reading { Malformed }
+import ./entries
 import ./vocabulary
 
 pub fn is_apostrophe(c: Char) -> Bool { alphabet.plain_char(c) == '\'' }
@@ -17,11 +17,9 @@ pub fn Edged.of(letters: Alphabet, word_list: Str) -> Edged {
   forms = if letters.writes_with('\'') { [] } else { alphabet.typed_forms('\'') }
   found = parallel.map(forms, form => {
     var words = List<Text>()
-    reading.each_with(word_list, true, "{form}", line => {
-      reading.each_listed(line, (_, written, _) => {
-        word = vocabulary.key_of(written)
-        if core_of(word) != word { words.push(word) }
-      }) catch Malformed(_) {}  // The census reports it.
+    entries.each_with(word_list, true, "{form}", line => {
+      word = vocabulary.key_of(entries.listed_word(line) else return)
+      if core_of(word) != word { words.push(word) }
     })
 
     words

@@ -6,10 +6,12 @@ import parallel
 import ./alphabet { Alphabet, Letter }
 import ./audit
 import ./automaton { Automaton }
+import ./entries { Malformed }
 import ./joining { Stems }
+import ./marks { Marks }
 import ./packing
 import ./punctuation { Punctuation }
-import ./reading { Malformed, Marks, Reader }
+import ./reading { Reader }
 import ./scanning { Run, Scanner }
 import ./tally { Outbox, Tally }
 import ./texts { Piece, Texts }
@@ -121,10 +123,10 @@ fn take_census(
 
   punctuation = Punctuation.of(letters, texts.word_list)
   (written_marks, machine) = parallel.both_complete(
-    () => reading.find_marks(punctuation, texts),
+    () => Marks.find(punctuation, texts),
     () => Automaton.new(letters, punctuation),
   )
-  marks = written_marks.carried(letters, punctuation, machine, texts)
+  marks = joining.with_joined_words(written_marks, letters, punctuation, machine, texts)
   reader = Reader.new(letters, punctuation, machine, order, marks.words)
   batches = texts.batches(size, :between_words)
 
@@ -168,7 +170,12 @@ fn take_census(
 // Returns the words of some uses, and where each first appears. The cores share out the words.
 fn look_up(letters: Alphabet, texts: Texts, marks: Marks, uses: [Use]) -> (Vocabulary, List<Size>) {
   if uses.is_empty() { return (Vocabulary.new(), []) }
-  stems = if marks.any_is_carried { stems_among(letters, texts, uses) } else { Stems.empty() }
+  stems = if marks.any_is_carried {
+    Stems.among(letters, texts, uses.map(use => (use.offset, use.size)))
+  } else {
+    Stems.empty()
+  }
+
   var shares = parallel.filled_by(share_count, share => {
     var words = Vocabulary.new(stems), first_offsets = List<Size>()
     for use in uses {
@@ -193,11 +200,6 @@ fn look_up(letters: Alphabet, texts: Texts, marks: Marks, uses: [Use]) -> (Vocab
   }
 
   (all, first_offsets)
-}
-
-fn stems_among(letters: Alphabet, texts: Texts, uses: [Use]) -> Stems {
-  listed = uses.filter(use => use.offset < texts.word_list.size)
-  Stems.of(letters, listed.map(use => texts.slice(use.offset, use.size)))
 }
 
 fn Sink.read(edit self, reader: Reader, batch: [Piece], goal: Goal) {
@@ -233,7 +235,7 @@ inline fn Sink.add_each(edit self, run: Run, width: Size, goal: Goal) {
 
 fn Sink.add_plainly(edit self, reader: Reader, piece: Piece, start: Size, end: Size, goal: Goal) {
   text = piece.text[start..end]
-  reading.each_written(reader.punctuation, text, piece.story is none, (at, written, uses) => {
+  entries.each_written(reader.punctuation, text, piece.story is none, (at, written, uses) => {
     match reader.spell(written) {
       :spelled(pieces) => @add(reader.pack(pieces.filter_map(letter => letter)), uses, goal)
       :set_aside(word) => {

@@ -5,11 +5,11 @@
 import parallel
 import ./alphabet { Alphabet, Letter }
 import ./census { Census }
+import ./entries
 import ./glossary { Glossary, is_spelled, is_text_mask, is_word_mask, needs }
 import ./lexicon { Entry, Layout, Lexicon }
 import ./passages { Sentence, Shelf }
 import ./punctuation { Punctuation }
-import ./reading
 import ./sentences
 import ./survey { Survey }
 import ./texts { Texts }
@@ -191,16 +191,16 @@ fn best_words(letters: Alphabet, texts: Texts, counted: Census, common: [Entry])
   proved require counted.is_for(letters)
 
   var words = copy counted.aside
-  var entries = List.filled_by(words.words.size, at => Entry {
+  var found = List.filled_by(words.words.size, at => Entry {
     offset: counted.first_offsets[at],
     uses: words.words[at].uses,
   })
 
   var capitalized = Set<Text>()
   for entry in common {
-    written = reading.word_at(counted.punctuation, texts, entry.offset)
+    written = entries.word_at(counted.punctuation, texts, entry.offset)
     _ = words.note(letters, written)
-    entries.push(entry)
+    found.push(entry)
     if vocabulary.capital_count(written) > 0 { _ = capitalized.add(alphabet.normalize(written)) }
   }
 
@@ -210,7 +210,7 @@ fn best_words(letters: Alphabet, texts: Texts, counted: Census, common: [Entry])
   }
 
   List
-    .filled_by(entries.size, at => Size(at))
-    .sorted_by(at => (-entries[at].uses, entries[at].offset))
+    .filled_by(found.size, at => Size(at))
+    .sorted_by(at => (-found[at].uses, found[at].offset))
     .map(at => words.words[at].text)
 }

@@ -2,22 +2,15 @@
 // plain code, or else set aside for a Vocabulary: those that can't be spelled, and every use of a
 // word that's marked anywhere, or that has such a word for a part.
 import parallel
-import unicode
 import ./alphabet { Alphabet, Letter, Unspellable }
 import ./audit
 import ./automaton { Automaton, Step }
 import ./blocks { Speller }
-import ./joining
+import ./hashing { Filter }
 import ./packing
 import ./punctuation { Punctuation }
-import ./skimming
 import ./splitting { is_simple, letters_of, pieces_of, typed }
-import ./tally
-import ./texts { Piece, Texts }
-import ./vocabulary { Uses }
-
-// A line of the word list isn't a word and a count.
-pub type Malformed {}
+import ./vocabulary
 
 pub type Reader {
   pub readonly letters: read Alphabet,
@@ -61,24 +54,6 @@ pub proof fn the_speller_is_right(reader: Reader, chunk: [u8], mask: [u64]) {
       reader.speller.machine, reader.letters.keys, reader.punctuation, automaton.start, chars,
     )
   }
-}
-
-// A set of hashes that has a few others by mistake.
-type Filter { bits: List<u64>, shift: Int where 0 <= it < 64 }
-
-fn Filter.new(count: Size) -> Filter {
-  size_bits = u64(count).bit_width()
-  Filter { bits: List.filled(1 << size_bits, u64(0)), shift: 58 - size_bits }
-}
-
-fn Filter.add(edit self, key: [u64]) {
-  at = tally.hash(key) >> @shift
-  @bits[Int(at / 64)] |= u64(1) << Int(at % 64)
-}
-
-inline fn Filter.has(self, key: [u64]) -> Bool {
-  at = tally.hash(key) >> @shift
-  (@bits[Int(at / 64)] >> Int(at % 64)) & 1 == 1
 }
 
 // `order` has every letter once, and gives the order of a mask's bits.
@@ -154,176 +129,6 @@ pub fn Reader.flag_suspects(self, masks: [u64], edit flags: [u8], flag: u8) {
 // Takes a closer look at a suspect's chunk, which has to include the space after it.
 pub fn Reader.may_be_aside(self, chunk: [u8]) -> Bool {
   @suspect_keys.has([@speller.wrapped_key(chunk)])
-}
-
-// The team's marks. One is loose if taking it out would change where its word begins or ends.
-pub data Marks {
-  words: Set<Text> = Set(),  // the normalized form of every word that one may reach
-  any_is_loose: Bool = false,
-  any_is_carried: Bool = false,  // Some joined word has a marked word for a part.
-}
-
-pub fn find_marks(punctuation: Punctuation, texts: Texts) -> Marks {
-  found = parallel.map(texts.batches(1 << 17, :between_words), batch => {
-    var marks = Marks {}
-    for piece in batch {
-      if texts.may_have_marks(piece) { marks.add(punctuation, piece) }
-    }
-
-    marks
-  })
-
-  var all = Marks { any_is_loose: found.any(marks => marks.any_is_loose) }
-  for marks in found { all.words.add_all(marks.words) }
-  all
-}
-
-fn Marks.add(edit self, punctuation: Punctuation, piece: Piece) {
-  is_list = piece.story is none
-  each_with(piece.text, is_list, "|", text => {
-    var unmarked = List<Text>()
-    each_written(punctuation, text, is_list, (_, written, _) => {
-      word = vocabulary.without_marks(written)
-      if word.size < written.size { _ = @words.add(alphabet.normalize(word)) }
-      unmarked.push(word)
-    }) catch Malformed(_) {}  // The census reports it.
-
-    if not is_list {
-      var bare = List<Text>()
-      punctuation.each_word(vocabulary.without_marks(text), (_, word) => bare.push(word))
-      if bare != unmarked { @any_is_loose = true }
-    }
-  })
-}
-
-// Adds every joined word that has a marked word for a part. Stems decides which marks hold there.
-pub fn Marks.carried(
-  take self,
-  letters: Alphabet,
-  punctuation: Punctuation,
-  machine: Automaton,
-  texts: Texts,
-) -> Marks {
-  if @words.is_empty() or not joining.hyphens_join(letters) { return self }
-  sieve = Sieve.new(letters, machine, @words)
-  hyphens = alphabet.typed_forms('-').map(c => "{c}")
-  found = parallel.map(texts.batches(1 << 17, :between_words), batch => {
-    var joined = Set<Text>()
-    for piece in batch {
-      is_list = piece.story is none
-      for hyphen in hyphens {
-        each_with(piece.text, is_list, hyphen, text => {
-          if not sieve.may_have_part(text) { return }
-          each_written(punctuation, text, is_list, (_, written, _) => {
-            word = vocabulary.key_of(written)
-            if word.split('-').any(part => @words.has(part)) { joined.put(word) }
-          }) catch Malformed(_) {}  // The census reports it.
-        })
-      }
-    }
-
-    joined
-  })
-
-  @any_is_carried = found.any(joined => not joined.is_empty())
-  for joined in found { @words.add_all(joined) }
-  self
-}
-
-// Rules out most joined words without the plain code, by the weight of each part's letters.
-type Sieve { machine: read Automaton, weights: List<u64>, suspects: Filter }
-
-fn Sieve.new(letters: Alphabet, machine: Automaton, words: Set<Text>) -> Sieve {
-  from machine
-
-  var weights = List.filled(automaton.digit_base(letters), u64(0))
-  for letter in 0..letters.size() {
-    weights[automaton.digit_of(letters, letter)] = skimming.weight_of(letter)
-  }
-
-  var suspects = Filter.new(4 * words.size)
-  for word in words {
-    pieces = letters.split(word) catch Unspellable(_) { continue }
-    suspects.add([pieces.sum(piece => weights[automaton.digit_of(letters, piece)])])
-  }
-
-  Sieve { machine, weights, suspects }
-}
-
-// Says whether a text's first chunk may have one of the words for a part.
-fn Sieve.may_have_part(self, text: [u8]) -> Bool {
-  hyphen = @weights.size - 1
-  var state = automaton.start, flags: u8 = 0, weight: u64 = 0
-  for at in 0..=text.size {
-    byte = text.get(at) else ' '
-    Step { next, flags: raised, digits, .. } = @machine.step(state, byte)
-
-    // A hyphen's digit waits for the letter after it, so it's always the first of its step.
-    if digits[0] == hyphen {
-      if @suspects.has([weight]) { return true }
-      weight = 0
-    }
-
-    weight += @weights[digits[0]] + @weights[digits[1]] + @weights[digits[2]]
-    (state, flags) = (next, flags | raised)
-    if automaton.is_space(byte) { break }
-  }
-
-  @suspects.has([weight]) or flags & automaton.unusual != 0
-}
-
-// Visits each line of the list, or chunk of a story, that has a certain character.
-pub inline fn each_with(text: Str, is_list: Bool, character: Str, visit: fn(Str)) {
-  var rest = text
-  while rest.bytes.find_bytes(character) is some(at) {
-    start = (last_boundary(rest.bytes[..at], is_list) else -1) + 1
-    end = at + next_boundary(rest.bytes[at..], is_list)
-    visit(rest[start..end])
-    rest = rest[end..]
-  }
-}
-
-// The word list is read a line at a time, and a story a chunk at a time.
-pub fn last_boundary(text: [u8], is_list: Bool) -> Size? {
-  if is_list {
-    text.find_last('\n')
-  } else {
-    text.find_last_where(byte => automaton.is_space(byte))
-  }
-}
-
-pub fn next_boundary(text: [u8], is_list: Bool) -> Size {
-  if is_list { text.find_or_end('\n') } else { text.find_in_or_end(texts.spaces) }
-}
-
-// Visits the word on a line of the list, or those in a chunk of a story, with where each starts.
-pub fn each_written(
-  punctuation: Punctuation,
-  text: Str,
-  is_list: Bool,
-  visit: fn(Size, Str, Uses),
-) {
-  if is_list {
-    each_listed(text, visit)
-  } else {
-    punctuation.each_word(text, (start, written) => visit(start, written, 1))
-  }
-}
-
-pub fn each_listed(line: Str, visit: fn(Size, Str, Uses)) {
-  (margin, entry) = unicode.split_prefix_where(line.cut('#').0, c => c.is_space())
-  if entry.is_empty() { return }
-  (written, uses) = vocabulary.parse_entry(unicode.trim(entry)) else fail Malformed {}
-  visit(margin.size, written, uses)
-}
-
-// Returns the word that's been found at an offset before, perhaps after some punctuation.
-pub fn word_at(punctuation: Punctuation, texts: Texts, offset: Size) -> Str {
-  from texts
-
-  rest = texts.rest_of_file(offset)
-  if offset >= texts.word_list.size { return punctuation.first_word(rest) }
-  unicode.split_prefix_where(rest, c => not c.is_space() and c != '#').0
 }
 
 // A word's letters with none for each hyphen, or else its normalized form.

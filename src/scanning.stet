@@ -4,6 +4,7 @@
 // Each step is a loop of its own over a block's entries, which keeps it short enough for vectors.
 import ./automaton
 import ./blocks { Block, block_size, is_chunk, start_after }
+import ./entries
 import ./reading { Reader }
 import ./texts { Piece }
 
@@ -136,7 +137,7 @@ inline fn Scanner.run(self, reader: Reader, base: Size, first: Size, end: Size) 
 // Returns how much fits in a block, or the size of a first line or chunk that's too long for one.
 fn block_end(text: [u8], is_list: Bool) -> Size {
   if text.size < block_size { return text.size }
-  reading.last_boundary(text[..block_size], is_list) else reading.next_boundary(text, is_list)
+  entries.last_boundary(text[..block_size], is_list) else entries.next_boundary(text, is_list)
 }
 
 // Fills in the entries for a block's text, and returns how many there are.

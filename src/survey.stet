@@ -5,10 +5,11 @@ import ./alphabet { Alphabet, Letter }
 import ./automaton
 import ./blocks { block_size }
 import ./census { Census }
+import ./entries { Malformed }
 import ./lexicon { Entry, Layout, Lexicon, Mail }
 import ./packing
 import ./passages { Finds, Follower, Shelf }
-import ./reading { Malformed, Reader }
+import ./reading { Reader }
 import ./scanning { Run, Scanner }
 import ./sentences
 import ./texts { Piece, Texts }
@@ -242,7 +243,7 @@ fn Survey.read_plainly(self, piece: Piece, start: Size, text: Str, edit mail: Ma
 }
 
 fn each_checked(reader: Reader, piece: Piece, text: Str, visit: fn(Size, Str, Uses)) {
-  reading.each_written(reader.punctuation, text, piece.story is none, visit) catch Malformed(_) {
+  entries.each_written(reader.punctuation, text, piece.story is none, visit) catch Malformed(_) {
     panic("the census has checked every line")
   }
 }

@@ -2,6 +2,7 @@
 //
 // The keys are dealt into shards by their hash. Each worker first posts its records to an outbox,
 // and then each shard takes its own records from every outbox, so nothing needs a lock.
+import ./hashing { hash }
 
 const shard_bits = 3
 pub const shard_count = 1 << shard_bits
@@ -43,16 +44,6 @@ pub fn Outbox.is_empty(self) -> Bool { @by_shard.all(records => records.is_empty
 
 pub fn Outbox.clear(edit self) {
   for edit records in @by_shard { records.clear() }
-}
-
-pub inline fn hash(key: [u64]) -> u64 {
-  var mixed: u64 = 0
-  for word in key {
-    mixed ^= word
-    mixed = (mixed ^ (mixed >> 29)) *% 0x9e37_79b9_7f4a_7c15
-  }
-
-  mixed
 }
 
 // A hash table whose slots are laid out as the records are.

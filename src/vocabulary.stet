@@ -3,7 +3,7 @@ import bitset { BitSet }
 import unicode
 import ./alphabet { Alphabet, Letter, Unspellable }
 import ./joining { Stems }
-import ./source { Line }
+import ./source
 import ./splitting { letters_of }
 
 // A set of letters, with a bit for each. It's as wide as the alphabet needs: Yélî Dnye has some 90
@@ -71,7 +71,7 @@ pub fn Vocabulary.new(take stems: Stems = Stems.empty()) -> Vocabulary { Vocabul
 // Reads a word on each line, with an optional count of how often it's used.
 pub fn Vocabulary.parse(letters: Alphabet, file: Str) -> Vocabulary {
   lines = source.lines(file)
-  var vocabulary = Vocabulary.new(stems_in(letters, lines))
+  var vocabulary = Vocabulary.new(Stems.in_list(letters, lines))
   for line in lines {
     (written, uses) = parse_entry(line.text)
       else fail line.mistake("expected one word, and then a count or nothing")
@@ -84,11 +84,10 @@ pub fn Vocabulary.parse(letters: Alphabet, file: Str) -> Vocabulary {
   vocabulary
 }
 
-pub fn stems_in(letters: Alphabet, word_list: [Line]) -> Stems {
-  Stems.of(letters, word_list.map(line => split_entry(line.text).0))
+// Returns a line's word, and the rest of the line.
+pub fn split_entry(line: Str) -> (Str, Str) {
+  unicode.split_prefix_where(line, c => not c.is_space())
 }
-
-fn split_entry(line: Str) -> (Str, Str) { unicode.split_prefix_where(line, c => not c.is_space()) }
 
 // The line has to be trimmed, and to have no comment.
 pub fn parse_entry(line: Str) -> (Str, Uses)? {
