@@ -17,7 +17,7 @@ pub fn Edged.of(letters: Alphabet, word_list: Str) -> Edged {
   forms = if letters.writes_with('\'') { [] } else { alphabet.typed_forms('\'') }
   found = parallel.map(forms, form => {
     var words = List<Text>()
-    entries.each_with(word_list, true, "{form}", line => {
+    entries.each_with(word_list, :word_list, "{form}", line => {
       word = vocabulary.key_of(entries.listed_word(line) else return)
       if core_of(word) != word { words.push(word) }
     })

@@ -121,7 +121,7 @@ fn take_census(
 ) -> Census {
   claim if succeeds { result.is_for(letters) }
 
-  punctuation = Punctuation.of(letters, texts.word_list)
+  punctuation = Punctuation.of(letters, texts.word_list())
   (written_marks, machine) = parallel.both_complete(
     () => Marks.find(punctuation, texts),
     () => Automaton.new(letters, punctuation),
@@ -144,7 +144,7 @@ fn take_census(
 
     if total > Int.max_value() or sinks.any(sink => sink.is_faulty) {
       // This finds the line, if the list is at fault.
-      _ = Vocabulary.parse(letters, texts.word_list)
+      _ = Vocabulary.parse(letters, texts.word_list())
       fail TooManyUses {}
     }
 
@@ -181,10 +181,9 @@ fn look_up(letters: Alphabet, texts: Texts, marks: Marks, uses: [Use]) -> (Vocab
     for use in uses {
       if use.share != share { continue }
       written = texts.slice(use.offset, use.size)
-      at = if use.offset < texts.word_list.size {
-        words.add_entry(letters, written, use.uses)
-      } else {
-        words.add_use(letters, written)
+      at = match texts.kind_at(use.offset) {
+        :word_list => words.add_entry(letters, written, use.uses)
+        :story => words.add_use(letters, written)
       }
 
       if at == first_offsets.size { first_offsets.push(use.offset) }
@@ -235,7 +234,7 @@ inline fn Sink.add_each(edit self, run: Run, width: Size, goal: Goal) {
 
 fn Sink.add_plainly(edit self, reader: Reader, piece: Piece, start: Size, end: Size, goal: Goal) {
   text = piece.text[start..end]
-  entries.each_written(reader.punctuation, text, piece.story is none, (at, written, uses) => {
+  entries.each_written(reader.punctuation, text, piece.kind, (at, written, uses) => {
     match reader.spell(written) {
       :spelled(pieces) => @add(reader.pack(pieces.filter_map(letter => letter)), uses, goal)
       :set_aside(word) => {

@@ -1,9 +1,8 @@
 import bitset { BitSet }
 import random
-import ./invented { Invented, texts_of }
+import ./invented { Invented, story_of, texts_of }
 import ./plain_search
 import ./source { Mistake }
-import ./texts { Story }
 import ./vocabulary { Word }
 
 fn stuck(words: [Word]) -> List<(Text, Char)> {
@@ -50,7 +49,7 @@ test "and so it does over many blocks" {
 test "a word may cross lanes, or be longer than a block" {
   long = "ng".repeat(each(100, 127, 128, 300, 510, 511, 512, 1500))
   margin = each("", "a", "a\na")
-  texts = texts_of("{margin}{long} 2\na", [Story.new("", "{margin} {long}, a {long}n")])
+  texts = texts_of("{margin}{long} 2\na", [story_of("{margin} {long}, a {long}n")])
   check_against_plain(Invented { letters: Alphabet.parse("a n ng"), texts }, batch_size)
 }
 
@@ -114,7 +113,7 @@ test "and so is any list" (alphabet: u8, keystrokes: List<Keystroke>) {
 test "only a word that a mark reaches, or that can't be spelled, leaves the fast path" {
   letters = Alphabet.parse("a n g ng á ŋ ꞌ a:")
   texts = texts_of("anga 70\nNá\t3\r\na-ŋa\nnan|ga 2\na’a: 12345678\n", [
-    Story.new("", "“Anga, ŊA\u{301} aꞌa!”\r\n\r\nNanga (a-ga) xa an. A-nanga, a-anga."),
+    story_of("“Anga, ŊA\u{301} aꞌa!”\r\n\r\nNanga (a-ga) xa an. A-nanga, a-anga."),
   ])
 
   counted = count_masks(letters, texts).0

@@ -27,8 +27,8 @@ pub data Material { words: List<Item>, sentences: List<Item>, stories: List<Item
 
 // Reads word by word, and keeps them all.
 pub fn every_word(letters: Alphabet, texts: Texts) -> Vocabulary {
-  var words = Vocabulary.parse(letters, texts.word_list)
-  punctuation = Punctuation.of(letters, texts.word_list)
+  var words = Vocabulary.parse(letters, texts.word_list())
+  punctuation = Punctuation.of(letters, texts.word_list())
   for story in texts.stories {
     punctuation.each_word(story.body(), (_, written) => { _ = words.add_use(letters, written) })
   }

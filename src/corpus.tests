@@ -1,18 +1,15 @@
 import bitset { BitSet }
 import random
 import unicode
-import ./invented { Invented, texts_of }
+import ./invented { Invented, story_of, texts_of }
 import ./keywords
 import ./practice { Lesson }
-import ./texts { Story }
 
 // Teaches a letter a lesson, with room for everything.
 fn material_of(word_list: Str, stories: [Str], alphabet_file: Str = "a i m n g ng") -> Material {
   letters = Alphabet.parse(alphabet_file)
-  files = texts_of(
-    word_list,
-    List.filled_by(stories.size, at => Story.new("story {at + 1}", stories[at])),
-  )
+  files =
+    texts_of(word_list, List.filled_by(stories.size, at => story_of(stories[at], "story {at + 1}")))
 
   plan = List<List<Letter>>.filled_by(letters.size(), at => [Letter(at)])
   material(letters, files, census.count_masks(letters, files).0, plan, Amounts {
@@ -65,7 +62,7 @@ test "a loose mark can't make a sentence easier, as it's written or as it's prin
 
 test "a lone dash is never offered as a word" {
   expect shown(material_of("", ["An- - a."], "a n-").words) == "An-/a"
-  files = texts_of("", [Story.new("", "An- - a.")])
+  files = texts_of("", [story_of("An- - a.")])
   expect census.count_masks(Alphabet.parse("a n-"), files).0.spelled_uses == 2
 }
 
@@ -118,7 +115,7 @@ fn check_against_plain(files: Invented, seed: Int, batch_size: Size) {
 
 test "no word is offered with a capital if it's ever written without one" (seed: u32) {
   Invented { letters, texts } = invented.files(seed, 12)
-  punctuation = Punctuation.of(letters, texts.word_list)
+  punctuation = Punctuation.of(letters, texts.word_list())
   var small = Set<Text>()
   for story in texts.stories {
     for word in punctuation.words(story.body()) {
@@ -154,14 +151,14 @@ test "and with so many sentences that some are dropped on the way" {
     story.add("\n\n")
   }
 
-  texts = texts_of("", [Story.new("", story)])
+  texts = texts_of("", [story_of(story)])
   check_against_plain(Invented { letters: Alphabet.parse("a n"), texts }, each(0..6), 2000)
 }
 
 test "a sentence that's just one word shorter is still found after others have been dropped" {
   var story = ""
   for at in 0..1500 { story.add("{"a".repeat(1 + at % 40)} a a.\n\n") }
-  texts = texts_of("", [Story.new("", story + "A a.")])
+  texts = texts_of("", [story_of(story + "A a.")])
   letters = Alphabet.parse("a")
   counted = census.count_masks(letters, texts).0
   (shortlist, _) = material(letters, texts, counted, [[0]], Amounts { words: 0, sentences: 2 }, 200)
@@ -169,7 +166,7 @@ test "a sentence that's just one word shorter is still found after others have b
 }
 
 test "the shortlist is right with counts too large for a lexicon" {
-  texts = texts_of("an 4611686018427387904\nna 5", [Story.new("", "Aa an. Ana na aa x.")])
+  texts = texts_of("an 4611686018427387904\nna 5", [story_of("Aa an. Ana na aa x.")])
   check_against_plain(Invented { letters: Alphabet.parse("a n"), texts }, each(0..8), 4)
 }
 

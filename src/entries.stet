@@ -3,44 +3,41 @@
 import unicode
 import ./automaton
 import ./punctuation { Punctuation }
-import ./texts { Texts }
+import ./texts { Kind, Texts }
 import ./vocabulary { Uses }
 
 // A line of the word list isn't a word and a count.
 pub type Malformed {}
 
 // Visits each entry that has a certain character.
-pub inline fn each_with(text: Str, is_list: Bool, character: Str, visit: fn(Str)) {
+pub inline fn each_with(text: Str, kind: Kind, character: Str, visit: fn(Str)) {
   var rest = text
   while rest.bytes.find_bytes(character) is some(at) {
-    start = (last_boundary(rest.bytes[..at], is_list) else -1) + 1
-    end = at + next_boundary(rest.bytes[at..], is_list)
+    start = (last_boundary(rest.bytes[..at], kind) else -1) + 1
+    end = at + next_boundary(rest.bytes[at..], kind)
     visit(rest[start..end])
     rest = rest[end..]
   }
 }
 
 // Returns where the last line end or space is, whichever divides this text's entries.
-pub fn last_boundary(text: [u8], is_list: Bool) -> Size? {
-  if is_list {
-    text.find_last('\n')
-  } else {
-    text.find_last_where(byte => automaton.is_space(byte))
+pub fn last_boundary(text: [u8], kind: Kind) -> Size? {
+  match kind {
+    :word_list => text.find_last('\n')
+    :story => text.find_last_where(byte => automaton.is_space(byte))
   }
 }
 
-pub fn next_boundary(text: [u8], is_list: Bool) -> Size {
-  if is_list { text.find_or_end('\n') } else { text.find_in_or_end(texts.spaces) }
+pub fn next_boundary(text: [u8], kind: Kind) -> Size {
+  match kind {
+    :word_list => text.find_or_end('\n')
+    :story => text.find_in_or_end(texts.spaces)
+  }
 }
 
 // Visits an entry's words, with where each starts and its uses.
-pub fn each_written(
-  punctuation: Punctuation,
-  entry: Str,
-  is_list: Bool,
-  visit: fn(Size, Str, Uses),
-) {
-  if not is_list {
+pub fn each_written(punctuation: Punctuation, entry: Str, kind: Kind, visit: fn(Size, Str, Uses)) {
+  if kind == :story {
     punctuation.each_word(entry, (start, written) => visit(start, written, 1))
   } else if parse_line(entry) is some(listed) {
     visit(listed.start, listed.written, listed.uses)
@@ -48,8 +45,8 @@ pub fn each_written(
 }
 
 // Visits just the words, for a search that comes before the census.
-pub fn each_word(punctuation: Punctuation, entry: Str, is_list: Bool, visit: fn(Str)) {
-  if not is_list {
+pub fn each_word(punctuation: Punctuation, entry: Str, kind: Kind, visit: fn(Str)) {
+  if kind == :story {
     punctuation.each_word(entry, (_, written) => visit(written))
   } else if listed_word(entry) is some(written) {
     visit(written)
@@ -82,6 +79,6 @@ pub fn word_at(punctuation: Punctuation, texts: Texts, offset: Size) -> Str {
   from texts
 
   rest = texts.rest_of_file(offset)
-  if offset >= texts.word_list.size { return punctuation.first_word(rest) }
+  if texts.kind_at(offset) == :story { return punctuation.first_word(rest) }
   unicode.split_prefix_where(rest, c => not c.is_space() and c != '#').0
 }

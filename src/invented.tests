@@ -3,7 +3,7 @@ import random
 import unicode
 import ./alphabet { Alphabet }
 import ./plain_corpus { Corpus }
-import ./texts { Story, Texts }
+import ./texts { Contents, Story, Texts }
 
 pub data Invented { letters: Alphabet, texts: Texts }
 
@@ -99,7 +99,7 @@ pub fn files(seed: Int, size: Size) -> Invented {
       text.add(seldom(edit rng, 5, gaps, " "))
     }
 
-    Story.new("story {at}", text)
+    story_of(text, "story {at}")
   })
 
   Invented { letters: Alphabet.parse(names.join(" ")), texts: texts_of(word_list, stories) }
@@ -116,11 +116,13 @@ fn typed(edit rng: random.Rng, word: [Text], rarity: Int) -> Text {
 }
 
 pub fn Invented.plain_corpus(self) -> Corpus {
-  var corpus = Corpus.new(@letters, @texts.word_list)
-  for story in @texts.stories { corpus.add_story(story.name, story.text) }
+  var corpus = Corpus.new(@letters, @texts.word_list())
+  for story in @texts.stories { corpus.add_story(story.name, story.contents.text) }
   corpus
 }
 
 pub fn texts_of(word_list: Str, take stories: List<Story>) -> Texts {
-  Texts.new(Story.new("words", word_list), stories)
+  Texts.new(Contents.new(word_list), stories)
 }
+
+pub fn story_of(text: Str, name: Str = "") -> Story { Story { name, contents: Contents.new(text) } }

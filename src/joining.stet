@@ -37,11 +37,10 @@ pub fn with_joined_words(
   found = parallel.map(texts.batches(1 << 17, :between_words), batch => {
     var joined = Set<Text>()
     for piece in batch {
-      is_list = piece.story is none
       for hyphen in hyphens {
-        entries.each_with(piece.text, is_list, hyphen, entry => {
+        entries.each_with(piece.text, piece.kind, hyphen, entry => {
           if not sieve.may_have_part(entry) { return }
-          entries.each_word(punctuation, entry, is_list, written => {
+          entries.each_word(punctuation, entry, piece.kind, written => {
             word = vocabulary.key_of(written)
             if word.split('-').any(part => marks.words.has(part)) { joined.put(word) }
           })
@@ -112,7 +111,7 @@ pub fn Stems.in_list(letters: Alphabet, word_list: [Line]) -> Stems {
 // Gives the same stems from just the words that the census has set aside, each by its offset and
 // size. Those include every line of the list whose word is marked anywhere.
 pub fn Stems.among(letters: Alphabet, texts: Texts, aside: [(Size, Size)]) -> Stems {
-  listed = aside.filter(((offset, _)) => offset < texts.word_list.size)
+  listed = aside.filter(((offset, _)) => texts.kind_at(offset) == :word_list)
   Stems.of(letters, listed.map(((offset, size)) => texts.slice(offset, size)))
 }
 

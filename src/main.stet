@@ -14,7 +14,7 @@ import ./schedule { Fixed, OutOfReach, Pace, Positive }
 import ./scoring { Table }
 import ./search
 import ./source { Mistake }
-import ./texts { Story, Texts }
+import ./texts { Contents, Story, Texts }
 import ./vocabulary { TooManyUses }
 
 // Orders a reading primer's lessons, so that useful words can be read early.
@@ -89,11 +89,11 @@ fn parse_file<T: Owned>(file: cli.File, parse: fn(Str) -> T fails Mistake | Fail
 }
 
 // Reads files until one can't be read, and returns that failure too.
-fn read_some(files: [cli.File]) -> (List<Story>, Failure?) {
-  var contents = List<Story>()
+fn read_some(files: [cli.File]) -> (List<Contents>, Failure?) {
+  var contents = List<Contents>()
   for file in files {
     text = read_file(file) catch failure { return (contents, failure) }
-    contents.push(Story.new(file.text(), text))
+    contents.push(Contents.new(text))
   }
 
   (contents, none)
@@ -109,7 +109,7 @@ fn read_input(files: Files) -> Input {
   var jobs: List<[cli.File]> = [words]
   jobs.extend(files.stories.chunks(files.stories.size / read_jobs + 1).list())
 
-  var contents = List<Story>(), unread: Failure? = none
+  var contents = List<Contents>(), unread: Failure? = none
   for (more, failure) in take cores.map(jobs, job => read_some(job)) {
     contents.append(more)
     unread = failure
@@ -118,7 +118,12 @@ fn read_input(files: Files) -> Input {
 
   if contents.is_empty() and unread is some(failure) { fail failure }
   word_list = contents.remove(0)
-  Input { letters, texts: Texts.new(word_list, contents), unread }
+  var stories = List<Story>()
+  for at, each in take contents {
+    stories.push(Story { name: files.stories[at].text(), contents: each })
+  }
+
+  Input { letters, texts: Texts.new(word_list, stories), unread }
 }
 
 // Runs something that goes through the words, and reports what's wrong with the files.

@@ -18,7 +18,7 @@ pub fn Marks.find(punctuation: Punctuation, texts: Texts) -> Marks {
   found = parallel.map(texts.batches(1 << 17, :between_words), batch => {
     var marks = Marks {}
     for piece in batch {
-      if texts.may_have_marks(piece) { marks.add(punctuation, piece) }
+      if piece.may_have_marks { marks.add(punctuation, piece) }
     }
 
     marks
@@ -30,16 +30,15 @@ pub fn Marks.find(punctuation: Punctuation, texts: Texts) -> Marks {
 }
 
 fn Marks.add(edit self, punctuation: Punctuation, piece: Piece) {
-  is_list = piece.story is none
-  entries.each_with(piece.text, is_list, "|", entry => {
+  entries.each_with(piece.text, piece.kind, "|", entry => {
     var unmarked = List<Text>()
-    entries.each_word(punctuation, entry, is_list, written => {
+    entries.each_word(punctuation, entry, piece.kind, written => {
       word = vocabulary.without_marks(written)
       if word.size < written.size { _ = @words.add(alphabet.normalize(word)) }
       unmarked.push(word)
     })
 
-    if not is_list {
+    if piece.kind == :story {
       var bare = List<Text>()
       punctuation.each_word(vocabulary.without_marks(entry), (_, word) => bare.push(word))
       if bare != unmarked { @any_is_loose = true }

@@ -1,14 +1,13 @@
 import ./alphabet { Alphabet }
 import ./census
-import ./invented { texts_of }
-import ./texts { Story }
+import ./invented { story_of, texts_of }
 
 // The letters a, m, n and i are 0 to 3.
 fn made(plan: [List<Letter>], amounts: Amounts) -> (List<Lesson>, List<Int>) {
   letters = Alphabet.parse("a m n i")
   files = texts_of("mama 90\nma 80\nam 70\nna 60\nmi 50", [
-    Story.new("short", "Ma na mama."),
-    Story.new("long", "Am ma. Mi na."),
+    story_of("Ma na mama.", "short"),
+    story_of("Am ma. Mi na.", "long"),
   ])
 
   (material, unlocked) =

@@ -32,7 +32,7 @@ pub fn Precedents.new(
 
   words = drafts.flat_map(draft => counted.punctuation.words(draft.text))
   stems = if not counted.marks.words.is_empty() and words.any(word => joining.is_joined(word)) {
-    Stems.in_list(letters, source.lines(texts.word_list))
+    Stems.in_list(letters, source.lines(texts.word_list()))
   } else {
     Stems.empty()
   }

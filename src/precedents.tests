@@ -1,13 +1,12 @@
 import ./corpus
-import ./invented { Invented, texts_of }
-import ./texts { Story }
+import ./invented { Invented, story_of, texts_of }
 
 fn as_drafts(texts: [Text]) -> List<Draft> { texts.map(text => Draft { line: 1, lesson: 1, text }) }
 
 // Returns the letters that the first word of the first draft needs.
 fn needs(word_list: Str, story: Str, written: [Text]) -> Text {
   letters = Alphabet.parse("a n g ng")
-  texts = texts_of(word_list, [Story.new("", story)])
+  texts = texts_of(word_list, [story_of(story)])
   counted = census.count_masks(letters, texts).0
   all = as_drafts(written)
   gathered = Precedents.new(letters, texts, counted, all).gather(all[0])
@@ -42,12 +41,12 @@ test "each word is read as it would be if its draft alone were one more story" (
   Invented { letters, texts: whole } = invented.files(seed, size % 24)
   stories = whole.stories.first_items(1).list()
   all = as_drafts(whole.stories[stories.size..].map(story => Text(story.body())))
-  texts = texts_of(whole.word_list, stories)
+  texts = texts_of(whole.word_list(), stories)
   counted = census.count_masks(letters, texts).0
   precedents = Precedents.new(letters, texts, counted, all)
   for draft in all {
     gathered = precedents.gather(draft)
-    told = texts_of(whole.word_list, stories + [Story.new("", "\n{draft.text}")])
+    told = texts_of(whole.word_list(), stories + [story_of("\n{draft.text}")])
     expected = corpus.every_word(letters, told)
     for written in counted.punctuation.words(draft.text) {
       at = expected.position_of(key_of(written)) else panic("the story has this word")

@@ -30,11 +30,12 @@ test "a curly quote is punctuation, even where a straight one is a letter" {
 
 test "a text has the same words when it's cut into shares" (seed: u32, size: u8) {
   files = invented.files(seed, 20)
-  list = files.texts.word_list
+  list = files.texts.word_list()
   punctuation = Punctuation.of(files.letters, list)
   for story in files.texts.stories {
-    expect texts.shares(story.text, 1 + Int(size)).flat_map(share => punctuation.words(share))
-      == plain_prose.sentences(files.letters, list, "\n{story.text}")
+    expect texts.shares(story.contents.text, 1 + Int(size))
+        .flat_map(share => punctuation.words(share))
+      == plain_prose.sentences(files.letters, list, "\n{story.contents.text}")
         .flat_map(sentence => sentence.words)
   }
 }

@@ -6,7 +6,7 @@ import ./automaton
 import ./blocks { Block, block_size, is_chunk, start_after }
 import ./entries
 import ./reading { Reader }
-import ./texts { Piece }
+import ./texts { Kind, Piece }
 
 // Vector loops may run this far past the last entry.
 const room = block_size + 64
@@ -97,15 +97,14 @@ pub inline fn Scanner.scan<C: Any>(
   other: fn(edit C, Size, Size),
 ) {
   text = piece.text.bytes
-  is_list = piece.story is none
   var base: Size = 0
   while base < text.size {
-    size = block_end(text[base..], is_list)
+    size = block_end(text[base..], piece.kind)
     if size >= block_size {
       other(edit context, base, base + size)
     } else {
       for ahead in 0..block_size by 64 { text.prefetch(base + 2 * block_size + ahead) }
-      count = @load(reader, text[base..base + size], is_list)
+      count = @load(reader, text[base..base + size], piece.kind)
       var first: Size = 0
       while first < count {
         miss = @next_miss(reader, first, count)
@@ -135,25 +134,28 @@ inline fn Scanner.run(self, reader: Reader, base: Size, first: Size, end: Size) 
 }
 
 // Returns how much fits in a block, or the size of a first line or chunk that's too long for one.
-fn block_end(text: [u8], is_list: Bool) -> Size {
+fn block_end(text: [u8], kind: Kind) -> Size {
   if text.size < block_size { return text.size }
-  entries.last_boundary(text[..block_size], is_list) else entries.next_boundary(text, is_list)
+  entries.last_boundary(text[..block_size], kind) else entries.next_boundary(text, kind)
 }
 
 // Fills in the entries for a block's text, and returns how many there are.
-fn Scanner.load(edit self, reader: Reader, text: [u8], is_list: Bool) -> Size {
+fn Scanner.load(edit self, reader: Reader, text: [u8], kind: Kind) -> Size {
   claim @is_loaded(reader, result)
 
   @block.load(reader.speller, text)
   @starts[0] = 0
-  count = if is_list {
-    split_lines(@block, edit @starts, edit @ends, edit @uses, edit @doubts)
-  } else {
-    split_chunks(@block.spaces(), edit @starts, edit @ends, edit @uses, edit @doubts)
+  count = match kind {
+    :word_list => split_lines(@block, edit @starts, edit @ends, edit @uses, edit @doubts)
+    :story => split_chunks(@block.spaces(), edit @starts, edit @ends, edit @uses, edit @doubts)
   }
 
   // The word list may have no punctuation around its words.
-  forbidden = if is_list { automaton.unusual | automaton.punctuated } else { automaton.unusual }
+  forbidden = match kind {
+    :word_list => automaton.unusual | automaton.punctuated
+    :story => automaton.unusual
+  }
+
   @block.read_masks(@ends[..count], forbidden, edit @masks, edit @doubts)
   prove every at in 0..count {
     if @doubts[at] & is_unusual == 0 { is_word(reader, @block, @starts, @ends, @masks, at) }

@@ -131,7 +131,7 @@ fn Survey.read_run(self, piece: Piece, run: Run, shelf: Shelf, edit notes: Notes
     edit notes.keys[..run.size()],
     edit notes.values[..run.size()],
   )
-  if piece.story is not none {
+  if piece.kind == :story {
     @follow_words(piece, run, lessons, shelf, edit notes.follower, edit notes.finds)
   }
 }
@@ -196,7 +196,7 @@ fn Survey.follow_words(
 
 fn Survey.read_other(self, piece: Piece, start: Size, end: Size, shelf: Shelf, edit notes: Notes) {
   text = piece.text[start..end]
-  if piece.story is none {
+  if piece.kind == :word_list {
     _ = @read_plainly(piece, start, text, edit notes.mail)
     return
   }
@@ -243,7 +243,7 @@ fn Survey.read_plainly(self, piece: Piece, start: Size, text: Str, edit mail: Ma
 }
 
 fn each_checked(reader: Reader, piece: Piece, text: Str, visit: fn(Size, Str, Uses)) {
-  entries.each_written(reader.punctuation, text, piece.story is none, visit) catch Malformed(_) {
+  entries.each_written(reader.punctuation, text, piece.kind, visit) catch Malformed(_) {
     panic("the census has checked every line")
   }
 }

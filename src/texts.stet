@@ -4,45 +4,56 @@
 import parallel
 import ./alphabet
 
-pub type Story { pub readonly name: Text, pub readonly text: Text, has_marks: Bool }
+// The word list is read a line at a time, and a story a chunk at a time.
+pub type Kind = word_list | story
+
+// What a file of either kind holds.
+pub type Contents { pub readonly text: Text, has_marks: Bool }
 
 // This is the cheapest time to look for marks, since the text has only just been read.
-pub fn Story.new(take name: Text, take text: Text) -> Story {
-  Story { has_marks: text.has(alphabet.mark), name, text }
+pub fn Contents.new(take text: Text) -> Contents {
+  Contents { has_marks: text.has(alphabet.mark), text }
 }
 
-pub fn Story.body(self) -> Str { @text.trim_prefix("\u{feff}") }
+// A file can begin with two byte-order marks, if an editor added one without seeing the first.
+// Reading it drops one, and `Str.lines` drops the other, so what's read without `lines` has to drop
+// it too. Otherwise the census and `spell` would disagree on the list's first word.
+fn Contents.body(self) -> Str { @text.trim_prefix("\u{feff}") }
+
+pub data Story { name: Text, contents: Contents }
+
+pub fn Story.body(self) -> Str { @contents.body() }
 
 pub type Texts {
-  pub readonly word_list: Text,
-  list_has_marks: Bool,
+  list: Contents,
   pub readonly stories: List<Story>,
   offsets: List<Size>,  // where each story starts, and then where the last one ends
 }
 
 // Whole lines of the word list, or a part of one story.
-pub data Piece { text: Str, offset: Size, story: Size? }
+pub data Piece { text: Str, offset: Size, kind: Kind, may_have_marks: Bool }
 
 // Where a story may be cut into pieces.
 pub type Cut = between_words | between_sentences
 
-// The word list is read in the same way as a story, though its name isn't needed.
-pub fn Texts.new(take list: Story, take stories: List<Story>) -> Texts {
-  Story { text: word_list, has_marks: list_has_marks, .. } = take list
-  var offsets: List<Size> = [word_list.size]
-  for at, story in stories { offsets.push(offsets[at] + story.text.size) }
-  Texts { word_list, list_has_marks, stories, offsets }
+pub fn Texts.new(take list: Contents, take stories: List<Story>) -> Texts {
+  var offsets: List<Size> = [list.text.size]
+  for at, story in stories { offsets.push(offsets[at] + story.contents.text.size) }
+  Texts { list, stories, offsets }
 }
+
+// It still has any second byte-order mark, which `lines` will drop.
+pub fn Texts.word_list(self) -> Str { @list.text }
 
 pub fn Texts.size(self) -> Size { @offsets[@stories.size] }
 
-pub fn Texts.may_have_marks(self, piece: Piece) -> Bool {
-  if piece.story is some(at) { @stories[at].has_marks } else { @list_has_marks }
+pub fn Texts.kind_at(self, offset: Size) -> Kind {
+  if offset < @list.text.size { :word_list } else { :story }
 }
 
 // Returns the number of lines in the word list.
 pub fn Texts.line_count(self) -> Size {
-  parallel.map(@word_list.bytes.chunks(1 << 17).list(), part => count_newlines(part)).sum() + 1
+  parallel.map(@list.text.bytes.chunks(1 << 17).list(), part => count_newlines(part)).sum() + 1
 }
 
 simd fn count_newlines(text: [u8]) -> Size {
@@ -54,9 +65,9 @@ simd fn count_newlines(text: [u8]) -> Size {
 }
 
 pub fn Texts.rest_of_file(self, offset: Size) -> Str {
-  if offset < @word_list.size { return @word_list[offset..] }
+  if @kind_at(offset) == :word_list { return @list.text[offset..] }
   story = @offsets.partition_point(start => start <= offset) - 1
-  @stories[story].text[offset - @offsets[story]..]
+  @stories[story].contents.text[offset - @offsets[story]..]
 }
 
 pub fn Texts.slice(self, offset: Size, size: Size) -> Str { @rest_of_file(offset)[..size] }
@@ -67,9 +78,9 @@ pub fn Texts.batches(self, size: Size, cut: Cut) -> List<List<Piece>> {
 
   var batches = List<List<Piece>>(), room = 0
   for file in 0..=@stories.size {
-    story = Size.of(file - 1)
-    text = if story is some(at) { @stories[at].text[..] } else { @word_list[..] }
-    var rest = text.trim_prefix("\u{feff}")
+    kind: Kind = if file == 0 { :word_list } else { :story }
+    contents = if file == 0 { @list } else { @stories[file - 1].contents }
+    var rest = contents.body()
     while not rest.is_empty() {
       if room <= 0 {
         batches.push([])
@@ -79,13 +90,14 @@ pub fn Texts.batches(self, size: Size, cut: Cut) -> List<List<Piece>> {
       taken = if rest.size <= room {
         rest.size
       } else {
-        room + next_cut(rest.bytes[room..], story is none, cut)
+        room + next_cut(rest.bytes[room..], kind, cut)
       }
 
       batches[batches.size - 1].push(Piece {
         text: rest[..taken],
         offset: @offsets[file] - rest.size,
-        story,
+        kind,
+        may_have_marks: contents.has_marks,
       })
 
       rest = rest[taken..]
@@ -119,8 +131,8 @@ pub fn shares(text: Str, size: Size = 1 << 16) -> List<Str> {
 
 pub const spaces = ascii_set(" \t\n\u{b}\u{c}\r")
 
-fn next_cut(text: [u8], is_list: Bool, cut: Cut) -> Size {
-  if is_list { return text.find_or_end('\n') }
+fn next_cut(text: [u8], kind: Kind, cut: Cut) -> Size {
+  if kind == :word_list { return text.find_or_end('\n') }
   if cut == :between_words { return text.find_in_or_end(spaces) }
 
   // Only a blank line ends a sentence whatever came before it.
@@ -135,7 +147,8 @@ fn next_cut(text: [u8], is_list: Bool, cut: Cut) -> Size {
 }
 
 test "batches cover the text, and are cut only where they may be" {
-  texts = Texts.new(Story.new("", "a 1\nb 2\nc"), [Story.new("", "\u{feff}d e\nf\r\n\r\ng")])
+  story = Story { name: "", contents: Contents.new("\u{feff}d e\nf\r\n\r\ng") }
+  texts = Texts.new(Contents.new("a 1\nb 2\nc"), [story])
   shown = [Cut.between_words, :between_sentences].map(cut => {
     pieces = texts.batches(2, cut).flatten()
     expect pieces.all(piece => texts.slice(piece.offset, piece.text.size) == piece.text)
