@@ -15,8 +15,8 @@ import ./survey { Survey }
 import ./texts { Texts }
 import ./vocabulary { Mask, Vocabulary }
 
-// The most that one lesson offers. Its keywords, if it has them, come on top of its words.
-pub data Amounts { words: Size, sentences: Size, has_keywords: Bool = false }
+// The most that one lesson offers, not counting its keywords.
+pub data Amounts { words: Size, sentences: Size }
 
 // Something that a lesson can offer, once every letter in its mask has been taught.
 pub data Item { text: Text, mask: Mask }
@@ -67,6 +67,7 @@ pub fn material(
   counted: Census,
   plan: [List<Letter>],
   amounts: Amounts,
+  with_keywords: Bool = false,
   batch_size: Size = census.batch_size,
 ) -> (Material, List<Int>) {
   proved require counted.is_for(letters)
@@ -74,11 +75,11 @@ pub fn material(
 
   layout = Layout.new(texts.size(), plan.size)
   chosen = if layout.holds(counted.spelled_uses) {
-    shortlist(letters, texts, counted, plan, layout, amounts, batch_size)
+    shortlist(letters, texts, counted, plan, layout, amounts, with_keywords, batch_size)
   } else {
     var all = copy counted
     all.set_all_aside(every_word(letters, texts) catch _ { panic("the census has read these") })
-    shortlist(letters, texts, all, plan, layout, amounts, batch_size)
+    shortlist(letters, texts, all, plan, layout, amounts, with_keywords, batch_size)
   }
 
   glossary = Glossary.new(letters, counted)
@@ -141,6 +142,7 @@ fn shortlist(
   plan: [List<Letter>],
   layout: Layout,
   amounts: Amounts,
+  with_keywords: Bool,
   batch_size: Size,
 ) -> Shortlist {
   proved require counted.is_for(letters)
@@ -160,7 +162,7 @@ fn shortlist(
   }
 
   var common = words.commonest(wanted(word_counts, amounts.words))
-  if amounts.has_keywords {
+  if with_keywords {
     // Any that these add rank below all that their lessons want, so they're never picked as
     // practice.
     common = Set.of(common + surveyed.possible_keywords(words)).keys()

@@ -92,7 +92,7 @@ fn check_against_plain(files: Invented, seed: Int, batch_size: Size) {
 
   everything = files.plain_corpus().material()
   counted = census.count_masks(letters, texts).0
-  (shortlist, unlocked) = material(letters, texts, counted, plan, amounts, batch_size)
+  (shortlist, unlocked) = material(letters, texts, counted, plan, amounts, batch_size: batch_size)
   expect practice.lessons(shortlist, plan, amounts).map(lesson => printed(lesson))
     == practice.lessons(everything, plan, amounts).map(lesson => printed(lesson))
   expect shortlist.stories == everything.stories
@@ -103,7 +103,7 @@ fn check_against_plain(files: Invented, seed: Int, batch_size: Size) {
 
   // Asking for keywords finds them, and changes nothing else.
   (longer, also_unlocked) =
-    material(letters, texts, counted, plan, Amounts { ..amounts, has_keywords: true }, batch_size)
+    material(letters, texts, counted, plan, amounts, with_keywords: true, batch_size: batch_size)
   expect practice.lessons(longer, plan, amounts) == practice.lessons(shortlist, plan, amounts)
   expect also_unlocked == unlocked
   plain = files.plain_corpus()
@@ -161,7 +161,8 @@ test "a sentence that's just one word shorter is still found after others have b
   texts = texts_of("", [story_of(story + "A a.")])
   letters = Alphabet.parse("a")
   counted = census.count_masks(letters, texts).0
-  (shortlist, _) = material(letters, texts, counted, [[0]], Amounts { words: 0, sentences: 2 }, 200)
+  (shortlist, _) =
+    material(letters, texts, counted, [[0]], Amounts { words: 0, sentences: 2 }, batch_size: 200)
   expect shown(shortlist.sentences) == "A a./a a a."
 }
 

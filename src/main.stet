@@ -142,10 +142,10 @@ fn run(command: Command) -> Outcome {
         warn_of_unready(file, assessed)
       }
 
-      amounts = Amounts { words: max_words, sentences: max_sentences, has_keywords: keywords }
+      amounts = Amounts { words: max_words, sentences: max_sentences }
       Outcome {
         output: primer.printed(
-          input.letters, input.texts, counted, order, readable, amounts, assessed,
+          input.letters, input.texts, counted, order, readable, amounts, keywords, assessed,
         ),
       }
     }

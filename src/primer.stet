@@ -18,6 +18,7 @@ pub fn printed(
   plan: [List<Letter>],
   readable: [Int],
   amounts: Amounts,
+  with_keywords: Bool,
   drafts: [Assessment],
 ) -> Text {
   proved require counted.is_for(letters) and schedule.teaches_each_once(plan, letters.size())
@@ -46,14 +47,14 @@ pub fn printed(
 
   claim any report.lessons(_, _, _, _, _, _) returned text { text == result }
 
-  (material, unlocked) = corpus.material(letters, texts, counted, plan, amounts)
+  (material, unlocked) = corpus.material(letters, texts, counted, plan, amounts, with_keywords)
   ready = List.filled_by(
     plan.size,
     at => drafts.filter(each => each.draft.lesson == at + 1 and each.is_ready()),
   )
   course = practice.lessons(material, plan, amounts)
   prove every at, lesson in course { can_be_read(letters, texts, counted, lesson, plan[..at + 1]) }
-  chosen = keywords_of(letters, counted, material.words, plan, amounts)
+  chosen = keywords_of(letters, counted, material.words, plan, with_keywords)
   report.lessons(letters, readable, unlocked, course, ready, chosen)
 }
 
@@ -63,12 +64,12 @@ fn keywords_of(
   counted: Census,
   words: [Item],
   plan: [List<Letter>],
-  amounts: Amounts,
+  are_wanted: Bool,
 ) -> List<List<Keyword>> {
   proved require every word in words { is_word_mask(letters, counted, word.text, word.mask) }
   claim are_keywords(letters, counted, result, plan)
 
-  if not amounts.has_keywords { return List.filled(plan.size, List<Keyword>()) }
+  if not are_wanted { return List.filled(plan.size, List<Keyword>()) }
   var chosen = List<List<Keyword>>()
   for at in 0..plan.size {
     chosen.push(keywords.choose(letters, counted, words, plan[..at + 1]))
