@@ -265,4 +265,15 @@ pub fn typed_forms(plain: Char) -> List<Char> {
   forms
 }
 
-const look_alikes = ['‘', '’', 'ʻ', 'ʼ', 'Ꞌ', 'ꞌ', '\u{2010}', '\u{2011}']
+// All that `plain_char` takes for an apostrophe or a hyphen, from U+0080 to U+FFFF. They're found
+// when the program is built.
+const look_alikes: List<Char> = find_look_alikes()
+
+fn find_look_alikes() -> List<Char> {
+  var found = List<Char>()
+  for code in 0x80..=0xffff {
+    if Char.of(u32(code)) is some(c) and plain_char(c) is '\'' | '-' { found.push(c) }
+  }
+
+  found
+}

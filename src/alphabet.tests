@@ -36,6 +36,11 @@ test "any apostrophe can be the glottal stop" {
   expect spelled("a", "a’a") fails Unspellable { at: '\'' }
 }
 
+test "every way to type an apostrophe or a hyphen is known" {
+  expect Set.of(typed_forms('\'')) == Set.of("'‘’ʻʼꞋꞌ".char_list())
+  expect typed_forms('-') == ['-', '\u{2010}', '\u{2011}']
+}
+
 test "a mistake in the letters names its line" {
   expect Alphabet.parse(
     each("a\nb, c", "a\nn|g", "a\n\u{301}", "a\nb\u{1b}")

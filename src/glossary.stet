@@ -7,7 +7,7 @@ import ./census { Census }
 import ./skimming { Bits, Skimmer, weight_of }
 import ./splitting { letters_of }
 import ./texts
-import ./vocabulary { Mask }
+import ./vocabulary { Mask, Word }
 
 pub type Glossary {
   pub readonly letters: read Alphabet,
@@ -105,6 +105,14 @@ pub spec fn is_text_mask(letters: Alphabet, counted: Census, text: Str, mask: Ma
     and every letter: Letter { mask.has(letter) == needs(letters, counted, text, letter) }
 }
 
+// Returns what the census knows of a word, if a mark reaches it.
+inline fn marked_word(counted: Census, key: Str) -> read Word? {
+  from counted
+
+  if not counted.marks.words.has(key) { return none }
+  counted.aside.words[try counted.aside.position_of(key)]
+}
+
 pub fn Glossary.word_mask(self, written: Str) -> Mask? {
   claim if result is some(mask) {
     is_word_mask(@letters, @counted, written, mask)
@@ -114,8 +122,7 @@ pub fn Glossary.word_mask(self, written: Str) -> Mask? {
 
   word = alphabet.normalize(written)
   key = if word.has(alphabet.mark) { vocabulary.key_of(written) } else { copy word }
-  if @counted.marks.words.has(key) and @counted.aside.position_of(key) is some(at) {
-    known = @counted.aside.words[at]
+  if marked_word(@counted, key) is some(known) {
     return if known.stuck_at is none { known.mask } else { none }
   }
 
@@ -127,8 +134,7 @@ pub fn spellings(letters: Alphabet, counted: Census, printed: Str) -> List<List<
   claim result == ways_of(letters, counted, printed)
 
   word = alphabet.normalize(printed)
-  if counted.marks.words.has(word) and counted.aside.position_of(word) is some(at) {
-    known = counted.aside.words[at]
+  if marked_word(counted, word) is some(known) {
     return if known.stuck_at is none { known.spellings } else { [] }
   }
 

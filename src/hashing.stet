@@ -10,6 +10,13 @@ pub inline fn hash(key: [u64]) -> u64 {
   mixed
 }
 
+// Spreads a small number over all 64 bits, so that different sets of numbers seldom have the same
+// sum or exclusive or.
+pub fn scrambled(number: Size) -> u64 {
+  mixed = u64(number + 1) *% 0x9e37_79b9_7f4a_7c15
+  (mixed ^ (mixed >> 31)) *% 0xbf58_476d_1ce4_e5b9
+}
+
 // A set of hashes that has a few others by mistake.
 pub type Filter { bits: List<u64>, shift: Int where 0 <= it < 64 }
 

@@ -7,6 +7,7 @@
 // backward.
 import parallel
 import ./alphabet { Letter }
+import ./hashing { scrambled }
 import ./schedule { Fixed, Pace, Positive }
 import ./scoring { Rank, Reach, Table }
 
@@ -143,7 +144,7 @@ fn Beam.shortcut(self, step: Step, by_hash: Index, in_any: [u64]) -> Move {
     while gone != 0 {
       rank = 64 * word + gone.trailing_zeros()
       gone &= gone - 1
-      hash = step.hash ^ hash_of(rank)
+      hash = step.hash ^ scrambled(rank)
       slot = by_hash.find(
         hash,
         from => @hashes[from] == hash and @leave_the_same(Move { from, rank }, step.move),
@@ -247,7 +248,7 @@ fn Beam.steps_with(self, enough: i128, table: Table, first: Size, end: Size) -> 
         steps.push(Step {
           move,
           lead: ending.promise(rank) - enough,
-          hash: @hashes[from] ^ hash_of(rank),
+          hash: @hashes[from] ^ scrambled(rank),
         })
       })
     }
@@ -268,11 +269,6 @@ simd fn at_most(numbers: [Int], limit: Int) -> u64 {
   }
 
   bits
-}
-
-fn hash_of(rank: Rank) -> u64 {
-  mixed = u64(rank + 1) *% 0x9e37_79b9_7f4a_7c15
-  (mixed ^ (mixed >> 31)) *% 0xbf58_476d_1ce4_e5b9
 }
 
 // What comes earlier depends only on which letters are left, so of the steps that leave the same

@@ -3,6 +3,7 @@ import bitset { BitSet }
 import ./alphabet { Letter }
 import ./audit
 import ./automaton { Automaton, State, Step, special, unusual }
+import ./hashing { scrambled }
 import ./packing { is_set }
 
 // A set of the first 128 letters. A word with a later one is left to the plain code.
@@ -43,10 +44,7 @@ pub spec fn Outline.is_of(self, letters: [Letter]) -> Bool {
     and every letter: Letter { @bits.has(letter) == letters.has(letter) }
 }
 
-pub fn weight_of(letter: Letter) -> u32 {
-  mixed = u64(letter + 1) *% 0x9e37_79b9_7f4a_7c15
-  u32(((mixed ^ (mixed >> 31)) *% 0xbf58_476d_1ce4_e5b9) >> 32)
-}
+pub fn weight_of(letter: Letter) -> u32 { u32(scrambled(letter) >> 32) }
 
 inline fn Outline.then(self, other: Outline) -> Outline {
   Outline { bits: @bits.union(other.bits), weight: @weight + other.weight }

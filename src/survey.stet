@@ -81,17 +81,22 @@ pub fn Survey.possible_keywords(self, words: Lexicon) -> List<Entry> {
   lesson_of = @reader.bit_of.map(bit => @lesson_of_bit[bit])
   letter_count = lesson_of.size
   base = automaton.digit_base(@reader.letters)
+
+  // Groups go by number, so each letter has two: one for the words that have it, and one for those
+  // that begin with it.
+  (having, beginning_with) = (0, letter_count)
   words.commonest_by_group(2 * letter_count, (key, lesson, edit groups) => {
-    var first: Letter = 0, length = 0
+    var initial: Letter = 0, length = 0
     lexicon.each_digit_backward(key, base, digit => {
       if digit > letter_count { return }  // It's a hyphen.
-      first = digit - 1
+      letter = digit - 1
+      if lesson_of[letter] == lesson { groups.push(having + letter) }
+      initial = letter  // The first letter is the last to be visited.
       length += 1
-      if lesson_of[first] == lesson { groups.push(first) }
     })
 
-    if lesson_of[first] == lesson { groups.push(letter_count + first) }
-    if length == 1 { groups.clear() }
+    if lesson_of[initial] == lesson { groups.push(beginning_with + initial) }
+    if length == 1 { groups.clear() }  // A word of one letter is no keyword.
   })
 }
 
