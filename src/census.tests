@@ -1,5 +1,6 @@
 import bitset { BitSet }
 import random
+import ./fixtures { all_letters }
 import ./invented { Invented, story_of, texts_of }
 import ./plain_search
 import ./source { Mistake }
@@ -30,7 +31,7 @@ fn check_against_plain(files: Invented, size: Size) {
   expect counted.stuck_words().filter_map(word => word.stuck_at.map(c => (word.text, c)))
     == stuck(corpus.words())
 
-  var order = List.filled_by(letters.size(), at => Letter(at)), rng = random.new(size)
+  var order = all_letters(letters.size()), rng = random.new(size)
   rng.shuffle(edit order)
   plan = order.chunks(1 + order.size / 8).map(lesson => lesson.list())
   expect rescore(letters, texts, plan, size).1 == List.filled_by(plan.size, at => {
@@ -64,7 +65,7 @@ test "the first bad line of the list is the one that's named" {
 fn check_list(alphabet_file: Str, word_list: Str) {
   files = Invented { letters: Alphabet.parse(alphabet_file), texts: texts_of(word_list, []) }
   _ = Vocabulary.parse(files.letters, word_list) catch Mistake(mistake) {
-    plan = [List.filled_by(files.letters.size(), at => Letter(at))]
+    plan = [all_letters(files.letters.size())]
     expect count_masks(files.letters, files.texts) fails Mistake(found) and found == mistake
     expect rescore(files.letters, files.texts, plan) fails Mistake(found) and found == mistake
     return
@@ -117,7 +118,7 @@ test "only a word that a mark reaches, or that can't be spelled, leaves the fast
   ])
 
   counted = count_masks(letters, texts).0
-  order = List.filled_by(letters.size(), at => Letter(at))
+  order = all_letters(letters.size())
   reader = Reader.new(letters, counted.punctuation, counted.machine, order, counted.marks.words)
   var scanner = Scanner.new(reader), slow = List<Text>()
   for piece in texts.batches(batch_size, :between_words).flatten() {

@@ -1,6 +1,7 @@
 import bitset { BitSet }
 import random
 import unicode
+import ./fixtures { all_letters }
 import ./invented { Invented, story_of, texts_of }
 import ./keywords
 import ./practice { Lesson }
@@ -11,7 +12,7 @@ fn material_of(word_list: Str, stories: [Str], alphabet_file: Str = "a i m n g n
   files =
     texts_of(word_list, List.filled_by(stories.size, at => story_of(stories[at], "story {at + 1}")))
 
-  plan = List<List<Letter>>.filled_by(letters.size(), at => [Letter(at)])
+  plan = all_letters(letters.size()).map(letter => [letter].list())
   material(letters, files, census.count_masks(letters, files).0, plan, Amounts {
     words: 99,
     sentences: 99,
@@ -81,7 +82,7 @@ fn printed(lesson: Lesson) -> List<Text> {
 
 fn check_against_plain(files: Invented, seed: Int, batch_size: Size) {
   Invented { letters, texts } = files
-  var rng = random.new(seed), order = List.filled_by(letters.size(), at => Letter(at))
+  var rng = random.new(seed), order = all_letters(letters.size())
   rng.shuffle(edit order)
   var plan = order.chunks(1 + order.size / 6).map(lesson => lesson.list())
   for _ in 0..rng.below(3) { plan.insert(rng.below(plan.size + 1), []) }
@@ -123,7 +124,7 @@ test "no word is offered with a capital if it's ever written without one" (seed:
     }
   }
 
-  plan = [List.filled_by(letters.size(), at => Letter(at))]
+  plan = [all_letters(letters.size())]
   counted = census.count_masks(letters, texts).0
   (offered, _) = material(letters, texts, counted, plan, Amounts { words: 999, sentences: 0 })
   names = offered.words.filter(word => word.text.chars.any(c => unicode.is_upper(c)))

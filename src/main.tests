@@ -18,15 +18,15 @@ pub fn warning_of(word: Str) -> Text {
   "primer: left out 1 word that the letters don't spell:\n  {word} (no letter matches at ', U+0027)\n"
 }
 
-// Returns what a printed lesson has under one label.
-pub fn field(lesson: Str, label: Str) -> List<Text> {
-  var items = List<Text>(), is_inside = false
+// Returns what a printed lesson has under each label, with words apart and sentences whole.
+pub fn fields(lesson: Str) -> Map<Text, List<Text>> {
+  var found = Map<Text, List<Text>>(), label = ""
   for line in lesson.lines()[1..] {
-    if not line[..17].is_blank() { is_inside = line[..17].trim() == label }
-    if is_inside {
-      items.extend(line[17..].split_text("  ").map(item => Text(item)))
-    }
+    if not line[..17].is_blank() { label = line[..17].trim() }
+    found.get_or_insert(label, []).extend(line[17..].split_text("  ").map(item => Text(item)))
   }
 
-  items
+  found
 }
+
+pub fn field(lesson: Str, label: Str) -> List<Text> { fields(lesson).get(label) else [] }

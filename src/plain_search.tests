@@ -1,6 +1,7 @@
 // The plain version of the scoring and the search, which the tests compare the fast one with.
 import bitset { BitSet }
 import ./alphabet { Letter }
+import ./fixtures { all_letters }
 import ./packing
 import ./schedule { Fixed, Pace, Positive }
 import ./scoring { Table }
@@ -33,15 +34,10 @@ pub fn plan(
   width: Positive,
 ) -> List<List<Letter>> {
   slots = schedule.lay_out(fixed, letter_count, pace)
-  all_letters = BitSet.of(List.filled_by(letter_count, at => Letter(at)))
-  free = all_letters.list().filter(letter => not fixed.any((_, own) => own.has(letter)))
+  whole = BitSet.of(all_letters(letter_count))
+  free = whole.list().filter(letter => not fixed.any((_, own) => own.has(letter)))
   var beam: List<Ending> = [
-    Ending {
-      earlier: all_letters,
-      readable: readable(words, all_letters),
-      score: 0,
-      last_first: [],
-    },
+    Ending { earlier: whole, readable: readable(words, whole), score: 0, last_first: [] },
   ]
   for slot in reverse slots {
     for edit ending in beam { ending.score += ending.readable }

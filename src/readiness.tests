@@ -1,4 +1,5 @@
 import random
+import ./fixtures { all_letters }
 import ./glossary { Glossary }
 import ./invented { Invented, story_of, texts_of }
 import ./plain_prose
@@ -21,7 +22,7 @@ test "a draft is ready as soon as a story of the same text could be read, and no
   Invented { letters, texts: whole } = invented.files(seed, size % 12)
   texts = texts_of(whole.word_list(), whole.stories.first_items(1).list())
   counted = census.count_masks(letters, texts).0
-  var rng = random.new(seed), order = List.filled_by(letters.size(), at => Letter(at))
+  var rng = random.new(seed), order = all_letters(letters.size())
   rng.shuffle(edit order)
   plan = order.map(letter => [letter].list())
 

@@ -1,10 +1,12 @@
+import ./fixtures { all_letters }
+
 fn parsed(file: Str) -> Fixed { parse_fixed(Alphabet.parse("a b c d e f g a:"), file) }
 
 // Shows the lessons that come from dealing out the free letters in the alphabet's order.
 fn lessons(file: Str, first: Positive = 3, later: Positive = 2) -> Text {
   letters = Alphabet.parse("a b c d e f g")
   fixed = parse_fixed(letters, file)
-  free = List.filled_by(7, at => Letter(at)).filter(at => not fixed.any((_, own) => own.has(at)))
+  free = all_letters(7).filter(at => not fixed.any((_, own) => own.has(at)))
   fill(lay_out(fixed, 7, Pace { first, later }), free).map(own => letters.show(own)).join("/")
 }
 

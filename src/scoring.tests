@@ -1,5 +1,6 @@
 import bitset { BitSet }
 import random
+import ./fixtures { all_letters }
 import ./plain_search { Weighted, table_of }
 
 // The plain version, which looks at every letter of every word.
@@ -53,7 +54,7 @@ test "and so it does when a band fills many blocks" {
     uses: rng.below(40),
   })
 
-  taught = rng.sample(List.filled_by(letter_count, at => Letter(at)), taught_count)
+  taught = rng.sample(all_letters(letter_count), taught_count)
   check_against_plain(letter_count, words, taught)
 }
 

@@ -1,5 +1,6 @@
 import bitset { BitSet }
 import random
+import ./fixtures { all_letters }
 import ./plain_search { Weighted, table_of }
 
 const letter_count = 5
@@ -64,9 +65,7 @@ test "every letter is taught once, and a beam with room for every set finds the 
     expect plan(table, fixed, pace, width).join([]).sorted() == [0, 1, 2, 3, 4]
   }
 
-  free = List
-    .filled_by(letter_count, at => Letter(at))
-    .filter(at => not fixed.any((_, own) => own.has(at)))
+  free = all_letters(letter_count).filter(at => not fixed.any((_, own) => own.has(at)))
   best = permutations(free).map(order => plain_score(words, schedule.fill(slots, order))).max()
   expect plain_score(words, plan(table, fixed, pace, 10)) == best
 }

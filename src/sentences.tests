@@ -1,4 +1,5 @@
 import ./alphabet { Alphabet }
+import ./fixtures { Quotes }
 import ./plain_prose { Sentence }
 
 // Gives the answer in the plain version's form.
@@ -104,15 +105,8 @@ test "a sentence only ends at a space" {
   expect texts(story) == [story]
 }
 
-table Quotes | opening: Str | closing: Str {
-  curly      | "“"          | "”"
-  straight   | "\""         | "\""
-  mixed      | "“"          | "\""
-  low        | "„"          | "“"
-  low_curly  | "„"          | "”"
-  guillemets | "« "         | " »"
-  angles     | "<<"         | ">>"
-}
+// A saying may have quotes of the two other kinds, which don't nest right inside their own.
+type Outer = Quotes where it is not :single | :one_angle
 
 table Saying    | text: Str {
   bare          | "Kam nau!"
@@ -123,7 +117,7 @@ table Saying    | text: Str {
 
 // The story is built from known sentences, so this doesn't rely on the plain version.
 test "a story is split into the sentences that it was made of" (
-  drawn: List<(Quotes, Saying, List<Saying>)?>,
+  drawn: List<(Outer, Saying, List<Saying>)?>,
 ) {
   made_of: List<Text> = drawn.map(speech => {
     (quotes, first, rest) = speech else return "Mi go."

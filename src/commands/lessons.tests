@@ -1,7 +1,7 @@
 // The words and sentences that each lesson offers, and the capitals that they're printed with.
 import unicode
 import server/scenarios { CommandResult, run_command, write_file }
-import ../main { field, with_files }
+import ../main { field, fields, with_files }
 import ./known_words { Core, Sound, as_typed, known_letters, on_the_page }
 
 test "lessons prints the practice, around a fixed lesson" with scenarios {
@@ -40,9 +40,10 @@ test "lessons prints the practice, around a fixed lesson" with scenarios {
 
 // Returns the words that a printed lesson offers, alone or in sentences.
 fn offered_words(lesson: Str) -> List<Text> {
-  lines = lesson.lines()[1..]
-    .filter(line => not line.starts_with("  So far") and not line.starts_with("  Whole"))
-  lines.flat_map(line => line[17..].words().map(word => word.trim_suffix(".").lower_ascii()))
+  fields(lesson)
+    .entry_list()
+    .filter(each => each.key is not "So far" | "Whole stories")
+    .flat_map(each => each.value.join(" ").words().map(word => word.trim_suffix(".").lower_ascii()))
 }
 
 test "each word is first offered in the lesson that teaches its last letter" (

@@ -1,5 +1,6 @@
 // Where a sentence ends, inside speech and just after it.
 import server/scenarios { CommandResult, run_command, write_file }
+import ../fixtures { Quotes }
 import ../main { field, with_files }
 
 // Checks that the sentences, one after another, are split into just those, both as a story and as a
@@ -35,22 +36,15 @@ test "speech is whole, whatever other quotes are inside it" with scenarios {
   ])
 }
 
-table Quotes | opening: Str | closing: Str {
-  curly      | "“"          | "”"
-  straight   | "\""         | "\""
-  low        | "„"          | "“"
-  single     | "‘"          | "’"
-  guillemets | "« "         | " »"
-  one_angle  | "<"          | ">"
-  two_angles | "<<"         | ">>"
-}
+// Each of these has its own closing quote.
+type Pair = Quotes where it is not :mixed | :low_curly
 
 // `give_up` closes the innermost speech of one kind, and leaves what's inside that open.
-type Turn = say | begin(Quotes) | finish | give_up(Quotes)
+type Turn = say | begin(Pair) | finish | give_up(Pair)
 
 // Returns a sentence that's all speech.
-fn nested(outermost: Quotes, turns: [Turn]) -> Text {
-  var open: List<Quotes> = [outermost], text = "{outermost.opening}Kam."
+fn nested(outermost: Pair, turns: [Turn]) -> Text {
+  var open: List<Pair> = [outermost], text = "{outermost.opening}Kam."
   for turn in turns {
     match turn {
       :say => text.add(" Go nau!")
@@ -72,7 +66,7 @@ fn nested(outermost: Quotes, turns: [Turn]) -> Text {
 }
 
 test "no sentence ends inside speech of any depth, and every stop outside it ends one" (
-  story: List<(Quotes, List<Turn>)>,
+  story: List<(Pair, List<Turn>)>,
 ) with scenarios {
   speeches = story.map(((outermost, turns)) => nested(outermost, turns))
   check_sentences(speeches.flat_map(speech => [speech, "Mi go."].list()) + ["Pinis."])
