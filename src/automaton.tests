@@ -13,7 +13,7 @@ fn spelled(file: Str, chunk: Str) -> Text? {
   digits.map(digit => copy (letters.names.get(digit - 1) else "-")).join(" ")
 }
 
-test "ordinary text needs no help" {
+test "the automaton spells ordinary text with no help" {
   expect spelled("a n g ng ngg ŋ", "“Nanggaŋ-Ŋang!”") == "n a ngg a ŋ - ŋ a ng"
   expect spelled("a á aa áá ꞌ", each("áá’aa”", "a\u{301}Áʼaa”", "Áa\u{301}Ꞌaa")) == "áá ꞌ aa"
   expect spelled("i n nİ", "ni") == "n i"
@@ -21,11 +21,11 @@ test "ordinary text needs no help" {
   expect spelled("a g g\u{303}", "ag\u{303}ga") == "a g\u{303} g a"
 }
 
-test "anything else is left to the plain code" {
+test "a chunk that isn't one unmarked word of known letters is left to the plain code" {
   expect spelled("a n g ng", each("", "...", "an|ga", "axa", "a—a", "a.a", "a\u{a0}a", "á")) is none
 }
 
-test "so is every word of letters that would join, or that need too many states" {
+test "every word is left to the plain code if letters would join, or need too many states" {
   expect spelled("a \u{1100} \u{1161}", "a") is none
   expect spelled("a {"ab".repeat(4000)}", "a") is none
 }

@@ -43,7 +43,7 @@ test "the census agrees with reading word by word" (seed: u32, size: u8) {
   check_against_plain(invented.files(seed, size % 32), 1 + Int(size))
 }
 
-test "and so it does over many blocks" {
+test "the census agrees with reading word by word over many blocks" {
   check_against_plain(invented.files(each(0..6), 400), batch_size)
 }
 
@@ -105,7 +105,10 @@ test "every short line is read or refused as the plain code does it" {
   check_list(each(awkward_alphabets), "a 3\n{word}{each("", " 2")}")
 }
 
-test "and so is any list" (alphabet: u8, keystrokes: List<Keystroke>) {
+test "any word list is read or refused as the plain code does it" (
+  alphabet: u8,
+  keystrokes: List<Keystroke>,
+) {
   word_list = keystrokes.map(keystroke => keystroke.typed).join("")
   check_list(awkward_alphabets[alphabet % 4], word_list)
 }

@@ -29,7 +29,7 @@ test "a name keeps its capital" {
   expect shown(material_of("", ["Mama na Ani. Mi mama."]).words) == "mama/na/Ani/Mi"
 }
 
-test "any other word loses it, even if its apostrophe is typed in another way" {
+test "a word that's also written small loses its capital, however its apostrophe is typed" {
   expect shown(material_of("", ["Ma’a mi.", "mi ma'a."], "a i m '").words) == "ma'a/mi"
 }
 
@@ -137,12 +137,12 @@ test "the shortlist gives the same lessons as all of the material would" (seed: 
   expect every_word(files.letters, files.texts).words == files.plain_corpus().words()
 }
 
-test "and so it does over many blocks" {
+test "the shortlist gives the same lessons as all of the material over many blocks" {
   seed = each(0..6)
   check_against_plain(invented.files(seed, 400), seed, 1000)
 }
 
-test "and with so many sentences that some are dropped on the way" {
+test "the shortlist gives the same lessons with so many sentences that some are dropped" {
   var rng = random.new(1), story = ""
   for left in reverse 0..4000 {
     for _ in 0..=rng.below(2) + left / 1500 {

@@ -17,7 +17,7 @@ test "a heading may have spaces" {
   expect parsed("{heading}\nMa") == [Draft { line: 1, lesson: 2, text: "Ma\n" }]
 }
 
-test "a line with anything else is text" {
+test "a line with more or less than a heading is a draft's text" {
   text = each("Lesson 2: Ma", "Lesson 2: # ma", "Lesson 2", "Lesson:", "Lesson ma:", "A Lesson 2:")
   expect parsed("Lesson 1:\n{text}") == [Draft { line: 1, lesson: 1, text: "{text}\n" }]
 }
@@ -32,7 +32,7 @@ test "a draft with no words names its heading's line" {
   expect parsed("Lesson 1:\nMa\nLesson 2:\n{text}{rest}") fails Mistake { line: 3, .. }
 }
 
-test "and so does a number that isn't one of the lessons" {
+test "a heading whose number isn't one of the lessons names its line" {
   number = each("0", "4", "-1", "99999999999999999999")
   expect parsed("Lesson 1:\nMa\nLesson {number}:\nMa") fails Mistake { line: 3, .. }
 }

@@ -15,7 +15,7 @@ test "a keyword begins with its letter, or failing that has it further in" {
   expect chosen("mami 9\nami 1\nmimi 5", ["m i a"]) == "m:mami i:mami a:ami"
 }
 
-test "of words that tie, the first wins" {
+test "of keywords that tie, the first wins" {
   expect chosen("mi 2\nma 2\nmami 2", ["m i a"]) == "m:mi i:mi a:ma"
 }
 

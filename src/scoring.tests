@@ -46,7 +46,7 @@ test "the table agrees with a plain version" (
   check_against_plain(129, words, taught.map(edge => edge.letter))
 }
 
-test "and so it does when a band fills many blocks" {
+test "the table agrees with a plain version when a band fills many blocks" {
   var rng = random.new(each(1, 2, 3))
   (letter_count, taught_count) = each((20, 14), (100, 80))
   words = List.filled_by(3000, _ => Weighted {
@@ -58,7 +58,7 @@ test "and so it does when a band fills many blocks" {
   check_against_plain(letter_count, words, taught)
 }
 
-test "the largest total that a word list can have" {
+test "the table holds the largest total that a word list can have" {
   words = [
     Weighted { mask: BitSet.of([0]), uses: Int.max_value() - 1 },
     Weighted { mask: BitSet.of([0, 1]), uses: 1 },

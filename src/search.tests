@@ -121,7 +121,7 @@ test "the search chooses just what the plain one does, ties included" (
   expect plan(table_of(size, words), fixed, pace, width) == expected
 }
 
-test "and so it does with more letters than a word has bits" {
+test "the search chooses what the plain one does with more letters than a word has bits" {
   var rng = random.new(each(1, 2))
   words = List.filled_by(60, _ => Weighted {
     mask: BitSet.of(List.filled_by(3, _ => Letter(rng.below(70)))),

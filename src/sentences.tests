@@ -35,12 +35,12 @@ test "speech stays in one piece" {
   expect texts("“Kam.\n\nMi go. Yu go.") == ["“Kam.", "Mi go.", "Yu go."]
 }
 
-test "and so it does with a quotation inside it, or in low quotes" {
+test "speech stays in one piece with a quotation inside it, or in low quotes" {
   speech = each("<<Em i tok, <Kam.> Mi no go. Yu go.>>", "„Kam. Sindaun.“")
   expect texts("{speech} Mi go. Yu go.") == [speech, "Mi go.", "Yu go."]
 }
 
-test "and where one quote stands right against another" {
+test "speech stays in one piece where one quote stands right against another" {
   speech = each(
     `“"Kam. Nau." Em i go.”`,
     `"“Kam. Nau.” Em i go."`,
@@ -70,7 +70,7 @@ test "an apostrophe that's a letter, or that belongs to a listed word, is no quo
   expect words_of("a", "‘‘Ama. Mama’’. Mi go.", "'ama\nmama'") == "‘Ama/Mama’ + Mi/go"
 }
 
-test "one that isn't listed may open speech, which then lasts until a blank line" {
+test "an unlisted word's apostrophe may open speech, which then lasts until a blank line" {
   expect texts("‘Ama kam. Mi go.\n\nYu go. Ol go.") == ["‘Ama kam. Mi go.", "Yu go.", "Ol go."]
 }
 
@@ -84,17 +84,17 @@ test "after speech, only a capital begins a sentence, however a glottal stop is 
   expect sentences_of("a ' ʔ", "{speech}{each("Em", "Ꞌem")} i go.").size == 2
 }
 
-test "the next word isn't looked for past a blank line" {
+test "after a pause, the next word isn't looked for past a blank line" {
   expect texts("“Kam!” –\nem i tok. “Go!” –\n \nem i tok.")
     == ["“Kam!” – em i tok.", "“Go!”", "em i tok."]
 }
 
-test "nor past a letter that looks like punctuation, but it is past a mark" {
+test "the next word is looked for past a mark, but not past a letter that looks like punctuation" {
   expect sentences_of("a -", "“Kam!” - em i tok.").size == 2
   expect sentences_of("a", "“Kam!” | (|em i tok).").size == 1
 }
 
-test "any other stop ends the sentence before a dash, a bracket or a quote" {
+test "a stop that's no pause ends the sentence before a dash, a bracket or a quote" {
   first = each("Em i kam.", "Em i kam.—", "“Kam”!", "“Kam!”.", "Em i tok….")
   second = each("– em i go.", "(em i go).", "“em i go.”")
   expect texts("{first} {second}") == [first, second]

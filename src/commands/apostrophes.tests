@@ -23,7 +23,7 @@ test "a story's word is the listed one that was left out, if it has that word's 
   })
 }
 
-test "any other apostrophe at a word's edge is a quote" with scenarios {
+test "an apostrophe at a word's edge is a quote if the list doesn't have it there" with scenarios {
   with_files(() => {
     write_file("letters", "m a i k\n")
     write_file("words", "'ama 5\nkam\n")

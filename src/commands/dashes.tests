@@ -37,7 +37,7 @@ test "two hyphens in a story are a dash, and one still joins" with scenarios {
   })
 }
 
-test "and so they are in a draft" with scenarios {
+test "two hyphens in a draft are a dash" with scenarios {
   with_files(() => {
     write_file("letters", "a m k\n")
     write_file("words", "mama 9\nkam 1\n")
@@ -49,7 +49,8 @@ test "and so they are in a draft" with scenarios {
   })
 }
 
-test "but not in the word list, or where a letter is written with a hyphen" with scenarios {
+test "two hyphens are no dash in the word list, or where a letter is written with a hyphen"
+    with scenarios {
   with_files(() => {
     write_file("letters", "a i m n k -\n")
     write_file("words", "mama\n")

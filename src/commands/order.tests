@@ -44,7 +44,8 @@ test "a printed order can be handed back and rescored" with scenarios {
   })
 }
 
-test "and so it can when a capital's small form has more characters" with scenarios {
+test "a printed order can be handed back when a capital's small form has more characters"
+    with scenarios {
   with_files(() => {
     write_file("letters", "a i m n g ng İ")
     printed = run_command("order letters words")

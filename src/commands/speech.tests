@@ -143,7 +143,8 @@ test "speech stays with the words that go on after it, whatever punctuation come
   ])
 }
 
-test "and so it does with nested speech and a typed dash beside it" with scenarios {
+test "nested speech, a pause and a typed dash each keep their sentence whole in one story"
+    with scenarios {
   check_sentences([
     "Ani i tok, ‘Papa i tok, “Kam. Kam nau!” Mi go.’",
     "“Go!” — em i tok.",
